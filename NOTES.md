@@ -1,0 +1,16 @@
+# Notes
+
+## Open questions about the spec
+- **Which penalized score?** The spec names none. README.md gives the one in use: a corrected AIC, plus a fixed charge for each step from absent to straight to curved. Without that charge, a curve that barely bends would often beat the line by a hair.
+- **What is "a straight line" for a cyclic term?** The only line that joins itself is flat, so a cyclic term is curved or absent, and has to beat the flat line.
+- **Is an unseen category an error?** `predict` refuses it by name. `predict_allowing_unseen` counts it as average, and marks the contribution.
+- **Does a dropped term count as a curve that can imitate another?** Yes, since it may have been dropped only because the other took its effect. Terms are compared in pairs, so nothing warns of a curve that only several others together can imitate.
+
+## Rules that must always hold
+1. My prediction is the baseline plus exactly one contribution from each retained term, and nothing else.
+2. A cyclic curve has no jump and no kink where it wraps.
+3. A term is curved only if that scores better than a straight line, and is kept only if that scores better than leaving it out.
+4. I'm always told when a prediction meets a category that the model never saw.
+5. I get one curve for each input, and it shows what predictions really use.
+6. I'm warned when one input's curve can imitate another's.
+7. Each term is the fit to what the others leave unexplained. If the data can't be fitted I'm told why, and I never get a NaN.

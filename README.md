@@ -1,0 +1,2 @@
+# additive
+A Stet package that fits an outcome as a sum of separate curves, one for each input.
