@@ -1,0 +1,23 @@
+// The range of a column. Fitting works on positions within it, so a column's unit doesn't matter.
+
+pub data Span { low: F64, high: F64 }
+
+// Returns none if the width is too large for an F64.
+pub fn Span.around(values: [F64]) -> Span? {
+  require not values.is_empty()
+
+  var low = values[0], high = values[0]
+  for value in values {
+    low = min(low, value)
+    high = max(high, value)
+  }
+
+  if (high - low).is_finite() { Span { low, high } } else { none }
+}
+
+pub fn Span.width(self) -> F64 { @high - @low }
+
+// Maps low to 0 and high to 1. If they're the same, every position is 0.
+pub fn Span.position(self, value: F64) -> F64 {
+  if @low == @high { 0.0 } else { (value - @low) / @width() }
+}
