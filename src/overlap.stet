@@ -1,0 +1,75 @@
+// The dot products of one term's features with another's. With these, a term can be fitted to what
+// the others leave without another pass over the rows.
+import math
+import ./features { Features, Groups }
+import ./matrix { Matrix, add_scaled }
+import ./modes { Modes }
+
+// Two categorical terms get a sparse one, since each may have thousands of categories.
+pub type Overlap = dense(Matrix) | sparse(List<Cell>)
+
+pub data Cell { row: Int, column: Int, value: F64 }
+
+// It has a row for each of a's features, and a column for each of b's.
+pub fn Overlap.between(a: Features, b: Features) -> Overlap {
+  match (a, b) {
+    (:spline(left), :spline(right)) => :dense(of_splines(left, right))
+    (:groups(groups), :spline(modes)) => :dense(of_groups_and_spline(groups, modes))
+    (:spline(modes), :groups(groups)) => :dense(of_groups_and_spline(groups, modes).transposed())
+    (:groups(left), :groups(right)) => :sparse(of_groups(left, right))
+  }
+}
+
+fn of_splines(a: Modes, b: Modes) -> Matrix {
+  var sums = Matrix.zeros(a.points.width, b.points.width)
+  for row, left in a.blends {
+    right = b.blends[row]
+    for i in 0..4 {
+      edit cells = sums.row(left.first + i)[right.first..right.first + 4]
+      add_scaled(edit cells, left.weights[i], right.weights)
+    }
+  }
+
+  a.points.times(sums).times(b.points.transposed())
+}
+
+fn of_groups_and_spline(groups: Groups, modes: Modes) -> Matrix {
+  var sums = Matrix.zeros(groups.names.size, modes.points.width)
+  for row, blend in modes.blends {
+    group = groups.group_of_row[row]
+    edit cells = sums.row(group)[blend.first..blend.first + 4]
+    add_scaled(edit cells, groups.scales[group], blend.weights)
+  }
+
+  sums.times(modes.points.transposed())
+}
+
+fn of_groups(a: Groups, b: Groups) -> List<Cell> {
+  var counts = Map<(Int, Int), Int>()
+  for row, group in a.group_of_row { counts.increment((group, b.group_of_row[row])) }
+  counts.map(((row, column), count) => {
+    Cell { row, column, value: F64(count) * a.scales[row] * b.scales[column] }
+  })
+}
+
+pub fn Overlap.transposed(self) -> Overlap {
+  match self {
+    :dense(matrix) => :dense(matrix.transposed())
+    :sparse(cells) =>
+      :sparse(cells.map(cell => Cell { ..cell, row: cell.column, column: cell.row }))
+  }
+}
+
+// Adds a multiple of b's curve, projected onto a's features. Either list may be empty, and a
+// spline's may cover just its first few features.
+pub fn Overlap.add_projection(self, edit total: [F64], factor: F64, curve: [F64]) {
+  if total.is_empty() or curve.is_empty() { return }
+  match self {
+    :dense(matrix) => for i in 0..total.size {
+      total[i] += factor * math.dot(matrix.row(i)[..curve.size], curve)
+    }
+    :sparse(cells) => for cell in cells {
+      total[cell.row] += factor * cell.value * curve[cell.column]
+    }
+  }
+}
