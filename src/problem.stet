@@ -6,6 +6,7 @@ pub type Problem =
   | missing_column(Text)
   | expected_numbers(Text)
   | expected_categories(Text)
+  | not_settled(passes: Int)
 
 pub Problem is Shown {
   fn text(self) -> Text {
@@ -17,6 +18,7 @@ pub Problem is Shown {
       :missing_column(column) => "there's no column named {column}"
       :expected_numbers(column) => "{column} has to hold numbers, but holds categories"
       :expected_categories(column) => "{column} has to hold categories, but holds numbers"
+      :not_settled(passes) => "backfitting didn't settle within max_passes, which is {passes}"
     }
   }
 }

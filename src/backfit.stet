@@ -1,0 +1,120 @@
+// Fits each term in turn to what the others leave unexplained, until none of them changes.
+import math
+import ./features { Features }
+import ./matrix { add_scaled }
+import ./overlap { Overlap }
+import ./problem { Problem }
+
+// The fit has settled when another pass would gain less than this share of the outcome's variance.
+const tolerance = 1e-20
+
+// A step counts as leaving the sum of the curves alone if this share of its square is all that's
+// left of it. Only terms that imitate each other exactly can cancel like that.
+const cancellation = 1e-12
+
+// For each term, a number for each of the features that it's using.
+pub type ByTerm = List<List<F64>>
+
+pub type Backfitter {
+  // The outcome, projected onto every feature.
+  outcome: ByTerm,
+  // One for each pair of terms. A term's overlap with itself is left empty.
+  overlaps: List<List<Overlap>>,
+  max_passes: Int,
+}
+
+// The outcome has to have mean 0 and length 1, or else be all zeros.
+pub fn Backfitter.new(terms: [Features], outcome: [F64], max_passes: Int) -> Backfitter {
+  var overlaps = List.filled(terms.size, List.filled(terms.size, Overlap.sparse([])))
+  for a in 0..terms.size {
+    for b in 0..a {
+      overlaps[a][b] = Overlap.between(terms[a], terms[b])
+      overlaps[b][a] = overlaps[a][b].transposed()
+    }
+  }
+
+  Backfitter { outcome: terms.map(term => term.project(outcome)), overlaps, max_passes }
+}
+
+// Improves the curves until each is the projection of what the others leave, times its shrinkage.
+//
+// Plain passes take thousands of rounds when inputs are alike, so each pass's change is combined
+// with the step before it, by the method of conjugate gradients.
+pub fn Backfitter.fit(self, shrinkage: ByTerm, take curves: ByTerm) -> ByTerm fails Problem {
+  var residual = List.filled_by(curves.size, term => copy @outcome[term][..curves[term].size])
+  add_each(edit residual, -1.0, @accounted_for(shrinkage, curves))
+  var step = zeros_like(curves), last_gain = 1.0
+  for _ in 0..@max_passes {
+    var change = @pass(shrinkage, residual)
+    gain = dot(change, residual)
+    if gain <= tolerance { return curves }
+    add_each(edit change, gain / last_gain, step)
+    step = change
+    last_gain = gain
+
+    response = @accounted_for(shrinkage, step)
+    resistance = dot(step, response)
+    if resistance <= cancellation * dot(step, step) { return curves }
+    add_each(edit curves, gain / resistance, step)
+    add_each(edit residual, -gain / resistance, response)
+  }
+
+  fail :not_settled(@max_passes)
+}
+
+// Backfits the residual once through the terms and once back, as conjugate gradients need symmetry.
+fn Backfitter.pass(self, shrinkage: ByTerm, residual: ByTerm) -> ByTerm {
+  var curves = zeros_like(residual)
+  for turn in 0..2 * curves.size - 1 {
+    term = min(turn, 2 * curves.size - 2 - turn)
+    var curve = copy residual[term]
+    @add_others(edit curve, -1.0, term, curves)
+    for i, share in shrinkage[term] { curve[i] *= share }
+    curves[term] = curve
+  }
+
+  curves
+}
+
+// The projected outcome for which these curves would be the settled fit.
+fn Backfitter.accounted_for(self, shrinkage: ByTerm, curves: ByTerm) -> ByTerm {
+  List.filled_by(curves.size, term => {
+    var total = List.filled_by(curves[term].size, i => curves[term][i] / shrinkage[term][i])
+    @add_others(edit total, 1.0, term, curves)
+    total
+  })
+}
+
+fn Backfitter.add_others(self, edit total: [F64], factor: F64, term: Int, curves: ByTerm) {
+  for other, overlap in @overlaps[term] {
+    overlap.add_projection(edit total, factor, curves[other])
+  }
+}
+
+// What the other terms leave unexplained, projected onto all of this term's features.
+pub fn Backfitter.left_for(self, term: Int, curves: ByTerm) -> List<F64> {
+  var left = copy @outcome[term]
+  @add_others(edit left, -1.0, term, curves)
+  left
+}
+
+// The share of the outcome's variance that the sum of the curves explains.
+pub fn Backfitter.explained(self, curves: ByTerm) -> F64 {
+  var explained = 0.0
+  for term, curve in curves {
+    var fitted = copy curve
+    @add_others(edit fitted, 1.0, term, curves)
+    explained += 2.0 * math.dot(curve, @outcome[term][..curve.size]) - math.dot(curve, fitted)
+  }
+
+  // Rounding can take a perfect fit just over 1.
+  min(explained, 1.0)
+}
+
+fn zeros_like(lists: ByTerm) -> ByTerm { lists.map(list => List.filled(list.size, 0.0)) }
+
+fn add_each(edit totals: ByTerm, factor: F64, lists: ByTerm) {
+  for term, list in lists { add_scaled(edit totals[term], factor, list) }
+}
+
+fn dot(a: ByTerm, b: ByTerm) -> F64 { math.sum_of_pairs(a, b, (x, y) => math.dot(x, y)) }
