@@ -107,8 +107,7 @@ pub fn Backfitter.explained(self, curves: ByTerm) -> F64 {
     explained += 2.0 * math.dot(curve, @outcome[term][..curve.size]) - math.dot(curve, fitted)
   }
 
-  // Rounding can take a perfect fit just over 1.
-  min(explained, 1.0)
+  explained
 }
 
 fn zeros_like(lists: ByTerm) -> ByTerm { lists.map(list => List.filled(list.size, 0.0)) }

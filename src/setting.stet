@@ -1,0 +1,57 @@
+// The amounts of flexibility that a term can be given.
+import math
+import ./features { Features }
+import ./score { Shape }
+
+// Even the loosest curve is smoothed a little, or it could swing wildly where there are no rows.
+const least_stiffness = 1e-4
+
+// The stiffness doubles until a curve has less freedom to bend than this, or until it's so great
+// that any roughness it leaves is rounding.
+const least_bending = 0.25
+const doublings = 64
+
+pub data Setting {
+  shape: Shape,
+  // The share of each feature's projection that's kept. Features past the end aren't used.
+  shrinkage: List<F64>,
+  // Effective degrees of freedom, which is the trace of the centered smoother.
+  freedom: F64,
+}
+
+// Returns them from the least flexible to the most, so the first is always absent.
+pub fn settings_for(features: Features, may_curve: Bool) -> List<Setting> {
+  var settings: List<Setting> = [Setting { shape: :absent, shrinkage: [], freedom: 0.0 }]
+  count = features.count()
+  match features {
+    :groups(_) => if count > 1 {
+      shrinkage = List.filled(count, 1.0)
+      settings.push(Setting { shape: :categorical, shrinkage, freedom: F64(count - 1) })
+    }
+    :spline(modes) => {
+      has_line = count > 0 and not modes.basis.is_cyclic
+      if has_line {
+        settings.push(Setting { shape: :straight, shrinkage: [1.0], freedom: 1.0 })
+      }
+
+      if may_curve { settings.append(curved_settings(modes.roughness, has_line)) }
+    }
+  }
+
+  settings
+}
+
+fn curved_settings(roughness: [F64], has_line: Bool) -> List<Setting> {
+  var settings = List<Setting>()
+  for doubling in reverse 0..doublings {
+    stiffness = least_stiffness.ldexp(doubling)
+    shrinkage = roughness.map(rough => 1.0 / (1.0 + stiffness * rough))
+    freedom = math.sum(shrinkage)
+    bending = if has_line { freedom - 1.0 } else { freedom }
+    if bending >= least_bending {
+      settings.push(Setting { shape: :curved, shrinkage, freedom })
+    }
+  }
+
+  settings
+}
