@@ -19,6 +19,12 @@ pub data Setting {
   freedom: F64,
 }
 
+// How much of a target's sum of squares this setting explains, given the target's projection.
+pub fn Setting.gain(self, projection: [F64]) -> F64 {
+  used = projection[..@shrinkage.size]
+  math.sum_of_pairs(used, @shrinkage, (x, share) => x * x * share * (2.0 - share))
+}
+
 // Returns them from the least flexible to the most, so the first is always absent.
 pub fn settings_for(features: Features, may_curve: Bool) -> List<Setting> {
   var settings: List<Setting> = [Setting { shape: :absent, shrinkage: [], freedom: 0.0 }]

@@ -1,0 +1,136 @@
+// Searches for the settings that give the best penalized score, changing one term at a time.
+import math
+import ./backfit { Backfitter, ByTerm }
+import ./score { Score, Scorer, Scores, Shape }
+import ./setting { Setting }
+
+// Each term has a list of settings, as `settings_for` orders them. A choice is an index into it.
+pub data Search { backfitter: Backfitter, scorer: Scorer, settings: List<List<Setting>> }
+
+// A settled fit, with a choice for each term.
+pub data Trial { choices: List<Int>, curves: ByTerm, score: Score }
+
+// The best fit that was found, and how each term's other shapes compare with it.
+pub data Selection { trial: Trial, scores: List<Scores> }
+
+// Building up from nothing misses inputs that only matter together, and cutting down from
+// everything can leave a stand-in where the real input should be. So this tries both.
+pub fn Search.best(self) -> Selection {
+  empty = Trial {
+    choices: List.filled(@settings.size, 0),
+    curves: List.filled(@settings.size, List<F64>()),
+    score: @scorer.score(0.0, 0.0, 0),
+  }
+
+  // Going by strength keeps the order of the declarations from deciding anything but ties.
+  alone = List.filled_by(@settings.size, term => @review(empty, term).0.score)
+  strongest_first = alone.sorted_indexes((a, b) => a < b)
+  built_up = @improve(empty, strongest_first)
+  cut_down = @improve(@fullest(empty, strongest_first), strongest_first.reversed())
+  if cut_down.trial.score < built_up.trial.score { cut_down } else { built_up }
+}
+
+// Gives each term its most flexible shape, as far as there are rows for that.
+fn Search.fullest(self, take trial: Trial, order: [Int]) -> Trial {
+  first_after_absent = 1
+  for term in order {
+    choice = @likeliest_curve(trial, term) else first_after_absent
+    if @attempt(trial, term, choice) is some(fuller) { trial = fuller }
+  }
+
+  trial
+}
+
+// Reviews the terms until a whole round changes nothing, so every score is against the final fit.
+// Each change lowers the score or simplifies a term at the same score, so that round does come.
+fn Search.improve(self, take trial: Trial, order: [Int]) -> Selection {
+  var scores = List.filled(order.size, Scores { absent: trial.score })
+  loop {
+    choices_before = copy trial.choices
+    for term in order { (trial, scores[term]) = @review(trial, term) }
+    if trial.choices == choices_before { return Selection { trial, scores } }
+  }
+}
+
+// Tries a term in each of its shapes, and returns the winning fit and all their scores.
+fn Search.review(self, current: Trial, term: Int) -> (Trial, Scores) {
+  settings = @settings[term]
+  by_shape = Shape.all.map(shape => if shape == :curved {
+    @best_curve(current, term)
+  } else {
+    @attempt(current, term, try settings.find_where(setting => setting.shape == shape))
+  })
+
+  scores = Scores {
+    absent: by_shape[Int(Shape.absent)]?.score else panic("dropping a term needs no room"),
+    straight: by_shape[Int(Shape.straight)]?.score,
+    categorical: by_shape[Int(Shape.categorical)]?.score,
+    curved: by_shape[Int(Shape.curved)]?.score,
+  }
+
+  (by_shape[Int(scores.winner())] else panic("the winner has a score"), scores)
+}
+
+// Starts from the likeliest stiffness, and then loosens or stiffens the curve while that helps.
+fn Search.best_curve(self, current: Trial, term: Int) -> Trial? {
+  var best = try @attempt(current, term, try @likeliest_curve(current, term))
+  if @is_curved(term, current.choices[term]) and current.score <= best.score { best = current }
+  start = best.choices[term]
+  for direction in [1, -1] {
+    while @is_curved(term, best.choices[term] + direction) {
+      neighbor = @attempt(best, term, best.choices[term] + direction) else break
+      if neighbor.score < best.score { best = neighbor } else { break }
+    }
+
+    if best.choices[term] != start { break }
+  }
+
+  best
+}
+
+fn Search.is_curved(self, term: Int, choice: Int) -> Bool {
+  @settings[term].get(choice)?.shape == :curved
+}
+
+// The curved setting that would score best if the other terms stayed as they are. That needs no
+// refitting, so every stiffness can be tried.
+fn Search.likeliest_curve(self, current: Trial, term: Int) -> Int? {
+  var others = copy current.curves
+  others[term].clear()
+  explained_by_others = @backfitter.explained(others)
+  left = @backfitter.left_for(term, others)
+  var choices = copy current.choices, best: Int? = none, best_score = F64.infinity()
+  for choice, setting in @settings[term] {
+    choices[term] = choice
+    if setting.shape != :curved or not @scorer.has_room_for(@freedom(choices)) { continue }
+    score = @score(choices, explained_by_others + setting.gain(left))
+    if score < best_score { (best, best_score) = (choice, score) }
+  }
+
+  best
+}
+
+// Changes one term's setting and refits them all. Returns none if there's no such setting, or there
+// are too few rows for it.
+fn Search.attempt(self, current: Trial, term: Int, choice: Int) -> Trial? {
+  if current.choices[term] == choice { return current }
+  setting = try @settings[term].get(choice)
+  var choices = copy current.choices, start = copy current.curves
+  choices[term] = choice
+  if not @scorer.has_room_for(@freedom(choices)) { return none }
+
+  start[term] = List.filled(setting.shrinkage.size, 0.0)
+  shrinkage = List.filled_by(choices.size, i => @settings[i][choices[i]].shrinkage)
+  curves = @backfitter.fit(shrinkage, start)
+  Trial { score: @score(choices, @backfitter.explained(curves)), choices, curves }
+}
+
+fn Search.freedom(self, choices: [Int]) -> F64 {
+  math.sum_of_pairs(@settings, choices, (settings, choice) => settings[choice].freedom)
+}
+
+fn Search.score(self, choices: [Int], explained: F64) -> Score {
+  var steps = 0
+  for term, choice in choices { steps += @settings[term][choice].shape.steps }
+  @scorer.score(explained, @freedom(choices), steps)
+}

@@ -1,0 +1,75 @@
+import random
+import ./features { Features }
+import ./modes { Modes }
+import ./setting { settings_for }
+import ./span { Span }
+import ./spline { Basis }
+
+const rows = 200
+
+fn search_for(inputs: [List<F64>], outcome: [F64]) -> Search {
+  terms = inputs.map(xs => {
+    span = Span.around(xs) else panic("the span fits")
+    Features.spline(Modes(Basis.at_quantiles(xs, span, 8), xs))
+  })
+
+  centered = outcome.map(y => y - math.sum(outcome) / F64(rows))
+  scaled = centered.map(y => y / math.dot(centered, centered).sqrt())
+  Search {
+    backfitter: Backfitter(terms, scaled, 1000),
+    scorer: Scorer { row_count: rows, strictness: 1.0 },
+    settings: terms.map(term => settings_for(term, true)),
+  }
+}
+
+fn chosen_shapes(inputs: [List<F64>], outcome: [F64]) -> List<Shape> {
+  search_for(inputs, outcome).best().scores.map(scores => scores.winner())
+}
+
+fn normals(edit rng: random.Rng) -> List<F64> { List.filled_by(rows, _ => rng.normal()) }
+
+test "it tells curved, straight and absent effects apart" {
+  var rng = random.new(each(0..5))
+  (a, b, c) = (normals(edit rng), normals(edit rng), normals(edit rng))
+  outcome = List.filled_by(rows, i => a[i] * a[i] + b[i] + rng.normal() / 2.0)
+  expect chosen_shapes([a, b, c], outcome) == [:curved, :straight, :absent]
+}
+
+test "a noisy copy of the real input is dropped, whichever comes first" {
+  var rng = random.new(each(0..5))
+  real = normals(edit rng)
+  stand_in = real.map(x => x + rng.normal() / 10.0)
+  outcome = real.map(x => x * x + rng.normal() / 4.0)
+  expect chosen_shapes([real, stand_in], outcome) == [:curved, :absent]
+  expect chosen_shapes([stand_in, real], outcome) == [:absent, :curved]
+}
+
+test "two inputs that only matter together are both found" {
+  var rng = random.new(each(0..5))
+  a = normals(edit rng)
+  b = a.map(x => x + rng.normal() / 1000.0)
+  outcome = List.filled_by(rows, i => 1000.0 * (a[i] - b[i]) + rng.normal() / 2.0)
+  expect chosen_shapes([a, b], outcome) == [:straight, :straight]
+}
+
+test "each term ends in its winning shape, and a fresh fit confirms its rivals" (seed: u32) {
+  var rng = random.new(seed)
+  a = normals(edit rng)
+  b = a.map(x => x + rng.normal())
+  strength = rng.float() / 2.0
+  outcome = List.filled_by(rows, i => strength * (a[i].abs() + b[i]) + rng.normal())
+  search = search_for([a, b], outcome)
+  Selection { trial, scores } = search.best()
+  for term in 0..2 {
+    shape = search.settings[term][trial.choices[term]].shape
+    expect scores[term].winner() == shape and scores[term].of(shape) == trial.score
+    for choice, rival in [Shape.absent, :straight] {
+      var choices = copy trial.choices
+      choices[term] = choice
+      shrinkage = List.filled_by(2, i => search.settings[i][choices[i]].shrinkage)
+      curves = search.backfitter.fit(shrinkage, shrinkage.map(list => list.map(_ => 0.0)))
+      expected = search.score(choices, search.backfitter.explained(curves))
+      expect scores[term].of(rival) is some(score) and score.is_near(expected, 1e-5)
+    }
+  }
+}
