@@ -3,8 +3,30 @@
 pub module
 
 import ./src/dataset
+import ./src/effect
+import ./src/model
 import ./src/problem
+import ./src/score
+import ./src/term
 
+pub type Score = score.Score
+
+// What goes in.
 pub type Column = dataset.Column
 pub type Dataset = dataset.Dataset
+pub type Term = term.Term
+pub type Options = model.Options
+
+// What comes out.
+pub type Model = model.Model
+pub type Effect = effect.Effect
+pub type Shape = score.Shape
+pub type Scores = score.Scores
 pub type Problem = problem.Problem
+
+// Fits the column named `outcome` by backfitting, and simplifies each term that doesn't earn its
+// flexibility. Columns that no term names are ignored.
+pub fn fit(rows: Dataset, outcome: Str, terms: [Term], options: Options = Options {}) -> Model
+    fails problem.Problem {
+  model.fit(rows, outcome, terms, options)
+}

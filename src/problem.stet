@@ -6,6 +6,13 @@ pub type Problem =
   | missing_column(Text)
   | expected_numbers(Text)
   | expected_categories(Text)
+  | no_rows
+  | duplicate_term(Text)
+  | outcome_as_input(Text)
+  | bad_period(input: Text)
+  | too_few_segments(input: Text, fewest: Int)
+  | bad_option(Text)
+  | overflow(column: Text)
   | not_settled(passes: Int)
 
 pub Problem is Shown {
@@ -18,6 +25,13 @@ pub Problem is Shown {
       :missing_column(column) => "there's no column named {column}"
       :expected_numbers(column) => "{column} has to hold numbers, but holds categories"
       :expected_categories(column) => "{column} has to hold categories, but holds numbers"
+      :no_rows => "there are no rows to fit"
+      :duplicate_term(input) => "{input} has more than one term"
+      :outcome_as_input(column) => "{column} is the outcome, so it can't be an input too"
+      :bad_period(input) => "the period of {input} has to be a finite number above 0"
+      :too_few_segments(input, fewest) => "the segments of {input} have to number {fewest} or more"
+      :bad_option(option) => "the option {option} is out of range"
+      :overflow(column) => "a result for {column} is too large for a float"
       :not_settled(passes) => "backfitting didn't settle within max_passes, which is {passes}"
     }
   }

@@ -1,0 +1,94 @@
+// A fitted model, and how it's made from data.
+import math
+import ./backfit { Backfitter }
+import ./dataset { Dataset }
+import ./effect { Effect, fitted_effect }
+import ./problem { Problem }
+import ./score { Scorer }
+import ./selection { Search }
+import ./setting { settings_for }
+import ./span { Span }
+import ./term { Term, features_of, may_curve }
+
+pub data Options {
+  // Multiplies the score's penalty. Above 1, terms need more evidence, and curves are smoother.
+  strictness: F64 = 1.0,
+  // The most passes that one run of backfitting may take. It usually needs a dozen or so.
+  max_passes: Int = 10_000,
+}
+
+pub type Model {
+  // The name of the column that's predicted.
+  pub readonly outcome: Text,
+  // The outcome's mean.
+  pub readonly baseline: F64,
+  // One for each term, in the order that they were declared, including those that are absent.
+  pub readonly effects: List<Effect>,
+  pub readonly score: F64,
+  // The share of the outcome's variance that's explained in the fitted rows (R squared).
+  pub readonly explained: F64,
+}
+
+pub fn fit(dataset: Dataset, outcome: Str, terms: [Term], options: Options) -> Model fails Problem {
+  check_request(outcome, terms, options)
+  target = standardize(dataset, outcome)
+  features = terms.map(term => features_of(term, dataset))
+  search = Search {
+    backfitter: Backfitter(features, target.values, options.max_passes),
+    scorer: Scorer { row_count: dataset.row_count, strictness: options.strictness },
+    settings: List.filled_by(terms.size, i => settings_for(features[i], may_curve(terms[i]))),
+  }
+
+  best = search.best()
+  effects = List.filled_by(terms.size, i => {
+    coefficients = best.trial.curves[i].map(coefficient => coefficient * target.scale)
+    freedom = search.settings[i][best.trial.choices[i]].freedom
+    fitted_effect(terms[i].input, features[i], coefficients, best.scores[i], freedom)
+  })
+
+  Model {
+    outcome,
+    baseline: target.mean,
+    effects,
+    score: best.trial.score,
+    explained: search.backfitter.explained(best.trial.curves),
+  }
+}
+
+fn check_request(outcome: Str, terms: [Term], options: Options) fails Problem {
+  // The upper limit keeps every score finite.
+  if not (0.0 < options.strictness <= 1e100) { fail :bad_option("strictness") }
+  if options.max_passes < 1 { fail :bad_option("max_passes") }
+
+  var inputs = Set<Text>()
+  for term in terms {
+    if term.input == outcome { fail :outcome_as_input(outcome) }
+    if inputs.has(term.input) { fail :duplicate_term(term.input) }
+    inputs.add(term.input)
+  }
+}
+
+// The outcome is mean + scale * values, where the values have length 1 unless they're all zero.
+data Standardized { mean: F64, scale: F64, values: List<F64> }
+
+fn standardize(dataset: Dataset, outcome: Str) -> Standardized fails Problem {
+  numbers = dataset.numbers(outcome)
+  if numbers.is_empty() { fail :no_rows }
+
+  // Working on positions keeps the squares from overflowing or vanishing.
+  span = Span.around(numbers) else fail :overflow(outcome)
+  var values = numbers.map(number => span.position(number))
+  if span.width() == 0.0 { return Standardized { mean: span.low, scale: 0.0, values } }
+
+  center = math.sum(values) / F64(values.size)
+  for edit value in values { value -= center }
+  length = math.dot(values, values).sqrt()
+  for edit value in values { value /= length }
+  scale = length * span.width()
+  if not scale.is_finite() { fail :overflow(outcome) }
+  Standardized { mean: span.low + center * span.width(), scale, values }
+}
+
+pub fn Model.effect(self, input: Str) -> read Effect? {
+  @effects.first_where(effect => effect.input == input)
+}

@@ -1,0 +1,63 @@
+// What the user declares about each input.
+import ./dataset { Dataset }
+import ./features { Features, Groups }
+import ./modes { Modes }
+import ./problem { Problem }
+import ./span { Span }
+import ./spline { Basis }
+
+const default_segments = 24
+
+// With fewer, a cycle's peak couldn't move to where the data has it.
+const fewest_cyclic_segments = 3
+
+type Kind = smooth(segments: Int) | straight | cyclic(period: F64, segments: Int) | categorical
+
+pub type Term { pub readonly input: Text, kind: Kind }
+
+// A number whose effect may be absent, straight or curved. A curve has at most this many cubic
+// segments, which limits how fine its detail can be. How smooth it is gets chosen from the data.
+pub fn Term.smooth(input: Str, segments: Int = default_segments) -> Term {
+  Term { input, kind: :smooth(segments) }
+}
+
+// A number whose effect may be absent or straight.
+pub fn Term.straight(input: Str) -> Term { Term { input, kind: :straight } }
+
+// A number that comes round again after each period, such as an hour or a compass bearing. Its
+// effect is absent or curved, since no sloping line joins itself.
+pub fn Term.cyclic(input: Str, period: F64, segments: Int = default_segments) -> Term {
+  Term { input, kind: :cyclic(period, segments) }
+}
+
+// A category, such as a weekday. Its effect is absent, or is an amount for each category.
+pub fn Term.categorical(input: Str) -> Term { Term { input, kind: :categorical } }
+
+pub fn may_curve(term: Term) -> Bool { term.kind is :smooth(_) | :cyclic(_, _) }
+
+pub fn features_of(term: Term, dataset: Dataset) -> Features fails Problem {
+  require dataset.row_count > 0
+
+  match term.kind {
+    :smooth(segments) => {
+      if segments < 1 { fail :too_few_segments(term.input, 1) }
+      open_spline(term.input, dataset, segments)
+    }
+    :straight => open_spline(term.input, dataset, 1)
+    :cyclic(period, segments) => {
+      if not (period.is_finite() and period > 0.0) { fail :bad_period(term.input) }
+      if segments < fewest_cyclic_segments {
+        fail :too_few_segments(term.input, fewest_cyclic_segments)
+      }
+
+      :spline(Modes(Basis.cyclic(period, segments), dataset.numbers(term.input)))
+    }
+    :categorical => :groups(Groups(dataset.categories(term.input)))
+  }
+}
+
+fn open_spline(input: Str, dataset: Dataset, segments: Int) -> Features fails Problem {
+  values = dataset.numbers(input)
+  span = Span.around(values) else fail :overflow(input)
+  :spline(Modes(Basis.at_quantiles(values, span, segments), values))
+}

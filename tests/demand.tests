@@ -1,0 +1,50 @@
+// Made-up demand whose true effects are known.
+import additive { Column, Dataset, Model, Term }
+import math { tau }
+import random
+
+pub const days: List<Text> = ["Mon", "Tue", "Wed", "Thu", "Fri", "Sat", "Sun"]
+
+pub fn history(seed: Int, rows: Int = 400) -> Dataset {
+  var rng = random.new(seed)
+  temperature = List.filled_by(rows, _ => 40.0 * rng.float())
+  hour = List.filled_by(rows, _ => 24.0 * rng.float())
+  day = List.filled_by(rows, row => row % 7)
+  price = List.filled_by(rows, _ => 10.0 + rng.normal())
+  demand = List.filled_by(rows, row => {
+    weekend = if day[row] >= 5 { -8.0 } else { 0.0 }
+    daily = 10.0 * (tau * hour[row] / 24.0).sin()
+    comfort = (temperature[row] - 18.0).powi(2) / 20.0
+    100.0 + comfort + daily + weekend - 3.0 * price[row] + rng.normal()
+  })
+
+  Dataset([
+    Column.numbers("demand", demand),
+    Column.numbers("temperature", temperature),
+    Column.numbers("hour", hour),
+    Column.categories("day", day.map(i => days[i])),
+    Column.numbers("price", price),
+    Column.numbers("wind", List.filled_by(rows, _ => rng.float())),
+    Column.categories("clerk", List.filled_by(rows, _ => "clerk {rng.below(4)}")),
+    Column.numbers("moon", List.filled_by(rows, _ => 29.5 * rng.float())),
+  ])
+}
+
+// The last three have no effect.
+pub fn terms() -> List<Term> {
+  [
+    Term.smooth("temperature"),
+    Term.cyclic("hour", 24.0),
+    Term.categorical("day"),
+    Term.smooth("price"),
+    Term.smooth("wind", segments: 6),
+    Term.categorical("clerk"),
+    Term.cyclic("moon", 29.5, segments: 6),
+  ]
+}
+
+pub fn demand_model(seed: Int) -> Model { additive.fit(history(seed), "demand", terms()) }
+
+pub fn pairs(xs: [F64], ys: [F64]) -> Dataset {
+  Dataset([Column.numbers("x", xs), Column.numbers("y", ys)])
+}

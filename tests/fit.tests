@@ -1,0 +1,90 @@
+import additive { Column, Dataset, Options, Term, fit }
+import math
+import ./demand { demand_model, history, pairs, terms }
+
+test "each effect gets its true shape" {
+  seed = each(0..4)
+  model = demand_model(seed)
+  expect model.effects.map(effect => effect.shape)
+    == [:curved, :curved, :categorical, :straight, :absent, :absent, :absent]
+  expect model.effect("price")?.slope() is some(slope) and slope.is_near(-3.0, 0.2)
+  expect model.effect("day")?.freedom == 6.0
+  expect model.baseline.is_near(math.sum(history(seed).numbers("demand")) / 400.0, 1e-9)
+  expect model.effects.all(effect => effect.scores.of(effect.shape) == model.score)
+}
+
+test "the order of the terms doesn't matter" {
+  forward = demand_model(1)
+  backward = fit(history(1), "demand", terms().reversed())
+  expect backward.score.is_near(forward.score, 1e-5)
+  expect forward.effects.all(effect => backward.effect(effect.input)?.freedom == effect.freedom)
+}
+
+test "an exact line is straight, in any units" {
+  (x_unit, y_unit) = (each(1e-150, 1.0, 1e150), each(1e-150, 1.0, 1e150))
+  xs = List.filled_by(each(3, 50), i => F64(1000 + i) * x_unit)
+  model = fit(pairs(xs, xs.map(x => (2.0 * x / x_unit + 7.0) * y_unit)), "y", [Term.smooth("x")])
+  expect model.effects[0].slope() is some(slope) and (slope * x_unit / y_unit).is_near(2.0, 1e-9)
+}
+
+test "a term that's declared straight never curves" {
+  effect = fit(history(1), "demand", [Term.straight("temperature")]).effects[0]
+  expect effect.shape == :straight and effect.scores.curved is none
+}
+
+test "a stricter penalty gives a simpler model" {
+  freedoms = [1000.0, 10.0, 1.0].map(strictness => {
+    fit(history(1), "demand", terms(), Options { strictness }).effects.sum(effect => effect.freedom)
+  })
+
+  expect 0.0 == freedoms[0] and freedoms[0] < freedoms[1] < freedoms[2]
+}
+
+test "there's no effect if the input or the outcome is constant, or the rows are too few" {
+  rising = List.filled_by(20, i => F64(i))
+  constant = List.filled(20, 0.1)
+  rows = each(
+    pairs(rising, constant),
+    pairs(constant, rising),
+    pairs([1.0], [2.0]),
+    pairs([1.0, 2.0], [3.0, 5.0]),
+  )
+  model = fit(rows, "y", [each(Term.smooth("x"), Term.straight("x"), Term.cyclic("x", 7.0))])
+  expect model.effects[0].shape == :absent
+}
+
+test "a different category in every row explains nothing" {
+  rows = Dataset([
+    Column.categories("id", List.filled_by(30, i => "{i}")),
+    Column.numbers("y", List.filled_by(30, i => F64(i))),
+  ])
+
+  expect fit(rows, "y", [Term.categorical("id")]).effects[0].shape == :absent
+  expect fit(rows, "y", []).baseline.is_near(14.5, 1e-12)
+}
+
+test "a request that makes no sense is refused" {
+  rows = pairs([1.0, 2.0, 3.0], [2.0, 4.0, 7.0])
+  x = Term.smooth("x")
+  expect fit(pairs([], []), "y", [x]) fails :no_rows
+  expect fit(rows, "z", [x]) fails :missing_column("z")
+  expect fit(rows, "y", [Term.categorical("x")]) fails :expected_categories("x")
+  expect fit(rows, "y", [x, Term.straight("x")]) fails :duplicate_term("x")
+  expect fit(rows, "x", [x]) fails :outcome_as_input("x")
+  expect fit(rows, "y", [Term.smooth("x", 0)]) fails :too_few_segments("x", 1)
+  expect fit(rows, "y", [Term.cyclic("x", 7.0, 2)]) fails :too_few_segments("x", 3)
+  expect fit(rows, "y", [x], Options { max_passes: 0 }) fails :bad_option("max_passes")
+  for bad in [0.0, -1.0, F64.nan(), F64.infinity()] {
+    expect fit(rows, "y", [Term.cyclic("x", bad)]) fails :bad_period("x")
+    expect fit(rows, "y", [x], Options { strictness: bad }) fails :bad_option("strictness")
+  }
+}
+
+test "a range or a slope that no float can hold is refused" {
+  small = [-1.0, 0.0, 1.0]
+  huge = [-1e308, 0.0, 1e308]
+  x = Term.smooth("x")
+  expect fit(pairs(huge, small), "y", [x]) fails :overflow("x")
+  expect fit(pairs(small, huge), "y", [x]) fails :overflow("y")
+  expect fit(pairs([-1e-300, 0.0, 1e-300], [-1e300, 0.0, 1e300]), "y", [x]) fails :overflow("x")
+}
