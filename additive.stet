@@ -22,11 +22,14 @@ pub type Model = model.Model
 pub type Effect = effect.Effect
 pub type Shape = score.Shape
 pub type Scores = score.Scores
+pub type Prediction = model.Prediction
+pub type Contribution = effect.Contribution
+pub type Support = effect.Support
 pub type Problem = problem.Problem
 
 // Fits the column named `outcome` by backfitting, and simplifies each term that doesn't earn its
 // flexibility. Columns that no term names are ignored.
 pub fn fit(rows: Dataset, outcome: Str, terms: [Term], options: Options = Options {}) -> Model
-    fails problem.Problem {
+    fails Problem {
   model.fit(rows, outcome, terms, options)
 }

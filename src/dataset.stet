@@ -53,3 +53,7 @@ pub fn Dataset.categories(self, name: Str) -> [Text] fails Problem {
   :categories(categories) = values else fail :expected_categories(name)
   categories
 }
+
+pub spec fn Dataset.category_at(self, name: Str, row: Int) -> Text? {
+  if @columns.get(name) is some(:categories(categories)) { categories.get(row) } else { none }
+}

@@ -1,4 +1,5 @@
 // One input's fitted effect, in the outcome's units.
+import ./dataset { Dataset }
 import ./features { Features }
 import ./problem { Problem }
 import ./score { Scores, Shape }
@@ -74,4 +75,48 @@ pub fn Effect.is_retained(self) -> Bool { @shape != :absent }
 // The change in the outcome for each unit of the input, if the effect is straight.
 pub fn Effect.slope(self) -> F64? {
   if @shape == :straight and @form is :line(span, _, rise) { rise / span.width() } else { none }
+}
+
+// What one effect adds to the baseline in one row.
+pub data Contribution { input: Text, amount: F64, support: Support }
+
+// Whether the fitted rows back a contribution. A number outside their range is extrapolated, and a
+// category that wasn't among them is unseen, and adds nothing.
+pub type Support = observed | extrapolated | unseen(category: Text)
+
+pub fn contribution(effect: Effect, rows: Dataset, row: Int) -> Contribution fails Problem {
+  claim if succeeds { result.input == effect.input }
+  claim if succeeds {
+    (result.support is :unseen(_)) == is_unseen(effect, rows, row)
+  }
+
+  input = effect.input
+  match effect.form {
+    :line(span, at_low, rise) => {
+      x = rows.numbers(input)[row]
+      Contribution { input, amount: at_low + rise * span.position(x), support: support_in(span, x) }
+    }
+    :spline(basis, points) => {
+      x = rows.numbers(input)[row]
+      support = if basis.is_cyclic { Support.observed } else { support_in(basis.span, x) }
+      Contribution { input, amount: basis.blend(x).of(points), support }
+    }
+    :categories(amounts) => {
+      category = rows.categories(input)[row]
+      match amounts.get(category) {
+        some(amount) => Contribution { input, amount, support: :observed }
+        none => Contribution { input, amount: 0.0, support: :unseen(category) }
+      }
+    }
+  }
+}
+
+fn support_in(span: Span, x: F64) -> Support {
+  if span.low <= x <= span.high { :observed } else { :extrapolated }
+}
+
+pub spec fn is_unseen(effect: Effect, rows: Dataset, row: Int) -> Bool {
+  effect.form is :categories(amounts)
+    and rows.category_at(effect.input, row) is some(category)
+    and not amounts.has(category)
 }

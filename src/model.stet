@@ -1,8 +1,10 @@
 // A fitted model, and how it's made from data.
+part prediction
+
 import math
 import ./backfit { Backfitter }
 import ./dataset { Dataset }
-import ./effect { Effect, fitted_effect }
+import ./effect { Contribution, Effect, contribution, fitted_effect, is_unseen }
 import ./problem { Problem }
 import ./score { Scorer }
 import ./selection { Search }

@@ -14,6 +14,7 @@ pub type Problem =
   | bad_option(Text)
   | overflow(column: Text)
   | not_settled(passes: Int)
+  | unseen_category(input: Text, category: Text, row: Int)
 
 pub Problem is Shown {
   fn text(self) -> Text {
@@ -33,6 +34,8 @@ pub Problem is Shown {
       :bad_option(option) => "the option {option} is out of range"
       :overflow(column) => "a result for {column} is too large for a float"
       :not_settled(passes) => "backfitting didn't settle within max_passes, which is {passes}"
+      :unseen_category(input, category, row) =>
+        "{input} is {category} in row {row}, and the model never saw that category"
     }
   }
 }

@@ -1,0 +1,87 @@
+// Predicting new rows with a fitted model.
+part of model
+
+// The value is the model's baseline plus the contributions, added in order. There's one for each
+// retained term.
+pub data Prediction { value: F64, contributions: List<Contribution> }
+
+// Predicts each row. Only the retained terms need columns. It fails at the first category that the
+// model never saw.
+pub fn Model.predict(self, rows: Dataset) -> List<Prediction> fails Problem {
+  claim if succeeds { result.size == rows.row_count }
+  claim if succeeds {
+    every prediction in result { adds_up(self, prediction) }
+  }
+
+  claim if succeeds {
+    every row in 0..rows.row_count {
+      every effect in retained(self) { not is_unseen(effect, rows, row) }
+    }
+  }
+
+  predictions = @predict_allowing_unseen(rows)
+  for row, prediction in predictions {
+    for part in prediction.contributions {
+      if part.support is :unseen(category) { fail :unseen_category(part.input, category, row) }
+    }
+  }
+
+  predictions
+}
+
+// Like `predict`, but a category that the model never saw counts as average. Its contribution is 0,
+// and is marked as unseen.
+pub fn Model.predict_allowing_unseen(self, rows: Dataset) -> List<Prediction> fails Problem {
+  claim if succeeds { result.size == rows.row_count }
+  claim if succeeds {
+    every prediction in result { adds_up(self, prediction) }
+  }
+
+  claim if succeeds {
+    every row, prediction in result { marks_unseen(self, rows, row, prediction) }
+  }
+
+  List.filled_by(rows.row_count, row => @predict_row(rows, row))
+}
+
+fn Model.predict_row(self, rows: Dataset, row: Int) -> Prediction fails Problem {
+  claim if succeeds {
+    adds_up(self, result) and marks_unseen(self, rows, row, result)
+  }
+
+  var contributions = List<Contribution>(), value = @baseline
+  for effect in @effects {
+    if effect.is_retained() {
+      part = contribution(effect, rows, row)
+      value += part.amount
+      contributions.push(part)
+    }
+  }
+
+  if not value.is_finite() { fail :overflow(@outcome) }
+  Prediction { value, contributions }
+}
+
+spec fn retained(model: Model) -> [Effect] {
+  model.effects.filter(effect => effect.shape != :absent)
+}
+
+spec fn adds_up(model: Model, prediction: Prediction) -> Bool {
+  parts = prediction.contributions
+  prediction.value.is_finite()
+    and prediction.value == total(model.baseline, parts)
+    and parts.size == retained(model).size
+    and every i, effect in retained(model) { parts[i].input == effect.input }
+}
+
+spec fn total(baseline: F64, parts: [Contribution]) -> F64 {
+  last = parts.last() else return baseline
+  total(baseline, parts[..parts.size - 1]) + last.amount
+}
+
+spec fn marks_unseen(model: Model, rows: Dataset, row: Int, prediction: Prediction) -> Bool {
+  parts = prediction.contributions
+  parts.size == retained(model).size and every i, effect in retained(model) {
+    (parts[i].support is :unseen(_)) == is_unseen(effect, rows, row)
+  }
+}
