@@ -20,6 +20,9 @@ pub type Options = model.Options
 // What comes out.
 pub type Model = model.Model
 pub type Effect = effect.Effect
+pub type Curve = effect.Curve
+pub type Point = effect.Point
+pub type Level = effect.Level
 pub type Shape = score.Shape
 pub type Scores = score.Scores
 pub type Prediction = model.Prediction

@@ -1,4 +1,6 @@
 // One input's fitted effect, in the outcome's units.
+part curve
+
 import ./dataset { Dataset }
 import ./features { Features }
 import ./problem { Problem }

@@ -21,3 +21,8 @@ pub fn Span.width(self) -> F64 { @high - @low }
 pub fn Span.position(self, value: F64) -> F64 {
   if @low == @high { 0.0 } else { (value - @low) / @width() }
 }
+
+// The reverse of `position`, which is exact at both ends.
+pub fn Span.value_at(self, position: F64) -> F64 {
+  if position == 1.0 { @high } else { @low + position * @width() }
+}

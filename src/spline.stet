@@ -110,3 +110,14 @@ pub fn Basis.bends(self) -> List<Blend> {
     }
   })
 }
+
+// Values from one end of the span to the other, which divide each segment into equal steps.
+pub fn Basis.grid(self, steps: Int) -> List<F64> {
+  var values = List<F64>()
+  for i in 3..@knots.size - 4 {
+    step = (@knots[i + 1] - @knots[i]) / F64(steps)
+    for k in 0..steps { values.push(@span.value_at(@knots[i] + F64(k) * step)) }
+  }
+
+  values + [@span.high]
+}

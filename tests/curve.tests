@@ -1,0 +1,64 @@
+import additive { Effect, Point, Term, fit }
+import math { tau }
+import random
+import ./demand { days, demand_model, history, pairs }
+
+fn points_of(effect: Effect) -> List<Point> {
+  :points(points) = effect.curve() else panic("the input is numeric")
+  points
+}
+
+test "the curves follow the true effects" {
+  effects = demand_model(1).effects
+  for point in points_of(effects[1]) {
+    expect (point.amount - points_of(effects[1])[0].amount).is_near(
+      10.0 * (tau * point.x / 24.0).sin(),
+      0.6,
+    )
+  }
+
+  expect points_of(effects[0]).min_by(point => point.amount) is some(low)
+    and low.x.is_near(18.0, 1.5)
+}
+
+test "an absent effect is flat" {
+  effects = demand_model(1).effects
+  expect points_of(effects[4]).map(point => point.amount) == [0.0, 0.0]
+  expect effects[5].curve() is :levels(levels) and levels.map(level => level.amount) == [0.0; 4]
+  expect points_of(effects[6]) == [Point { x: 0.0, amount: 0.0 }, Point { x: 29.5, amount: 0.0 }]
+}
+
+test "the levels are what predictions use" {
+  model = demand_model(1)
+  :levels(levels) = model.effects[2].curve() else panic("days are categories")
+  expect levels.map(level => level.category) == days
+  expect levels.map(level => level.amount)
+    == model.predict(history(1))[..7].map(prediction => prediction.contributions[2].amount)
+}
+
+test "the points cover the range, and are what predictions use" {
+  xs = List.filled_by(80, i => (F64(i) / 10.0).exp())
+  model = fit(pairs(xs, xs.map(x => x.ln())), "y", [each(Term.smooth("x"), Term.straight("x"))])
+  points = points_of(model.effects[0])
+  grid = points.map(point => point.x)
+  expect grid.is_sorted() and grid.first() == xs.first() and grid.last() == xs.last()
+  expect model.predict(pairs(grid, grid)).map(prediction => prediction.contributions[0].amount)
+    == points.map(point => point.amount)
+}
+
+test "a cyclic curve joins smoothly, even if the data jumps or stops at the wrap" (seed: u32) {
+  var rng = random.new(seed)
+  period = 0.1 + 400.0 * rng.float()
+  covered = if rng.chance(0.5) { 1.0 } else { 0.4 }
+  xs = List.filled_by(60, _ => covered * period * rng.float())
+  sawtooth = xs.map(x => x / period + rng.normal() / 100.0)
+  model = fit(pairs(xs, sawtooth), "y", [Term.cyclic("x", period, rng.between(3, 12))])
+  points = points_of(model.effects[0])
+  expect model.effects[0].shape == :curved
+  expect points[0].x == 0.0 and points.last() == Point { x: period, amount: points[0].amount }
+
+  step = 1e-7
+  near = [-step * period, 0.0, step * period]
+  [before, at, after] = model.predict(pairs(near, near)) else panic("there are three rows")
+  expect ((at.value - before.value) / step).is_near((after.value - at.value) / step, 1e-3)
+}
