@@ -4,6 +4,7 @@ pub module
 
 import ./src/dataset
 import ./src/effect
+import ./src/imitation
 import ./src/model
 import ./src/problem
 import ./src/score
@@ -25,6 +26,7 @@ pub type Point = effect.Point
 pub type Level = effect.Level
 pub type Shape = score.Shape
 pub type Scores = score.Scores
+pub type Imitation = imitation.Imitation
 pub type Prediction = model.Prediction
 pub type Contribution = effect.Contribution
 pub type Support = effect.Support

@@ -98,6 +98,13 @@ pub fn Backfitter.left_for(self, term: Int, curves: ByTerm) -> List<F64> {
   left
 }
 
+// One term's curve, projected onto all of another's features.
+pub fn Backfitter.project(self, onto: Int, term: Int, curve: [F64]) -> List<F64> {
+  var projection = List.filled(@outcome[onto].size, 0.0)
+  @overlaps[onto][term].add_projection(edit projection, 1.0, curve)
+  projection
+}
+
 // The share of the outcome's variance that the sum of the curves explains.
 pub fn Backfitter.explained(self, curves: ByTerm) -> F64 {
   var explained = 0.0

@@ -5,6 +5,7 @@ import math
 import ./backfit { Backfitter }
 import ./dataset { Dataset }
 import ./effect { Contribution, Effect, contribution, fitted_effect, is_unseen }
+import ./imitation { Imitation, imitations }
 import ./problem { Problem }
 import ./score { Scorer }
 import ./selection { Search }
@@ -15,6 +16,8 @@ import ./term { Term, features_of, may_curve }
 pub data Options {
   // Multiplies the score's penalty. Above 1, terms need more evidence, and curves are smoother.
   strictness: F64 = 1.0,
+  // How much of an effect another term has to imitate to get a warning. It's between 0 and 1.
+  warning_share: F64 = 0.8,
   // The most passes that one run of backfitting may take. It usually needs a dozen or so.
   max_passes: Int = 10_000,
 }
@@ -26,6 +29,8 @@ pub type Model {
   pub readonly baseline: F64,
   // One for each term, in the order that they were declared, including those that are absent.
   pub readonly effects: List<Effect>,
+  // The effects that another term can imitate. Read these before you interpret the curves.
+  pub readonly warnings: List<Imitation>,
   pub readonly score: F64,
   // The share of the outcome's variance that's explained in the fitted rows (R squared).
   pub readonly explained: F64,
@@ -52,6 +57,7 @@ pub fn fit(dataset: Dataset, outcome: Str, terms: [Term], options: Options) -> M
     outcome,
     baseline: target.mean,
     effects,
+    warnings: imitations(search, terms, best.trial.curves, options.warning_share),
     score: best.trial.score,
     explained: search.backfitter.explained(best.trial.curves),
   }
@@ -60,6 +66,7 @@ pub fn fit(dataset: Dataset, outcome: Str, terms: [Term], options: Options) -> M
 fn check_request(outcome: Str, terms: [Term], options: Options) fails Problem {
   // The upper limit keeps every score finite.
   if not (0.0 < options.strictness <= 1e100) { fail :bad_option("strictness") }
+  if not (0.0 < options.warning_share < 1.0) { fail :bad_option("warning_share") }
   if options.max_passes < 1 { fail :bad_option("max_passes") }
 
   var inputs = Set<Text>()
