@@ -8,9 +8,9 @@ import ./problem { Problem }
 // The fit has settled when another pass would gain less than this share of the outcome's variance.
 const tolerance = 1e-20
 
-// A step counts as leaving the sum of the curves alone if this share of its square is all that's
-// left of it. Only terms that imitate each other exactly can cancel like that.
-const cancellation = 1e-12
+// Each term allows for all but a trace of the others' curves. Terms that imitate each other
+// could otherwise grow huge and opposite, until rounding hid how well their sum fits.
+const coupling = 1.0 - 1e-10
 
 // For each term, a number for each of the features that it's using.
 pub type ByTerm = List<List<F64>>
@@ -18,6 +18,8 @@ pub type ByTerm = List<List<F64>>
 pub type Backfitter {
   // The outcome, projected onto every feature.
   outcome: ByTerm,
+  // A constant of length 1, projected likewise. It's zero for features that are already centered.
+  constant: ByTerm,
   // One for each pair of terms. A term's overlap with itself is left empty.
   overlaps: List<List<Overlap>>,
   max_passes: Int,
@@ -33,7 +35,13 @@ pub fn Backfitter.new(terms: [Features], outcome: [F64], max_passes: Int) -> Bac
     }
   }
 
-  Backfitter { outcome: terms.map(term => term.project(outcome)), overlaps, max_passes }
+  constant = List.filled(outcome.size, 1.0 / F64(outcome.size).sqrt())
+  Backfitter {
+    outcome: terms.map(term => term.project(outcome)),
+    constant: terms.map(term => term.project(constant)),
+    overlaps,
+    max_passes,
+  }
 }
 
 // Improves the curves until each is the projection of what the others leave, times its shrinkage.
@@ -53,10 +61,9 @@ pub fn Backfitter.fit(self, shrinkage: ByTerm, take curves: ByTerm) -> ByTerm fa
     last_gain = gain
 
     response = @accounted_for(shrinkage, step)
-    resistance = dot(step, response)
-    if resistance <= cancellation * dot(step, step) { return curves }
-    add_each(edit curves, gain / resistance, step)
-    add_each(edit residual, -gain / resistance, response)
+    distance = gain / dot(step, response)
+    add_each(edit curves, distance, step)
+    add_each(edit residual, -distance, response)
   }
 
   fail :not_settled(@max_passes)
@@ -68,8 +75,12 @@ fn Backfitter.pass(self, shrinkage: ByTerm, residual: ByTerm) -> ByTerm {
   for turn in 0..2 * curves.size - 1 {
     term = min(turn, 2 * curves.size - 2 - turn)
     var curve = copy residual[term]
-    @add_others(edit curve, -1.0, term, curves)
+    @add_others(edit curve, -coupling, term, curves)
     for i, share in shrinkage[term] { curve[i] *= share }
+
+    // Without centering, two categorical terms could drift by opposite amounts.
+    constant = @constant[term][..curve.size]
+    add_scaled(edit curve, -math.dot(curve, constant), constant)
     curves[term] = curve
   }
 
@@ -80,7 +91,7 @@ fn Backfitter.pass(self, shrinkage: ByTerm, residual: ByTerm) -> ByTerm {
 fn Backfitter.accounted_for(self, shrinkage: ByTerm, curves: ByTerm) -> ByTerm {
   List.filled_by(curves.size, term => {
     var total = List.filled_by(curves[term].size, i => curves[term][i] / shrinkage[term][i])
-    @add_others(edit total, 1.0, term, curves)
+    @add_others(edit total, coupling, term, curves)
     total
   })
 }

@@ -4,7 +4,7 @@ import ./modes { Modes }
 pub type Features = spline(Modes) | groups(Groups)
 
 // There's a feature for each category, which is its scale in that category's rows and 0 elsewhere.
-// These aren't centered, but their fit to anything that's centered is.
+// Unlike a spline's modes, these aren't centered.
 pub data Groups { names: List<Text>, group_of_row: List<Int>, scales: List<F64> }
 
 pub fn Groups.new(categories: [Text]) -> Groups {

@@ -1,0 +1,82 @@
+// Small, lopsided and redundant data, which should still give a sound model.
+import additive { Column, Dataset, Term, fit }
+import math
+import random
+
+fn awkward_numbers(edit rng: random.Rng, earlier: [F64]) -> List<F64> {
+  layout = rng.below(10)
+  tiny = 10.0.powi(-rng.below(17))
+  List.filled_by(earlier.size, row => match layout {
+    0 => 0.1
+    1 => F64(rng.below(3))
+    2 => F64(rng.below(5)) + tiny * rng.float()
+    3 => (4.0 * rng.normal()).exp()
+    4 => if row < 2 { rng.normal() / tiny } else { rng.float() }
+    5 => 1.7e9 + 3600.0 * F64(row)
+    6 => earlier[row]
+    7 => earlier[row] + tiny * rng.normal()
+    8 => earlier[row].abs().sqrt()
+    else => rng.normal()
+  })
+}
+
+fn awkward_problem(seed: u32) -> (Dataset, List<Term>) {
+  var rng = random.new(seed)
+  noise = 10.0.powi(-rng.below(10))
+  var numbers = List.filled_by(1 + rng.below(80), _ => rng.normal())
+  var outcome = numbers.map(_ => noise * rng.normal())
+  var columns = List<Column>(), terms = List<Term>()
+  for i in 0..rng.below(6) {
+    name = "input {i}"
+    numbers = awkward_numbers(edit rng, numbers)
+    if rng.chance(0.6) {
+      for row, x in numbers { outcome[row] += x.atan() }
+    }
+
+    kind = rng.below(5)
+    columns.push(
+      if kind == 0 {
+        Column.categories(name, numbers.map(x => "{x.floor()}"))
+      } else {
+        Column.numbers(name, numbers)
+      }
+    )
+
+    terms.push(match kind {
+      0 => Term.categorical(name)
+      1 => Term.straight(name)
+      2 => Term.cyclic(name, 7.0, 3 + rng.below(22))
+      else => Term.smooth(name, 1 + rng.below(24))
+    })
+  }
+
+  (Dataset(columns + [Column.numbers("y", outcome)]), terms)
+}
+
+fn expect_sound(seed: u32) {
+  (rows, terms) = awkward_problem(seed)
+  model = fit(rows, "y", terms)
+  expect model.effects.map(effect => effect.input) == terms.map(term => term.input)
+  for effect in model.effects { expect effect.scores.of(effect.shape) == model.score }
+  expect model.warnings.all(warning => 0.8 <= warning.share <= 1.0 + 1e-6)
+
+  outcome = rows.numbers("y")
+  predictions = model.predict(rows)
+  total = outcome.sum(y => (y - model.baseline).powi(2))
+  missed =
+    math.sum_of_pairs(outcome, predictions, (y, prediction) => (y - prediction.value).powi(2))
+  expect missed <= total * (1.0 + 1e-9)
+  expect missed.is_near(total * (1.0 - model.explained), 1e-6 * total)
+  for i in 0..predictions[0].contributions.size {
+    sum = predictions.sum(prediction => prediction.contributions[i].amount)
+    expect sum.is_near(0.0, 1e-5 * total.sqrt())
+  }
+}
+
+test "awkward data gives a model whose predictions match its own account" (seed: u32) {
+  expect_sound(seed)
+}
+
+test "a line and categories that nearly cancel don't spoil the score" { expect_sound(1316444346) }
+
+test "two categorical terms don't drift apart" { expect_sound(2316098849) }
