@@ -14,3 +14,14 @@
 5. I get one curve for each input, and it shows what predictions really use.
 6. I'm warned when one input's curve can imitate another's.
 7. Each term is the fit to what the others leave unexplained. If the data can't be fitted I'm told why, and I never get a NaN.
+
+## Other rules
+- A constant input is absent, and a constant outcome makes every term absent. One row is enough to fit a baseline.
+- A shape isn't tried if the model would then have as many degrees of freedom as rows, so a category for every row is absent.
+- An effect under about a hundred-thousandth of the outcome's spread counts as rounding, and is absent.
+- Of two inputs that are exact copies, one is kept, and the other is absent and named in a warning.
+- An input has at most one term, and can't be the outcome.
+- Categories are compared exactly, and their amounts aren't shrunk, however few rows they have.
+- An absent term's column isn't read when predicting, so it may be missing, and a new category in it isn't reported.
+- A cyclic input may be any finite number, and is taken modulo its period. Its curve is plotted from 0 to the period.
+- A range, slope or prediction that's too large for a float is refused.

@@ -1,2 +1,89 @@
 # additive
-A Stet package that fits an outcome as a sum of separate curves, one for each input.
+A Stet package that fits an outcome as a baseline plus one curve for each input, so that people can read the model. It fits by backfitting, decides whether each effect is absent, straight or curved, and warns when one curve can imitate another.
+
+Add it to your project with `stet add DIR stats/additive`, where DIR is this folder.
+
+```stet
+import stats/additive { Column, Dataset, Term }
+
+fn main() {
+  // Two weeks of made-up hourly sales.
+  hour = List.filled_by(336, row => F64(row % 24))
+  price = List.filled_by(336, row => F64(5 + row % 5))
+  day = List.filled_by(336, row => "day {row / 24 % 7}")
+  sales = List.filled_by(336, row => {
+    50.0 - 9.0 * (15.0 * hour[row]).to_radians().cos() - 2.0 * price[row]
+  })
+
+  history = Dataset([
+    Column.numbers("sales", sales),
+    Column.numbers("hour", hour),
+    Column.numbers("price", price),
+    Column.categories("day", day),
+  ])
+
+  terms = [Term.cyclic("hour", 24.0), Term.smooth("price"), Term.categorical("day")]
+  model = additive.fit(history, "sales", terms)
+  for warning in model.warnings { Console.print("warning: {warning}") }
+  for effect in model.effects { Console.print("{effect.input} is {effect.shape}") }
+
+  noon = Dataset([Column.numbers("hour", [12.0]), Column.numbers("price", [6.0])])
+  Console.print(model.predict(noon)[0].value.to_fixed(1))
+}
+```
+```text
+hour is curved
+price is straight
+day is absent
+47.0
+```
+
+demo/main.stet goes on to draw the curves and explain a prediction. Build it with `stet build demo/main.stet -o tmp/demo`.
+
+## Terms
+| Term | Input | Its effect may be |
+|-|-|-|
+| `Term.smooth(name)` | numbers | absent, straight or curved |
+| `Term.straight(name)` | numbers | absent or straight |
+| `Term.cyclic(name, period)` | numbers that wrap | absent or curved |
+| `Term.categorical(name)` | categories | absent or categorical |
+
+A curve is a penalized cubic spline of up to 24 segments, and its smoothness is chosen from the data. Pass `segments: 48` for finer detail, at a cost that grows with the cube of that number. If an input spreads over many orders of magnitude, fit its logarithm, or its smallest values will share one segment.
+
+## Reading a model
+| | |
+|-|-|
+| `model.baseline` | The outcome's mean. Each effect averages zero over the fitted rows. |
+| `model.effects`, `model.effect(name)` | Each term's `shape`, the `scores` that decided it, its degrees of `freedom`, and its `slope()` if it's straight. |
+| `effect.curve()` | What to plot: `:points`, each with an `x` and an `amount`, or `:levels`, each with a `category` and an `amount`. |
+| `model.warnings` | Each effect that another term, kept or not, can imitate, and the `share` of its variance that's reproduced. |
+| `model.explained`, `model.score` | R squared, and the penalized score. |
+| `model.predict(rows)` | Each row's `value` and `contributions`. It fails on a category that the model never saw. |
+| `model.predict_allowing_unseen(rows)` | The same, but such a category adds 0, and its contribution's `support` is `:unseen(category)`. |
+
+Beyond the fitted range, an effect follows its tangent, and the contribution's `support` is `:extrapolated`. Every failure is a `Problem` that says what's wrong. NaNs and infinities are refused, so fill in or drop missing values first.
+
+`fit` takes `Options` as a fourth argument: `strictness` (1) multiplies the penalty, `warning_share` (0.8) is where warnings start, and `max_passes` (10,000) is when backfitting gives up.
+
+## How shapes are chosen
+Each term is tried in each of its shapes, with the other terms refitted around it, until no change lowers this score. A tie goes to the simpler shape.
+
+    n ln(1 - R² + n / 10¹²) + strictness × (2.8 k n / (n - 1 - k) + s ln n)
+
+Here n is the number of rows, k is the terms' total degrees of freedom, and s counts 1 for each straight or categorical term and 2 for each curved one. The search runs from an empty model and from a full one. It doesn't try every combination, so among inputs that imitate each other it may miss a better one.
+
+In bench/main.stet, a million rows with 11 terms fit in about a second and 730 MB. Terms cost more than rows: 51 correlated ones over 100,000 rows take 12 seconds.
+
+## What's proved, and what's tested
+Proved, for every call that succeeds:
+- Each row gets one prediction. It's finite, and is exactly the baseline plus its contributions, of which there's one named for each retained term.
+- An effect is curved only if its reported score beats the absent one, and the straight one where there is one (a cyclic term has none). Any retained effect's score beats the absent one.
+- `predict` never answers when a retained term meets a category that the model doesn't hold, and `predict_allowing_unseen` marks exactly those contributions.
+
+Only tested:
+- The numbers themselves. Splines and backfitting are compared with textbook versions, scores with fresh fits and real residuals, and contributions with known effects and the plotted curves.
+- A cyclic curve has the same value, slope and curvature on both sides of its wrap.
+- The warnings, and that the model holds just the categories it was fitted to.
+- That sound requests succeed, even on tiny, lopsided or redundant data.
+
+Indexes, that each score is finite, and that a curve's `steps` is at least 1 are checked at run time, and panic if they're wrong.
