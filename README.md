@@ -83,7 +83,7 @@ Proved, for every call that succeeds:
 Only tested:
 - The numbers themselves. Splines and backfitting are compared with textbook versions, scores with fresh fits and real residuals, and contributions with known effects and the plotted curves.
 - A cyclic curve has the same value, slope and curvature on both sides of its wrap.
-- The warnings, and that the model holds just the categories it was fitted to.
+- The warnings, and that the model holds one effect for each term, and just the categories it was fitted to.
 - That sound requests succeed, even on tiny, lopsided or redundant data.
 
 Indexes, that each score is finite, and that a curve's `steps` is at least 1 are checked at run time, and panic if they're wrong.

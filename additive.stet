@@ -10,8 +10,6 @@ import ./src/problem
 import ./src/score
 import ./src/term
 
-pub type Score = score.Score
-
 // What goes in.
 pub type Column = dataset.Column
 pub type Dataset = dataset.Dataset
@@ -25,6 +23,7 @@ pub type Curve = effect.Curve
 pub type Point = effect.Point
 pub type Level = effect.Level
 pub type Shape = score.Shape
+pub type Score = score.Score
 pub type Scores = score.Scores
 pub type Imitation = imitation.Imitation
 pub type Prediction = model.Prediction

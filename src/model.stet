@@ -18,7 +18,7 @@ pub data Options {
   strictness: F64 = 1.0,
   // How much of an effect another term has to imitate to get a warning. It's between 0 and 1.
   warning_share: F64 = 0.8,
-  // The most passes that one run of backfitting may take. It usually needs a dozen or so.
+  // The most passes that one run of backfitting may take. After that, `fit` fails.
   max_passes: Int = 10_000,
 }
 

@@ -1,7 +1,6 @@
 // Splits the curves that a spline can draw into modes (the Demmler-Reinsch basis). Over the rows,
 // each mode has mean 0 and length 1, and any two are orthogonal, as are their bends. So smoothing
 // needs no equations: it projects onto each mode, and shrinks the rough ones.
-import arrays
 import math
 import ./matrix { Matrix, add_scaled, eigenpairs }
 import ./spline { Basis, Blend }
@@ -72,7 +71,8 @@ fn bent_modes(basis: Basis, gram: Matrix, unbent: [Mode], row_count: Int) -> Lis
 fn sum_of_squares(blends: [Blend], size: Size) -> Matrix {
   var sums = Matrix.zeros(size, size)
   for blend in blends {
-    free = arrays.map([0, 1, 2, 3], k => (blend.first + k) % size)
+    var free = [0; 4]
+    for k in 0..4 { free[k] = (blend.first + k) % size }
     for i in 0..4 {
       edit row = sums.row(free[i])
       for j in 0..4 { row[free[j]] += blend.weights[i] * blend.weights[j] }
