@@ -86,6 +86,17 @@ pub data Contribution { input: Text, amount: F64, support: Support }
 // category that wasn't among them is unseen, and adds nothing.
 pub type Support = observed | extrapolated | unseen(category: Text)
 
+// Without this, other projects couldn't print one, since it can hold a string.
+pub Support is Shown {
+  fn text(self) -> Text {
+    match self {
+      :observed => "observed"
+      :extrapolated => "extrapolated"
+      :unseen(category) => "unseen(\"{category}\")"
+    }
+  }
+}
+
 pub fn contribution(effect: Effect, rows: Dataset, row: Int) -> Contribution fails Problem {
   claim if succeeds { result.input == effect.input }
   claim if succeeds {

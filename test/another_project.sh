@@ -1,0 +1,28 @@
+#!/bin/sh
+# Adds the package to a new project, where Stet allows less than it does in this one. The README's
+# example, the demo, the benchmark and the tests in tests/ all have to work there.
+set -eu
+
+package=$(pwd)
+project=$(mktemp -d)
+trap 'rm -rf "$project"' EXIT
+cd "$project"
+stet new . tool empty
+stet add "$package" stats/additive
+
+# Prints the README's block of code in the given language.
+readme_block() { sed -n "/^\`\`\`$1\$/,/^\`\`\`\$/p" "$package/README.md" | sed '1d;$d'; }
+
+readme_block stet > src/main.stet
+readme_block text > expected.txt
+stet run > printed.txt
+diff expected.txt printed.txt
+
+mkdir demo bench tests
+for file in "$package"/demo/* "$package"/bench/* "$package"/tests/*; do
+  sed 's|^import additive|import stats/additive|' "$file" > "${file#"$package"/}"
+done
+
+stet check bench/main.stet
+stet test demo
+stet test tests
