@@ -15,6 +15,20 @@ pub fn Groups.new(categories: [Text]) -> Groups {
   Groups { names: groups.keys(), group_of_row, scales: counts.map(n => 1.0 / F64(n).sqrt()) }
 }
 
+// Each sum makes up for its rounding (Kahan's method), so that large categories are as accurate as
+// small ones.
+pub fn Groups.project(self, values: [F64]) -> List<F64> {
+  var sums = List.filled(@names.size, 0.0), excess = List.filled(@names.size, 0.0)
+  for row, group in @group_of_row {
+    addend = @scales[group] * values[row] - excess[group]
+    sum = sums[group] + addend
+    excess[group] = (sum - sums[group]) - addend
+    sums[group] = sum
+  }
+
+  sums
+}
+
 pub fn Features.count(self) -> Size {
   match self {
     :spline(modes) => modes.points.height
@@ -26,10 +40,6 @@ pub fn Features.count(self) -> Size {
 pub fn Features.project(self, values: [F64]) -> List<F64> {
   match self {
     :spline(modes) => modes.project(values)
-    :groups(groups) => {
-      var sums = List.filled(groups.names.size, 0.0)
-      for row, group in groups.group_of_row { sums[group] += groups.scales[group] * values[row] }
-      sums
-    }
+    :groups(groups) => groups.project(values)
   }
 }

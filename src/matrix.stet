@@ -36,6 +36,13 @@ pub fn add_scaled(edit total: [F64], factor: F64, vector: [F64]) {
   for i in 0..total.size { total[i] += factor * vector[i] }
 }
 
+// A dot product whose rounding hardly grows with the number of rows.
+pub fn pairwise_dot(a: [F64], b: [F64]) -> F64 {
+  if a.size <= 128 { return math.dot(a, b) }
+  half = a.size / 2
+  pairwise_dot(a[..half], b[..half]) + pairwise_dot(a[half..], b[half..])
+}
+
 pub data Eigenpair { value: F64, vector: List<F64> }
 
 // Solves a v = value * b v, with each v scaled so that v' b v = 1. Both matrices have to be

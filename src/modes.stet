@@ -2,7 +2,7 @@
 // each mode has mean 0 and length 1, and any two are orthogonal, as are their bends. So smoothing
 // needs no equations: it projects onto each mode, and shrinks the rough ones.
 import math
-import ./matrix { Matrix, add_scaled, eigenpairs }
+import ./matrix { Matrix, add_scaled, eigenpairs, pairwise_dot }
 import ./spline { Basis, Blend }
 
 // A mode that the rows show less of than this lies in a gap between them, and can't be estimated.
@@ -16,6 +16,10 @@ pub data Modes {
   points: Matrix,
   // Each mode's sum of squared bends, in units that don't depend on the number of rows.
   roughness: List<F64>,
+  // The line's value in each row, or nothing if there's no line. Sums of blends lose many digits
+  // when a few rows lie far from the rest. Smoothing hides that in a bent mode, but the line isn't
+  // smoothed, so its dot products are taken from these.
+  line: List<F64>,
 }
 
 pub fn Modes.new(take basis: Basis, values: [F64]) -> Modes {
@@ -27,8 +31,17 @@ pub fn Modes.new(take basis: Basis, values: [F64]) -> Modes {
 
   // The constant is left out, since that's the baseline's job.
   modes = unbent[1..] + bent
-  points = Matrix.filled_by(modes.size, basis.point_count(), (i, j) => modes[i].points[j % size])
-  Modes { basis, blends, points, roughness: modes.map(mode => mode.roughness) }
+  var points =
+    Matrix.filled_by(modes.size, basis.point_count(), (i, j) => modes[i].points[j % size])
+  var line = List<F64>()
+  if unbent.size > 1 {
+    line = blends.map(blend => blend.of(points.row(0)))
+    length = pairwise_dot(line, line).sqrt()
+    for edit value in line { value /= length }
+    for edit point in points.row(0) { point /= length }
+  }
+
+  Modes { basis, blends, points, roughness: modes.map(mode => mode.roughness), line }
 }
 
 data Mode { points: List<F64>, roughness: F64 }

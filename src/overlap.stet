@@ -2,7 +2,7 @@
 // the others leave without another pass over the rows.
 import math
 import ./features { Features, Groups }
-import ./matrix { Matrix, add_scaled }
+import ./matrix { Matrix, add_scaled, pairwise_dot }
 import ./modes { Modes }
 
 // Two categorical terms get a sparse one, since each may have thousands of categories.
@@ -30,7 +30,12 @@ fn of_splines(a: Modes, b: Modes) -> Matrix {
     }
   }
 
-  a.points.times(sums).times(b.points.transposed())
+  var overlap = a.points.times(sums).times(b.points.transposed())
+  if not a.line.is_empty() and not b.line.is_empty() {
+    overlap.row(0)[0] = pairwise_dot(a.line, b.line)
+  }
+
+  overlap
 }
 
 fn of_groups_and_spline(groups: Groups, modes: Modes) -> Matrix {
@@ -41,7 +46,12 @@ fn of_groups_and_spline(groups: Groups, modes: Modes) -> Matrix {
     add_scaled(edit cells, groups.scales[group], blend.weights)
   }
 
-  sums.times(modes.points.transposed())
+  var overlap = sums.times(modes.points.transposed())
+  if not modes.line.is_empty() {
+    for group, product in groups.project(modes.line) { overlap.row(group)[0] = product }
+  }
+
+  overlap
 }
 
 fn of_groups(a: Groups, b: Groups) -> List<Cell> {

@@ -55,6 +55,10 @@ fn awkward_problem(seed: u32) -> (Dataset, List<Term>) {
 
 fn expect_sound(seed: u32) {
   (rows, terms) = awkward_problem(seed)
+  expect_sound_fit(rows, terms)
+}
+
+fn expect_sound_fit(rows: Dataset, terms: [Term]) {
   model = fit(rows, "y", terms)
   expect model.effects.map(effect => effect.input) == terms.map(term => term.input)
   for effect in model.effects { expect effect.scores.of(effect.shape) == model.score }
@@ -80,3 +84,28 @@ test "awkward data gives a model whose predictions match its own account" (seed:
 test "a line and categories that nearly cancel don't spoil the score" { expect_sound(1316444346) }
 
 test "two categorical terms don't drift apart" { expect_sound(2316098849) }
+
+test "two far rows don't spoil a line's overlap with categories" { expect_sound(2100928211) }
+
+// Codes such as 9999999 for "unknown" make data like this. Rounding grows with the number of rows.
+test "terms that nearly cancel stay sound over many rows" {
+  var rng = random.new(1)
+  (far, period) = each((1e5, 20_000), (1e6, 20_000), (1e7, 20_000), (2e4, 3))
+  codes = List.filled_by(20_000, row => match row % period {
+    0 => -far
+    1 => 0.37 * far
+    else => 0.0
+  })
+
+  x = codes.map(value => value + rng.float())
+  z = x.map(value => value + rng.float())
+  y = List.filled_by(codes.size, row => z[row] - codes[row] + rng.normal() / 10.0)
+  rows = Dataset([
+    Column.numbers("x", x),
+    Column.numbers("z", z),
+    Column.categories("code", codes.map(value => "{value}")),
+    Column.numbers("y", y),
+  ])
+
+  expect_sound_fit(rows, [Term.straight("x"), each(Term.categorical("code"), Term.straight("z"))])
+}
