@@ -22,14 +22,19 @@ pub type Backfitter {
   constant: ByTerm,
   // One for each pair of terms. A term's overlap with itself is left empty.
   overlaps: List<List<Overlap>>,
+  // For each pair of terms, whether one is a copy of the other.
+  pub readonly are_copies: List<List<Bool>>,
   max_passes: Int,
 }
 
 // The outcome has to have mean 0 and length 1, or else be all zeros.
 pub fn Backfitter.new(terms: [Features], outcome: [F64], max_passes: Int) -> Backfitter {
   var overlaps = List.filled(terms.size, List.filled(terms.size, Overlap.sparse([])))
+  var are_copies = List.filled(terms.size, List.filled(terms.size, false))
   for a in 0..terms.size {
     for b in 0..a {
+      are_copies[a][b] = terms[a].is_copy_of(terms[b])
+      are_copies[b][a] = are_copies[a][b]
       overlaps[a][b] = Overlap.between(terms[a], terms[b])
       overlaps[b][a] = overlaps[a][b].transposed()
     }
@@ -40,6 +45,7 @@ pub fn Backfitter.new(terms: [Features], outcome: [F64], max_passes: Int) -> Bac
     outcome: terms.map(term => term.project(outcome)),
     constant: terms.map(term => term.project(constant)),
     overlaps,
+    are_copies,
     max_passes,
   }
 }

@@ -36,6 +36,15 @@ pub fn Features.count(self) -> Size {
   }
 }
 
+// Whether both are splines that put each row in the same place among the same knots, as those of an
+// input and its copy do, even in other units.
+pub fn Features.is_copy_of(self, other: Features) -> Bool {
+  (:spline(ours), :spline(theirs)) = (self, other) else return false
+  ours.basis.is_cyclic == theirs.basis.is_cyclic
+    and ours.points.width == theirs.points.width
+    and every row, blend in ours.blends { blend.is_near(theirs.blends[row]) }
+}
+
 // The dot product of each feature with a value for each row.
 pub fn Features.project(self, values: [F64]) -> List<F64> {
   match self {

@@ -39,7 +39,8 @@ pub fn Scorer.score(self, explained: F64, freedom: F64, steps: Int) -> Score {
 }
 
 // The whole model's score with one term in each shape, and the other terms refitted around it.
-// It's none for a shape that the term can't take, or that there are too few rows for.
+// It's none for a shape that the term can't take, or that there are too few rows for. A term can't
+// be curved if a copy of it is.
 pub data Scores {
   absent: Score,
   straight: Score? = none,

@@ -110,14 +110,23 @@ fn Search.likeliest_curve(self, current: Trial, term: Int) -> Int? {
   best
 }
 
-// Changes one term's setting and refits them all. Returns none if there's no such setting, or there
-// are too few rows for it.
+// Two copies of a curve would only share its work, and so be smoothed less than any curve may be.
+// On data with hardly any noise, that would score well.
+fn Search.has_curved_copy(self, current: Trial, term: Int) -> Bool {
+  any other, choice in current.choices {
+    @backfitter.are_copies[term][other] and @is_curved(other, choice)
+  }
+}
+
+// Changes one term's setting and refits them all. Returns none if there's no such setting, there
+// are too few rows for it, or it would curve both of two copies.
 fn Search.attempt(self, current: Trial, term: Int, choice: Int) -> Trial? {
   if current.choices[term] == choice { return current }
   setting = try @settings[term].get(choice)
   var choices = copy current.choices, start = copy current.curves
   choices[term] = choice
   if not @scorer.has_room_for(@freedom(choices)) { return none }
+  if setting.shape == :curved and @has_curved_copy(current, term) { return none }
 
   start[term] = List.filled(setting.shrinkage.size, 0.0)
   shrinkage = List.filled_by(choices.size, i => @settings[i][choices[i]].shrinkage)

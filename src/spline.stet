@@ -22,6 +22,13 @@ pub fn Blend.of(self, points: [F64]) -> F64 {
   total
 }
 
+// Whether they differ only by rounding. A value at a knot may fall in the segment on either side.
+pub fn Blend.is_near(self, other: Blend) -> Bool {
+  every k in 0..4 {
+    @weights[k].is_near(other.weights.get(@first + k - other.first) else 0.0, 1e-9)
+  }
+}
+
 pub fn Basis.cyclic(period: F64, segments: Int) -> Basis {
   require segments >= 1
 

@@ -34,6 +34,37 @@ test "an exact copy is dropped, and is still warned of" {
   expect model.warnings.size == 1 and model.warnings[0].share.is_near(1.0, 1e-4)
 }
 
+fn expect_one_copy_kept(seed: u32) {
+  var rng = random.new(seed)
+  count = 20 + rng.below(300)
+  noise = 10.0.powi(-rng.below(10))
+  a = List.filled_by(count, _ => 7.0 * rng.float())
+  frequency = 3.0 * rng.float()
+  y = a.map(x => (frequency * x).sin() + noise * rng.normal())
+  for b in [a, a.map(x => 1.8 * x + 32.0)] {
+    rows = Dataset([Column.numbers("a", a), Column.numbers("b", b), Column.numbers("y", y)])
+    model = fit(rows, "y", [Term.smooth("a"), Term.smooth("b")])
+    alone = fit(rows, "y", [Term.smooth("a")])
+    kept = model.effects.count(effect => effect.is_retained())
+    expect kept == if alone.effects[0].is_retained() { 1 } else { 0 }
+    expect model.warnings.size == kept and model.score.is_near(alone.score, 0.1)
+  }
+}
+
+test "a copy adds nothing to the model, however little noise there is" (seed: u32) {
+  expect_one_copy_kept(seed)
+}
+
+test "two copies can't share a curve to loosen it" { expect_one_copy_kept(24) }
+
+test "copies that are declared differently can give a trend and a season" {
+  day = List.filled_by(400, i => F64(i))
+  y = day.map(x => (x / 100.0 - 2.0).powi(2) + (tau * x / 7.0).sin())
+  rows = Dataset([Column.numbers("a", day), Column.numbers("b", day), Column.numbers("y", y)])
+  model = fit(rows, "y", [Term.smooth("a", 5), Term.cyclic("b", 7.0, 8)])
+  expect model.effects.map(effect => effect.shape) == [:curved, :curved]
+}
+
 test "a curve can imitate a line that it isn't correlated with, in one direction only" {
   a = normals(1)
   squares = a.map(x => x * x)
