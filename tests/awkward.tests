@@ -72,6 +72,7 @@ fn expect_sound_fit(rows: Dataset, terms: [Term]) {
   expect missed <= total * (1.0 + 1e-9)
   expect missed.is_near(total * (1.0 - model.explained), 1e-6 * total)
   for i in 0..predictions[0].contributions.size {
+    expect predictions.all(prediction => prediction.contributions[i].support == :observed)
     sum = predictions.sum(prediction => prediction.contributions[i].amount)
     expect sum.is_near(0.0, 1e-5 * total.sqrt())
   }

@@ -43,10 +43,51 @@ test "a number outside the fitted range is marked, unless it's cyclic" {
   expect parts[3].amount.is_near(30.0, 2.0)
 }
 
+// A parabola, fitted from 2 to 6. Its slope is -2 at the low end, and 6 at the high one.
+fn parabola_model(term: Term) -> additive.Model {
+  xs = List.filled_by(201, i => 2.0 + F64(i) / 50.0)
+  fit(pairs(xs, xs.map(x => (x - 3.0).powi(2))), "y", [term])
+}
+
+test "beyond the fitted range, a curved effect follows its tangent" {
+  model = parabola_model(Term.smooth("x"))
+  (end, outward, true_rise) = each((2.0, -1.0, 2.0), (6.0, 1.0, 6.0))
+  distances = [-1e-6, 0.0, 0.1, 4.0, 1000.0]
+  xs = distances.map(distance => end + outward * distance)
+  values = model.predict(pairs(xs, xs)).map(prediction => prediction.value)
+  rise = (values[1] - values[0]) / 1e-6
+  expect rise.is_near(true_rise, 0.01 * true_rise)
+  for row, distance in distances {
+    expect values[row].is_near(values[1] + rise * distance, 1e-5 * distance.abs())
+  }
+}
+
+test "the smallest and largest fitted values are observed, and the next ones out aren't" {
+  model = parabola_model(each(Term.smooth("x"), Term.straight("x")))
+  xs = [2.0 - 1e-15, 2.0, 6.0, 6.0 + 1e-15]
+  expect model.predict(pairs(xs, xs)).map(prediction => prediction.contributions[0].support)
+    == [:extrapolated, :observed, :observed, :extrapolated]
+}
+
 test "a prediction that can't be made is refused" {
   model = demand_model(1)
   expect model.predict(pairs([1.0], [2.0])) fails :missing_column("temperature")
   expect model.predict(plan(["Mon"], price: 1e308)) fails :overflow("demand")
+  expect model.predict(plan(["Mon"], temperature: 1e308)) fails :overflow("demand")
+  expect parabola_model(Term.smooth("x"))
+    .predict(Dataset([Column.categories("x", ["2"])])) fails :expected_numbers("x")
+}
+
+test "a category is compared exactly, and isn't reported if its term is absent" {
+  model = demand_model(1)
+  day = each("mon", "Mon ", "")
+  expect model.predict(plan([day])) fails :unseen_category("day", _, 0)
+
+  rows = Dataset([Column.categories("c", ["a", "b", "a", "b"]), Column.numbers("y", [1.0; 4])])
+  predictions =
+    fit(rows, "y", [Term.categorical("c")]).predict(Dataset([Column.categories("c", [day])]))
+  expect predictions.size == 1 and predictions[0].value == 1.0
+  expect predictions[0].contributions.is_empty()
 }
 
 test "the predictions bear out the score, and each effect averages zero" {

@@ -1,0 +1,60 @@
+// A curve has the segments that its term asks for, and is plotted in the steps that are asked for.
+import additive { Effect, Term, fit }
+import math { tau }
+import ./demand { pairs }
+
+// 1,201 even values from 0 to 12, so that every knot of up to 48 segments falls on one.
+fn even_xs() -> List<F64> { List.filled_by(1201, i => F64(i) / 100.0) }
+
+fn plotted_xs(effect: Effect, steps: Int) -> List<F64> {
+  :points(points) = effect.curve(steps) else panic("the input is numeric")
+  points.map(point => point.x)
+}
+
+fn fit_waves(term: Term, waves: Int) -> additive.Model {
+  xs = even_xs()
+  fit(pairs(xs, xs.map(x => (F64(waves) * tau * x / 12.0).sin())), "y", [term])
+}
+
+fn expect_even(xs: [F64], intervals: Int) {
+  expect xs.size == intervals + 1
+  for i, x in xs { expect x.is_near(12.0 * F64(i) / F64(intervals), 1e-12) }
+}
+
+test "a curve is plotted in equal steps within each of its segments" {
+  segments = each(3, 8, 48)
+  term = each(Term.smooth("x", segments), Term.cyclic("x", 12.0, segments))
+  effect = fit_waves(term, 1).effects[0]
+  for steps in [1, 2, 5, 100] { expect_even(plotted_xs(effect, steps), segments * steps) }
+}
+
+test "by default there are 24 segments, of 8 steps each" {
+  effect = fit_waves(each(Term.smooth("x"), Term.cyclic("x", 12.0)), 1).effects[0]
+  expect_even(plotted_xs(effect, 1), 24)
+  expect effect.curve() == effect.curve(steps: 8)
+}
+
+test "one segment is enough for a smooth term to curve" {
+  expect_even(plotted_xs(fit_waves(Term.smooth("x", 1), 1).effects[0], 4), 4)
+}
+
+test "more segments find detail that the default can't" {
+  (default, finer) = each(
+    (Term.smooth("x"), Term.smooth("x", 48)),
+    (Term.cyclic("x", 12.0), Term.cyclic("x", 12.0, 48)),
+  )
+  expect fit_waves(default, 15).explained < 0.2
+  expect fit_waves(finer, 15).explained > 0.99
+}
+
+test "segments hold equal shares of the distinct values, however often each occurs" {
+  xs = List.filled_by(41, i => F64(i * i)) + List.filled(60, 0.0)
+  effect = fit(pairs(xs, xs.map(x => x.sqrt())), "y", [Term.smooth("x", 4)]).effects[0]
+  expect plotted_xs(effect, 2).map(x => x.round())
+    == [0.0, 50.0, 100.0, 250.0, 400.0, 650.0, 900.0, 1250.0, 1600.0]
+}
+
+test "a line is plotted by its two ends, whatever the steps" {
+  xs = even_xs()
+  expect plotted_xs(fit(pairs(xs, xs), "y", [Term.smooth("x")]).effects[0], 5) == [0.0, 12.0]
+}
