@@ -26,6 +26,15 @@ fn chosen_shapes(inputs: [List<F64>], outcome: [F64]) -> List<Shape> {
   search_for(inputs, outcome).best().scores.map(scores => scores.winner())
 }
 
+// The score of a fit from nothing, with one of the trial's choices changed.
+fn fresh_score(search: Search, trial: Trial, term: Int, choice: Int) -> F64 {
+  var choices = copy trial.choices
+  choices[term] = choice
+  shrinkage = List.filled_by(choices.size, i => search.settings[i][choices[i]].shrinkage)
+  curves = search.backfitter.fit(shrinkage, shrinkage.map(list => list.map(_ => 0.0)))
+  search.score(choices, search.backfitter.explained(curves))
+}
+
 fn normals(edit rng: random.Rng) -> List<F64> { List.filled_by(rows, _ => rng.normal()) }
 
 test "it tells curved, straight and absent effects apart" {
@@ -64,12 +73,57 @@ test "each term ends in its winning shape, and a fresh fit confirms its rivals" 
     shape = search.settings[term][trial.choices[term]].shape
     expect scores[term].winner() == shape and scores[term].of(shape) == trial.score
     for choice, rival in [Shape.absent, :straight] {
-      var choices = copy trial.choices
-      choices[term] = choice
-      shrinkage = List.filled_by(2, i => search.settings[i][choices[i]].shrinkage)
-      curves = search.backfitter.fit(shrinkage, shrinkage.map(list => list.map(_ => 0.0)))
-      expected = search.score(choices, search.backfitter.explained(curves))
+      expected = fresh_score(search, trial, term, choice)
       expect scores[term].of(rival) is some(score) and score.is_near(expected, 1e-5)
     }
   }
+}
+
+// The inputs are alike, so a stiffness that suits the other curve as it stands is seldom the best
+// once that's refitted.
+fn search_of_look_alikes(seed: Int) -> Search {
+  var rng = random.new(seed)
+  a = normals(edit rng)
+  b = a.map(x => x + rng.normal() / 4.0)
+  search_for(
+    [a, b],
+    List.filled_by(rows, i => (2.0 * a[i]).sin() + b[i] * b[i] + rng.normal() / 4.0),
+  )
+}
+
+fn expect_no_better_neighbor(search: Search, trial: Trial, term: Int) {
+  for choice in [trial.choices[term] - 1, trial.choices[term] + 1] {
+    if search.settings[term].get(choice)?.shape == :curved {
+      expect fresh_score(search, trial, term, choice) >= trial.score - 1e-5
+    }
+  }
+}
+
+test "no curve would score better one step stiffer or looser" (seed: u32) {
+  search = search_of_look_alikes(seed)
+  trial = search.best().trial
+  for term in 0..2 {
+    if search.is_curved(term, trial.choices[term]) {
+      expect_no_better_neighbor(search, trial, term)
+    }
+  }
+}
+
+test "a curve moves from the likeliest stiffness, in either direction and by several steps" {
+  var moves = List<Int>()
+  for seed in 0..10 {
+    search = search_of_look_alikes(seed)
+    settled = search.best().trial
+    for term in 0..2 {
+      for choice in [0, search.settings[term].size - 1] {
+        start = search.attempt(settled, term, choice) else panic("there's room")
+        likeliest = search.likeliest_curve(start, term) else panic("there's room")
+        best = search.best_curve(start, term) else panic("there's room")
+        expect_no_better_neighbor(search, best, term)
+        moves.push(best.choices[term] - likeliest)
+      }
+    }
+  }
+
+  expect moves.any(move => move <= -2) and moves.any(move => move >= 2)
 }

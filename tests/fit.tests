@@ -1,4 +1,4 @@
-import additive { Column, Dataset, Options, Term, fit }
+import additive { Column, Dataset, Options, Shape, Term, fit }
 import math
 import ./demand { demand_model, history, pairs, terms }
 
@@ -8,7 +8,9 @@ test "each effect gets its true shape" {
   expect model.effects.map(effect => effect.shape)
     == [:curved, :curved, :categorical, :straight, :absent, :absent, :absent]
   expect model.effect("price")?.slope() is some(slope) and slope.is_near(-3.0, 0.2)
+  expect model.effects.count(effect => effect.slope() is not none) == 1
   expect model.effect("day")?.freedom == 6.0
+  expect model.outcome == "demand" and model.effect("demand") is none
   expect model.baseline.is_near(math.sum(history(seed).numbers("demand")) / 400.0, 1e-9)
   expect model.effects.all(effect => effect.scores.of(effect.shape) == model.score)
 }
@@ -38,6 +40,39 @@ test "a stricter penalty gives a simpler model" {
   })
 
   expect 0.0 == freedoms[0] and freedoms[0] < freedoms[1] < freedoms[2]
+}
+
+test "the default options are those in README.md" {
+  expect Options {} == Options { strictness: 1.0, warning_share: 0.8, max_passes: 10_000 }
+}
+
+test "a fit gives up after max_passes" {
+  max_passes = each(1, 2, 3)
+  expect fit(history(1), "demand", terms(), Options { max_passes }) fails :not_settled(passes)
+    and passes == max_passes
+  expect fit(history(1), "demand", terms(), Options { max_passes: 30 }).score
+    == demand_model(1).score
+}
+
+test "an effect is found until it's small enough to be rounding" {
+  (size, shape) = each((1e-4, Shape.straight), (1e-6, Shape.absent))
+  a = List.filled_by(100, row => F64(row % 10))
+  b = List.filled_by(100, row => F64(row / 10))
+  y = List.filled_by(100, row => a[row] + size * b[row])
+  rows = Dataset([Column.numbers("a", a), Column.numbers("b", b), Column.numbers("y", y)])
+  expect fit(rows, "y", [Term.smooth("a"), Term.smooth("b")]).effects[1].shape == shape
+}
+
+test "a category with one row gets its full amount" {
+  rows = Dataset([
+    Column.categories("c", ["a", "a", "A"] + List.filled(7, "a")),
+    Column.numbers("y", [1.0, 3.0, 102.0] + List.filled(7, 2.0)),
+  ])
+
+  :levels(levels) =
+    fit(rows, "y", [Term.categorical("c")]).effects[0].curve() else panic("c is categorical")
+  expect levels.map(level => (level.category, level.amount.to_fixed(9)))
+    == [("a", "-10.000000000"), ("A", "90.000000000")]
 }
 
 test "there's no effect if the input or the outcome is constant, or the rows are too few" {
@@ -86,5 +121,6 @@ test "a range or a slope that no float can hold is refused" {
   x = Term.smooth("x")
   expect fit(pairs(huge, small), "y", [x]) fails :overflow("x")
   expect fit(pairs(small, huge), "y", [x]) fails :overflow("y")
+  expect fit(pairs(small.repeat(4), [-8e307, 0.0, 8e307].repeat(4)), "y", [x]) fails :overflow("y")
   expect fit(pairs([-1e-300, 0.0, 1e-300], [-1e300, 0.0, 1e300]), "y", [x]) fails :overflow("x")
 }

@@ -86,6 +86,17 @@ test "between two lines, the share is their squared correlation" {
   expect warnings.size == 2 and warnings.all(warning => warning.share.is_near(expected, 1e-9))
 }
 
+test "by default, warnings start at a share of 0.8" {
+  // These two patterns are uncorrelated, so b's squared correlation with a is exactly the share.
+  share = each(0.799, 0.801)
+  a = List.filled_by(200, i => F64(i % 10) - 4.5)
+  b = List.filled_by(200, i => share.sqrt() * a[i] + (1.0 - share).sqrt() * (F64(i / 20) - 4.5))
+  rows = Dataset([Column.numbers("a", a), Column.numbers("b", b), Column.numbers("y", a)])
+  model = fit(rows, "y", [Term.straight("a"), Term.straight("b")])
+  expect model.warnings.map(warning => "{warning}")
+    == if share < 0.8 { [] } else { ["b can imitate 80% of the effect of a"] }
+}
+
 test "categorical and cyclic terms imitate each other" {
   day = List.filled_by(360, i => F64(i))
   noise = normals(1, 360)
