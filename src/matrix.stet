@@ -38,6 +38,8 @@ pub fn add_scaled(edit total: [F64], factor: F64, vector: [F64]) {
 
 // A dot product whose rounding hardly grows with the number of rows.
 pub fn pairwise_dot(a: [F64], b: [F64]) -> F64 {
+  decreases a.size
+
   if a.size <= 128 { return math.dot(a, b) }
   half = a.size / 2
   pairwise_dot(a[..half], b[..half]) + pairwise_dot(a[half..], b[half..])
