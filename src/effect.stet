@@ -26,6 +26,7 @@ pub type Effect {
 }
   claim @scores.is_earned(@shape)
   claim if @form is :spline(_, _) { @shape == :curved }
+  claim if @form is :spline(basis, points) { points.size == basis.point_count() }
 
 // The coefficients are those of the features in use, in the outcome's units.
 pub fn fitted_effect(
@@ -98,9 +99,21 @@ pub Support is Shown {
 }
 
 pub fn contribution(effect: Effect, rows: Dataset, row: Int) -> Contribution fails Problem {
+  require 0 <= row < rows.row_count
+
+  claim succeeds == has_input(effect, rows, row)
   claim if succeeds { result.input == effect.input }
+  claim if succeeds { identical(result.amount, amount_in(effect, rows, row)) }
   claim if succeeds {
     (result.support is :unseen(_)) == is_unseen(effect, rows, row)
+  }
+
+  claim if succeeds {
+    (result.support is :extrapolated) == is_out_of_range(effect, rows, row)
+  }
+
+  claim if succeeds and result.support is :unseen(category) {
+    rows.category_at(effect.input, row) == category
   }
 
   input = effect.input
@@ -132,4 +145,54 @@ pub spec fn is_unseen(effect: Effect, rows: Dataset, row: Int) -> Bool {
   effect.form is :categories(amounts)
     and rows.category_at(effect.input, row) is some(category)
     and not amounts.has(category)
+}
+
+pub spec fn is_out_of_range(effect: Effect, rows: Dataset, row: Int) -> Bool {
+  range_of(effect) is some(span)
+    and not (effect.form is :spline(basis, _) and basis.is_cyclic)
+    and rows.number_at(effect.input, row) is some(x)
+    and not (span.low <= x <= span.high)
+}
+
+// The range that a numeric effect was fitted over, or a cycle's period.
+pub spec fn range_of(effect: Effect) -> Span? {
+  match effect.form {
+    :line(span, _, _) => span
+    :spline(basis, _) => basis.span
+    :categories(_) => none
+  }
+}
+
+// Whether the row has a value of the kind that the effect needs.
+pub spec fn has_input(effect: Effect, rows: Dataset, row: Int) -> Bool {
+  if effect.form is :categories(_) {
+    rows.category_at(effect.input, row) is not none
+  } else {
+    rows.number_at(effect.input, row) is not none
+  }
+}
+
+// What an effect adds in a row. It depends on nothing but that row's value of its own input.
+pub spec fn amount_in(effect: Effect, rows: Dataset, row: Int) -> F64 {
+  opaque
+
+  if rows.number_at(effect.input, row) is some(x) { return amount_at(effect, x) }
+  category = rows.category_at(effect.input, row) else return 0.0
+  amount_for(effect, category) else 0.0
+}
+
+// A numeric effect's value at x, whether or not x is in its range.
+pub spec fn amount_at(effect: Effect, x: F64) -> F64 {
+  match effect.form {
+    :line(span, at_low, rise) => {
+      along = if span.low == span.high { 0.0 } else { (x - span.low) / (span.high - span.low) }
+      at_low + rise * along
+    }
+    :spline(basis, points) => basis.blend(x).of(points)
+    :categories(_) => 0.0
+  }
+}
+
+pub spec fn amount_for(effect: Effect, category: Str) -> F64? {
+  if effect.form is :categories(amounts) { amounts.get(category) } else { none }
 }

@@ -4,7 +4,10 @@ part prediction
 import math
 import ./backfit { Backfitter }
 import ./dataset { Dataset }
-import ./effect { Contribution, Effect, contribution, fitted_effect, is_unseen }
+import ./effect {
+  Contribution, Effect, amount_in, contribution, fitted_effect, has_input, is_out_of_range,
+  is_unseen,
+}
 import ./imitation { Imitation, imitations }
 import ./problem { Problem }
 import ./score { Scorer }

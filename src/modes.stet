@@ -8,19 +8,20 @@ import ./spline { Basis, Blend }
 // A mode that the rows show less of than this lies in a gap between them, and can't be estimated.
 const least_visibility = 1e-7
 
-pub data Modes {
-  basis: Basis,
+pub type Modes {
+  pub readonly basis: Basis,
   // One for each row of the data.
-  blends: List<Blend>,
+  pub readonly blends: List<Blend>,
   // Each row holds a mode's control points. Unless the basis is cyclic, the first is the line.
-  points: Matrix,
+  pub readonly points: Matrix,
   // Each mode's sum of squared bends, in units that don't depend on the number of rows.
-  roughness: List<F64>,
+  pub readonly roughness: List<F64>,
   // The line's value in each row, or nothing if there's no line. Sums of blends lose many digits
   // when a few rows lie far from the rest. Smoothing hides that in a bent mode, but the line isn't
   // smoothed, so its dot products are taken from these.
-  line: List<F64>,
+  pub readonly line: List<F64>,
 }
+  claim @points.width == @basis.point_count()
 
 pub fn Modes.new(take basis: Basis, values: [F64]) -> Modes {
   blends = values.map(value => basis.blend(value))

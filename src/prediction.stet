@@ -19,6 +19,17 @@ pub fn Model.predict(self, rows: Dataset) -> List<Prediction> fails Problem {
     }
   }
 
+  claim if succeeds {
+    every row, prediction in result { follows_effects(self, rows, row, prediction) }
+  }
+
+  // Nothing else is refused.
+  claim never panics
+  claim succeeds == every row in 0..rows.row_count {
+    is_predictable(self, rows, row)
+      and every effect in retained(self) { not is_unseen(effect, rows, row) }
+  }
+
   predictions = @predict_allowing_unseen(rows)
   for row, prediction in predictions {
     for part in prediction.contributions {
@@ -41,16 +52,46 @@ pub fn Model.predict_allowing_unseen(self, rows: Dataset) -> List<Prediction> fa
     every row, prediction in result { marks_unseen(self, rows, row, prediction) }
   }
 
+  claim if succeeds {
+    every row, prediction in result { follows_effects(self, rows, row, prediction) }
+  }
+
+  claim never panics
+  claim succeeds == every row in 0..rows.row_count { is_predictable(self, rows, row) }
+
   List.filled_by(rows.row_count, row => @predict_row(rows, row))
 }
 
 fn Model.predict_row(self, rows: Dataset, row: Int) -> Prediction fails Problem {
+  require 0 <= row < rows.row_count
+
+  claim succeeds == is_predictable(self, rows, row)
+  claim if succeeds { follows_effects(self, rows, row, result) }
   claim if succeeds {
     adds_up(self, result) and marks_unseen(self, rows, row, result)
   }
 
   var contributions = List<Contribution>(), value = @baseline
-  for effect in @effects {
+  for at, effect in @effects {
+    spec done = @effects[..at].filter(earlier => earlier.shape != :absent)
+
+    invariant contributions.size == done.size
+    invariant identical(value, total(@baseline, contributions))
+    invariant identical(value, total_in(@baseline, done, rows, row))
+    invariant every earlier in done { has_input(earlier, rows, row) }
+    invariant every i, earlier in done { contributions[i].input == earlier.input }
+    invariant every i, earlier in done {
+      (contributions[i].support is :unseen(_)) == is_unseen(earlier, rows, row)
+    }
+
+    invariant every i, earlier in done {
+      (contributions[i].support is :extrapolated) == is_out_of_range(earlier, rows, row)
+    }
+
+    invariant every i, earlier in done {
+      identical(contributions[i].amount, amount_in(earlier, rows, row))
+    }
+
     if effect.is_retained() {
       part = contribution(effect, rows, row)
       value += part.amount
@@ -84,4 +125,23 @@ spec fn marks_unseen(model: Model, rows: Dataset, row: Int, prediction: Predicti
   parts.size == retained(model).size and every i, effect in retained(model) {
     (parts[i].support is :unseen(_)) == is_unseen(effect, rows, row)
   }
+}
+
+spec fn follows_effects(model: Model, rows: Dataset, row: Int, prediction: Prediction) -> Bool {
+  parts = prediction.contributions
+  parts.size == retained(model).size and every i, effect in retained(model) {
+    identical(parts[i].amount, amount_in(effect, rows, row))
+      and (parts[i].support is :extrapolated) == is_out_of_range(effect, rows, row)
+  }
+}
+
+// The row has a value for each retained term, and their amounts add up to a finite number.
+spec fn is_predictable(model: Model, rows: Dataset, row: Int) -> Bool {
+  retained(model).all(effect => has_input(effect, rows, row))
+    and total_in(model.baseline, retained(model), rows, row).is_finite()
+}
+
+spec fn total_in(baseline: F64, effects: [Effect], rows: Dataset, row: Int) -> F64 {
+  last = effects.last() else return baseline
+  total_in(baseline, effects[..effects.size - 1], rows, row) + amount_in(last, rows, row)
 }

@@ -17,6 +17,8 @@ pub type Basis {
 pub data Blend { first: Size, weights: [F64; 4] }
 
 pub fn Blend.of(self, points: [F64]) -> F64 {
+  require @first + 4 <= points.size
+
   var total = 0.0
   for k in 0..4 { total += @weights[k] * points[@first + k] }
   total
@@ -77,6 +79,9 @@ pub fn Basis.line(self) -> List<F64> {
 
 // Outside its span, a cycle repeats, and any other curve follows its tangent.
 pub fn Basis.blend(self, value: F64) -> Blend {
+  claim never panics
+  claim result.first + 4 <= @point_count()
+
   position = @span.position(if @is_cyclic { value.floor_mod(@span.high) } else { value })
   inside = position.clamp(0.0, 1.0)
   first = @knots[4..@knots.size - 4].partition_point(knot => knot <= inside)
