@@ -14,11 +14,32 @@ pub data Level { category: Text, amount: F64 }
 pub fn Effect.curve(self, steps: Int = 8) -> Curve {
   require steps >= 1
 
+  claim (result is :points(_)) == (range_of(self) is not none)
+  claim if result is :points(points) {
+    every point in points { identical(point.amount, amount_at(self, point.x)) }
+  }
+
+  claim if result is :points(points) and range_of(self) is some(span) {
+    points.size >= 2 and identical(points[points.size - 1].x, span.high)
+  }
+
+  claim if result is :points(points) {
+    points.size == 1 + if @form is :spline(basis, _) { basis.segment_count() * steps } else { 1 }
+  }
+
+  claim if result is :levels(levels) {
+    every level in levels {
+      identical(amount_for(self, level.category), some(level.amount))
+    }
+  }
+
+  claim if result is :levels(levels) and @form is :categories(amounts) {
+    levels.map(level => level.category) == amounts.keys()
+  }
+
   match @form {
-    :line(span, at_low, rise) => :points([
-      Point { x: span.low, amount: at_low },
-      Point { x: span.high, amount: at_low + rise },
-    ])
+    :line(span, at_low, rise) =>
+      :points([span.low, span.high].map(x => Point { x, amount: at_low + rise * span.position(x) }))
     :spline(basis, points) =>
       :points(basis.grid(steps).map(x => Point { x, amount: basis.blend(x).of(points) }))
     :categories(amounts) => :levels(amounts.map((category, amount) => Level { category, amount }))

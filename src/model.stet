@@ -1,11 +1,11 @@
 // A fitted model, and how it's made from data.
-part prediction
+part prediction, laws
 
 import math
 import ./backfit { Backfitter }
 import ./dataset { Dataset }
 import ./effect {
-  Contribution, Effect, amount_in, contribution, fitted_effect, has_input, is_out_of_range,
+  Contribution, Curve, Effect, amount_in, contribution, fitted_effect, has_input, is_out_of_range,
   is_unseen,
 }
 import ./imitation { Imitation, imitations }

@@ -66,6 +66,8 @@ pub fn Basis.at_quantiles(values: [F64], span: Span, segments: Int) -> Basis {
 
 pub fn Basis.point_count(self) -> Size { @knots.size - 4 }
 
+pub spec fn Basis.segment_count(self) -> Int { @knots.size - 7 }
+
 // How many control points can be chosen. A cycle's last three repeat its first three, which is what
 // makes its value, slope and curvature agree at the wrap.
 pub fn Basis.free_count(self) -> Size {
@@ -125,8 +127,14 @@ pub fn Basis.bends(self) -> List<Blend> {
 
 // Values from one end of the span to the other, which divide each segment into equal steps.
 pub fn Basis.grid(self, steps: Int) -> List<F64> {
+  require steps >= 1
+
+  claim result.size == @segment_count() * steps + 1
+
   var values = List<F64>()
   for i in 3..@knots.size - 4 {
+    invariant values.size == (i - 3) * steps
+
     step = (@knots[i + 1] - @knots[i]) / F64(steps)
     for k in 0..steps { values.push(@span.value_at(@knots[i] + F64(k) * step)) }
   }
