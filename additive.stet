@@ -35,5 +35,7 @@ pub type Problem = problem.Problem
 // flexibility. Columns that no term names are ignored.
 pub fn fit(rows: Dataset, outcome: Str, terms: [Term], options: Options = Options {}) -> Model
     fails Problem {
+  claim same as model.fit
+
   model.fit(rows, outcome, terms, options)
 }

@@ -7,6 +7,7 @@ import ./problem { Problem }
 import ./score { Scores, Shape }
 import ./span { Span }
 import ./spline { Basis }
+import ./term { Term, allows_basis, has_categories, has_range }
 
 // An absent effect is a flat line, or zero for each category.
 type Form =
@@ -36,6 +37,10 @@ pub fn fitted_effect(
   scores: Scores,
   freedom: F64,
 ) -> Effect fails Problem {
+  claim if succeeds { result.input == input and identical(result.scores, scores) }
+  claim if succeeds { result.shape == scores.winner() }
+  claim if succeeds { is_made_from(result, features) }
+
   shape = scores.winner()
   form: Form = match features {
     :spline(modes) => {
@@ -195,4 +200,25 @@ pub spec fn amount_at(effect: Effect, x: F64) -> F64 {
 
 pub spec fn amount_for(effect: Effect, category: Str) -> F64? {
   if effect.form is :categories(amounts) { amounts.get(category) } else { none }
+}
+
+pub spec fn is_made_from(effect: Effect, features: Features) -> Bool {
+  match (effect.form, features) {
+    (:line(span, _, _), :spline(modes)) => identical(span, modes.basis.span)
+    (:spline(basis, _), :spline(modes)) => identical(basis, modes.basis)
+    (:categories(amounts), :groups(groups)) => every category: Text {
+      amounts.has(category) == groups.names.has(category)
+    }
+    else => false
+  }
+}
+
+// The effect covers just the range or the categories that the term's column has in these rows, and
+// a curve has the segments that the term asks for.
+pub spec fn is_fitted_to(effect: Effect, term: Term, rows: Dataset) -> Bool {
+  effect.input == term.input and match effect.form {
+    :line(span, _, _) => has_range(term, span, rows)
+    :spline(basis, _) => has_range(term, basis.span, rows) and allows_basis(term, basis)
+    :categories(amounts) => has_categories(term, amounts.keys(), rows)
+  }
 }

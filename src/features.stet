@@ -8,8 +8,15 @@ pub type Features = spline(Modes) | groups(Groups)
 pub data Groups { names: List<Text>, group_of_row: List<Int>, scales: List<F64> }
 
 pub fn Groups.new(categories: [Text]) -> Groups {
+  claim every category: Text { result.names.has(category) == categories.has(category) }
+
   var groups = Map<Text, Int>()
-  group_of_row = categories.map(category => groups.get_or_insert(category, groups.size))
+  group_of_row = List.filled_by(categories.size, row => {
+    invariant every category: Text { groups.has(category) == categories[..row].has(category) }
+
+    groups.get_or_insert(categories[row], groups.size)
+  })
+
   var counts = List.filled(groups.size, 0)
   for group in group_of_row { counts[group] += 1 }
   Groups { names: groups.keys(), group_of_row, scales: counts.map(n => 1.0 / F64(n).sqrt()) }

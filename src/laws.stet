@@ -33,3 +33,44 @@ spec fn shows(curve: Curve, input: Str, rows: Dataset, row: Int, amount: F64) ->
     }
   }
 }
+
+// If a retained term's column holds a category that wasn't in the fitted rows, `predict` gives no
+// answer. Nor is a category that was in them ever called unseen.
+pub proof fn unseen_means_not_fitted(
+  history: Dataset,
+  outcome: Str,
+  terms: [Term],
+  options: Options,
+  rows: Dataset,
+  row: Int,
+  term: Int,
+) {
+  require 0 <= row < rows.row_count, 0 <= term < terms.size
+
+  claim if fit(history, outcome, terms, options) returns model
+      and history.categories(terms[term].input) returns seen
+      and rows.category_at(terms[term].input, row) is some(category)
+      and model.effects[term].shape != :absent {
+    is_unseen(model.effects[term], rows, row) == not seen.has(category)
+      and (seen.has(category) or not (model.predict(rows) returns _))
+  }
+
+  if fit(history, outcome, terms, options) returns model {
+    holds_fitted_categories(model.effects[term], terms[term], history, rows, row)
+  }
+}
+
+proof fn holds_fitted_categories(
+  effect: Effect,
+  term: Term,
+  history: Dataset,
+  rows: Dataset,
+  row: Int,
+) {
+  require is_fitted_to(effect, term, history)
+
+  claim if history.categories(term.input) returns seen
+      and rows.category_at(term.input, row) is some(category) {
+    is_unseen(effect, rows, row) == not seen.has(category)
+  }
+}

@@ -5,16 +5,17 @@ import math
 import ./backfit { Backfitter }
 import ./dataset { Dataset }
 import ./effect {
-  Contribution, Curve, Effect, amount_in, contribution, fitted_effect, has_input, is_out_of_range,
-  is_unseen,
+  Contribution, Curve, Effect, amount_in, contribution, fitted_effect, has_input, is_fitted_to,
+  is_made_from, is_out_of_range, is_unseen,
 }
+import ./features { Features }
 import ./imitation { Imitation, imitations }
 import ./problem { Problem }
 import ./score { Scorer }
 import ./selection { Search }
 import ./setting { settings_for }
 import ./span { Span }
-import ./term { Term, features_of, may_curve }
+import ./term { Term, features_of, may_curve, suits }
 
 pub data Options {
   // Multiplies the score's penalty. Above 1, terms need more evidence, and curves are smoother.
@@ -39,13 +40,19 @@ pub type Model {
   pub readonly explained: F64,
 }
 
-pub fn fit(dataset: Dataset, outcome: Str, terms: [Term], options: Options) -> Model fails Problem {
+pub fn fit(rows: Dataset, outcome: Str, terms: [Term], options: Options) -> Model fails Problem {
+  claim if succeeds {
+    result.effects.size == terms.size
+      and every i, term in terms { is_fitted_to(result.effects[i], term, rows) }
+  }
+
   check_request(outcome, terms, options)
-  target = standardize(dataset, outcome)
-  features = terms.map(term => features_of(term, dataset))
+  target = standardize(rows, outcome)
+  features = terms.map(term => features_of(term, rows))
+  prove every i, term in terms { suits(features[i], term, rows) }
   search = Search {
     backfitter: Backfitter(features, target.values, options.max_passes),
-    scorer: Scorer { row_count: dataset.row_count, strictness: options.strictness },
+    scorer: Scorer { row_count: rows.row_count, strictness: options.strictness },
     settings: List.filled_by(terms.size, i => settings_for(features[i], may_curve(terms[i]))),
   }
 
@@ -55,6 +62,14 @@ pub fn fit(dataset: Dataset, outcome: Str, terms: [Term], options: Options) -> M
     freedom = search.settings[i][best.trial.choices[i]].freedom
     fitted_effect(terms[i].input, features[i], coefficients, best.scores[i], freedom)
   })
+
+  prove every i, term in terms {
+    effects[i].input == term.input and is_made_from(effects[i], features[i])
+  }
+
+  prove every i, term in terms { is_fitted_to(effects[i], term, rows) } by {
+    fits_its_term(effects[i], features[i], term, rows)
+  }
 
   Model {
     outcome,
@@ -103,4 +118,10 @@ fn standardize(dataset: Dataset, outcome: Str) -> Standardized fails Problem {
 
 pub fn Model.effect(self, input: Str) -> read Effect? {
   @effects.first_where(effect => effect.input == input)
+}
+
+proof fn fits_its_term(effect: Effect, features: Features, term: Term, rows: Dataset) {
+  require effect.input == term.input, is_made_from(effect, features), suits(features, term, rows)
+
+  claim is_fitted_to(effect, term, rows)
 }

@@ -24,6 +24,8 @@ pub type Modes {
   claim @points.width == @basis.point_count()
 
 pub fn Modes.new(take basis: Basis, values: [F64]) -> Modes {
+  claim identical(result.basis, old basis)
+
   blends = values.map(value => basis.blend(value))
   size = basis.free_count()
   gram = sum_of_squares(blends, size)

@@ -34,6 +34,8 @@ pub fn Blend.is_near(self, other: Blend) -> Bool {
 pub fn Basis.cyclic(period: F64, segments: Int) -> Basis {
   require segments >= 1
 
+  claim result.segment_count() == segments
+
   knots = List.filled_by(segments + 7, i => F64(i - 3) / F64(segments))
   Basis { span: Span { low: 0.0, high: period }, is_cyclic: true, knots }
 }
@@ -42,6 +44,9 @@ pub fn Basis.cyclic(period: F64, segments: Int) -> Basis {
 // leave most of the data in one segment.
 pub fn Basis.at_quantiles(values: [F64], span: Span, segments: Int) -> Basis {
   require not values.is_empty(), segments >= 1
+
+  claim result.segment_count() <= segments
+  claim identical(result.span, span) and not result.is_cyclic
 
   var positions = values.map(value => span.position(value))
   positions.sort()

@@ -38,6 +38,8 @@ pub fn may_curve(term: Term) -> Bool { term.kind is :smooth(_) | :cyclic(_, _) }
 pub fn features_of(term: Term, dataset: Dataset) -> Features fails Problem {
   require dataset.row_count > 0
 
+  claim if succeeds { suits(result, term, dataset) }
+
   match term.kind {
     :smooth(segments) => {
       if segments < 1 { fail :too_few_segments(term.input, 1) }
@@ -60,4 +62,36 @@ fn open_spline(input: Str, dataset: Dataset, segments: Int) -> Features fails Pr
   values = dataset.numbers(input)
   span = Span.around(values) else fail :overflow(input)
   :spline(Modes(Basis.at_quantiles(values, span, segments), values))
+}
+
+pub spec fn suits(features: Features, term: Term, dataset: Dataset) -> Bool {
+  match features {
+    :spline(modes) => has_range(term, modes.basis.span, dataset) and allows_basis(term, modes.basis)
+    :groups(groups) => has_categories(term, groups.names, dataset)
+  }
+}
+
+// A numeric term runs from its column's smallest value to its largest, or over one period.
+pub spec fn has_range(term: Term, span: Span, dataset: Dataset) -> Bool {
+  match term.kind {
+    :smooth(_) | :straight => dataset.numbers(term.input) returns xs and span.is_range_of(xs)
+    :cyclic(period, _) =>
+      dataset.numbers(term.input) returns _ and span.low == 0.0 and span.high == period
+    :categorical => false
+  }
+}
+
+pub spec fn allows_basis(term: Term, basis: Basis) -> Bool {
+  match term.kind {
+    :smooth(segments) => not basis.is_cyclic and basis.segment_count() <= segments
+    :straight => not basis.is_cyclic
+    :cyclic(_, segments) => basis.is_cyclic and basis.segment_count() == segments
+    :categorical => false
+  }
+}
+
+pub spec fn has_categories(term: Term, names: [Text], dataset: Dataset) -> Bool {
+  term.kind is :categorical
+    and dataset.categories(term.input) returns column
+    and every category: Text { names.has(category) == column.has(category) }
 }
