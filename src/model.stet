@@ -46,6 +46,11 @@ pub fn fit(rows: Dataset, outcome: Str, terms: [Term], options: Options) -> Mode
       and every i, term in terms { is_fitted_to(result.effects[i], term, rows) }
   }
 
+  // Each effect's comparison was made against this very model.
+  claim if succeeds {
+    every effect in result.effects { effect.scores.of(effect.shape) == result.score }
+  }
+
   check_request(outcome, terms, options)
   target = standardize(rows, outcome)
   features = terms.map(term => features_of(term, rows))

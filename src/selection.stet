@@ -16,6 +16,11 @@ pub data Selection { trial: Trial, scores: List<Scores> }
 // Building up from nothing misses inputs that only matter together, and cutting down from
 // everything can leave a stand-in where the real input should be. So this tries both.
 pub fn Search.best(self) -> Selection {
+  claim if succeeds {
+    result.scores.size == @settings.size
+      and every term, scores in result.scores { @is_winner(result.trial, term, scores) }
+  }
+
   empty = Trial {
     choices: List.filled(@settings.size, 0),
     curves: List.filled(@settings.size, List<F64>()),
@@ -44,16 +49,37 @@ fn Search.fullest(self, take trial: Trial, order: [Int]) -> Trial {
 // Reviews the terms until a whole round changes nothing, so every score is against the final fit.
 // Each change lowers the score or simplifies a term at the same score, so that round does come.
 fn Search.improve(self, take trial: Trial, order: [Int]) -> Selection {
+  claim if succeeds {
+    result.scores.size == order.size and every term in order {
+      result.scores.get(term) is some(scores) and @is_winner(result.trial, term, scores)
+    }
+  }
+
   var scores = List.filled(order.size, Scores { absent: trial.score })
   loop {
-    choices_before = copy trial.choices
-    for term in order { (trial, scores[term]) = @review(trial, term) }
-    if trial.choices == choices_before { return Selection { trial, scores } }
+    var is_settled = true
+    for at, term in order {
+      invariant scores.size == order.size
+      invariant if is_settled {
+        every done in order[..at] {
+          scores.get(done) is some(its) and @is_winner(trial, done, its)
+        }
+      }
+
+      choice_before = trial.choices[term]
+      (trial, scores[term]) = @review(trial, term)
+      if trial.choices[term] != choice_before { is_settled = false }
+    }
+
+    if is_settled { return Selection { trial, scores } }
   }
 }
 
 // Tries a term in each of its shapes, and returns the winning fit and all their scores.
 fn Search.review(self, current: Trial, term: Int) -> (Trial, Scores) {
+  claim if succeeds { @is_winner(result.0, term, result.1) }
+  claim if succeeds { is_kept_unless_changed(current, result.0, term) }
+
   settings = @settings[term]
   by_shape = Shape.all.map(shape => if shape == :curved {
     @best_curve(current, term)
@@ -73,6 +99,10 @@ fn Search.review(self, current: Trial, term: Int) -> (Trial, Scores) {
 
 // Starts from the likeliest stiffness, and then loosens or stiffens the curve while that helps.
 fn Search.best_curve(self, current: Trial, term: Int) -> Trial? {
+  claim if succeeds and result is some(trial) {
+    @shape_in(trial, term) == :curved and is_kept_unless_changed(current, trial, term)
+  }
+
   var best = try @attempt(current, term, try @likeliest_curve(current, term))
   if @is_curved(term, current.choices[term]) and current.score <= best.score { best = current }
   start = best.choices[term]
@@ -85,7 +115,9 @@ fn Search.best_curve(self, current: Trial, term: Int) -> Trial? {
     if best.choices[term] != start { break }
   }
 
-  best
+  // Coming back to the same choice changes only the rounding. `improve` wouldn't count that as a
+  // change, and would keep the other terms' scores against a fit that had been replaced.
+  if best.choices[term] == current.choices[term] { current } else { best }
 }
 
 fn Search.is_curved(self, term: Int, choice: Int) -> Bool {
@@ -95,6 +127,8 @@ fn Search.is_curved(self, term: Int, choice: Int) -> Bool {
 // The curved setting that would score best if the other terms stayed as they are. That needs no
 // refitting, so every stiffness can be tried.
 fn Search.likeliest_curve(self, current: Trial, term: Int) -> Int? {
+  claim if result is some(choice) { @is_curved(term, choice) }
+
   var others = copy current.curves
   others[term].clear()
   explained_by_others = @backfitter.explained(others)
@@ -121,6 +155,10 @@ fn Search.has_curved_copy(self, current: Trial, term: Int) -> Bool {
 // Changes one term's setting and refits them all. Returns none if there's no such setting, there
 // are too few rows for it, or it would curve both of two copies.
 fn Search.attempt(self, current: Trial, term: Int, choice: Int) -> Trial? {
+  claim if succeeds and result is some(trial) {
+    trial.choices.get(term) == choice and is_kept_unless_changed(current, trial, term)
+  }
+
   if current.choices[term] == choice { return current }
   setting = try @settings[term].get(choice)
   var choices = copy current.choices, start = copy current.curves
@@ -142,4 +180,17 @@ fn Search.score(self, choices: [Int], explained: F64) -> Score {
   var steps = 0
   for term, choice in choices { steps += @settings[term][choice].shape.steps }
   @scorer.score(explained, @freedom(choices), steps)
+}
+
+// The trial gives the term the shape that won its comparison, and is the fit that got that score.
+pub spec fn Search.is_winner(self, trial: Trial, term: Int, scores: Scores) -> Bool {
+  @shape_in(trial, term) == scores.winner() and scores.of(scores.winner()) == trial.score
+}
+
+pub spec fn Search.shape_in(self, trial: Trial, term: Int) -> Shape? {
+  (try @settings.get(term)).get(try trial.choices.get(term))?.shape
+}
+
+spec fn is_kept_unless_changed(before: Trial, after: Trial, term: Int) -> Bool {
+  before.choices.get(term) != after.choices.get(term) or identical(before, after)
 }

@@ -88,6 +88,8 @@ test "two categorical terms don't drift apart" { expect_sound(2316098849) }
 
 test "two far rows don't spoil a line's overlap with categories" { expect_sound(2100928211) }
 
+test "a curve that returns to its stiffness leaves no stale scores" { expect_sound(10020059) }
+
 // Codes such as 9999999 for "unknown" make data like this. Rounding grows with the number of rows.
 test "terms that nearly cancel stay sound over many rows" {
   var rng = random.new(1)
