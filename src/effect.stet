@@ -26,6 +26,7 @@ pub type Effect {
   form: Form,
 }
   claim @scores.is_earned(@shape)
+  claim if @form is :line(_, _, _) { @shape != :curved }
   claim if @form is :spline(_, _) { @shape == :curved }
   claim if @form is :spline(basis, points) { points.size == basis.point_count() }
 

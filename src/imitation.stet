@@ -22,10 +22,33 @@ pub fn imitations(
   curves: ByTerm,
   threshold: F64,
 ) -> List<Imitation> {
+  require curves.size == terms.size
+
+  claim every term in 0..terms.size {
+    every other in 0..terms.size {
+      has_warning_if_due(result, search, terms, curves, threshold, term, other)
+    }
+  }
+
+  claim every warning in result { warning.share >= threshold }
+  claim every i in 1..result.size { result[i - 1].share >= result[i].share }
+
   var found = List<Imitation>()
   for term, curve in curves {
+    invariant every done in 0..term {
+      every other in 0..terms.size {
+        has_warning_if_due(found, search, terms, curves, threshold, done, other)
+      }
+    }
+
     if curve.is_empty() { continue }
+    spec found_before = found
     for other, imitator in terms {
+      invariant every earlier in found_before { found.has(earlier) }
+      invariant every done in 0..other {
+        has_warning_if_due(found, search, terms, curves, threshold, term, done)
+      }
+
       if other == term { continue }
       share = imitated_share(search, other, term, curve)
       if share >= threshold {
@@ -51,4 +74,24 @@ fn imitated_share(search: Search, imitator: Int, term: Int, curve: [F64]) -> F64
   }
 
   best_share
+}
+
+// If the other term, kept or not, can imitate enough of this one's curve, a warning says so.
+spec fn has_warning_if_due(
+  warnings: [Imitation],
+  search: Search,
+  terms: [Term],
+  curves: ByTerm,
+  threshold: F64,
+  term: Int,
+  other: Int,
+) -> Bool {
+  require 0 <= term < terms.size, 0 <= other < terms.size, curves.size == terms.size
+
+  if other == term or curves[term].is_empty() { return true }
+  if imitated_share(search, other, term, curves[term]) returns share and share >= threshold {
+    return warnings.has(Imitation { input: terms[term].input, imitator: terms[other].input, share })
+  }
+
+  true
 }

@@ -15,7 +15,7 @@ import ./score { Scorer }
 import ./selection { Search }
 import ./setting { settings_for }
 import ./span { Span }
-import ./term { Term, features_of, may_curve, suits }
+import ./term { Term, allows_shape, features_of, may_curve, suits }
 
 pub data Options {
   // Multiplies the score's penalty. Above 1, terms need more evidence, and curves are smoother.
@@ -44,6 +44,14 @@ pub fn fit(rows: Dataset, outcome: Str, terms: [Term], options: Options) -> Mode
   claim if succeeds {
     result.effects.size == terms.size
       and every i, term in terms { is_fitted_to(result.effects[i], term, rows) }
+  }
+
+  claim if succeeds {
+    every i, term in terms { allows_shape(term, result.effects[i].shape) }
+  }
+
+  claim if succeeds {
+    every warning in result.warnings { warning.share >= options.warning_share }
   }
 
   // Each effect's comparison was made against this very model.

@@ -27,6 +27,8 @@ pub fn Setting.gain(self, projection: [F64]) -> F64 {
 
 // Returns them from the least flexible to the most, so the first is always absent.
 pub fn settings_for(features: Features, may_curve: Bool) -> List<Setting> {
+  claim every setting in result { can_take(features, may_curve, setting.shape) }
+
   var settings: List<Setting> = [Setting { shape: :absent, shrinkage: [], freedom: 0.0 }]
   count = features.count()
   match features {
@@ -48,6 +50,8 @@ pub fn settings_for(features: Features, may_curve: Bool) -> List<Setting> {
 }
 
 fn curved_settings(roughness: [F64], has_line: Bool) -> List<Setting> {
+  claim every setting in result { setting.shape == :curved }
+
   var settings = List<Setting>()
   for doubling in reverse 0..doublings {
     stiffness = least_stiffness.ldexp(doubling)
@@ -60,4 +64,13 @@ fn curved_settings(roughness: [F64], has_line: Bool) -> List<Setting> {
   }
 
   settings
+}
+
+pub spec fn can_take(features: Features, may_curve: Bool, shape: Shape) -> Bool {
+  match shape {
+    :absent => true
+    :straight => features is :spline(modes) and not modes.basis.is_cyclic
+    :categorical => features is :groups(_)
+    :curved => features is :spline(_) and may_curve
+  }
 }

@@ -3,6 +3,7 @@ import ./dataset { Dataset }
 import ./features { Features, Groups }
 import ./modes { Modes }
 import ./problem { Problem }
+import ./score { Shape }
 import ./span { Span }
 import ./spline { Basis }
 
@@ -94,4 +95,14 @@ pub spec fn has_categories(term: Term, names: [Text], dataset: Dataset) -> Bool 
   term.kind is :categorical
     and dataset.categories(term.input) returns column
     and every category: Text { names.has(category) == column.has(category) }
+}
+
+// The table of terms in README.md.
+pub spec fn allows_shape(term: Term, shape: Shape) -> Bool {
+  match term.kind {
+    :smooth(_) => shape is :absent | :straight | :curved
+    :straight => shape is :absent | :straight
+    :cyclic(_, _) => shape is :absent | :curved
+    :categorical => shape is :absent | :categorical
+  }
 }
