@@ -117,6 +117,62 @@ test "categorical and cyclic terms imitate each other" {
     == ["month imitates quarter", "day imitates quarter"]
 }
 
+// Four inputs, one of each kind, that follow one hidden cause more or less closely.
+fn entangled_columns(seed: u32) -> List<Column> {
+  var rng = random.new(seed)
+  cause = normals(seed, 120)
+  inputs = List.filled_by(4, _ => {
+    noise = rng.float()
+    cause.map(x => x + noise * rng.normal())
+  })
+
+  y = List.filled_by(cause.size, i => {
+    inputs[0][i].powi(2)
+      + inputs[1][i]
+      + inputs[2][i].sin()
+      + inputs[3][i].round()
+      + rng.normal() / 4.0
+  })
+
+  [
+    Column.numbers("smooth", inputs[0]),
+    Column.numbers("straight", inputs[1]),
+    Column.numbers("cyclic", inputs[2]),
+    Column.categories("categorical", inputs[3].map(x => "{x.round()}")),
+    Column.numbers("y", y),
+  ]
+}
+
+test "a warning's share is what the imitator alone explains of the effect" (seed: u32) {
+  columns = entangled_columns(seed)
+  terms = [
+    Term.smooth("smooth", 8),
+    Term.straight("straight"),
+    Term.cyclic("cyclic", tau, 8),
+    Term.categorical("categorical"),
+  ]
+
+  model = fit(Dataset(columns), "y", terms, Options { warning_share: 0.5 })
+  predictions = model.predict(Dataset(columns))
+  var expected = 0
+  for i, part in predictions[0].contributions {
+    amounts = predictions.map(prediction => prediction.contributions[i].amount)
+    rows = Dataset(columns + [Column.numbers("effect", amounts)])
+    for imitator in terms.filter(term => term.input != part.input) {
+      share = fit(rows, "effect", [imitator]).explained
+      if share < 0.5 { continue }
+      expected += 1
+      expect model.warnings.any(warning => {
+        warning.input == part.input
+          and warning.imitator == imitator.input
+          and warning.share.is_near(share, 1e-8)
+      })
+    }
+  }
+
+  expect model.warnings.size == expected
+}
+
 test "the share to warn at has to be between 0 and 1" {
   options = Options { warning_share: each(0.0, 1.0, F64.nan()) }
   expect fit_two([1.0], [1.0], [1.0], options) fails :bad_option("warning_share")
