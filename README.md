@@ -48,7 +48,7 @@ demo/main.stet goes on to draw the curves and explain a prediction. Build it wit
 | `Term.cyclic(name, period)` | numbers that wrap | absent or curved |
 | `Term.categorical(name)` | categories | absent or categorical |
 
-A curve is a penalized cubic spline of up to 24 segments, and its smoothness is chosen from the data. Pass `segments: 48` for finer detail, at a cost that grows with the cube of that number. If an input spreads over many orders of magnitude, fit its logarithm, or its smallest values will share one segment.
+A curve is a penalized cubic spline of up to 24 segments, and its smoothness is chosen from the data. Pass `segments: 48` for finer detail, at a cost that grows with the cube of that number. If an input spreads over many orders of magnitude, fit its logarithm, or its smallest values will share one segment. A cyclic curve's segments are all the same length, so if its input falls in a few tight clusters, it can swing far beyond the data between them. Round such an input first.
 
 ## Reading a model
 | | |

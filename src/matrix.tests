@@ -25,3 +25,8 @@ test "eigenpairs solve their equation, at any rank" (seed: u32, size: Dimension,
     }
   }
 }
+
+test "a pairwise dot product of many alike terms keeps its digits" {
+  tenths = List.filled(1_000_001, 0.1)
+  expect pairwise_dot(tenths, tenths).is_near(1_000_001.0 * (0.1 * 0.1), 1e-11)
+}

@@ -51,3 +51,14 @@ test "an input with few values has one mode fewer than it has values" {
   count = each(1..6)
   expect open_modes(List.filled_by(30, row => F64(row % count))).points.height == count - 1
 }
+
+test "the line's values have length 1, and are those that its control points draw" {
+  values =
+    List.filled_by(20_000, row => if row < 2 { 1e7 * (F64(row) - 0.7) } else { F64(row).sin() })
+  modes =
+    Modes(Basis.at_quantiles(values, Span.around(values) else panic("the span fits"), 1), values)
+  expect pairwise_dot(modes.line, modes.line).is_near(1.0, 1e-15)
+  for row, blend in modes.blends {
+    expect blend.of(modes.points.row(0)).is_near(modes.line[row], 1e-15)
+  }
+}

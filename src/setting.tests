@@ -26,3 +26,11 @@ test "freedom rises until nearly all the features are in use" {
     expect F64(features.count() - 1) <= freedoms[freedoms.size - 1] <= F64(features.count())
   }
 }
+
+test "the stiffest curve bends a little, but not so little that it's a line" {
+  var rng = random.new(1)
+  (term, line) = each((0, 1.0), (1, 0.0))
+  stiffest = settings_for(related_features(edit rng)[term], true)
+    .first_where(setting => setting.shape == :curved)
+  expect stiffest is some(setting) and 0.25 <= setting.freedom - line < 0.5
+}

@@ -112,3 +112,48 @@ test "terms that nearly cancel stay sound over many rows" {
 
   expect_sound_fit(rows, [Term.straight("x"), each(Term.categorical("code"), Term.straight("z"))])
 }
+
+test "two lines that nearly cancel never grow past what rounding can tell apart" {
+  var rng = random.new(1)
+  gap = 1e-6 * F64(each(1..30))
+  x = List.filled_by(100, _ => rng.normal())
+  y = List.filled_by(100, _ => rng.normal())
+  z = List.filled_by(100, row => x[row] + gap * y[row])
+  rows = Dataset([Column.numbers("x", x), Column.numbers("z", z), Column.numbers("y", y)])
+  model = fit(rows, "y", [Term.straight("x"), Term.straight("z")])
+  expect model.effects.all(effect => (effect.slope() else 0.0).abs() < 5e4)
+}
+
+test "a model never scores worse than one of its terms alone" (seed: u32) {
+  (rows, terms) = awkward_problem(seed)
+  score = fit(rows, "y", terms).score
+  for term in terms { expect score <= fit(rows, "y", [term]).score + 1e-6 }
+}
+
+test "in any units, a fit is either refused as too large or has only finite numbers" (seed: u32) {
+  var rng = random.new(seed)
+  x = in_extreme_units(edit rng, awkward_numbers(edit rng, [0.0; 30]))
+  y = in_extreme_units(edit rng, x.map(value => F64(x.count(other => other < value)).sqrt()))
+  rows = Dataset([Column.numbers("x", x), Column.numbers("y", y)])
+  period = in_extreme_units(edit rng, [1.0])[0]
+  for term in [Term.smooth("x", 6), Term.straight("x"), Term.cyclic("x", period, 6)] {
+    model = fit(rows, "y", [term]) catch :overflow(_) { continue }
+    effect = model.effects[0]
+    expect [
+      model.baseline,
+      model.score,
+      model.explained,
+      effect.freedom,
+      effect.slope() else 0.0,
+    ].all(number => number.is_finite())
+    expect effect.curve() is :points(points)
+      and points.all(point => point.x.is_finite() and point.amount.is_finite())
+  }
+}
+
+// Scales the values so that the largest is near one end of what a float can hold, or near 1.
+fn in_extreme_units(edit rng: random.Rng, values: [F64]) -> List<F64> {
+  largest = max(values.map(value => value.abs()).max() else 0.0, 1e-300)
+  unit = [1e-322, 1e-308, 1e-160, 1.0, 1e160, 1e306, 1e307, 5e307, 1.7e308][rng.below(9)]
+  values.map(value => value / largest * unit)
+}

@@ -62,3 +62,17 @@ test "a cyclic curve joins smoothly, even if the data jumps or stops at the wrap
   [before, at, after] = model.predict(pairs(near, near)) else panic("there are three rows")
   expect ((at.value - before.value) / step).is_near((after.value - at.value) / step, 1e-3)
 }
+
+// The outcome stays between 0 and 1.1, but rises steeply within each cluster. A smooth term keeps
+// its knots out of the clusters. A cycle's are evenly spaced, so only the least stiffness holds it
+// back.
+test "a curve's swing between tight clusters of rows is limited" {
+  var rng = random.new(each(0..10))
+  spread = 10.0.powi(-each(1..6))
+  levels = List.filled_by(6, _ => rng.float())
+  xs = List.filled_by(60, row => F64(row % 6) + spread * rng.float())
+  ys = List.filled_by(60, row => levels[row % 6] + 0.1 * (xs[row] - F64(row % 6)) / spread)
+  (term, limit) = each((Term.smooth("x"), 0.8), (Term.cyclic("x", 8.0), 6.0))
+  expect points_of(fit(pairs(xs, ys), "y", [term]).effects[0])
+    .all(point => point.amount.abs() < limit)
+}

@@ -46,6 +46,13 @@ test "the default options are those in README.md" {
   expect Options {} == Options { strictness: 1.0, warning_share: 0.8, max_passes: 10_000 }
 }
 
+test "the strictest penalty that's allowed still gives a score" {
+  expect fit(history(1), "demand", terms(), Options { strictness: 1e100 }).explained == 0.0
+  expect fit(history(1), "demand", terms(), Options { strictness: 1e101 }) fails :bad_option(
+    "strictness"
+  )
+}
+
 test "a fit gives up after max_passes" {
   max_passes = each(1, 2, 3)
   expect fit(history(1), "demand", terms(), Options { max_passes }) fails :not_settled(passes)
