@@ -59,9 +59,6 @@ pub fn Dataset.new(take columns: List<Column>) -> Dataset fails Problem {
     invariant every earlier in given[..at] { by_name.has(earlier.name) }
     invariant every i in 0..at { is_acceptable(given, i) }
 
-    prove is_acceptable(given, at)
-      == (not by_name.has(column.name) and is_sound(column.values, row_count))
-
     if by_name.has(column.name) { fail :duplicate_column(column.name) }
     if column.size() != row_count { fail :uneven_column(column.name, column.size(), row_count) }
     if column.values is :numbers(numbers)

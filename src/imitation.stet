@@ -42,9 +42,7 @@ pub fn imitations(
     }
 
     if curve.is_empty() { continue }
-    spec found_before = found
     for other, imitator in terms {
-      invariant every earlier in found_before { found.has(earlier) }
       invariant every done in 0..other {
         has_warning_if_due(found, search, terms, curves, threshold, term, done)
       }

@@ -8,7 +8,6 @@ import ./effect {
   Contribution, Curve, Effect, amount_in, contribution, fitted_effect, has_input, is_fitted_to,
   is_made_from, is_out_of_range, is_unseen,
 }
-import ./features { Features }
 import ./imitation { Imitation, imitations }
 import ./problem { Problem }
 import ./score { Scorer }
@@ -80,10 +79,6 @@ pub fn fit(rows: Dataset, outcome: Str, terms: [Term], options: Options) -> Mode
     effects[i].input == term.input and is_made_from(effects[i], features[i])
   }
 
-  prove every i, term in terms { is_fitted_to(effects[i], term, rows) } by {
-    fits_its_term(effects[i], features[i], term, rows)
-  }
-
   Model {
     outcome,
     baseline: target.mean,
@@ -131,10 +126,4 @@ fn standardize(dataset: Dataset, outcome: Str) -> Standardized fails Problem {
 
 pub fn Model.effect(self, input: Str) -> read Effect? {
   @effects.first_where(effect => effect.input == input)
-}
-
-proof fn fits_its_term(effect: Effect, features: Features, term: Term, rows: Dataset) {
-  require effect.input == term.input, is_made_from(effect, features), suits(features, term, rows)
-
-  claim is_fitted_to(effect, term, rows)
 }

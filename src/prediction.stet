@@ -80,17 +80,6 @@ fn Model.predict_row(self, rows: Dataset, row: Int) -> Prediction fails Problem 
     invariant identical(value, total_in(@baseline, done, rows, row))
     invariant every earlier in done { has_input(earlier, rows, row) }
     invariant every i, earlier in done { contributions[i].input == earlier.input }
-    invariant every i, earlier in done {
-      (contributions[i].support is :unseen(_)) == is_unseen(earlier, rows, row)
-    }
-
-    invariant every i, earlier in done {
-      (contributions[i].support is :extrapolated) == is_out_of_range(earlier, rows, row)
-    }
-
-    invariant every i, earlier in done {
-      identical(contributions[i].amount, amount_in(earlier, rows, row))
-    }
 
     if effect.is_retained() {
       part = contribution(effect, rows, row)

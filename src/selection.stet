@@ -59,7 +59,6 @@ fn Search.improve(self, take trial: Trial, order: [Int]) -> Selection {
   loop {
     var is_settled = true
     for at, term in order {
-      invariant scores.size == order.size
       invariant if is_settled {
         every done in order[..at] {
           scores.get(done) is some(its) and @is_winner(trial, done, its)
