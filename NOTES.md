@@ -5,6 +5,7 @@
 - **What is "a straight line" for a cyclic term?** The only line that joins itself is flat, so a cyclic term is curved or absent, and has to beat the flat line.
 - **Is an unseen category an error?** `predict` refuses it by name. `predict_allowing_unseen` counts it as average, and marks the contribution.
 - **Does a dropped term count as a curve that can imitate another?** Yes, since it may have been dropped only because the other took its effect. Terms are compared in pairs, so nothing warns of a curve that only several others together can imitate.
+- **Should a cyclic curve be held near its data?** Its knots are evenly spaced, so between a few tight clusters of rows it can swing to many times the outcome's range, and is still marked as observed. Nothing in the spec forbids that, so README.md only warns of it.
 
 ## Rules that must always hold
 1. My prediction is the baseline plus exactly one contribution from each retained term, and nothing else.
@@ -19,7 +20,7 @@
 - A constant input is absent, and a constant outcome makes every term absent. One row is enough to fit a baseline.
 - A shape isn't tried if the model would then have as many degrees of freedom as rows, so a category for every row is absent.
 - An effect under about a hundred-thousandth of the outcome's spread counts as rounding, and is absent.
-- Of two inputs that are exact copies and are declared alike, one is kept, and the other is absent and named in a warning. Copies that are declared differently, such as a trend and a season, may both be kept.
+- Of two inputs that are exact copies and are declared alike, one is kept, and the other is absent and named in a warning. It has no curved score while the kept one is curved. Copies that are declared differently, such as a trend and a season, may both be kept.
 - An input has at most one term, and can't be the outcome.
 - Categories are compared exactly, and their amounts aren't shrunk, however few rows they have.
 - An absent term's column isn't read when predicting, so it may be missing, and a new category in it isn't reported.

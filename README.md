@@ -75,15 +75,28 @@ Here n is the number of rows, k is the terms' total degrees of freedom, and s co
 In bench/main.stet, a million rows with 11 terms fit in about a second and 730 MB. Terms cost more than rows: 51 correlated ones over 100,000 rows take 12 seconds.
 
 ## What's proved, and what's tested
-Proved, for every call that succeeds:
+Proved of a dataset:
+- It holds each column as it was given. It's refused only for a repeated name, uneven lengths or a number that isn't finite, and always for those.
+
+Proved of every model that `fit` returns:
+- It has one effect for each term, in order, in a shape that the table of terms allows.
+- An effect covers exactly the range or the categories of its fitted column, or its period. A cyclic curve has the segments that its term holds, and a smooth one has no more.
+- An effect is curved only if its reported score beats the absent one, and the straight one where one is reported. Any retained effect's score beats the absent one. The winning score is the model's own. That the scores are right, and that a smooth term's curve always has a straight rival, is only tested.
+- No warning's share is below `warning_share`. The step that lists the warnings leaves out no pair whose share reaches it, and puts the closest first. The shares, and the curves that this step is given, are only tested.
+
+Proved of predicting:
 - Each row gets one prediction. It's finite, and is exactly the baseline plus its contributions, of which there's one named for each retained term.
-- An effect is curved only if its reported score beats the absent one, and the straight one where there is one (a cyclic term has none). Any retained effect's score beats the absent one.
-- `predict` never answers when a retained term meets a category that the model doesn't hold, and `predict_allowing_unseen` marks exactly those contributions.
+- A contribution's amount is its effect's line, spline or category amount at that row's value, and is 0 for an unseen category. The arithmetic inside a spline is only tested.
+- A row that's at one of the points or levels of `effect.curve()` gets exactly the amount that's plotted there. Every category has a level, and a curve has `steps` points for each segment, and one for its end. Where the other points lie is only tested.
+- A contribution is `:extrapolated` exactly when its term isn't cyclic and the value is outside the fitted range. It's `:unseen` exactly when its category wasn't in the fitted rows.
+- `predict` fails exactly when a row lacks a value of the right kind for a retained term, has an unseen category for one, or adds up to more than a float can hold. `predict_allowing_unseen` is the same, but lets unseen categories through. Neither can panic.
 
 Only tested:
-- The numbers themselves. Splines and backfitting are compared with textbook versions, scores with fresh fits and real residuals, and contributions with known effects and the plotted curves.
-- A cyclic curve has the same value, slope and curvature on both sides of its wrap.
-- The warnings, and that the model holds one effect for each term, and just the categories it was fitted to.
-- That sound requests succeed, even on tiny, lopsided or redundant data.
+- The fitted numbers. Splines and backfitting are compared with textbook versions, scores with fresh fits and real residuals, contributions with known effects, and warnings with a fit of the effect by its imitator alone.
+- A cyclic curve has the same value, slope and curvature on both sides of its wrap, and any other follows its tangent beyond its range.
+- The search: no curve would score better one step stiffer or looser, no term would score better alone, and only one of two copies is kept.
+- That `fit` accepts sound requests, even on tiny, lopsided or redundant data, refuses the others with a reason, and gives no NaN.
+- That `segments`, `max_passes` and `strictness` take effect, and their defaults.
+- That the package works from another project. test/another_project.sh runs the example above, the demo and tests/ in one.
 
-Indexes, that each score is finite, and that a curve's `steps` is at least 1 are checked at run time, and panic if they're wrong.
+Indexes in fitting and plotting, that each score is finite, that a spline's equations can be solved, and that a curve's `steps` is at least 1 are checked at run time, and panic if they're wrong. Nothing proves that `fit` ends.
