@@ -46,3 +46,10 @@ test "a term doesn't stay curved where a line would win once the other curves ar
   (seed, correlation) = each((142, 0.7), (821, 0.5))
   expect_no_simpler_rival_wins(seed, correlation, most_inputs: 4)
 }
+
+// With more terms, the search can't promise this, since it doesn't try every combination.
+test "of two terms, neither scores better by being declared straight or left out" (seed: u32) {
+  for correlation in [0.0, 0.9, 0.97, 0.99] {
+    expect_no_simpler_rival_wins(seed, correlation, most_inputs: 2)
+  }
+}
