@@ -70,9 +70,11 @@ Each term is tried in each of its shapes, with the other terms refitted around i
 
     n ln(1 - R² + n / 10¹²) + strictness × (2.8 k n / (n - 1 - k) + s ln n)
 
-Here n is the number of rows, k is the terms' total degrees of freedom, and s counts 1 for each straight or categorical term and 2 for each curved one. The search runs from an empty model and from a full one. It doesn't try every combination, so among inputs that imitate each other it may miss a better one.
+Here n is the number of rows, k is the terms' total degrees of freedom, and s counts 1 for each straight or categorical term and 2 for each curved one.
 
-In bench/main.stet, a million rows with 11 terms fit in about a second and 730 MB. Terms cost more than rows: 51 correlated ones over 100,000 rows take 12 seconds.
+An effect's `scores` are those with the other terms refitted in their own shapes and smoothness. The search runs from an empty model and from a full one. It then tries each term straight and absent while the three terms most like it choose their shapes and smoothness again, so that a term doesn't keep a bend that belongs to another. It doesn't try every combination, so with three or more correlated inputs it may miss a better model, even where there's no warning.
+
+In bench/main.stet, a million rows with 11 terms fit in about a second and 730 MB. Terms cost more than rows: 51 correlated ones over 100,000 rows take 16 seconds.
 
 ## What's proved, and what's tested
 Proved of a dataset:
@@ -94,7 +96,7 @@ Proved of predicting:
 Only tested:
 - The fitted numbers. Splines and backfitting are compared with textbook versions, scores with fresh fits and real residuals, contributions with known effects, and warnings with a fit of the effect by its imitator alone.
 - A cyclic curve has the same value, slope and curvature on both sides of its wrap, and any other follows its tangent beyond its range.
-- The search: no curve would score better one step stiffer or looser, no term would score better alone, and only one of two copies is kept.
+- The search: no curve would score better one step stiffer or looser, no term would score better alone, in a model of two terms neither would score better declared simpler, and only one of two copies is kept.
 - That `fit` accepts sound requests, even on tiny, lopsided or redundant data, refuses the others with a reason, and gives no NaN.
 - That `segments`, `max_passes` and `strictness` take effect, and their defaults.
 - That the package works from another project. test/another_project.sh runs the example above, the demo and tests/ in one.

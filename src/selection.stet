@@ -1,8 +1,12 @@
-// Searches for the settings that give the best penalized score, changing one term at a time.
+// Searches for the settings that give the best penalized score.
 import math
 import ./backfit { Backfitter, ByTerm }
 import ./score { Score, Scorer, Scores, Shape }
 import ./setting { Setting }
+
+// How many other terms may change their settings to make up for one that's simplified. Letting them
+// all would multiply the search's time by the number of terms.
+const stand_in_count = 3
 
 // Each term has a list of settings, as `settings_for` orders them. A choice is an index into it.
 pub data Search { backfitter: Backfitter, scorer: Scorer, settings: List<List<Setting>> }
@@ -32,7 +36,38 @@ pub fn Search.best(self) -> Selection {
   strongest_first = alone.sorted_indexes((a, b) => a < b)
   built_up = @improve(empty, strongest_first)
   cut_down = @improve(@fullest(empty, strongest_first), strongest_first.reversed())
-  if cut_down.trial.score < built_up.trial.score { cut_down } else { built_up }
+  var best = if cut_down.trial.score < built_up.trial.score { cut_down } else { built_up }
+  loop {
+    simplified = @simplify(best.trial, strongest_first)
+    if simplified.score >= best.trial.score { return best }
+    best = @improve(simplified, strongest_first)
+  }
+}
+
+// A review holds the other terms' settings still, so it can leave a term with a bend that another
+// would draw better. This tries each term straight and absent, and lets its stand-ins adapt.
+fn Search.simplify(self, take best: Trial, order: [Int]) -> Trial {
+  for term in order.reversed() {
+    for choice, setting in @settings[term] {
+      if setting.shape == :curved or choice >= best.choices[term] { break }
+      simpler = @attempt(best, term, choice) else panic("a simpler shape needs less room")
+      adapted = @improve(simpler, @stand_ins(best, term, order)).trial
+      if adapted.score < best.score { best = adapted }
+    }
+  }
+
+  best
+}
+
+// The other terms that could draw the most of this one's curve, in the given order.
+fn Search.stand_ins(self, trial: Trial, term: Int, order: [Int]) -> List<Int> {
+  others = order.filter(other => other != term)
+  closest_first = others.sorted_by(other => {
+    projection = @backfitter.project(other, term, trial.curves[term])
+    -math.dot(projection, projection)
+  })
+
+  others.filter(other => closest_first.first_items(stand_in_count).has(other))
 }
 
 // Gives each term its most flexible shape, as far as there are rows for that.
@@ -46,16 +81,16 @@ fn Search.fullest(self, take trial: Trial, order: [Int]) -> Trial {
   trial
 }
 
-// Reviews the terms until a whole round changes nothing, so every score is against the final fit.
+// Reviews these terms until a whole round changes nothing, so their scores are of the final fit.
 // Each change lowers the score or simplifies a term at the same score, so that round does come.
 fn Search.improve(self, take trial: Trial, order: [Int]) -> Selection {
   claim if succeeds {
-    result.scores.size == order.size and every term in order {
+    result.scores.size == @settings.size and every term in order {
       result.scores.get(term) is some(scores) and @is_winner(result.trial, term, scores)
     }
   }
 
-  var scores = List.filled(order.size, Scores { absent: trial.score })
+  var scores = List.filled(@settings.size, Scores { absent: trial.score })
   loop {
     var is_settled = true
     for at, term in order {
