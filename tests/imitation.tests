@@ -177,3 +177,14 @@ test "the share to warn at has to be between 0 and 1" {
   options = Options { warning_share: each(0.0, 1.0, F64.nan()) }
   expect fit_two([1.0], [1.0], [1.0], options) fails :bad_option("warning_share")
 }
+
+test "a strict fit still warns of two kept lines that imitate each other" {
+  (a, other, noise) = (normals(1, 20), normals(2, 20), normals(3, 20))
+  b = List.filled_by(20, i => a[i] + 0.4 * other[i])
+  y = List.filled_by(20, i => a[i] + b[i] + noise[i] / 100.0)
+  rows = Dataset([Column.numbers("a", a), Column.numbers("b", b), Column.numbers("y", y)])
+  options = Options { strictness: each(1.0, 10.0) }
+  model = fit(rows, "y", [Term.straight("a"), Term.straight("b")], options)
+  expect model.effects.all(effect => effect.is_retained())
+  expect warned_pairs(model).sorted() == ["a imitates b", "b imitates a"]
+}
