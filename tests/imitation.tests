@@ -144,6 +144,7 @@ fn entangled_columns(seed: u32) -> List<Column> {
 }
 
 test "a warning's share is what the imitator alone explains of the effect" (seed: u32) {
+  strictness = each(0.2, 1.0, 3.0, 10.0)
   columns = entangled_columns(seed)
   terms = [
     Term.smooth("smooth", 8),
@@ -152,14 +153,16 @@ test "a warning's share is what the imitator alone explains of the effect" (seed
     Term.categorical("categorical"),
   ]
 
-  model = fit(Dataset(columns), "y", terms, Options { warning_share: 0.5 })
+  model = fit(Dataset(columns), "y", terms, Options { strictness, warning_share: 0.5 })
   predictions = model.predict(Dataset(columns))
   var expected = 0
   for i, part in predictions[0].contributions {
     amounts = predictions.map(prediction => prediction.contributions[i].amount)
     rows = Dataset(columns + [Column.numbers("effect", amounts)])
     for imitator in terms.filter(term => term.input != part.input) {
-      share = fit(rows, "effect", [imitator]).explained
+      // Asking more of the model's terms doesn't make an effect harder to imitate.
+      options = Options { strictness: if strictness < 1.0 { strictness } else { 1.0 } }
+      share = fit(rows, "effect", [imitator], options).explained
       if share < 0.5 { continue }
       expected += 1
       expect model.warnings.any(warning => {
