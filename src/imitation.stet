@@ -1,6 +1,7 @@
 // Finds the curves that another term could have drawn instead, which is known as concurvity.
 import math
 import ./backfit { ByTerm }
+import ./score { Scorer }
 import ./selection { Search }
 import ./term { Term }
 
@@ -59,15 +60,16 @@ pub fn imitations(
 }
 
 // The imitator has to earn its flexibility by the usual score. Otherwise, with few rows, any
-// flexible term could imitate anything.
+// flexible term could imitate anything. A stricter score would hide warnings from a careful user.
 fn imitated_share(search: Search, imitator: Int, term: Int, curve: [F64]) -> F64 {
+  scorer = Scorer { ..search.scorer, strictness: min(search.scorer.strictness, 1.0) }
   projection = search.backfitter.project(imitator, term, curve)
   total = math.dot(curve, curve)
   var best_share = 0.0, best_score = F64.infinity()
   for setting in search.settings[imitator] {
-    if not search.scorer.has_room_for(setting.freedom) { continue }
+    if not scorer.has_room_for(setting.freedom) { continue }
     share = setting.gain(projection) / total
-    score = search.scorer.score(share, setting.freedom, setting.shape.steps)
+    score = scorer.score(share, setting.freedom, setting.shape.steps)
     if score < best_score { (best_share, best_score) = (share, score) }
   }
 
