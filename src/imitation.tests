@@ -1,0 +1,24 @@
+import random
+import ./backfit { Backfitter }
+import ./samples { related_features, row_count }
+import ./setting { settings_for }
+
+// The warnings about one term's curve, if the other terms are absent.
+fn warnings_about(seed: Int, term: Int, size: F64) -> List<Imitation> {
+  var rng = random.new(seed)
+  features = related_features(edit rng)
+  search = Search {
+    backfitter: Backfitter(features, List.filled(row_count, 0.0), 1),
+    scorer: Scorer { row_count, strictness: 1.0 },
+    settings: features.map(its => settings_for(its, true)),
+  }
+
+  var curves = List.filled(features.size, List<F64>())
+  curves[term] = List.filled_by(features[term].count(), _ => size * rng.normal())
+  imitations(search, List.filled_by(features.size, i => Term.smooth("{i}")), curves, 0.1)
+}
+
+// With hardly any penalty, rounding can keep a term whose curve is zero.
+test "a curve that's zero throughout has no imitator" {
+  expect warnings_about(1, 1, 0.0).is_empty()
+}
