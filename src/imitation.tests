@@ -22,3 +22,15 @@ fn warnings_about(seed: Int, term: Int, size: F64) -> List<Imitation> {
 test "a curve that's zero throughout has no imitator" {
   expect warnings_about(1, 1, 0.0).is_empty()
 }
+
+test "a curve's size doesn't change its warnings, until it's only rounding" (seed: u32) {
+  term = each(0..4)
+  expected = warnings_about(seed, term, 1.0)
+  for size in [1e5, 1e-6] {
+    warnings = warnings_about(seed, term, size)
+    expect warnings.size == expected.size
+    for i, warning in warnings { expect warning.share.is_near(expected[i].share, 1e-9) }
+  }
+
+  for size in [0.0, 1e-200, 1e-160, 1e-12] { expect warnings_about(seed, term, size).is_empty() }
+}

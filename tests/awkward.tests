@@ -1,5 +1,5 @@
 // Small, lopsided and redundant data, which should still give a sound model.
-import additive { Column, Dataset, Term, fit }
+import additive { Column, Dataset, Options, Term, fit }
 import math
 import random
 
@@ -58,8 +58,8 @@ fn expect_sound(seed: u32) {
   expect_sound_fit(rows, terms)
 }
 
-fn expect_sound_fit(rows: Dataset, terms: [Term]) {
-  model = fit(rows, "y", terms)
+fn expect_sound_fit(rows: Dataset, terms: [Term], options: Options = Options {}) {
+  model = fit(rows, "y", terms, options)
   expect model.effects.map(effect => effect.input) == terms.map(term => term.input)
   for effect in model.effects { expect effect.scores.of(effect.shape) == model.score }
   expect model.warnings.all(warning => 0.8 <= warning.share <= 1.0 + 1e-6)
@@ -80,6 +80,11 @@ fn expect_sound_fit(rows: Dataset, terms: [Term]) {
 
 test "awkward data gives a model whose predictions match its own account" (seed: u32) {
   expect_sound(seed)
+}
+
+test "awkward data gives a sound model with hardly any penalty" (seed: u32) {
+  (rows, terms) = awkward_problem(seed)
+  expect_sound_fit(rows, terms, Options { strictness: each(1e-300, 1e-6) })
 }
 
 test "a line and categories that nearly cancel don't spoil the score" { expect_sound(1316444346) }
