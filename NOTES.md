@@ -19,7 +19,7 @@
 ## Other rules
 - A constant input is absent, and a constant outcome makes every term absent. One row is enough to fit a baseline.
 - A shape isn't tried if the model would then have as many degrees of freedom as rows, so a category for every row is absent.
-- An effect under about a hundred-thousandth of the outcome's spread counts as rounding, and is absent.
+- At the default `strictness`, an effect under about a hundred-thousandth of the outcome's spread counts as rounding, and is absent. Near 0, rounding alone can keep a term.
 - Of two inputs that are exact copies and are declared alike, one is kept, and the other is absent and named in a warning. It has no curved score while the kept one is curved. Copies that are declared differently, such as a trend and a season, may both be kept.
 - An imitator has to earn its flexibility by the score too, but a `strictness` above 1 isn't applied to it, so that hides no warning.
 - An input has at most one term, and can't be the outcome.

@@ -5,6 +5,10 @@ import ./score { Scorer }
 import ./selection { Search }
 import ./term { Term }
 
+// A curve with less than this share of the outcome's variance is rounding, which a fit with hardly
+// any penalty may keep. There's nothing in it to imitate.
+const least_variance = 1e-20
+
 // A curve of the imitator can reproduce this share of the variance of the input's fitted effect, so
 // the data can hardly say which of them is responsible. The imitator may itself be absent, perhaps
 // for just that reason.
@@ -62,9 +66,11 @@ pub fn imitations(
 // The imitator has to earn its flexibility by the usual score. Otherwise, with few rows, any
 // flexible term could imitate anything. A stricter score would hide warnings from a careful user.
 fn imitated_share(search: Search, imitator: Int, term: Int, curve: [F64]) -> F64 {
+  total = math.dot(curve, curve)
+  if total < least_variance { return 0.0 }
+
   scorer = Scorer { ..search.scorer, strictness: min(search.scorer.strictness, 1.0) }
   projection = search.backfitter.project(imitator, term, curve)
-  total = math.dot(curve, curve)
   var best_share = 0.0, best_score = F64.infinity()
   for setting in search.settings[imitator] {
     if not scorer.has_room_for(setting.freedom) { continue }
