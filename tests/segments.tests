@@ -58,3 +58,9 @@ test "a line is plotted by its two ends, whatever the steps" {
   xs = even_xs()
   expect plotted_xs(fit(pairs(xs, xs), "y", [Term.smooth("x")]).effects[0], 5) == [0.0, 12.0]
 }
+
+test "a segment for each second of the day is refused, and doesn't end the program" {
+  seconds = List.filled_by(86_400, i => F64(i))
+  term = each(Term.cyclic("x", 86_400.0, Int.max_value()), Term.smooth("x", 86_400))
+  expect fit(pairs(seconds, seconds), "y", [term]) fails _
+}
