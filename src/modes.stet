@@ -3,7 +3,7 @@
 // needs no equations: it projects onto each mode, and shrinks the rough ones.
 import math
 import ./matrix { Matrix, add_scaled, eigenpairs, pairwise_dot }
-import ./spline { Basis, Blend }
+import ./spline { Basis, Blend, most_segments }
 
 // A mode that the rows show less of than this lies in a gap between them, and can't be estimated.
 const least_visibility = 1e-7
@@ -24,6 +24,8 @@ pub type Modes {
   claim @points.width == @basis.point_count()
 
 pub fn Modes.new(take basis: Basis, values: [F64]) -> Modes {
+  proved require basis.segment_count() <= most_segments
+
   claim identical(result.basis, old basis)
 
   blends = values.map(value => basis.blend(value))

@@ -5,6 +5,10 @@ import ./span { Span }
 // Positions that are closer than this may differ only by rounding.
 const smallest_gap = 1e-12
 
+// Fitting takes memory by the square of a curve's segments, and time by their cube. This many take
+// minutes, and are enough for one in each minute of a day.
+pub const most_segments = 2000
+
 pub type Basis {
   // For a cycle, this runs from 0 to the period.
   pub readonly span: Span,
@@ -33,6 +37,7 @@ pub fn Blend.is_near(self, other: Blend) -> Bool {
 
 pub fn Basis.cyclic(period: F64, segments: Int) -> Basis {
   require segments >= 1
+  proved require segments <= most_segments
 
   claim result.segment_count() == segments
 
