@@ -48,7 +48,7 @@ demo/main.stet goes on to draw the curves and explain a prediction. Build it wit
 | `Term.cyclic(name, period)` | numbers that wrap | absent or curved |
 | `Term.categorical(name)` | categories | absent or categorical |
 
-A curve is a penalized cubic spline of up to 24 segments, and its smoothness is chosen from the data. Pass `segments: 48` for finer detail, at a cost that grows with the cube of that number. If an input spreads over many orders of magnitude, fit its logarithm, or its smallest values will share one segment. A cyclic curve's segments are all the same length, so if its input falls in a few tight clusters, it can swing far beyond the data between them. Round such an input first.
+A curve is a penalized cubic spline of up to 24 segments, and its smoothness is chosen from the data. Pass `segments: 48` for finer detail, at a cost that grows with the cube of that number. 800 take seconds, and 2,000 take minutes. A curve that would have more is refused. If an input spreads over many orders of magnitude, fit its logarithm, or its smallest values will share one segment. A cyclic curve's segments are all the same length, so if its input falls in a few tight clusters, it can swing far beyond the data between them. Round such an input first.
 
 ## Reading a model
 | | |
@@ -83,6 +83,7 @@ Proved of a dataset:
 Proved of every model that `fit` returns:
 - It has one effect for each term, in order, in a shape that the table of terms allows.
 - An effect covers exactly the range or the categories of its fitted column, or its period. A cyclic curve has the segments that its term holds, and a smooth one has no more.
+- No spline's equations are built for more than 2,000 segments.
 - An effect is curved only if its reported score beats the absent one, and the straight one where one is reported. Any retained effect's score beats the absent one. The winning score is the model's own. That the scores are right, and that a smooth term's curve always has a straight rival, is only tested.
 - No warning's share is below `warning_share`. The step that lists the warnings leaves out no pair whose share reaches it, and puts the closest first. The shares, and the curves that this step is given, are only tested.
 

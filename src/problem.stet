@@ -11,6 +11,7 @@ pub type Problem =
   | outcome_as_input(Text)
   | bad_period(input: Text)
   | too_few_segments(input: Text, fewest: Int)
+  | too_many_segments(input: Text, most: Int)
   | bad_option(Text)
   | overflow(column: Text)
   | not_settled(passes: Int)
@@ -31,6 +32,7 @@ pub Problem is Shown {
       :outcome_as_input(column) => "{column} is the outcome, so it can't be an input too"
       :bad_period(input) => "the period of {input} has to be a finite number above 0"
       :too_few_segments(input, fewest) => "the segments of {input} have to number {fewest} or more"
+      :too_many_segments(input, most) => "the segments of {input} have to number {most} or fewer"
       :bad_option(option) => "the option {option} is out of range"
       :overflow(column) => "a result for {column} is too large for a float"
       :not_settled(passes) => "backfitting didn't settle within max_passes, which is {passes}"

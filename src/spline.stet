@@ -76,7 +76,7 @@ pub fn Basis.at_quantiles(values: [F64], span: Span, segments: Int) -> Basis {
 
 pub fn Basis.point_count(self) -> Size { @knots.size - 4 }
 
-pub spec fn Basis.segment_count(self) -> Int { @knots.size - 7 }
+pub fn Basis.segment_count(self) -> Int { @knots.size - 7 }
 
 // How many control points can be chosen. A cycle's last three repeat its first three, which is what
 // makes its value, slope and curvature agree at the wrap.

@@ -5,7 +5,7 @@ import ./modes { Modes }
 import ./problem { Problem }
 import ./score { Shape }
 import ./span { Span }
-import ./spline { Basis }
+import ./spline { Basis, most_segments }
 
 const default_segments = 24
 
@@ -53,6 +53,7 @@ pub fn features_of(term: Term, dataset: Dataset) -> Features fails Problem {
         fail :too_few_segments(term.input, fewest_cyclic_segments)
       }
 
+      if segments > most_segments { fail :too_many_segments(term.input, most_segments) }
       :spline(Modes(Basis.cyclic(period, segments), dataset.numbers(term.input)))
     }
     :categorical => :groups(Groups(dataset.categories(term.input)))
@@ -62,7 +63,11 @@ pub fn features_of(term: Term, dataset: Dataset) -> Features fails Problem {
 fn open_spline(input: Str, dataset: Dataset, segments: Int) -> Features fails Problem {
   values = dataset.numbers(input)
   span = Span.around(values) else fail :overflow(input)
-  :spline(Modes(Basis.at_quantiles(values, span, segments), values))
+  basis = Basis.at_quantiles(values, span, segments)
+
+  // A column with few distinct values gets few segments, however many are asked for.
+  if basis.segment_count() > most_segments { fail :too_many_segments(input, most_segments) }
+  :spline(Modes(basis, values))
 }
 
 pub spec fn suits(features: Features, term: Term, dataset: Dataset) -> Bool {

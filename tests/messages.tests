@@ -15,6 +15,7 @@ test printed {
   :outcome_as_input("y")        => "y is the outcome, so it can't be an input too"
   :bad_period("x")              => "the period of x has to be a finite number above 0"
   :too_few_segments("x", 3)     => "the segments of x have to number 3 or more"
+  :too_many_segments("x", 9)    => "the segments of x have to number 9 or fewer"
   :bad_option("strictness")     => "the option strictness is out of range"
   :overflow("y")                => "a result for y is too large for a float"
   :not_settled(9)               => "backfitting didn't settle within max_passes, which is 9"

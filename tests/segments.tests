@@ -62,5 +62,15 @@ test "a line is plotted by its two ends, whatever the steps" {
 test "a segment for each second of the day is refused, and doesn't end the program" {
   seconds = List.filled_by(86_400, i => F64(i))
   term = each(Term.cyclic("x", 86_400.0, Int.max_value()), Term.smooth("x", 86_400))
-  expect fit(pairs(seconds, seconds), "y", [term]) fails _
+  expect fit(pairs(seconds, seconds), "y", [term]) fails :too_many_segments("x", 2000)
+}
+
+test "the limit is on the segments that a curve would get" {
+  xs = List.filled_by(2002, i => F64(i))
+  term = each(Term.cyclic("x", 12.0, 2001), Term.smooth("x", 2001))
+  expect fit(pairs(xs, xs), "y", [term]) fails :too_many_segments("x", 2000)
+
+  few = xs.map(x => x % 5.0)
+  model = fit(pairs(few, few.map(x => x * x)), "y", [Term.smooth("x", Int.max_value())])
+  expect plotted_xs(model.effects[0], 1) == [0.0, 1.0, 2.0, 3.0, 4.0]
 }
