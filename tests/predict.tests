@@ -122,3 +122,17 @@ test "a line and categories get their least-squares values, though each hides th
     expect predictions[row].value.is_near(expected, 1e-7)
   }
 }
+
+test "a model of weekdays that are all alike doesn't pass off a Saturday as one of them" {
+  rows = Dataset([
+    Column.categories(
+      "day",
+      List.filled_by(100, row => ["Mon", "Tue", "Wed", "Thu", "Fri"][row % 5]),
+    ),
+    Column.numbers("y", List.filled_by(100, row => F64(row / 5))),
+  ])
+
+  model = fit(rows, "y", [Term.categorical("day")])
+  expect model.effects[0].shape == :absent
+  expect model.predict(plan(["Fri", "Sat"])) fails :unseen_category("day", "Sat", 1)
+}
