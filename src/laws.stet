@@ -34,7 +34,7 @@ spec fn shows(curve: Curve, input: Str, rows: Dataset, row: Int, amount: F64) ->
   }
 }
 
-// If a retained term's column holds a category that wasn't in the fitted rows, `predict` gives no
+// If any term's column holds a category that wasn't in the fitted rows, `predict` gives no
 // answer. Nor is a category that was in them ever called unseen.
 pub proof fn unseen_means_not_fitted(
   history: Dataset,
@@ -49,8 +49,7 @@ pub proof fn unseen_means_not_fitted(
 
   claim if fit(history, outcome, terms, options) returns model
       and history.categories(terms[term].input) returns seen
-      and rows.category_at(terms[term].input, row) is some(category)
-      and model.effects[term].shape != :absent {
+      and rows.category_at(terms[term].input, row) is some(category) {
     is_unseen(model.effects[term], rows, row) == not seen.has(category)
       and (seen.has(category) or not (model.predict(rows) returns _))
   }

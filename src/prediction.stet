@@ -15,7 +15,7 @@ pub fn Model.predict(self, rows: Dataset) -> List<Prediction> fails Problem {
 
   claim if succeeds {
     every row in 0..rows.row_count {
-      every effect in retained(self) { not is_unseen(effect, rows, row) }
+      every effect in @effects { not is_unseen(effect, rows, row) }
     }
   }
 
@@ -27,7 +27,7 @@ pub fn Model.predict(self, rows: Dataset) -> List<Prediction> fails Problem {
   claim never panics
   claim succeeds == every row in 0..rows.row_count {
     is_predictable(self, rows, row)
-      and every effect in retained(self) { not is_unseen(effect, rows, row) }
+      and every effect in @effects { not is_unseen(effect, rows, row) }
   }
 
   predictions = @predict_allowing_unseen(rows)
