@@ -3,7 +3,7 @@
 ## Open questions about the spec
 - **Which penalized score?** The spec names none. README.md gives the one in use: a corrected AIC, plus a fixed charge for each step from absent to straight to curved. Without that charge, a curve that barely bends would often beat the line by a hair.
 - **What is "a straight line" for a cyclic term?** The only line that joins itself is flat, so a cyclic term is curved or absent, and has to beat the flat line.
-- **Is an unseen category an error?** `predict` refuses it by name. `predict_allowing_unseen` counts it as average, and marks the contribution.
+- **Is an unseen category an error?** `predict` refuses it by name. `predict_allowing_unseen` counts it as average, and lists it in the prediction. That goes for an absent term too, since a new category may differ where the old ones didn't. The alternative is to ignore those, which would spare a user whose dropped column is full of new ids.
 - **Does a dropped term count as a curve that can imitate another?** Yes, since it may have been dropped only because the other took its effect. Terms are compared in pairs, so nothing warns of a curve that only several others together can imitate.
 - **Should a cyclic curve be held near its data?** Its knots are evenly spaced, so between a few tight clusters of rows it can swing to many times the outcome's range, and is still marked as observed. Nothing in the spec forbids that, so README.md only warns of it.
 
@@ -24,6 +24,6 @@
 - An imitator has to earn its flexibility by the score too, but a `strictness` above 1 isn't applied to it, so that hides no warning.
 - An input has at most one term, and can't be the outcome.
 - Categories are compared exactly, and their amounts aren't shrunk, however few rows they have.
-- An absent term's column isn't read when predicting, so it may be missing, and a new category in it isn't reported.
+- When predicting, an absent term's column may be missing, or of the other kind. It's read only for unseen categories.
 - A cyclic input may be any finite number, and is taken modulo its period. Its curve is plotted from 0 to the period.
 - A range, slope or prediction that's too large for a float is refused.

@@ -58,8 +58,8 @@ A curve is a penalized cubic spline of up to 24 segments, and its smoothness is 
 | `effect.curve()` | What to plot: `:points`, each with an `x` and an `amount`, or `:levels`, each with a `category` and an `amount`. |
 | `model.warnings` | Each effect that another term, kept or not, can imitate, and the `share` of its variance that's reproduced. |
 | `model.explained`, `model.score` | R squared, and the penalized score. |
-| `model.predict(rows)` | Each row's `value` and `contributions`. It fails on a category that the model never saw. |
-| `model.predict_allowing_unseen(rows)` | The same, but such a category adds 0, and its contribution's `support` is `:unseen(category)`. |
+| `model.predict(rows)` | Each row's `value` and `contributions`. It fails on a category that the model never saw, even if that term is absent. An absent term's column may be left out. |
+| `model.predict_allowing_unseen(rows)` | The same, but such a category adds 0, and is listed in the prediction's `unseen`. If its term is retained, the contribution's `support` is `:unseen(category)` too. |
 
 Beyond the fitted range, an effect follows its tangent, and the contribution's `support` is `:extrapolated`. Every failure is a `Problem` that says what's wrong. NaNs and infinities are refused, so fill in or drop missing values first.
 
@@ -74,7 +74,7 @@ Here n is the number of rows, k is the terms' total degrees of freedom, and s co
 
 An effect's `scores` are those with the other terms refitted in their own shapes and smoothness. The search runs from an empty model and from a full one. It then tries each term straight and absent while the three terms most like it choose their shapes and smoothness again, so that a term doesn't keep a bend that belongs to another. It doesn't try every combination, so with three or more correlated inputs it may miss a better model, even where there's no warning.
 
-In bench/main.stet, a million rows with 11 terms fit in about a second and 730 MB. Terms cost more than rows: 51 correlated ones over 100,000 rows take 16 seconds.
+In bench/main.stet, a million rows with 11 terms fit in about a second and 750 MB. Terms cost more than rows: 51 correlated ones over 100,000 rows take 16 seconds.
 
 ## What's proved, and what's tested
 Proved of a dataset:
@@ -92,7 +92,8 @@ Proved of predicting:
 - A contribution's amount is its effect's line, spline or category amount at that row's value, and is 0 for an unseen category. The arithmetic inside a spline is only tested.
 - A row that's at one of the points or levels of `effect.curve()` gets exactly the amount that's plotted there. Every category has a level, and a curve has `steps` points for each segment, and one for its end. Where the other points lie is only tested.
 - A contribution is `:extrapolated` exactly when its term isn't cyclic and the value is outside the fitted range. It's `:unseen` exactly when its category wasn't in the fitted rows.
-- `predict` fails exactly when a row lacks a value of the right kind for a retained term, has an unseen category for one, or adds up to more than a float can hold. `predict_allowing_unseen` is the same, but lets unseen categories through. Neither can panic.
+- `unseen` lists each of the row's categories that its term, retained or not, never saw, and no others.
+- `predict` fails exactly when a row lacks a value of the right kind for a retained term, has an unseen category for any term, or adds up to more than a float can hold. `predict_allowing_unseen` is the same, but lets unseen categories through. Neither can panic.
 
 Only tested:
 - The fitted numbers. Splines and backfitting are compared with textbook versions, scores with fresh fits and real residuals, contributions with known effects, and warnings with a fit of the effect by its imitator alone.

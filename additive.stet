@@ -29,6 +29,7 @@ pub type Imitation = imitation.Imitation
 pub type Prediction = model.Prediction
 pub type Contribution = effect.Contribution
 pub type Support = effect.Support
+pub type Unseen = effect.Unseen
 pub type Problem = problem.Problem
 
 // Fits the column named `outcome` by backfitting, and simplifies each term that doesn't earn its

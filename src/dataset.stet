@@ -88,6 +88,6 @@ pub spec fn Dataset.number_at(self, name: Str, row: Int) -> F64? {
   if @columns.get(name) is some(:numbers(numbers)) { numbers.get(row) } else { none }
 }
 
-pub spec fn Dataset.category_at(self, name: Str, row: Int) -> Text? {
+internal fn Dataset.category_at(self, name: Str, row: Int) -> read Text? {
   if @columns.get(name) is some(:categories(categories)) { categories.get(row) } else { none }
 }

@@ -143,6 +143,25 @@ pub fn contribution(effect: Effect, rows: Dataset, row: Int) -> Contribution fai
   }
 }
 
+// A category that an input never had in the fitted rows.
+pub data Unseen { input: Text, category: Text }
+
+pub Unseen is Shown {
+  fn text(self) -> Text { "{@input} is {@category}, which the model never saw" }
+}
+
+// An absent effect has no contribution to mark, but a new category may well differ from the old.
+pub fn unseen_in(effect: Effect, rows: Dataset, row: Int) -> Unseen? {
+  claim (result is not none) == is_unseen(effect, rows, row)
+  claim if result is some(unseen) {
+    unseen.input == effect.input and rows.category_at(effect.input, row) == unseen.category
+  }
+
+  :categories(amounts) = effect.form else return none
+  category = try rows.category_at(effect.input, row)
+  if amounts.has(category) { none } else { Unseen { input: effect.input, category } }
+}
+
 fn support_in(span: Span, x: F64) -> Support {
   if span.low <= x <= span.high { :observed } else { :extrapolated }
 }

@@ -5,8 +5,8 @@ import math
 import ./backfit { Backfitter }
 import ./dataset { Dataset }
 import ./effect {
-  Contribution, Curve, Effect, amount_in, contribution, fitted_effect, has_input, is_fitted_to,
-  is_made_from, is_out_of_range, is_unseen,
+  Contribution, Curve, Effect, Unseen, amount_in, contribution, fitted_effect, has_input,
+  is_fitted_to, is_made_from, is_out_of_range, is_unseen, unseen_in,
 }
 import ./imitation { Imitation, imitations }
 import ./problem { Problem }

@@ -2,11 +2,11 @@
 part of model
 
 // The value is the model's baseline plus the contributions, added in order. There's one for each
-// retained term.
-pub data Prediction { value: F64, contributions: List<Contribution> }
+// retained term. The unseen categories are those of every term, even one that's absent.
+pub data Prediction { value: F64, contributions: List<Contribution>, unseen: List<Unseen> }
 
 // Predicts each row. Only the retained terms need columns. It fails at the first category that the
-// model never saw.
+// model never saw, even in the column of an absent term.
 pub fn Model.predict(self, rows: Dataset) -> List<Prediction> fails Problem {
   claim if succeeds { result.size == rows.row_count }
   claim if succeeds {
@@ -32,16 +32,16 @@ pub fn Model.predict(self, rows: Dataset) -> List<Prediction> fails Problem {
 
   predictions = @predict_allowing_unseen(rows)
   for row, prediction in predictions {
-    for part in prediction.contributions {
-      if part.support is :unseen(category) { fail :unseen_category(part.input, category, row) }
+    if prediction.unseen.first() is some(unseen) {
+      fail :unseen_category(unseen.input, unseen.category, row)
     }
   }
 
   predictions
 }
 
-// Like `predict`, but a category that the model never saw counts as average. Its contribution is 0,
-// and is marked as unseen.
+// Like `predict`, but a category that the model never saw counts as average, and is listed in the
+// prediction's `unseen`. If it has a contribution, that's 0, and is marked too.
 pub fn Model.predict_allowing_unseen(self, rows: Dataset) -> List<Prediction> fails Problem {
   claim if succeeds { result.size == rows.row_count }
   claim if succeeds {
@@ -50,6 +50,10 @@ pub fn Model.predict_allowing_unseen(self, rows: Dataset) -> List<Prediction> fa
 
   claim if succeeds {
     every row, prediction in result { marks_unseen(self, rows, row, prediction) }
+  }
+
+  claim if succeeds {
+    every row, prediction in result { lists_unseen(self, rows, row, prediction.unseen) }
   }
 
   claim if succeeds {
@@ -67,6 +71,7 @@ fn Model.predict_row(self, rows: Dataset, row: Int) -> Prediction fails Problem 
 
   claim succeeds == is_predictable(self, rows, row)
   claim if succeeds { follows_effects(self, rows, row, result) }
+  claim if succeeds { lists_unseen(self, rows, row, result.unseen) }
   claim if succeeds {
     adds_up(self, result) and marks_unseen(self, rows, row, result)
   }
@@ -89,7 +94,11 @@ fn Model.predict_row(self, rows: Dataset, row: Int) -> Prediction fails Problem 
   }
 
   if not value.is_finite() { fail :overflow(@outcome) }
-  Prediction { value, contributions }
+  Prediction {
+    value,
+    contributions,
+    unseen: @effects.filter_map(effect => unseen_in(effect, rows, row)),
+  }
 }
 
 spec fn retained(model: Model) -> [Effect] {
@@ -114,6 +123,19 @@ spec fn marks_unseen(model: Model, rows: Dataset, row: Int, prediction: Predicti
   parts.size == retained(model).size and every i, effect in retained(model) {
     (parts[i].support is :unseen(_)) == is_unseen(effect, rows, row)
   }
+}
+
+// Each of the row's unseen categories is listed, and nothing else is.
+spec fn lists_unseen(model: Model, rows: Dataset, row: Int, listed: [Unseen]) -> Bool {
+  model.effects.all(effect => {
+    not is_unseen(effect, rows, row) or listed.any(unseen => unseen.input == effect.input)
+  })
+    and every unseen in listed {
+      rows.category_at(unseen.input, row) == unseen.category
+        and model.effects.any(
+          effect => effect.input == unseen.input and is_unseen(effect, rows, row)
+        )
+    }
 }
 
 spec fn follows_effects(model: Model, rows: Dataset, row: Int, prediction: Prediction) -> Bool {

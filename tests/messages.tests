@@ -1,5 +1,5 @@
 // What a user reads when they print one of the package's values.
-import additive { Problem, Support }
+import additive { Problem, Support, Unseen }
 
 fn printed(problem: Problem) -> Text { "{problem}" }
 
@@ -25,4 +25,9 @@ test printed {
 test "each kind of support prints" {
   expect "{Support.observed}, {Support.extrapolated}, {Support.unseen("Holiday")}"
     == `observed, extrapolated, unseen("Holiday")`
+}
+
+test "an unseen category prints" {
+  unseen = Unseen { input: "day", category: "Holiday" }
+  expect "{unseen}" == "day is Holiday, which the model never saw"
 }

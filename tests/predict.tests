@@ -1,4 +1,4 @@
-import additive { Column, Dataset, Term, fit }
+import additive { Column, Dataset, Term, Unseen, fit }
 import math
 import ./demand { demand_model, history, pairs }
 
@@ -33,6 +33,8 @@ test "an unseen category is refused, or else counts as average and is marked" {
   expect predictions[0] == model.predict(plan(["Mon"]))[0]
   holiday = predictions[1].contributions[2]
   expect holiday.amount == 0.0 and holiday.support == :unseen("Holiday")
+  expect predictions.map(prediction => prediction.unseen)
+    == [[], [Unseen { input: "day", category: "Holiday" }]]
 }
 
 test "a number outside the fitted range is marked, unless it's cyclic" {
@@ -78,16 +80,17 @@ test "a prediction that can't be made is refused" {
     .predict(Dataset([Column.categories("x", ["2"])])) fails :expected_numbers("x")
 }
 
-test "a category is compared exactly, and isn't reported if its term is absent" {
+test "a category is compared exactly, and adds no contribution if its term is absent" {
   model = demand_model(1)
   day = each("mon", "Mon ", "")
   expect model.predict(plan([day])) fails :unseen_category("day", _, 0)
 
   rows = Dataset([Column.categories("c", ["a", "b", "a", "b"]), Column.numbers("y", [1.0; 4])])
-  predictions =
-    fit(rows, "y", [Term.categorical("c")]).predict(Dataset([Column.categories("c", [day])]))
+  predictions = fit(rows, "y", [Term.categorical("c")])
+    .predict_allowing_unseen(Dataset([Column.categories("c", [day])]))
   expect predictions.size == 1 and predictions[0].value == 1.0
   expect predictions[0].contributions.is_empty()
+  expect predictions[0].unseen == [Unseen { input: "c", category: day }]
 }
 
 test "the predictions bear out the score, and each effect averages zero" {
