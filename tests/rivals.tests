@@ -3,7 +3,10 @@ import additive { Column, Dataset, Term, fit }
 import random
 
 // The inputs are x0, x1 and so on. Each has no effect, a line, a wave or a parabola.
-fn correlated_rows(edit rng: random.Rng, count: Int, inputs: Int, correlation: F64) -> Dataset {
+fn correlated_problem(seed: Int, correlation: F64, most_inputs: Int) -> (List<Column>, List<Term>) {
+  var rng = random.new(seed)
+  count = 40 + rng.below(300)
+  inputs = 2 + rng.below(most_inputs - 1)
   cause = List.filled_by(count, _ => rng.normal())
   var y = List.filled_by(count, _ => rng.normal() / 2.0)
   var columns = List<Column>()
@@ -18,15 +21,12 @@ fn correlated_rows(edit rng: random.Rng, count: Int, inputs: Int, correlation: F
     columns.push(Column.numbers("x{input}", xs))
   }
 
-  Dataset(columns + [Column.numbers("y", y)])
+  (columns + [Column.numbers("y", y)], List.filled_by(inputs, input => Term.smooth("x{input}", 10)))
 }
 
 fn expect_no_simpler_rival_wins(seed: Int, correlation: F64, most_inputs: Int) {
-  var rng = random.new(seed)
-  count = 40 + rng.below(300)
-  inputs = 2 + rng.below(most_inputs - 1)
-  rows = correlated_rows(edit rng, count, inputs, correlation)
-  terms = List.filled_by(inputs, input => Term.smooth("x{input}", 10))
+  (columns, terms) = correlated_problem(seed, correlation, most_inputs)
+  rows = Dataset(columns)
   model = fit(rows, "y", terms)
   for effect in model.effects.filter(effect => effect.is_retained()) {
     others = terms.filter(term => term.input != effect.input)
@@ -52,4 +52,14 @@ test "of two terms, neither scores better by being declared straight or left out
   for correlation in [0.0, 0.9, 0.97, 0.99] {
     expect_no_simpler_rival_wins(seed, correlation, most_inputs: 2)
   }
+}
+
+test "the input that draws a bend better is found among many others" {
+  (columns, terms) = correlated_problem(each(11, 1660), 0.97, most_inputs: 2)
+  pair = Dataset(columns)
+  var rng = random.new(1)
+  names = List.filled_by(6, i => "noise {i}")
+  noise = names.map(name => Column.numbers(name, List.filled_by(pair.row_count, _ => rng.normal())))
+  crowded = fit(Dataset(noise + columns), "y", names.map(name => Term.straight(name)) + terms)
+  expect crowded.score <= fit(pair, "y", terms).score + 1e-6
 }
