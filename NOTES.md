@@ -5,7 +5,10 @@
 - **What is "a straight line" for a cyclic term?** The only line that joins itself is flat, so a cyclic term is curved or absent, and has to beat the flat line.
 - **Is an unseen category an error?** `predict` refuses it by name. `predict_allowing_unseen` counts it as average, and lists it in the prediction. That goes for an absent term too, since a new category may differ where the old ones didn't. The alternative is to ignore those, which would spare a user whose dropped column is full of new ids.
 - **Does a dropped term count as a curve that can imitate another?** Yes, since it may have been dropped only because the other took its effect. Terms are compared in pairs, so nothing warns of a curve that only several others together can imitate.
-- **Should a cyclic curve be held near its data?** Its knots are evenly spaced, so between a few tight clusters of rows it can swing to many times the outcome's range, and is still marked as observed. Nothing in the spec forbids that, so README.md only warns of it.
+- **Which straight line does a curve have to beat?** Its rival is the model with the three closest terms chosen again around it. With three or more correlated inputs, declaring a term straight can still score better, as it does for 1 to 3 curves in 100 at a correlation of 0.97. The alternative is to try every combination, whose time grows exponentially with the terms.
+- **Should a curve be held near its data?** In a wide gap between rows it can swing far, and is still marked as observed. Fitted to outcomes from 0.1 to 1 between 9:00 and 17:00, a daily cycle predicted -6 at 1:00. Between tight clusters, a cycle has reached 60 times the outcome's range, and a smooth term 24 times. The spec doesn't forbid that, so README.md only warns of it. The alternatives are to mark values in a wide gap as extrapolated, or to put a cycle's knots at quantiles, which would change every cyclic fit.
+- **Should a curve follow a bend inside a narrow cluster?** Knots are kept out of one, so that noise can't give it an enormous slope. So with two clusters 100 widths apart, a wave inside them that explains 98% of the outcome is called absent. The alternative is to let knots in, at the risk of wild extrapolation from inputs such as whole numbers with a little jitter.
+- **Should a very rare value get its full amount?** The least smoothing grows with the number of rows, which holds the swings back. So a spike of 100 in ten rows is fitted as 99 among a thousand rows, and as 9 among a million. The alternative is less smoothing, and wider swings.
 
 ## Rules that must always hold
 1. My prediction is the baseline plus exactly one contribution from each retained term, and nothing else.
@@ -26,4 +29,4 @@
 - Categories are compared exactly, and their amounts aren't shrunk, however few rows they have.
 - When predicting, an absent term's column may be missing, or of the other kind. It's read only for unseen categories.
 - A cyclic input may be any finite number, and is taken modulo its period. Its curve is plotted from 0 to the period.
-- A range, slope or prediction that's too large for a float is refused.
+- A range, slope or prediction that's too large for a float is refused. So is a value that lies more than about 1e308 times its fitted range away.

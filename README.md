@@ -48,7 +48,12 @@ demo/main.stet goes on to draw the curves and explain a prediction. Build it wit
 | `Term.cyclic(name, period)` | numbers that wrap | absent or curved |
 | `Term.categorical(name)` | categories | absent or categorical |
 
-A curve is a penalized cubic spline of up to 24 segments, and its smoothness is chosen from the data. Pass `segments: 48` for finer detail, at a cost that grows with the cube of that number. 800 take seconds, and 2,000 take minutes. A curve that would have more is refused. If an input spreads over many orders of magnitude, fit its logarithm, or its smallest values will share one segment. A cyclic curve's segments are all the same length, so if its input falls in a few tight clusters, it can swing far beyond the data between them. Round such an input first.
+A curve is a penalized cubic spline of up to 24 segments, and its smoothness is chosen from the data. Pass `segments: 48` for finer detail, at a cost that grows with the cube of that number. 800 take seconds, and 2,000 take minutes. A curve that would have more is refused.
+
+A curve suits rows that are spread over its range. Nothing warns of these cases:
+- **Wide gaps.** Where there are no rows, a curve can swing to many times the outcome's range, and its `support` is still `:observed`. That includes the night, if a cycle is fitted to opening hours. Read a curve only where you have rows.
+- **Narrow clusters.** A cluster that's narrow beside the gaps around it shares one segment, so a bend inside it can be missed, and the effect called absent. If an input spreads over many orders of magnitude, fit its logarithm. Replace codes for a missing value, such as 1e15.
+- **Very rare values.** Every curve is smoothed a little, so a spike at a value that one row in ten thousand has is about halved. Declare such an input as categorical.
 
 ## Reading a model
 | | |
@@ -62,6 +67,8 @@ A curve is a penalized cubic spline of up to 24 segments, and its smoothness is 
 | `model.predict_allowing_unseen(rows)` | The same, but such a category adds 0, and is listed in the prediction's `unseen`. If its term is retained, the contribution's `support` is `:unseen(category)` too. |
 
 Beyond the fitted range, an effect follows its tangent, and the contribution's `support` is `:extrapolated`. Every failure is a `Problem` that says what's wrong. NaNs and infinities are refused, so fill in or drop missing values first.
+
+Stet doesn't let another project print a whole `Prediction`, `Contribution`, `Curve` or `Level`, so print their fields.
 
 `fit` takes `Options` as a fourth argument: `strictness` (1) multiplies the penalty, `warning_share` (0.8) is where warnings start, and `max_passes` (10,000) is when backfitting gives up.
 
@@ -93,7 +100,7 @@ Proved of predicting:
 - A row that's at one of the points or levels of `effect.curve()` gets exactly the amount that's plotted there. Every category has a level, and a curve has `steps` points for each segment, and one for its end. Where the other points lie is only tested.
 - A contribution is `:extrapolated` exactly when its term isn't cyclic and the value is outside the fitted range. It's `:unseen` exactly when its category wasn't in the fitted rows.
 - `unseen` lists each of the row's categories that its term, retained or not, never saw, and no others.
-- `predict` fails exactly when a row lacks a value of the right kind for a retained term, has an unseen category for any term, or adds up to more than a float can hold. `predict_allowing_unseen` is the same, but lets unseen categories through. Neither can panic.
+- `predict` fails exactly when a row lacks a value of the right kind for a retained term, has an unseen category for any term, or overflows a float as its amounts are worked out or added up. `predict_allowing_unseen` is the same, but lets unseen categories through. Neither can panic.
 
 Only tested:
 - The fitted numbers. Splines and backfitting are compared with textbook versions, scores with fresh fits and real residuals, contributions with known effects, and warnings with a fit of the effect by its imitator alone.
