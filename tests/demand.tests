@@ -48,3 +48,14 @@ pub fn demand_model(seed: Int) -> Model { additive.fit(history(seed), "demand", 
 pub fn pairs(xs: [F64], ys: [F64]) -> Dataset {
   Dataset([Column.numbers("x", xs), Column.numbers("y", ys)])
 }
+
+// 100 days of a shop that's open from 9:00 to 17:00.
+pub fn shop_hours() -> List<F64> { List.filled_by(900, row => F64(9 + row % 9)) }
+
+pub fn shop_sales() -> List<F64> {
+  [12.0, 30.0, 42.0, 60.0, 55.0, 38.0, 35.0, 48.0, 20.0].repeat(100)
+}
+
+pub fn shop_model() -> Model {
+  additive.fit(pairs(shop_hours(), shop_sales()), "y", [Term.cyclic("x", 24.0)])
+}

@@ -1,5 +1,6 @@
 // What a user reads when they print one of the package's values.
-import additive { Problem, Support, Unseen }
+import additive { Column, Dataset, Problem, Support, Term, Unseen, fit }
+import ./demand { pairs, shop_model }
 
 fn printed(problem: Problem) -> Text { "{problem}" }
 
@@ -30,4 +31,43 @@ test "each kind of support prints" {
 test "an unseen category prints" {
   unseen = Unseen { input: "day", category: "Holiday" }
   expect "{unseen}" == "day is Holiday, which the model never saw"
+}
+
+test "a prediction and its contribution print their numbers, input and support" {
+  prediction = shop_model().predict(pairs([1.0], [0.0]))[0]
+  part = prediction.contributions[0]
+  expect "{part}" == "x adds {part.amount} ({part.support})"
+  expect "{prediction}" == "{prediction.value} (contributions: [{part}], unseen: [])"
+}
+
+test "a curve prints each of its points" {
+  curve = shop_model().effects[0].curve()
+  :points(points) = curve else panic("the input is numeric")
+  expect "{points[8]}" == "x = 1 adds {points[8].amount}"
+  expect "{curve}" == "points [{points.map(point => "{point}").join(", ")}]"
+}
+
+// Mondays are 2 below the mean, and Tuesdays 2 above. The clerk has no effect.
+fn weekday_model() -> additive.Model {
+  rows = Dataset([
+    Column.categories("day", List.filled_by(32, row => ["Mon", "Tue"][row % 2])),
+    Column.categories("clerk", List.filled_by(32, _ => "Ann")),
+    Column.numbers("y", [8.0, 12.0].repeat(16)),
+  ])
+
+  fit(rows, "y", [Term.categorical("day"), Term.categorical("clerk")])
+}
+
+test "a categorical curve prints each of its levels" {
+  curve = weekday_model().effects[0].curve()
+  :levels([monday, tuesday]) = curve else panic("there are two days")
+  expect "{monday}" == `"Mon" adds -2`
+  expect "{curve}" == "levels [{monday}, {tuesday}]"
+}
+
+test "a prediction prints its unseen categories, even those of an absent term" {
+  rows = Dataset([Column.categories("day", ["Sun"]), Column.categories("clerk", ["Bo"])])
+  expect "{weekday_model().predict_allowing_unseen(rows)[0]}"
+    == `10 (contributions: [day adds 0 (unseen("Sun"))], `
+      + "unseen: [day is Sun, which the model never saw, clerk is Bo, which the model never saw])"
 }
