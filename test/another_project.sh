@@ -18,6 +18,16 @@ readme_block text > expected.txt
 stet run > printed.txt
 diff expected.txt printed.txt
 
+# Every public type can be printed, apart from those that keep fields private.
+{
+  echo 'import stats/additive'
+  sed -n 's/^pub type \([A-Za-z]*\) = .*/\1/p' "$package/additive.stet" |
+    grep -vxE 'Column|Dataset|Term|Model|Effect' |
+    awk '{ printf "\npub fn text_%d(value: additive.%s) -> Text { \"{value}\" }\n", NR, $0 }'
+} > src/printing.stet
+grep -q additive.Prediction src/printing.stet
+stet check src/printing.stet
+
 mkdir demo bench tests
 for file in "$package"/demo/* "$package"/bench/* "$package"/tests/*; do
   sed 's|^import additive|import stats/additive|' "$file" > "${file#"$package"/}"
