@@ -68,7 +68,7 @@ A curve suits rows that are spread over its range. Nothing warns of these cases:
 
 Beyond the fitted range, an effect follows its tangent, and the contribution's `support` is `:extrapolated`. Every failure is a `Problem` that says what's wrong. NaNs and infinities are refused, so fill in or drop missing values first.
 
-Stet doesn't let another project print a whole `Prediction`, `Contribution`, `Curve` or `Level`, so print their fields.
+A `Prediction`, `Contribution`, `Curve`, `Point` or `Level` prints all that it holds, as in `Console.print("{prediction}")`.
 
 `fit` takes `Options` as a fourth argument: `strictness` (1) multiplies the penalty, `warning_share` (0.8) is where warnings start, and `max_passes` (10,000) is when backfitting gives up.
 

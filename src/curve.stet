@@ -5,8 +5,26 @@ part of effect
 // categories first appeared in the rows.
 pub type Curve = points(List<Point>) | levels(List<Level>)
 
+pub Curve is Shown {
+  fn text(self) -> Text {
+    match self {
+      :points(points) => "points {points}"
+      :levels(levels) => "levels {levels}"
+    }
+  }
+}
+
 pub data Point { x: F64, amount: F64 }
+
+pub Point is Shown {
+  fn text(self) -> Text { "x = {@x} adds {@amount}" }
+}
+
 pub data Level { category: Text, amount: F64 }
+
+pub Level is Shown {
+  fn text(self) -> Text { "\"{@category}\" adds {@amount}" }
+}
 
 // The effect over the range that was fitted, or over one whole period. A curved one gets this many
 // steps in each segment, so it has most points where it can bend most. A straight one gets its two

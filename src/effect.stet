@@ -89,6 +89,10 @@ pub fn Effect.slope(self) -> F64? {
 // What one effect adds to the baseline in one row.
 pub data Contribution { input: Text, amount: F64, support: Support }
 
+pub Contribution is Shown {
+  fn text(self) -> Text { "{@input} adds {@amount} ({@support})" }
+}
+
 // Whether the fitted rows back a contribution. A number outside their range is extrapolated, and a
 // category that wasn't among them is unseen, and adds nothing.
 pub type Support = observed | extrapolated | unseen(category: Text)

@@ -5,6 +5,12 @@ part of model
 // retained term. The unseen categories are those of every term, even one that's absent.
 pub data Prediction { value: F64, contributions: List<Contribution>, unseen: List<Unseen> }
 
+pub Prediction is Shown {
+  fn text(self) -> Text {
+    "{@value} (contributions: {@contributions}, unseen: {@unseen})"
+  }
+}
+
 // Predicts each row. Only the retained terms need columns. It fails at the first category that the
 // model never saw, even in the column of an absent term.
 pub fn Model.predict(self, rows: Dataset) -> List<Prediction> fails Problem {
