@@ -6,7 +6,6 @@
 - **Is an unseen category an error?** `predict` refuses it by name. `predict_allowing_unseen` counts it as average, and lists it in the prediction. That goes for an absent term too, since a new category may differ where the old ones didn't. The alternative is to ignore those, which would spare a user whose dropped column is full of new ids.
 - **Does a dropped term count as a curve that can imitate another?** Yes, since it may have been dropped only because the other took its effect. Terms are compared in pairs, so nothing warns of a curve that only several others together can imitate.
 - **Which straight line does a curve have to beat?** Its rival is the model with the three closest terms chosen again around it. With three or more correlated inputs, declaring a term straight can still score better, as it does for 1 to 3 curves in 100 at a correlation of 0.97. The alternative is to try every combination, whose time grows exponentially with the terms.
-- **Should a curve be held near its data?** In a wide gap between rows it can swing far, and is still marked as observed. Fitted to outcomes from 0.1 to 1 between 9:00 and 17:00, a daily cycle predicted -6 at 1:00. Between tight clusters, a cycle has reached 60 times the outcome's range, and a smooth term 24 times. The spec doesn't forbid that, so README.md only warns of it. The alternatives are to mark values in a wide gap as extrapolated, or to put a cycle's knots at quantiles, which would change every cyclic fit.
 - **Should a curve follow a bend inside a narrow cluster?** Knots are kept out of one, so that noise can't give it an enormous slope. So with two clusters 100 widths apart, a wave inside them that explains 98% of the outcome is called absent. The alternative is to let knots in, at the risk of wild extrapolation from inputs such as whole numbers with a little jitter.
 - **Should a very rare value get its full amount?** The least smoothing grows with the number of rows, which holds the swings back. So a spike of 100 in ten rows is fitted as 99 among a thousand rows, and as 9 among a million. The alternative is less smoothing, and wider swings.
 
@@ -18,6 +17,7 @@
 5. I get one curve for each input, and it shows what predictions really use.
 6. I'm warned when one input's curve can imitate another's.
 7. Each term is the fit to what the others leave unexplained. If the data can't be fitted I'm told why, and I never get a NaN.
+8. I'm always told when a curve's value comes from a wide gap, and never for a row that it was fitted to.
 
 ## Other rules
 - A constant input is absent, and a constant outcome makes every term absent. One row is enough to fit a baseline.

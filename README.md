@@ -51,7 +51,7 @@ demo/main.stet goes on to draw the curves and explain a prediction. Build it wit
 A curve is a penalized cubic spline of up to 24 segments, and its smoothness is chosen from the data. Pass `segments: 48` for finer detail, at a cost that grows with the cube of that number. 800 take seconds, and 2,000 take minutes. A curve that would have more is refused.
 
 A curve suits rows that are spread over its range. Nothing warns of these cases:
-- **Wide gaps.** Where there are no rows, a curve can swing to many times the outcome's range, and its `support` is still `:observed`. That includes the night, if a cycle is fitted to opening hours. Read a curve only where you have rows.
+- **Narrower gaps.** Only a wide gap is marked, by the rule below. A curve can still swing in a narrower one, where its `support` is `:observed`.
 - **Narrow clusters.** A cluster that's narrow beside the gaps around it shares one segment, so a bend inside it can be missed, and the effect called absent. If an input spreads over many orders of magnitude, fit its logarithm. Replace codes for a missing value, such as 1e15.
 - **Very rare values.** Every curve is smoothed a little, so a spike at a value that one row in ten thousand has is about halved. Declare such an input as categorical.
 
@@ -71,6 +71,13 @@ Beyond the fitted range, an effect follows its tangent, and the contribution's `
 A `Prediction`, `Contribution`, `Curve`, `Point` or `Level` prints all that it holds, as in `Console.print("{prediction}")`.
 
 `fit` takes `Options` as a fourth argument: `strictness` (1) multiplies the penalty, `warning_share` (0.8) is where warnings start, and `max_passes` (10,000) is when backfitting gives up.
+
+## Wide gaps
+Where there are no rows, a curve can swing to many times the outcome's range. Fitted to a shop's sales of 12 to 60 between 9:00 and 17:00, a daily cycle predicts -141 for 1:00. The data can't settle what happens there, so the amount is left as it is, and its `support` is `:in_gap`. Both ways of predicting accept such a row.
+- Put an input's distinct fitted values in order, and measure the stretch between each two neighbors. For a cycle, take them modulo the period, and include the stretch round the wrap.
+- A stretch is a wide gap if it's longer than a tenth of the fitted range (for a cycle, of the period), and also longer than 1.5 times the median stretch. With an even count, the median is the mean of the middle two.
+- Rounding doesn't decide it. A stretch that's shorter than a billionth of the range or period is left out of the median, a value that close to a gap's end is at that end, and a stretch that close to either limit isn't longer than it.
+- A gap's two ends are observed. Straight and absent effects have no gaps.
 
 ## How shapes are chosen
 Each term is tried in each of its shapes, with the other terms refitted around it, until no change lowers this score. A tie goes to the simpler shape.

@@ -42,7 +42,7 @@ pub fn Effect.curve(self, steps: Int = 8) -> Curve {
   }
 
   claim if result is :points(points) {
-    points.size == 1 + if @form is :spline(basis, _) { basis.segment_count() * steps } else { 1 }
+    points.size == 1 + if @form is :spline(basis, _, _) { basis.segment_count() * steps } else { 1 }
   }
 
   claim if result is :levels(levels) {
@@ -58,7 +58,7 @@ pub fn Effect.curve(self, steps: Int = 8) -> Curve {
   match @form {
     :line(span, at_low, rise) =>
       :points([span.low, span.high].map(x => Point { x, amount: at_low + rise * span.position(x) }))
-    :spline(basis, points) =>
+    :spline(basis, points, _) =>
       :points(basis.grid(steps).map(x => Point { x, amount: basis.blend(x).of(points) }))
     :categories(amounts) => :levels(amounts.map((category, amount) => Level { category, amount }))
   }

@@ -3,6 +3,7 @@ part curve
 
 import ./dataset { Dataset }
 import ./features { Features }
+import ./gaps { Gaps }
 import ./problem { Problem }
 import ./score { Scores, Shape }
 import ./span { Span }
@@ -12,7 +13,7 @@ import ./term { Term, allows_basis, has_categories, has_range }
 // An absent effect is a flat line, or zero for each category.
 type Form =
   | line(span: Span, at_low: F64, rise: F64)
-  | spline(basis: Basis, points: List<F64>)
+  | spline(basis: Basis, points: List<F64>, gaps: Gaps)
   | categories(Map<Text, F64>)
 
 // An effect averages zero over the rows that it was fitted to.
@@ -27,12 +28,13 @@ pub type Effect {
 }
   claim @scores.is_earned(@shape)
   claim if @form is :line(_, _, _) { @shape != :curved }
-  claim if @form is :spline(_, _) { @shape == :curved }
-  claim if @form is :spline(basis, points) { points.size == basis.point_count() }
+  claim if @form is :spline(_, _, _) { @shape == :curved }
+  claim if @form is :spline(basis, points, _) { points.size == basis.point_count() }
 
 // The coefficients are those of the features in use, in the outcome's units.
 pub fn fitted_effect(
   input: Str,
+  rows: Dataset,
   features: Features,
   coefficients: [F64],
   scores: Scores,
@@ -47,7 +49,7 @@ pub fn fitted_effect(
     :spline(modes) => {
       points = modes.combine(coefficients)
       if shape == :curved {
-        :spline(modes.basis, points)
+        :spline(modes.basis, points, Gaps(modes.basis, rows.numbers(input)))
       } else {
         line_through(modes.basis, points)
       }
@@ -74,7 +76,7 @@ fn line_through(basis: Basis, points: [F64]) -> Form {
 fn Form.is_finite(self) -> Bool {
   match self {
     :line(span, _, rise) => rise == 0.0 or (rise / span.width()).is_finite()
-    :spline(_, points) => points.all(point => point.is_finite())
+    :spline(_, points, _) => points.all(point => point.is_finite())
     :categories(amounts) => amounts.all((_, amount) => amount.is_finite())
   }
 }
@@ -93,15 +95,17 @@ pub Contribution is Shown {
   fn text(self) -> Text { "{@input} adds {@amount} ({@support})" }
 }
 
-// Whether the fitted rows back a contribution. A number outside their range is extrapolated, and a
-// category that wasn't among them is unseen, and adds nothing.
-pub type Support = observed | extrapolated | unseen(category: Text)
+// Whether the fitted rows back an amount. A curve's value is in a gap if it's inside a wide stretch
+// that has no rows. A number outside their range is extrapolated, and a category that wasn't among
+// them is unseen, and adds nothing.
+pub type Support = observed | in_gap | extrapolated | unseen(category: Text)
 
 // Without this, other projects couldn't print one, since it can hold a string.
 pub Support is Shown {
   fn text(self) -> Text {
     match self {
       :observed => "observed"
+      :in_gap => "in_gap"
       :extrapolated => "extrapolated"
       :unseen(category) => "unseen(\"{category}\")"
     }
@@ -132,10 +136,13 @@ pub fn contribution(effect: Effect, rows: Dataset, row: Int) -> Contribution fai
       x = rows.numbers(input)[row]
       Contribution { input, amount: at_low + rise * span.position(x), support: support_in(span, x) }
     }
-    :spline(basis, points) => {
+    :spline(basis, points, gaps) => {
       x = rows.numbers(input)[row]
-      support = if basis.is_cyclic { Support.observed } else { support_in(basis.span, x) }
-      Contribution { input, amount: basis.blend(x).of(points), support }
+      Contribution {
+        input,
+        amount: basis.blend(x).of(points),
+        support: curve_support(basis, gaps, x),
+      }
     }
     :categories(amounts) => {
       category = rows.categories(input)[row]
@@ -170,6 +177,11 @@ fn support_in(span: Span, x: F64) -> Support {
   if span.low <= x <= span.high { :observed } else { :extrapolated }
 }
 
+fn curve_support(basis: Basis, gaps: Gaps, x: F64) -> Support {
+  if not basis.is_cyclic and support_in(basis.span, x) == :extrapolated { return :extrapolated }
+  if gaps.has(basis.position(x)) { :in_gap } else { :observed }
+}
+
 pub spec fn is_unseen(effect: Effect, rows: Dataset, row: Int) -> Bool {
   effect.form is :categories(amounts)
     and rows.category_at(effect.input, row) is some(category)
@@ -178,7 +190,7 @@ pub spec fn is_unseen(effect: Effect, rows: Dataset, row: Int) -> Bool {
 
 pub spec fn is_out_of_range(effect: Effect, rows: Dataset, row: Int) -> Bool {
   range_of(effect) is some(span)
-    and not (effect.form is :spline(basis, _) and basis.is_cyclic)
+    and not (effect.form is :spline(basis, _, _) and basis.is_cyclic)
     and rows.number_at(effect.input, row) is some(x)
     and not (span.low <= x <= span.high)
 }
@@ -187,7 +199,7 @@ pub spec fn is_out_of_range(effect: Effect, rows: Dataset, row: Int) -> Bool {
 pub spec fn range_of(effect: Effect) -> Span? {
   match effect.form {
     :line(span, _, _) => span
-    :spline(basis, _) => basis.span
+    :spline(basis, _, _) => basis.span
     :categories(_) => none
   }
 }
@@ -217,7 +229,7 @@ pub spec fn amount_at(effect: Effect, x: F64) -> F64 {
       along = if span.low == span.high { 0.0 } else { (x - span.low) / (span.high - span.low) }
       at_low + rise * along
     }
-    :spline(basis, points) => basis.blend(x).of(points)
+    :spline(basis, points, _) => basis.blend(x).of(points)
     :categories(_) => 0.0
   }
 }
@@ -229,7 +241,7 @@ pub spec fn amount_for(effect: Effect, category: Str) -> F64? {
 pub spec fn is_made_from(effect: Effect, features: Features) -> Bool {
   match (effect.form, features) {
     (:line(span, _, _), :spline(modes)) => identical(span, modes.basis.span)
-    (:spline(basis, _), :spline(modes)) => identical(basis, modes.basis)
+    (:spline(basis, _, _), :spline(modes)) => identical(basis, modes.basis)
     (:categories(amounts), :groups(groups)) => every category: Text {
       amounts.has(category) == groups.names.has(category)
     }
@@ -242,7 +254,7 @@ pub spec fn is_made_from(effect: Effect, features: Features) -> Bool {
 pub spec fn is_fitted_to(effect: Effect, term: Term, rows: Dataset) -> Bool {
   effect.input == term.input and match effect.form {
     :line(span, _, _) => has_range(term, span, rows)
-    :spline(basis, _) => has_range(term, basis.span, rows) and allows_basis(term, basis)
+    :spline(basis, _, _) => has_range(term, basis.span, rows) and allows_basis(term, basis)
     :categories(amounts) => has_categories(term, amounts.keys(), rows)
   }
 }

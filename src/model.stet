@@ -72,7 +72,7 @@ pub fn fit(rows: Dataset, outcome: Str, terms: [Term], options: Options) -> Mode
   effects = List.filled_by(terms.size, i => {
     coefficients = best.trial.curves[i].map(coefficient => coefficient * target.scale)
     freedom = search.settings[i][best.trial.choices[i]].freedom
-    fitted_effect(terms[i].input, features[i], coefficients, best.scores[i], freedom)
+    fitted_effect(terms[i].input, rows, features[i], coefficients, best.scores[i], freedom)
   })
 
   prove every i, term in terms {

@@ -89,12 +89,17 @@ pub fn Basis.line(self) -> List<F64> {
   List.filled_by(@point_count(), i => (@knots[i + 1] + @knots[i + 2] + @knots[i + 3]) / 3.0)
 }
 
+// Where a value is in the span, from 0 to 1. In a cycle, it's first taken modulo the period.
+pub fn Basis.position(self, value: F64) -> F64 {
+  @span.position(if @is_cyclic { value.floor_mod(@span.high) } else { value })
+}
+
 // Outside its span, a cycle repeats, and any other curve follows its tangent.
 pub fn Basis.blend(self, value: F64) -> Blend {
   claim never panics
   claim result.first + 4 <= @point_count()
 
-  position = @span.position(if @is_cyclic { value.floor_mod(@span.high) } else { value })
+  position = @position(value)
   inside = position.clamp(0.0, 1.0)
   first = @knots[4..@knots.size - 4].partition_point(knot => knot <= inside)
   knots = @knots[first..first + 8]

@@ -24,8 +24,8 @@ test printed {
 }
 
 test "each kind of support prints" {
-  expect "{Support.observed}, {Support.extrapolated}, {Support.unseen("Holiday")}"
-    == `observed, extrapolated, unseen("Holiday")`
+  expect "{Support.observed}, {Support.in_gap}, {Support.extrapolated}, {Support.unseen("Holiday")}"
+    == `observed, in_gap, extrapolated, unseen("Holiday")`
 }
 
 test "an unseen category prints" {
@@ -36,7 +36,7 @@ test "an unseen category prints" {
 test "a prediction and its contribution print their numbers, input and support" {
   prediction = shop_model().predict(pairs([1.0], [0.0]))[0]
   part = prediction.contributions[0]
-  expect "{part}" == "x adds {part.amount} ({part.support})"
+  expect "{part}" == "x adds {part.amount} (in_gap)"
   expect "{prediction}" == "{prediction.value} (contributions: [{part}], unseen: [])"
 }
 

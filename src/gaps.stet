@@ -1,0 +1,54 @@
+// The wide gaps between a curve's rows, where nothing holds it to the data. Lengths here are shares
+// of the fitted range, or of a cycle's period.
+import sorted
+import ./span { Span }
+import ./spline { Basis }
+
+// A stretch between neighboring values is wide if it's longer than this share, and than this many
+// median stretches.
+const narrow_share = 0.1
+const narrow_medians = 1.5
+
+// A difference that's smaller than this may be only rounding, so it decides nothing.
+const rounding = 1e-9
+
+// Each span is of positions in the basis, and runs from one fitted value to the next.
+pub type Gaps { spans: List<Span> }
+
+// The values are those that the curve was fitted to.
+pub fn Gaps.new(basis: Basis, values: [F64]) -> Gaps {
+  require not values.is_empty()
+
+  var positions = values.map(value => basis.position(value))
+  positions.sort()
+  (first, last) = (positions[0], positions[positions.size - 1])
+  var stretches =
+    List.filled_by(positions.size - 1, i => Span { low: positions[i], high: positions[i + 1] })
+  if basis.is_cyclic { stretches.push(Span { low: last, high: first + 1.0 }) }
+
+  var spans = stretches.filter(stretch => is_longer(stretch, narrow_share))
+  if spans.is_empty() { return Gaps { spans } }
+  limit = narrow_medians * median_length(stretches)
+  spans.retain(stretch => is_longer(stretch, limit))
+
+  // A gap round the wrap ends one turn, and also starts the next.
+  if basis.is_cyclic and spans.any(span => span.low == last) {
+    spans.push(Span { low: last - 1.0, high: first })
+  }
+
+  Gaps { spans }
+}
+
+fn is_longer(stretch: Span, limit: F64) -> Bool { stretch.width() > limit + rounding }
+
+// It leaves out the stretches between rows that have the same value, or nearly.
+fn median_length(stretches: [Span]) -> F64 {
+  lengths = stretches.map(stretch => stretch.width()).filter(length => length >= rounding)
+  medians = sorted.quantiles(lengths, [0.5]) else panic("one stretch is long")
+  medians[0]
+}
+
+// Whether this position in the basis is inside a gap, and isn't at either of its ends.
+pub fn Gaps.has(self, position: F64) -> Bool {
+  @spans.any(span => position - span.low >= rounding and span.high - position >= rounding)
+}
