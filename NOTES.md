@@ -14,7 +14,7 @@
 2. A cyclic curve has no jump and no kink where it wraps.
 3. A term is curved only if that scores better than a straight line, and is kept only if that scores better than leaving it out.
 4. I'm always told when a prediction meets a category that the model never saw.
-5. I get one curve for each input, and it shows what predictions really use.
+5. I get one curve for each input, and it shows what predictions really use. A plotted point has the same amount and the same support as a prediction at its x.
 6. I'm warned when one input's curve can imitate another's.
 7. Each term is the fit to what the others leave unexplained. If the data can't be fitted I'm told why, and I never get a NaN.
 8. I'm always told when a curve's value comes from a wide gap, and never for a row that it was fitted to.

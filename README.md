@@ -60,7 +60,7 @@ A curve suits rows that are spread over its range. Nothing warns of these cases:
 |-|-|
 | `model.baseline` | The outcome's mean. Each effect averages zero over the fitted rows. |
 | `model.effects`, `model.effect(name)` | Each term's `shape`, the `scores` that decided it, its degrees of `freedom`, and its `slope()` if it's straight. |
-| `effect.curve()` | What to plot: `:points`, each with an `x` and an `amount`, or `:levels`, each with a `category` and an `amount`. |
+| `effect.curve()` | What to plot: `:points`, each with an `x`, an `amount` and a `support`, or `:levels`, each with a `category` and an `amount`. |
 | `model.warnings` | Each effect that another term, kept or not, can imitate, and the `share` of its variance that's reproduced. |
 | `model.explained`, `model.score` | R squared, and the penalized score. |
 | `model.predict(rows)` | Each row's `value` and `contributions`. It fails on a category that the model never saw, even if that term is absent. An absent term's column may be left out. |
@@ -73,7 +73,7 @@ A `Prediction`, `Contribution`, `Curve`, `Point` or `Level` prints all that it h
 `fit` takes `Options` as a fourth argument: `strictness` (1) multiplies the penalty, `warning_share` (0.8) is where warnings start, and `max_passes` (10,000) is when backfitting gives up.
 
 ## Wide gaps
-Where there are no rows, a curve can swing to many times the outcome's range. Fitted to a shop's sales of 12 to 60 between 9:00 and 17:00, a daily cycle predicts -141 for 1:00. The data can't settle what happens there, so the amount is left as it is, and its `support` is `:in_gap`. Both ways of predicting accept such a row.
+Where there are no rows, a curve can swing to many times the outcome's range. Fitted to a shop's sales of 12 to 60 between 9:00 and 17:00, a daily cycle predicts -141 for 1:00. The data can't settle what happens there, so the amount is left as it is, and its `support` is `:in_gap`. Both ways of predicting accept such a row. A plotted point has the same `support` as a prediction at its `x`, so you can leave it out or draw it dashed.
 - Put an input's distinct fitted values in order, and measure the stretch between each two neighbors. For a cycle, take them modulo the period, and include the stretch round the wrap.
 - A stretch is a wide gap if it's longer than a tenth of the fitted range (for a cycle, of the period), and also longer than 1.5 times the median stretch. With an even count, the median is the mean of the middle two.
 - Rounding doesn't decide it. A stretch that's shorter than a billionth of the range or period is left out of the median, a value that close to a gap's end is at that end, and a stretch that close to either limit isn't longer than it.

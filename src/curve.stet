@@ -14,10 +14,11 @@ pub Curve is Shown {
   }
 }
 
-pub data Point { x: F64, amount: F64 }
+// A point has the amount and the support that a prediction at its x would have.
+pub data Point { x: F64, amount: F64, support: Support }
 
 pub Point is Shown {
-  fn text(self) -> Text { "x = {@x} adds {@amount}" }
+  fn text(self) -> Text { "x = {@x} adds {@amount} ({@support})" }
 }
 
 pub data Level { category: Text, amount: F64 }
@@ -56,10 +57,12 @@ pub fn Effect.curve(self, steps: Int = 8) -> Curve {
   }
 
   match @form {
-    :line(span, at_low, rise) =>
-      :points([span.low, span.high].map(x => Point { x, amount: at_low + rise * span.position(x) }))
-    :spline(basis, points, _) =>
-      :points(basis.grid(steps).map(x => Point { x, amount: basis.blend(x).of(points) }))
+    :line(span, at_low, rise) => :points([span.low, span.high].map(x => {
+      Point { x, amount: at_low + rise * span.position(x), support: support_in(span, x) }
+    }))
+    :spline(basis, points, gaps) => :points(basis.grid(steps).map(x => {
+      Point { x, amount: basis.blend(x).of(points), support: curve_support(basis, gaps, x) }
+    }))
     :categories(amounts) => :levels(amounts.map((category, amount) => Level { category, amount }))
   }
 }

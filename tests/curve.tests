@@ -25,7 +25,7 @@ test "an absent effect is flat" {
   effects = demand_model(1).effects
   expect points_of(effects[4]).map(point => point.amount) == [0.0, 0.0]
   expect effects[5].curve() is :levels(levels) and levels.map(level => level.amount) == [0.0; 4]
-  expect points_of(effects[6]) == [Point { x: 0.0, amount: 0.0 }, Point { x: 29.5, amount: 0.0 }]
+  expect points_of(effects[6]) == [0.0, 29.5].map(x => Point { x, amount: 0.0, support: :observed })
 }
 
 test "the levels are what predictions use" {
@@ -55,7 +55,7 @@ test "a cyclic curve joins smoothly, even if the data jumps or stops at the wrap
   model = fit(pairs(xs, sawtooth), "y", [Term.cyclic("x", period, rng.between(3, 12))])
   points = points_of(model.effects[0])
   expect model.effects[0].shape == :curved
-  expect points[0].x == 0.0 and points.last() == Point { x: period, amount: points[0].amount }
+  expect points[0].x == 0.0 and points.last() == Point { ..points[0], x: period }
 
   step = 1e-7
   near = [-step * period, 0.0, step * period]

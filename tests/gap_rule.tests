@@ -74,7 +74,17 @@ fn expect_rule(layout: Layout, edit rng: random.Rng) {
 
   model = fit(pairs(xs, ys), "y", [term])
   effect = model.effects[0]
-  if not effect.is_retained() { return }
+  :points(points) = effect.curve() else panic("the input is numeric")
+  if not effect.is_retained() {
+    expect points.all(point => point.support == :observed)
+    return
+  }
+
+  plotted = points.map(point => point.x)
+  for row, prediction in model.predict(pairs(plotted, plotted)) {
+    part = prediction.contributions[0]
+    expect points[row].amount == part.amount and points[row].support == part.support
+  }
 
   expect model.predict(pairs(xs, ys))
     .all(prediction => prediction.contributions[0].support == :observed)

@@ -15,6 +15,16 @@ test "a shop's night isn't passed off as observed" {
   expect supports(model, [9.0, 12.5, 17.0, 33.0, 41.0]) == [Support.observed; 5]
 }
 
+test "a shop's plot is observed from opening to closing, and in a gap elsewhere" {
+  :points(points) = shop_model().effects[0].curve() else panic("the input is numeric")
+  expect points.size == 193
+    and points[72].x.is_near(9.0, 1e-12)
+    and points[136].x.is_near(17.0, 1e-12)
+  for i, point in points {
+    expect point.support == if 72 <= i <= 136 { :observed } else { :in_gap }
+  }
+}
+
 test "hours that differ by rounding from day to day count as the same" {
   times = List.filled_by(900, row => F64(row / 9) + F64(9 + row % 9) / 24.0)
   model = fit(pairs(times, shop_sales()), "y", [Term.cyclic("x", 1.0)])

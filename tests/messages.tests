@@ -43,7 +43,7 @@ test "a prediction and its contribution print their numbers, input and support" 
 test "a curve prints each of its points" {
   curve = shop_model().effects[0].curve()
   :points(points) = curve else panic("the input is numeric")
-  expect "{points[8]}" == "x = 1 adds {points[8].amount}"
+  expect "{points[8]}" == "x = 1 adds {points[8].amount} (in_gap)"
   expect "{curve}" == "points [{points.map(point => "{point}").join(", ")}]"
 }
 
