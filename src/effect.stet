@@ -179,7 +179,7 @@ fn support_in(span: Span, x: F64) -> Support {
 
 fn curve_support(basis: Basis, gaps: Gaps, x: F64) -> Support {
   if not basis.is_cyclic and support_in(basis.span, x) == :extrapolated { return :extrapolated }
-  if gaps.has(basis.position(x)) { :in_gap } else { :observed }
+  if gaps.has(basis, x) { :in_gap } else { :observed }
 }
 
 pub spec fn is_unseen(effect: Effect, rows: Dataset, row: Int) -> Bool {

@@ -12,12 +12,17 @@ const narrow_medians = 1.5
 // A difference that's smaller than this may be only rounding, so it decides nothing.
 const rounding = 1e-9
 
+// A stretch that's longer than two of this many equal cells has to leave one of them empty.
+const cells = 20
+
 // Each span is of positions in the basis, and runs from one fitted value to the next.
 pub type Gaps { spans: List<Span> }
 
 // The values are those that the curve was fitted to.
 pub fn Gaps.new(basis: Basis, values: [F64]) -> Gaps {
   require not values.is_empty()
+
+  if fills_every_cell(basis, values) { return Gaps { spans: [] } }
 
   var positions = values.map(value => basis.position(value))
   positions.sort()
@@ -39,6 +44,19 @@ pub fn Gaps.new(basis: Basis, values: [F64]) -> Gaps {
   Gaps { spans }
 }
 
+// Most columns show within their first rows that they have no gaps, which saves sorting them.
+fn fills_every_cell(basis: Basis, values: [F64]) -> Bool {
+  var is_filled = [false; cells]
+  for value in values {
+    cell = (F64(cells) * basis.position(value)).to_int_clamped(0, cells - 1)
+    if is_filled[cell] { continue }
+    is_filled[cell] = true
+    if not is_filled.has(false) { return true }
+  }
+
+  false
+}
+
 fn is_longer(stretch: Span, limit: F64) -> Bool { stretch.width() > limit + rounding }
 
 // It leaves out the stretches between rows that have the same value, or nearly.
@@ -48,7 +66,9 @@ fn median_length(stretches: [Span]) -> F64 {
   medians[0]
 }
 
-// Whether this position in the basis is inside a gap, and isn't at either of its ends.
-pub fn Gaps.has(self, position: F64) -> Bool {
+// Whether the value is inside a gap, and isn't at either of its ends.
+pub fn Gaps.has(self, basis: Basis, value: F64) -> Bool {
+  if @spans.is_empty() { return false }
+  position = basis.position(value)
   @spans.any(span => position - span.low >= rounding and span.high - position >= rounding)
 }

@@ -59,6 +59,14 @@ test "a smooth curve has a gap where over a tenth of its range has no rows" {
   expect supports(parabola_model(around_50(10.0) + [45.0, 55.000001]), [50.0]) == [:in_gap]
 }
 
+test "a hole of just over a tenth is found wherever it is among dense rows" {
+  (start, term) = (each(0..180), each(Term.smooth("x", 4), Term.cyclic("x", 200.0, 4)))
+  (low, high) = (F64(start), F64(start) + 20.01)
+  xs = List.filled_by(201, i => F64(i)).filter(x => not (low < x < high)) + [high]
+  model = fit(pairs(xs, xs.map(x => (x - 100.0).powi(2))), "y", [term])
+  expect supports(model, [low, low + 10.0, high]) == [:observed, :in_gap, :observed]
+}
+
 test "a straight effect has no gaps" {
   xs = around_50(10.0)
   model = fit(pairs(xs, xs.map(x => 2.0 * x)), "y", [Term.smooth("x")])
