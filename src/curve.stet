@@ -38,6 +38,10 @@ pub fn Effect.curve(self, steps: Int = 8) -> Curve {
     every point in points { identical(point.amount, amount_at(self, point.x)) }
   }
 
+  claim if result is :points(points) {
+    every point in points { point.support == support_at(self, point.x) }
+  }
+
   claim if result is :points(points) and range_of(self) is some(span) {
     points.size >= 2 and identical(points[points.size - 1].x, span.high)
   }

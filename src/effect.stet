@@ -43,6 +43,7 @@ pub fn fitted_effect(
   claim if succeeds { result.input == input and identical(result.scores, scores) }
   claim if succeeds { result.shape == scores.winner() }
   claim if succeeds { is_made_from(result, features) }
+  claim if succeeds { has_no_row_in_gap(result, rows) }
 
   shape = scores.winner()
   form: Form = match features {
@@ -124,6 +125,10 @@ pub fn contribution(effect: Effect, rows: Dataset, row: Int) -> Contribution fai
 
   claim if succeeds {
     (result.support is :extrapolated) == is_out_of_range(effect, rows, row)
+  }
+
+  claim if succeeds and rows.number_at(effect.input, row) is some(x) {
+    result.support == support_at(effect, x)
   }
 
   claim if succeeds and result.support is :unseen(category) {
@@ -231,6 +236,25 @@ pub spec fn amount_at(effect: Effect, x: F64) -> F64 {
     }
     :spline(basis, points, _) => basis.blend(x).of(points)
     :categories(_) => 0.0
+  }
+}
+
+// Whether the fitted rows back a numeric effect at x. Only a curve has gaps.
+pub spec fn support_at(effect: Effect, x: F64) -> Support {
+  match effect.form {
+    :line(span, _, _) if not (span.low <= x <= span.high) => :extrapolated
+    :spline(basis, _, _) if not (basis.is_cyclic or basis.span.low <= x <= basis.span.high) =>
+      :extrapolated
+    :spline(basis, _, gaps) if gaps.has(basis, x) => :in_gap
+    else => :observed
+  }
+}
+
+pub spec fn has_no_row_in_gap(effect: Effect, rows: Dataset) -> Bool {
+  if effect.form is :spline(basis, _, gaps) and rows.numbers(effect.input) returns xs {
+    every x in xs { not gaps.has(basis, x) }
+  } else {
+    true
   }
 }
 

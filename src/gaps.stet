@@ -22,6 +22,8 @@ pub type Gaps { spans: List<Span> }
 pub fn Gaps.new(basis: Basis, values: [F64]) -> Gaps {
   require not values.is_empty()
 
+  claim every value in values { not result.has(basis, value) }
+
   if fills_every_cell(basis, values) { return Gaps { spans: [] } }
 
   var positions = values.map(value => basis.position(value))
@@ -29,7 +31,13 @@ pub fn Gaps.new(basis: Basis, values: [F64]) -> Gaps {
   (first, last) = (positions[0], positions[positions.size - 1])
   var stretches =
     List.filled_by(positions.size - 1, i => Span { low: positions[i], high: positions[i + 1] })
+  prove every value in values {
+    positions.has(basis.position(value)) or basis.position(value).is_nan()
+  }
+
+  prove every stretch in stretches { is_clear(stretch, positions) }
   if basis.is_cyclic { stretches.push(Span { low: last, high: first + 1.0 }) }
+  prove every stretch in stretches { is_clear(stretch, positions) }
 
   var spans = stretches.filter(stretch => is_longer(stretch, narrow_share))
   if spans.is_empty() { return Gaps { spans } }
@@ -41,7 +49,16 @@ pub fn Gaps.new(basis: Basis, values: [F64]) -> Gaps {
     spans.push(Span { low: last - 1.0, high: first })
   }
 
+  prove every span in spans { is_clear(span, positions) }
+  prove every span in spans {
+    every value in values { not (span.low < basis.position(value) < span.high) }
+  }
+
   Gaps { spans }
+}
+
+spec fn is_clear(span: Span, positions: [F64]) -> Bool {
+  every position in positions { not (span.low < position < span.high) }
 }
 
 // Most columns show within their first rows that they have no gaps, which saves sorting them.
@@ -68,6 +85,10 @@ fn median_length(stretches: [Span]) -> F64 {
 
 // Whether the value is inside a gap, and isn't at either of its ends.
 pub fn Gaps.has(self, basis: Basis, value: F64) -> Bool {
+  claim if result {
+    any span in @spans { span.low < basis.position(value) < span.high }
+  }
+
   if @spans.is_empty() { return false }
   position = basis.position(value)
   @spans.any(span => position - span.low >= rounding and span.high - position >= rounding)

@@ -2,7 +2,7 @@
 part of model
 
 // The plotted curve shows what predictions really use: a row whose input is at one of its points,
-// or in one of its categories, gets exactly that amount.
+// or in one of its categories, gets exactly that amount, and a point's support.
 pub proof fn curve_shows_contribution(
   model: Model,
   rows: Dataset,
@@ -15,22 +15,43 @@ pub proof fn curve_shows_contribution(
   spec effect = retained(model)[term]
   claim if model.predict_allowing_unseen(rows) returns predictions
       and effect.curve(steps) returns curve {
-    shows(curve, effect.input, rows, row, predictions[row].contributions[term].amount)
+    shows(curve, effect.input, rows, row, predictions[row].contributions[term])
   }
 
   claim if model.predict(rows) returns predictions and effect.curve(steps) returns curve {
-    shows(curve, effect.input, rows, row, predictions[row].contributions[term].amount)
+    shows(curve, effect.input, rows, row, predictions[row].contributions[term])
   }
 }
 
-spec fn shows(curve: Curve, input: Str, rows: Dataset, row: Int, amount: F64) -> Bool {
+spec fn shows(curve: Curve, input: Str, rows: Dataset, row: Int, part: Contribution) -> Bool {
   match curve {
     :points(points) => every point in points {
-      if identical(rows.number_at(input, row), some(point.x)) { identical(point.amount, amount) }
+      if identical(rows.number_at(input, row), some(point.x)) {
+        identical(point.amount, part.amount) and point.support == part.support
+      }
     }
     :levels(levels) => every level in levels {
-      if rows.category_at(input, row) == level.category { identical(level.amount, amount) }
+      if rows.category_at(input, row) == level.category { identical(level.amount, part.amount) }
     }
+  }
+}
+
+// A number that was in the fitted rows is always observed, and so is never said to be in a gap.
+pub proof fn fitted_numbers_are_observed(
+  history: Dataset,
+  outcome: Str,
+  terms: [Term],
+  options: Options,
+  term: Int,
+  x: F64,
+) {
+  require 0 <= term < terms.size
+
+  claim if fit(history, outcome, terms, options) returns model
+      and model.effects[term].is_retained()
+      and history.numbers(terms[term].input) returns xs
+      and any fitted in xs { identical(fitted, x) } {
+    support_at(model.effects[term], x) == :observed
   }
 }
 

@@ -6,7 +6,7 @@ import ./backfit { Backfitter }
 import ./dataset { Dataset }
 import ./effect {
   Contribution, Curve, Effect, Unseen, amount_in, contribution, fitted_effect, has_input,
-  is_fitted_to, is_made_from, is_out_of_range, is_unseen, unseen_in,
+  has_no_row_in_gap, is_fitted_to, is_made_from, is_out_of_range, is_unseen, support_at, unseen_in,
 }
 import ./imitation { Imitation, imitations }
 import ./problem { Problem }
@@ -47,6 +47,10 @@ pub fn fit(rows: Dataset, outcome: Str, terms: [Term], options: Options) -> Mode
 
   claim if succeeds {
     every i, term in terms { allows_shape(term, result.effects[i].shape) }
+  }
+
+  claim if succeeds {
+    every effect in result.effects { has_no_row_in_gap(effect, rows) }
   }
 
   claim if succeeds {

@@ -149,6 +149,9 @@ spec fn follows_effects(model: Model, rows: Dataset, row: Int, prediction: Predi
   parts.size == retained(model).size and every i, effect in retained(model) {
     identical(parts[i].amount, amount_in(effect, rows, row))
       and (parts[i].support is :extrapolated) == is_out_of_range(effect, rows, row)
+      and if rows.number_at(effect.input, row) is some(x) {
+        parts[i].support == support_at(effect, x)
+      }
   }
 }
 
