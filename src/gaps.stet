@@ -50,13 +50,10 @@ pub fn Gaps.new(basis: Basis, values: [F64]) -> Gaps {
   }
 
   prove every span in spans { is_clear(span, positions) }
-  prove every span in spans {
-    every value in values { not (span.low < basis.position(value) < span.high) }
-  }
-
   Gaps { spans }
 }
 
+// No position lies between the span's ends.
 spec fn is_clear(span: Span, positions: [F64]) -> Bool {
   every position in positions { not (span.low < position < span.high) }
 }
