@@ -40,6 +40,7 @@ pub fn features_of(term: Term, dataset: Dataset) -> Features fails Problem {
   require dataset.row_count > 0
 
   claim if succeeds { suits(result, term, dataset) }
+  claim if fails :too_many_segments(_, _) { is_too_fine(term, dataset) }
 
   match term.kind {
     :smooth(segments) => {
@@ -68,6 +69,20 @@ fn open_spline(input: Str, dataset: Dataset, segments: Int) -> Features fails Pr
   // A column with few distinct values gets few segments, however many are asked for.
   if basis.segment_count() > most_segments { fail :too_many_segments(input, most_segments) }
   :spline(Modes(basis, values))
+}
+
+// The term's curve would have more segments than README.md allows. The number is written out, so
+// that lowering the code's limit breaks the proof.
+spec fn is_too_fine(term: Term, dataset: Dataset) -> Bool {
+  match term.kind {
+    :smooth(segments) => segments > 2000
+      and dataset.numbers(term.input) returns xs
+      and not xs.is_empty()
+      and Span.around(xs) is some(span)
+      and Basis.at_quantiles(xs, span, segments).segment_count() > 2000
+    :cyclic(_, segments) => segments > 2000
+    :straight | :categorical => false
+  }
 }
 
 pub spec fn suits(features: Features, term: Term, dataset: Dataset) -> Bool {

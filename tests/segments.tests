@@ -59,6 +59,15 @@ test "a line is plotted by its two ends, whatever the steps" {
   expect plotted_xs(fit(pairs(xs, xs), "y", [Term.smooth("x")]).effects[0], 5) == [0.0, 12.0]
 }
 
+test "a segment for each day of the year is accepted" {
+  set_time_limit(120s)
+  days = List.filled_by(730, i => F64(i))
+  term = each(Term.cyclic("x", 365.0, 365), Term.smooth("x", 365))
+  model = fit(pairs(days, days.map(day => (tau * day / 365.0).sin())), "y", [term])
+  expect model.effects[0].shape == :curved and model.explained > 0.999
+  expect plotted_xs(model.effects[0], 1).size == 366
+}
+
 test "a segment for each second of the day is refused, and doesn't end the program" {
   seconds = List.filled_by(86_400, i => F64(i))
   term = each(Term.cyclic("x", 86_400.0, Int.max_value()), Term.smooth("x", 86_400))
