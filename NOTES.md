@@ -1,13 +1,7 @@
 # Notes
 
 ## Open questions about the spec
-- **Which penalized score?** The spec names none. README.md gives the one in use: a corrected AIC, plus a fixed charge for each step from absent to straight to curved. Without that charge, a curve that barely bends would often beat the line by a hair.
-- **What is "a straight line" for a cyclic term?** The only line that joins itself is flat, so a cyclic term is curved or absent, and has to beat the flat line.
-- **Is an unseen category an error?** `predict` refuses it by name. `predict_allowing_unseen` counts it as average, and lists it in the prediction. That goes for an absent term too, since a new category may differ where the old ones didn't. The alternative is to ignore those, which would spare a user whose dropped column is full of new ids.
-- **Does a dropped term count as a curve that can imitate another?** Yes, since it may have been dropped only because the other took its effect. Terms are compared in pairs, so nothing warns of a curve that only several others together can imitate.
-- **Which straight line does a curve have to beat?** Its rival is the model with the three closest terms chosen again around it. With three or more correlated inputs, declaring a term straight can still score better, as it does for 1 to 3 curves in 100 at a correlation of 0.97. The alternative is to try every combination, whose time grows exponentially with the terms.
-- **Should a curve follow a bend inside a narrow cluster?** Knots are kept out of one, so that noise can't give it an enormous slope. So with two clusters 100 widths apart, a wave inside them that explains 98% of the outcome is called absent. The alternative is to let knots in, at the risk of wild extrapolation from inputs such as whole numbers with a little jitter.
-- **Should a very rare value get its full amount?** The least smoothing grows with the number of rows, which holds the swings back. So a spike of 100 in ten rows is fitted as 99 among a thousand rows, and as 9 among a million. The alternative is less smoothing, and wider swings.
+- **Is a stretch that only just passes a limit a wide gap?** Rounding mustn't decide it, but the rule gives no margin for its two limits. So a stretch has to pass each by a billionth of the range or period. Without that, 0.45 to 0.55 would be a gap in a range from 0 to 1, though 45 to 55 isn't one from 0 to 100.
 
 ## Rules that must always hold
 1. My prediction is the baseline plus exactly one contribution from each retained term, and nothing else.
@@ -24,6 +18,7 @@
 - A shape isn't tried if the model would then have as many degrees of freedom as rows, so a category for every row is absent.
 - At the default `strictness`, an effect under about a hundred-thousandth of the outcome's spread counts as rounding, and is absent. Near 0, rounding alone can keep a term.
 - Of two inputs that are exact copies and are declared alike, one is kept, and the other is absent and named in a warning. It has no curved score while the kept one is curved. Copies that are declared differently, such as a trend and a season, may both be kept.
+- Imitation is judged in pairs, and a dropped term counts, since the other may have taken its effect. Nothing warns of a curve that only several others together can imitate.
 - An imitator has to earn its flexibility by the score too, but a `strictness` above 1 isn't applied to it, so that hides no warning.
 - An input has at most one term, and can't be the outcome.
 - Categories are compared exactly, and their amounts aren't shrunk, however few rows they have.

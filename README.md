@@ -52,7 +52,7 @@ A curve is a penalized cubic spline of up to 24 segments, and its smoothness is 
 
 A curve suits rows that are spread over its range. Nothing warns of these cases:
 - **Narrower gaps.** Only a wide gap is marked, by the rule below. A curve can still swing in a narrower one, where its `support` is `:observed`.
-- **Narrow clusters.** A cluster that's narrow beside the gaps around it shares one segment, so a bend inside it can be missed, and the effect called absent. If an input spreads over many orders of magnitude, fit its logarithm. Replace codes for a missing value, such as 1e15.
+- **Narrow clusters.** Knots stay out of a cluster that's narrow beside the gaps around it, so a bend inside it can be missed, and the effect called absent. Ask for more segments: with a wave in each of two clusters 100 widths apart, 200 segments explained 91%, where 24 explained nothing. If an input spreads over many orders of magnitude, fit its logarithm. Replace codes for a missing value, such as 1e15.
 - **Very rare values.** Every curve is smoothed a little, so a spike at a value that one row in ten thousand has is about halved. Declare such an input as categorical.
 
 ## Reading a model
@@ -86,7 +86,7 @@ Each term is tried in each of its shapes, with the other terms refitted around i
 
 Here n is the number of rows, k is the terms' total degrees of freedom, and s counts 1 for each straight or categorical term and 2 for each curved one.
 
-An effect's `scores` are those with the other terms refitted in their own shapes and smoothness. The search runs from an empty model and from a full one. It then tries each term straight and absent while the three terms most like it choose their shapes and smoothness again, so that a term doesn't keep a bend that belongs to another. It doesn't try every combination, so with three or more correlated inputs it may miss a better model, even where there's no warning.
+An effect's `scores` are those with the other terms refitted in their own shapes and smoothness. The search runs from an empty model and from a full one. It then tries each term straight and absent while the three terms most like it choose their shapes and smoothness again, so that a term doesn't keep a bend that belongs to another. It doesn't try every combination, so with three or more correlated inputs it may miss a better model, even where there's no warning. At a correlation of 0.97, declaring a term straight scores better for 1 to 3 curves in 100.
 
 In bench/main.stet, a million rows with 11 terms fit in about a second and 750 MB. Terms cost more than rows: 51 correlated ones over 100,000 rows take 16 seconds.
 

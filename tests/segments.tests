@@ -47,6 +47,13 @@ test "more segments find detail that the default can't" {
   expect fit_waves(finer, 15).explained > 0.99
 }
 
+test "more segments find a wave inside two clusters that are 100 widths apart" {
+  xs = List.filled_by(400, row => F64(100 * (row % 2)) + F64(row / 2) / 200.0)
+  rows = pairs(xs, xs.map(x => (2.0 * tau * x).cos()))
+  expect fit(rows, "y", [Term.smooth("x")]).explained == 0.0
+  expect fit(rows, "y", [Term.smooth("x", 200)]).explained > 0.9
+}
+
 test "segments hold equal shares of the distinct values, however often each occurs" {
   xs = List.filled_by(41, i => F64(i * i)) + List.filled(60, 0.0)
   effect = fit(pairs(xs, xs.map(x => x.sqrt())), "y", [Term.smooth("x", 4)]).effects[0]
