@@ -97,24 +97,26 @@ Proved of a dataset:
 Proved of every model that `fit` returns:
 - It has one effect for each term, in order, in a shape that the table of terms allows.
 - An effect covers exactly the range or the categories of its fitted column, or its period. A cyclic curve has the segments that its term holds, and a smooth one has no more.
-- No spline's equations are built for more than 2,000 segments.
+- No spline's equations are built for more than 2,000 segments, and the step that sets up a term says `:too_many_segments` only if its curve would have more.
 - An effect is curved only if its reported score beats the absent one, and the straight one where one is reported. Any retained effect's score beats the absent one. The winning score is the model's own. That the scores are right, and that a smooth term's curve always has a straight rival, is only tested.
 - No warning's share is below `warning_share`. The step that lists the warnings leaves out no pair whose share reaches it, and puts the closest first. The shares, and the curves that this step is given, are only tested.
 
 Proved of predicting:
 - Each row gets one prediction. It's finite, and is exactly the baseline plus its contributions, of which there's one named for each retained term.
 - A contribution's amount is its effect's line, spline or category amount at that row's value, and is 0 for an unseen category. The arithmetic inside a spline is only tested.
-- A row that's at one of the points or levels of `effect.curve()` gets exactly the amount that's plotted there. Every category has a level, and a curve has `steps` points for each segment, and one for its end. Where the other points lie is only tested.
+- A row that's at one of the points or levels of `effect.curve()` gets exactly the amount that's plotted there, and a point's `support` too. Every category has a level, and a curve has `steps` points for each segment, and one for its end. Where the other points lie is only tested.
 - A contribution is `:extrapolated` exactly when its term isn't cyclic and the value is outside the fitted range. It's `:unseen` exactly when its category wasn't in the fitted rows.
+- A number that was in an input's fitted rows is always `:observed`. A number is `:in_gap` exactly when its effect is curved, it isn't extrapolated, and it's inside one of the gaps that were found. Finding the gaps, and telling whether a number is inside one, are only tested.
 - `unseen` lists each of the row's categories that its term, retained or not, never saw, and no others.
 - `predict` fails exactly when a row lacks a value of the right kind for a retained term, has an unseen category for any term, or overflows a float as its amounts are worked out or added up. `predict_allowing_unseen` is the same, but lets unseen categories through. Neither can panic.
 
 Only tested:
 - The fitted numbers. Splines and backfitting are compared with textbook versions, scores with fresh fits and real residuals, contributions with known effects, and warnings with a fit of the effect by its imitator alone.
 - A cyclic curve has the same value, slope and curvature on both sides of its wrap, and any other follows its tangent beyond its range.
+- That every wide gap is marked, and nothing else is. Supports are compared with the rule worked out in whole numbers, on drawn layouts with ties and rounding.
 - The search: no curve would score better one step stiffer or looser, no term would score better alone, in a model of two terms neither would score better declared simpler, and only one of two copies is kept.
 - That `fit` accepts sound requests, even on tiny, lopsided or redundant data, refuses the others with a reason, and gives no NaN.
 - That `segments`, `max_passes` and `strictness` take effect, and their defaults.
-- That the package works from another project. test/another_project.sh runs the example above, the demo and tests/ in one.
+- That the package works from another project. test/another_project.sh runs the example above, the demo and tests/ in one, and checks that each type without private fields can be printed there.
 
-Indexes in fitting and plotting, that each score is finite, that a spline's equations can be solved, and that a curve's `steps` is at least 1 are checked at run time, and panic if they're wrong. Nothing proves that `fit` ends.
+Indexes in fitting and plotting, that each score is finite, that a spline's equations can be solved, that there's a stretch to take the median of, and that a curve's `steps` is at least 1 are checked at run time, and panic if they're wrong. Nothing proves that `fit` ends.
