@@ -12,7 +12,7 @@ import ./imitation { Imitation, imitations }
 import ./problem { Problem }
 import ./score { Scorer }
 import ./selection { Search }
-import ./setting { settings_for }
+import ./setting { can_take, settings_for }
 import ./span { Span }
 import ./term { Term, allows_shape, features_of, may_curve, suits }
 
@@ -83,6 +83,8 @@ pub fn fit(rows: Dataset, outcome: Str, terms: [Term], options: Options) -> Mode
     effects[i].input == term.input and is_made_from(effects[i], features[i])
   }
 
+  // Without this step, the claim on shapes needs a long search.
+  prove every i, term in terms { can_take(features[i], may_curve(term), effects[i].shape) }
   Model {
     outcome,
     baseline: target.mean,
