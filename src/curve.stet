@@ -33,23 +33,11 @@ pub Level is Shown {
 pub fn Effect.curve(self, steps: Int = 8) -> Curve {
   require steps >= 1
 
-  claim (result is :points(_)) == (range_of(self) is not none)
-  claim if result is :points(points) {
-    every point in points { identical(point.amount, amount_at(self, point.x)) }
+  claim if @form is :numbers(profile) {
+    result is :points(points) and profile.is_plotted_by(points, steps)
   }
 
-  claim if result is :points(points) {
-    every point in points { point.support == support_at(self, point.x) }
-  }
-
-  claim if result is :points(points) and range_of(self) is some(span) {
-    points.size >= 2 and identical(points[points.size - 1].x, span.high)
-  }
-
-  claim if result is :points(points) {
-    points.size == 1 + if @form is :spline(basis, _, _) { basis.segment_count() * steps } else { 1 }
-  }
-
+  claim (result is :levels(_)) == (@form is :categories(_))
   claim if result is :levels(levels) {
     every level in levels {
       identical(amount_for(self, level.category), some(level.amount))
@@ -61,12 +49,7 @@ pub fn Effect.curve(self, steps: Int = 8) -> Curve {
   }
 
   match @form {
-    :line(span, at_low, rise) => :points([span.low, span.high].map(x => {
-      Point { x, amount: at_low + rise * span.position(x), support: support_in(span, x) }
-    }))
-    :spline(basis, points, gaps) => :points(basis.grid(steps).map(x => {
-      Point { x, amount: basis.blend(x).of(points), support: curve_support(basis, gaps, x) }
-    }))
+    :numbers(profile) => :points(profile.plot(steps))
     :categories(amounts) => :levels(amounts.map((category, amount) => Level { category, amount }))
   }
 }

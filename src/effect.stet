@@ -1,20 +1,18 @@
 // One input's fitted effect, in the outcome's units.
-part curve
+part curve, profile
 
 import ./dataset { Dataset }
 import ./features { Features }
 import ./gaps { Gaps }
+import ./modes { Modes }
 import ./problem { Problem }
 import ./score { Scores, Shape }
 import ./span { Span }
 import ./spline { Basis }
-import ./term { Term, allows_basis, has_categories, has_range }
+import ./term { Term, allows_basis, has_categories, has_range, wraps }
 
-// An absent effect is a flat line, or zero for each category.
-type Form =
-  | line(span: Span, at_low: F64, rise: F64)
-  | spline(basis: Basis, points: List<F64>, gaps: Gaps)
-  | categories(Map<Text, F64>)
+// An absent categorical effect is zero for each category.
+type Form = numbers(Profile) | categories(Map<Text, F64>)
 
 // An effect averages zero over the rows that it was fitted to.
 pub type Effect {
@@ -27,9 +25,7 @@ pub type Effect {
   form: Form,
 }
   claim @scores.is_earned(@shape)
-  claim if @form is :line(_, _, _) { @shape != :curved }
-  claim if @form is :spline(_, _, _) { @shape == :curved }
-  claim if @form is :spline(basis, points, _) { points.size == basis.point_count() }
+  claim if @form is :numbers(profile) { profile.is_drawn_as(@shape) }
 
 // The coefficients are those of the features in use, in the outcome's units.
 pub fn fitted_effect(
@@ -47,14 +43,7 @@ pub fn fitted_effect(
 
   shape = scores.winner()
   form: Form = match features {
-    :spline(modes) => {
-      points = modes.combine(coefficients)
-      if shape == :curved {
-        :spline(modes.basis, points, Gaps(modes.basis, rows.numbers(input)))
-      } else {
-        line_through(modes.basis, points)
-      }
-    }
+    :spline(modes) => :numbers(fitted_profile(modes, rows.numbers(input), coefficients, shape))
     :groups(groups) => {
       var amounts = Map<Text, F64>()
       for i, name in groups.names {
@@ -69,15 +58,9 @@ pub fn fitted_effect(
   Effect { input, shape, scores, freedom, form }
 }
 
-fn line_through(basis: Basis, points: [F64]) -> Form {
-  at_low = basis.blend(basis.span.low).of(points)
-  :line(basis.span, at_low, basis.blend(basis.span.high).of(points) - at_low)
-}
-
 fn Form.is_finite(self) -> Bool {
   match self {
-    :line(span, _, rise) => rise == 0.0 or (rise / span.width()).is_finite()
-    :spline(_, points, _) => points.all(point => point.is_finite())
+    :numbers(profile) => profile.is_finite()
     :categories(amounts) => amounts.all((_, amount) => amount.is_finite())
   }
 }
@@ -86,7 +69,7 @@ pub fn Effect.is_retained(self) -> Bool { @shape != :absent }
 
 // The change in the outcome for each unit of the input, if the effect is straight.
 pub fn Effect.slope(self) -> F64? {
-  if @shape == :straight and @form is :line(span, _, rise) { rise / span.width() } else { none }
+  if @form is :numbers(profile) { profile.slope() } else { none }
 }
 
 // What one effect adds to the baseline in one row.
@@ -137,17 +120,9 @@ pub fn contribution(effect: Effect, rows: Dataset, row: Int) -> Contribution fai
 
   input = effect.input
   match effect.form {
-    :line(span, at_low, rise) => {
-      x = rows.numbers(input)[row]
-      Contribution { input, amount: at_low + rise * span.position(x), support: support_in(span, x) }
-    }
-    :spline(basis, points, gaps) => {
-      x = rows.numbers(input)[row]
-      Contribution {
-        input,
-        amount: basis.blend(x).of(points),
-        support: curve_support(basis, gaps, x),
-      }
+    :numbers(profile) => {
+      Point { amount, support, .. } = profile.point_at(rows.numbers(input)[row])
+      Contribution { input, amount, support }
     }
     :categories(amounts) => {
       category = rows.categories(input)[row]
@@ -178,15 +153,6 @@ pub fn unseen_in(effect: Effect, rows: Dataset, row: Int) -> Unseen? {
   if amounts.has(category) { none } else { Unseen { input: effect.input, category } }
 }
 
-fn support_in(span: Span, x: F64) -> Support {
-  if span.low <= x <= span.high { :observed } else { :extrapolated }
-}
-
-fn curve_support(basis: Basis, gaps: Gaps, x: F64) -> Support {
-  if not basis.is_cyclic and support_in(basis.span, x) == :extrapolated { return :extrapolated }
-  if gaps.has(basis, x) { :in_gap } else { :observed }
-}
-
 pub spec fn is_unseen(effect: Effect, rows: Dataset, row: Int) -> Bool {
   effect.form is :categories(amounts)
     and rows.category_at(effect.input, row) is some(category)
@@ -194,19 +160,9 @@ pub spec fn is_unseen(effect: Effect, rows: Dataset, row: Int) -> Bool {
 }
 
 pub spec fn is_out_of_range(effect: Effect, rows: Dataset, row: Int) -> Bool {
-  range_of(effect) is some(span)
-    and not (effect.form is :spline(basis, _, _) and basis.is_cyclic)
+  effect.form is :numbers(profile)
     and rows.number_at(effect.input, row) is some(x)
-    and not (span.low <= x <= span.high)
-}
-
-// The range that a numeric effect was fitted over, or a cycle's period.
-pub spec fn range_of(effect: Effect) -> Span? {
-  match effect.form {
-    :line(span, _, _) => span
-    :spline(basis, _, _) => basis.span
-    :categories(_) => none
-  }
+    and profile.is_out_of_range(x)
 }
 
 // Whether the row has a value of the kind that the effect needs.
@@ -229,30 +185,16 @@ pub spec fn amount_in(effect: Effect, rows: Dataset, row: Int) -> F64 {
 
 // A numeric effect's value at x, whether or not x is in its range.
 pub spec fn amount_at(effect: Effect, x: F64) -> F64 {
-  match effect.form {
-    :line(span, at_low, rise) => {
-      along = if span.low == span.high { 0.0 } else { (x - span.low) / (span.high - span.low) }
-      at_low + rise * along
-    }
-    :spline(basis, points, _) => basis.blend(x).of(points)
-    :categories(_) => 0.0
-  }
+  if effect.form is :numbers(profile) { profile.amount_at(x) } else { 0.0 }
 }
 
-// Whether the fitted rows back a numeric effect at x. Only a curve has gaps.
 pub spec fn support_at(effect: Effect, x: F64) -> Support {
-  match effect.form {
-    :line(span, _, _) if not (span.low <= x <= span.high) => :extrapolated
-    :spline(basis, _, _) if not (basis.is_cyclic or basis.span.low <= x <= basis.span.high) =>
-      :extrapolated
-    :spline(basis, _, gaps) if gaps.has(basis, x) => :in_gap
-    else => :observed
-  }
+  if effect.form is :numbers(profile) { profile.support_at(x) } else { :observed }
 }
 
 pub spec fn has_no_row_in_gap(effect: Effect, rows: Dataset) -> Bool {
-  if effect.form is :spline(basis, _, gaps) and rows.numbers(effect.input) returns xs {
-    every x in xs { not gaps.has(basis, x) }
+  if effect.form is :numbers(profile) and rows.numbers(effect.input) returns xs {
+    profile.has_none_in_gap(xs)
   } else {
     true
   }
@@ -264,8 +206,7 @@ pub spec fn amount_for(effect: Effect, category: Str) -> F64? {
 
 pub spec fn is_made_from(effect: Effect, features: Features) -> Bool {
   match (effect.form, features) {
-    (:line(span, _, _), :spline(modes)) => identical(span, modes.basis.span)
-    (:spline(basis, _, _), :spline(modes)) => identical(basis, modes.basis)
+    (:numbers(profile), :spline(modes)) => profile.is_made_from(modes.basis)
     (:categories(amounts), :groups(groups)) => every category: Text {
       amounts.has(category) == groups.names.has(category)
     }
@@ -277,8 +218,7 @@ pub spec fn is_made_from(effect: Effect, features: Features) -> Bool {
 // a curve has the segments that the term asks for.
 pub spec fn is_fitted_to(effect: Effect, term: Term, rows: Dataset) -> Bool {
   effect.input == term.input and match effect.form {
-    :line(span, _, _) => has_range(term, span, rows)
-    :spline(basis, _, _) => has_range(term, basis.span, rows) and allows_basis(term, basis)
+    :numbers(profile) => rows.numbers(term.input) returns xs and profile.is_fitted_to(term, xs)
     :categories(amounts) => has_categories(term, amounts.keys(), rows)
   }
 }

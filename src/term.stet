@@ -87,20 +87,23 @@ spec fn is_too_fine(term: Term, dataset: Dataset) -> Bool {
 
 pub spec fn suits(features: Features, term: Term, dataset: Dataset) -> Bool {
   match features {
-    :spline(modes) => has_range(term, modes.basis.span, dataset) and allows_basis(term, modes.basis)
+    :spline(modes) => dataset.numbers(term.input) returns xs
+      and has_range(term, modes.basis.span, xs)
+      and allows_basis(term, modes.basis)
     :groups(groups) => has_categories(term, groups.names, dataset)
   }
 }
 
 // A numeric term runs from its column's smallest value to its largest, or over one period.
-pub spec fn has_range(term: Term, span: Span, dataset: Dataset) -> Bool {
+pub spec fn has_range(term: Term, span: Span, values: [F64]) -> Bool {
   match term.kind {
-    :smooth(_) | :straight => dataset.numbers(term.input) returns xs and span.is_range_of(xs)
-    :cyclic(period, _) =>
-      dataset.numbers(term.input) returns _ and span.low == 0.0 and span.high == period
+    :smooth(_) | :straight => span.is_range_of(values)
+    :cyclic(period, _) => span.low == 0.0 and span.high == period
     :categorical => false
   }
 }
+
+pub spec fn wraps(term: Term) -> Bool { term.kind is :cyclic(_, _) }
 
 pub spec fn allows_basis(term: Term, basis: Basis) -> Bool {
   match term.kind {
