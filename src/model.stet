@@ -14,7 +14,7 @@ import ./score { Scorer }
 import ./selection { Search }
 import ./setting { can_take, settings_for }
 import ./span { Span }
-import ./term { Term, allows_shape, features_of, may_curve, suits }
+import ./term { Term, allows_shape, features_of, find_by_term, may_curve, suits }
 
 pub data Options {
   // Multiplies the score's penalty. Above 1, terms need more evidence, and curves are smoother.
@@ -64,6 +64,7 @@ pub fn fit(rows: Dataset, outcome: Str, terms: [Term], options: Options) -> Mode
 
   check_request(outcome, terms, options)
   target = standardize(rows, outcome)
+  for term in terms { _ = find_by_term(term, terms, rows) }
   features = terms.map(term => features_of(term, rows))
   prove every i, term in terms { suits(features[i], term, rows) }
   search = Search {

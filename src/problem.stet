@@ -9,6 +9,8 @@ pub type Problem =
   | no_rows
   | duplicate_term(Text)
   | outcome_as_input(Text)
+  | no_categorical_term(input: Text, column: Text)
+  | categorical_by(input: Text, column: Text)
   | bad_period(input: Text)
   | too_few_segments(input: Text, fewest: Int)
   | too_many_segments(input: Text, most: Int)
@@ -30,6 +32,9 @@ pub Problem is Shown {
       :no_rows => "there are no rows to fit"
       :duplicate_term(input) => "{input} has more than one term"
       :outcome_as_input(column) => "{column} is the outcome, so it can't be an input too"
+      :no_categorical_term(input, column) =>
+        "{input} is by {column}, so add Term.categorical(\"{column}\") to the terms"
+      :categorical_by(input, column) => "{input} is categorical, so it can't be by {column}"
       :bad_period(input) => "the period of {input} has to be a finite number above 0"
       :too_few_segments(input, fewest) => "the segments of {input} have to number {fewest} or more"
       :too_many_segments(input, most) => "the segments of {input} have to number {most} or fewer"

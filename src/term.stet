@@ -14,7 +14,7 @@ const fewest_cyclic_segments = 3
 
 type Kind = smooth(segments: Int) | straight | cyclic(period: F64, segments: Int) | categorical
 
-pub type Term { pub readonly input: Text, kind: Kind }
+pub type Term { pub readonly input: Text, pub readonly by_column: Text? = none, kind: Kind }
 
 // A number whose effect may be absent, straight or curved. A curve has at most this many cubic
 // segments, which limits how fine its detail can be. How smooth it is gets chosen from the data.
@@ -33,6 +33,22 @@ pub fn Term.cyclic(input: Str, period: F64, segments: Int = default_segments) ->
 
 // A category, such as a weekday. Its effect is absent, or is an amount for each category.
 pub fn Term.categorical(input: Str) -> Term { Term { input, kind: :categorical } }
+
+// Lets a smooth, straight or cyclic term have an effect for each category of this column, if that
+// scores better than one shared effect. The column needs a categorical term too, which carries the
+// differences in level.
+pub fn Term.by(self, column: Str) -> Term { Term { ..self, by_column: Text(column) } }
+
+// Returns the position of the categorical term that this one is by, if it's by a column.
+pub fn find_by_term(term: Term, terms: [Term], dataset: Dataset) -> Int? fails Problem {
+  column = try term.by_column
+  if term.kind is :categorical { fail :categorical_by(term.input, column) }
+
+  // Adding a term wouldn't help a column that's missing, or that holds numbers.
+  _ = dataset.categories(column)
+  terms.find_where(other => other.input == column and other.kind is :categorical)
+    else fail :no_categorical_term(term.input, column)
+}
 
 pub fn may_curve(term: Term) -> Bool { term.kind is :smooth(_) | :cyclic(_, _) }
 
