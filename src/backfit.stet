@@ -20,23 +20,28 @@ pub type Backfitter {
   outcome: ByTerm,
   // A constant of length 1, projected likewise. It's zero for features that are already centered.
   constant: ByTerm,
-  // One for each pair of terms. A term's overlap with itself is left empty.
-  overlaps: List<List<Overlap>>,
-  // For each pair of terms, whether one is a copy of the other.
-  pub readonly are_copies: List<List<Bool>>,
+  // For each term, the others that it overlaps. The categories of one column don't overlap.
+  overlaps: List<Map<Int, Overlap>>,
+  // For each term, the others that are copies of it.
+  pub readonly copies: List<List<Int>>,
   max_passes: Int,
 }
 
 // The outcome has to have mean 0 and length 1, or else be all zeros.
 pub fn Backfitter.new(terms: [Features], outcome: [F64], max_passes: Int) -> Backfitter {
-  var overlaps = List.filled(terms.size, List.filled(terms.size, Overlap.sparse([])))
-  var are_copies = List.filled(terms.size, List.filled(terms.size, false))
+  var overlaps = List.filled(terms.size, Map<Int, Overlap>())
+  var copies = List.filled(terms.size, List<Int>())
   for a in 0..terms.size {
     for b in 0..a {
-      are_copies[a][b] = terms[a].is_copy_of(terms[b])
-      are_copies[b][a] = are_copies[a][b]
-      overlaps[a][b] = Overlap.between(terms[a], terms[b])
-      overlaps[b][a] = overlaps[a][b].transposed()
+      if terms[a].is_copy_of(terms[b]) {
+        copies[a].push(b)
+        copies[b].push(a)
+      }
+
+      overlap = Overlap.between(terms[a], terms[b])
+      if overlap.is_empty() { continue }
+      overlaps[b][a] = overlap.transposed()
+      overlaps[a][b] = overlap
     }
   }
 
@@ -45,7 +50,7 @@ pub fn Backfitter.new(terms: [Features], outcome: [F64], max_passes: Int) -> Bac
     outcome: terms.map(term => term.project(outcome)),
     constant: terms.map(term => term.project(constant)),
     overlaps,
-    are_copies,
+    copies,
     max_passes,
   }
 }
@@ -118,7 +123,10 @@ pub fn Backfitter.left_for(self, term: Int, curves: ByTerm) -> List<F64> {
 // One term's curve, projected onto all of another's features.
 pub fn Backfitter.project(self, onto: Int, term: Int, curve: [F64]) -> List<F64> {
   var projection = List.filled(@outcome[onto].size, 0.0)
-  @overlaps[onto][term].add_projection(edit projection, 1.0, curve)
+  if @overlaps[onto].get(term) is some(overlap) {
+    overlap.add_projection(edit projection, 1.0, curve)
+  }
+
   projection
 }
 

@@ -1,5 +1,5 @@
 import random
-import ./samples { related_features, row_count, values_by_row }
+import ./samples { related_features, row_count, values_by_row, with_local_features }
 
 fn random_outcome(edit rng: random.Rng) -> List<F64> {
   values = List.filled_by(row_count, _ => rng.normal())
@@ -32,14 +32,15 @@ fn plain_backfit(terms: [Features], shrinkage: ByTerm, outcome: [F64]) -> List<L
 // Splines use some of their modes and shrink them, and categorical terms are all in or all out.
 fn random_shrinkage(edit rng: random.Rng, terms: [Features]) -> ByTerm {
   terms.map(term => match term {
-    :spline(_) => List.filled_by(rng.below(term.count() + 1), _ => 0.01 + 0.9 * rng.float())
+    :spline(_) | :local(_) =>
+      List.filled_by(rng.below(term.count() + 1), _ => 0.01 + 0.9 * rng.float())
     :groups(_) => List.filled(if rng.chance(0.8) { term.count() } else { 0 }, 1.0)
   })
 }
 
 test "it agrees with plain backfitting over the rows" (seed: u32) {
   var rng = random.new(seed)
-  terms = related_features(edit rng)
+  terms = if each(false, true) { with_local_features(edit rng) } else { related_features(edit rng) }
   outcome = random_outcome(edit rng)
   shrinkage = random_shrinkage(edit rng, terms)
   backfitter = Backfitter(terms, outcome, 100)

@@ -52,6 +52,7 @@ pub fn fitted_effect(
 
       :categories(amounts)
     }
+    :local(_) => panic("a term's own features cover every row")
   }
 
   if not form.is_finite() { fail :overflow(input) }

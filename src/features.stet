@@ -1,7 +1,10 @@
 // What a term can draw, as orthonormal columns over the rows. The columns are never stored whole.
 import ./modes { Modes }
 
-pub type Features = spline(Modes) | groups(Groups)
+pub type Features = spline(Modes) | groups(Groups) | local(Local)
+
+// A spline that's made from one category's rows, which are in order, and is 0 in all the others.
+pub data Local { rows: List<Int>, modes: Modes }
 
 // There's a feature for each category, which is its scale in that category's rows and 0 elsewhere.
 // Unlike a spline's modes, these aren't centered.
@@ -22,6 +25,18 @@ pub fn Groups.new(categories: [Text]) -> Groups {
   Groups { names: groups.keys(), group_of_row, scales: counts.map(n => 1.0 / F64(n).sqrt()) }
 }
 
+// The rows of each category, in order.
+pub fn Groups.members(self) -> List<List<Int>> {
+  var members = List.filled(@names.size, List<Int>())
+  for row, group in @group_of_row { members[group].push(row) }
+  members
+}
+
+// The same features in only these rows, where they're no longer orthonormal.
+pub fn Groups.in_rows(self, rows: [Int]) -> Groups {
+  Groups { names: @names, group_of_row: rows.map(row => @group_of_row[row]), scales: @scales }
+}
+
 // Each sum makes up for its rounding (Kahan's method), so that large categories are as accurate as
 // small ones.
 pub fn Groups.project(self, values: [F64]) -> List<F64> {
@@ -40,13 +55,22 @@ pub fn Features.count(self) -> Size {
   match self {
     :spline(modes) => modes.points.height
     :groups(groups) => groups.names.size
+    :local(local) => local.modes.points.height
   }
 }
 
 // Whether both are splines that put each row in the same place among the same knots, as those of an
 // input and its copy do, even in other units.
 pub fn Features.is_copy_of(self, other: Features) -> Bool {
-  (:spline(ours), :spline(theirs)) = (self, other) else return false
+  match (self, other) {
+    (:spline(ours), :spline(theirs)) => are_alike(ours, theirs)
+    (:local(ours), :local(theirs)) =>
+      ours.rows == theirs.rows and are_alike(ours.modes, theirs.modes)
+    else => false
+  }
+}
+
+fn are_alike(ours: Modes, theirs: Modes) -> Bool {
   ours.basis.is_cyclic == theirs.basis.is_cyclic
     and ours.points.width == theirs.points.width
     and every row, blend in ours.blends { blend.is_near(theirs.blends[row]) }
@@ -57,5 +81,6 @@ pub fn Features.project(self, values: [F64]) -> List<F64> {
   match self {
     :spline(modes) => modes.project(values)
     :groups(groups) => groups.project(values)
+    :local(local) => local.modes.project(local.rows.map(row => values[row]))
   }
 }

@@ -110,6 +110,17 @@ fn orthonormal(take points: List<F64>, others: [Mode], gram: Matrix) -> List<F64
   points.map(point => point / length)
 }
 
+// The same modes in only these rows, where they're no longer orthonormal.
+pub fn Modes.in_rows(self, rows: [Int]) -> Modes {
+  Modes {
+    basis: @basis,
+    blends: rows.map(row => @blends[row]),
+    points: @points,
+    roughness: @roughness,
+    line: if @line.is_empty() { [] } else { rows.map(row => @line[row]) },
+  }
+}
+
 // The dot product of each mode with a value for each row.
 pub fn Modes.project(self, values: [F64]) -> List<F64> {
   var sums = List.filled(@points.width, 0.0)

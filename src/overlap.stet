@@ -1,7 +1,7 @@
 // The dot products of one term's features with another's. With these, a term can be fitted to what
 // the others leave without another pass over the rows.
 import math
-import ./features { Features, Groups }
+import ./features { Features, Groups, Local }
 import ./matrix { Matrix, add_scaled, pairwise_dot }
 import ./modes { Modes }
 
@@ -17,7 +17,44 @@ pub fn Overlap.between(a: Features, b: Features) -> Overlap {
     (:groups(groups), :spline(modes)) => :dense(of_groups_and_spline(groups, modes))
     (:spline(modes), :groups(groups)) => :dense(of_groups_and_spline(groups, modes).transposed())
     (:groups(left), :groups(right)) => :sparse(of_groups(left, right))
+    (:local(local), _) => of_local(local, b)
+    (_, :local(local)) => of_local(local, a).transposed()
   }
+}
+
+// Whether neither can draw any of what the other does.
+pub fn Overlap.is_empty(self) -> Bool { self is :sparse(cells) and cells.is_empty() }
+
+fn of_local(local: Local, other: Features) -> Overlap {
+  match other {
+    :spline(modes) => :dense(of_splines(local.modes, modes.in_rows(local.rows)))
+    :groups(groups) => {
+      // Modes are centered, so they have nothing in common with a category that holds all their
+      // rows.
+      first = groups.group_of_row[local.rows[0]]
+      if local.rows.all(row => groups.group_of_row[row] == first) { return :sparse([]) }
+      :dense(of_groups_and_spline(groups.in_rows(local.rows), local.modes).transposed())
+    }
+    :local(Local { rows, modes }) => {
+      (ours, theirs) = common_positions(local.rows, rows)
+      if ours.is_empty() { return :sparse([]) }
+      :dense(of_splines(local.modes.in_rows(ours), modes.in_rows(theirs)))
+    }
+  }
+}
+
+// Where each of two rising lists holds the rows that are in both.
+fn common_positions(a: [Int], b: [Int]) -> (List<Int>, List<Int>) {
+  var in_a = List<Int>(), in_b = List<Int>(), j = 0
+  for i, row in a {
+    while j < b.size and b[j] < row { j += 1 }
+    if b.get(j) == row {
+      in_a.push(i)
+      in_b.push(j)
+    }
+  }
+
+  (in_a, in_b)
 }
 
 fn of_splines(a: Modes, b: Modes) -> Matrix {

@@ -1,9 +1,9 @@
 import random
-import ./samples { related_features, values_by_row }
+import ./samples { values_by_row, with_local_features }
 
 test "an overlap projects a curve just as a pass over the rows does" (seed: u32) {
   var rng = random.new(seed)
-  all = related_features(edit rng)
+  all = with_local_features(edit rng)
   for a in all {
     for b in all {
       curve = List.filled_by(b.count(), _ => rng.normal())

@@ -1,6 +1,6 @@
 // Features for the tests to share, and their values worked out row by row.
 import random
-import ./features { Features, Groups }
+import ./features { Features, Groups, Local }
 import ./modes { Modes }
 import ./span { Span }
 import ./spline { Basis }
@@ -20,6 +20,21 @@ pub fn related_features(edit rng: random.Rng) -> List<Features> {
   ]
 }
 
+// Those terms, and a spline in each category of both categorical ones.
+pub fn with_local_features(edit rng: random.Rng) -> List<Features> {
+  var all = related_features(edit rng)
+  for term in 2..4 {
+    :groups(groups) = all[term] else panic("it's categorical")
+    for rows in groups.members() {
+      xs = rows.map(_ => rng.float())
+      basis = Basis.at_quantiles(xs, Span.around(xs) else panic("the span fits"), 2)
+      all.push(:local(Local { rows, modes: Modes(basis, xs) }))
+    }
+  }
+
+  all
+}
+
 pub fn values_by_row(features: Features, coefficients: [F64]) -> List<F64> {
   if coefficients.is_empty() { return List.filled(row_count, 0.0) }
   match features {
@@ -28,5 +43,9 @@ pub fn values_by_row(features: Features, coefficients: [F64]) -> List<F64> {
       modes.blends.map(blend => blend.of(points))
     }
     :groups(groups) => groups.group_of_row.map(group => groups.scales[group] * coefficients[group])
+    :local(local) => {
+      own = values_by_row(:spline(local.modes), coefficients)
+      List.filled_by(row_count, row => if local.rows.find(row) is some(i) { own[i] } else { 0.0 })
+    }
   }
 }

@@ -181,9 +181,7 @@ fn Search.likeliest_curve(self, current: Trial, term: Int) -> Int? {
 // Two copies of a curve would only share its work, and so be smoothed less than any curve may be.
 // On data with hardly any noise, that would score well.
 fn Search.has_curved_copy(self, current: Trial, term: Int) -> Bool {
-  any other, choice in current.choices {
-    @backfitter.are_copies[term][other] and @is_curved(other, choice)
-  }
+  @backfitter.copies[term].any(other => @is_curved(other, current.choices[other]))
 }
 
 // Changes one term's setting and refits them all. Returns none if there's no such setting, there

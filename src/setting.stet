@@ -1,6 +1,6 @@
 // The amounts of flexibility that a term can be given.
 import math
-import ./features { Features }
+import ./features { Features, Local }
 import ./score { Shape }
 
 // Even the loosest curve is smoothed a little, or it could swing wildly where there are no rows.
@@ -36,7 +36,7 @@ pub fn settings_for(features: Features, may_curve: Bool) -> List<Setting> {
       shrinkage = List.filled(count, 1.0)
       settings.push(Setting { shape: :categorical, shrinkage, freedom: F64(count - 1) })
     }
-    :spline(modes) => {
+    :spline(modes) | :local(Local { modes, .. }) => {
       has_line = count > 0 and not modes.basis.is_cyclic
       if has_line {
         settings.push(Setting { shape: :straight, shrinkage: [1.0], freedom: 1.0 })
@@ -67,10 +67,10 @@ fn curved_settings(roughness: [F64], has_line: Bool) -> List<Setting> {
 }
 
 pub spec fn can_take(features: Features, may_curve: Bool, shape: Shape) -> Bool {
-  match shape {
-    :absent => true
-    :straight => features is :spline(modes) and not modes.basis.is_cyclic
-    :categorical => features is :groups(_)
-    :curved => features is :spline(_) and may_curve
+  match (shape, features) {
+    (:absent, _) | (:categorical, :groups(_)) => true
+    (:straight, :spline(modes) | :local(Local { modes, .. })) => not modes.basis.is_cyclic
+    (:curved, :spline(_) | :local(_)) => may_curve
+    else => false
   }
 }

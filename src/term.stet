@@ -107,6 +107,7 @@ pub spec fn suits(features: Features, term: Term, dataset: Dataset) -> Bool {
       and has_range(term, modes.basis.span, xs)
       and allows_basis(term, modes.basis)
     :groups(groups) => has_categories(term, groups.names, dataset)
+    :local(_) => false
   }
 }
 
