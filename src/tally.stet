@@ -1,0 +1,71 @@
+// Chooses a setting for each of a term's categories. They share no rows, so as long as the other
+// terms hold still, what they explain adds up, and nothing has to be refitted.
+import ./score { Scorer }
+import ./setting { Setting }
+
+// What a score is made from.
+pub data Tally { explained: F64, freedom: F64, steps: Int }
+
+// What each setting would add, for a target with this projection and this sum of squares.
+pub fn tallies(settings: [Setting], projection: [F64], total: F64) -> List<Tally> {
+  settings.map(setting => Tally {
+    explained: setting.gain(projection) / total,
+    freedom: setting.freedom,
+    steps: setting.shape.steps,
+  })
+}
+
+// It's infinite if there are too few rows.
+pub fn Tally.score(self, scorer: Scorer) -> F64 {
+  if not scorer.has_room_for(@freedom) { return F64.infinity() }
+  scorer.score(@explained, @freedom, @steps)
+}
+
+fn Tally.plus(self, other: Tally) -> Tally {
+  Tally {
+    explained: @explained + other.explained,
+    freedom: @freedom + other.freedom,
+    steps: @steps + other.steps,
+  }
+}
+
+// Each category has a list of options, as `settings_for` orders them, and a choice among them.
+pub fn Tally.plus_chosen(self, options: [List<Tally>], choices: [Int]) -> Tally {
+  var sum = self
+  for category, choice in choices { sum = sum.plus(options[category][choice]) }
+  sum
+}
+
+// The less that's unexplained, the more a gain is worth. So categories may earn their shapes only
+// together, and this starts from all of them absent, all at their stiffest and all at their
+// loosest.
+pub fn best_choices(scorer: Scorer, base: Tally, options: [List<Tally>]) -> List<Int> {
+  ends = [0, 1, Int.max_value()].map(start => {
+    descend(scorer, base, options, options.map(its => min(start, its.size - 1)))
+  })
+
+  ends.min_by(choices => base.plus_chosen(options, choices).score(scorer))
+    else panic("there are three")
+}
+
+// Gives each category in turn its best option, until a whole round doesn't lower the score.
+fn descend(
+  scorer: Scorer,
+  base: Tally,
+  options: [List<Tally>],
+  take choices: List<Int>,
+) -> List<Int> {
+  loop {
+    var next = copy choices
+    for category, its in options {
+      next[category] = 0
+      others = base.plus_chosen(options, next)
+      next[category] = its.find_min_by(option => others.plus(option).score(scorer))
+        else panic("absent is always an option")
+    }
+
+    before = base.plus_chosen(options, choices).score(scorer)
+    if base.plus_chosen(options, next).score(scorer) >= before { return choices }
+    choices = next
+  }
+}
