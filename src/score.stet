@@ -7,12 +7,14 @@ const cost_of_freedom = 2.8
 // it, rounding would decide between shapes that both fit exactly.
 const rounding = 1e-12
 
-// A shape is charged for each step that it is from being absent.
+// A shape is charged for each step that it is from being absent. A split term's categories are
+// charged for their own shapes too.
 pub table Shape | steps: Int {
   absent        | 0
   straight      | 1
   categorical   | 1
   curved        | 2
+  split         | 1
 }
 
 // A NaN would neither win nor lose a comparison.
@@ -46,6 +48,36 @@ pub data Scores {
   straight: Score? = none,
   categorical: Score? = none,
   curved: Score? = none,
+  // With an effect for each category. A term needs two or more categories to be by.
+  split: Score? = none,
+}
+
+// It mentions a split only where one was tried.
+pub Scores is Shown {
+  fn text(self) -> Text {
+    split = if @split is none { "" } else { ", split: {shown(@split)}" }
+    "Scores \{ absent: {@absent}, straight: {shown(@straight)}, "
+      + "categorical: {shown(@categorical)}, curved: {shown(@curved)}{split} }"
+  }
+}
+
+fn shown(score: Score?) -> Text {
+  if score is some(it) { "some({it})" } else { "none" }
+}
+
+// The score of the best effect that isn't split, which may be an absent one.
+pub fn Scores.shared(self) -> Score {
+  claim any shape: Shape { shape != :split and @of(shape) == result }
+  claim every shape: Shape {
+    if shape != :split and @of(shape) is some(score) { result <= score }
+  }
+
+  var best = @absent
+  for rival in [@straight, @categorical, @curved] {
+    if rival is some(score) and score < best { best = score }
+  }
+
+  best
 }
 
 // The shape with the lowest score. A tie goes to the simpler one.
@@ -60,7 +92,8 @@ pub fn Scores.winner(self) -> Shape {
   var winner = Shape.absent, best = @absent
   if @straight is some(score) and score < best { (winner, best) = (:straight, score) }
   if @categorical is some(score) and score < best { (winner, best) = (:categorical, score) }
-  if @curved is some(score) and score < best { :curved } else { winner }
+  if @curved is some(score) and score < best { (winner, best) = (:curved, score) }
+  if @split is some(score) and score < best { :split } else { winner }
 }
 
 pub fn Scores.of(self, shape: Shape) -> Score? {
@@ -69,15 +102,20 @@ pub fn Scores.of(self, shape: Shape) -> Score? {
     :straight => @straight
     :categorical => @categorical
     :curved => @curved
+    :split => @split
   }
 }
 
-// A term that's kept beats leaving it out, and a curved one beats a straight line too.
+// A term that's kept beats leaving it out, and a curved one beats a straight line too. A split one
+// beats every shared shape.
 pub spec fn Scores.is_earned(self, shape: Shape) -> Bool {
   match shape {
     :absent => true
     :straight => @straight is some(score) and score < @absent
     :categorical => @categorical is some(score) and score < @absent
     :curved => @curved is some(score) and score < @absent and score < (@straight else @absent)
+    :split => @split is some(score) and every other: Shape {
+      if other != :split and @of(other) is some(theirs) { score < theirs }
+    }
   }
 }

@@ -1,15 +1,26 @@
 // Searches for the settings that give the best penalized score.
+part splitting
+
 import math
 import ./backfit { Backfitter, ByTerm }
 import ./score { Score, Scorer, Scores, Shape }
 import ./setting { Setting }
+import ./tally { Tally, best_choices, tallies }
 
 // How many other terms may change their settings to make up for one that's simplified. Letting them
 // all would multiply the search's time by the number of terms.
 const stand_in_count = 3
 
-// Each term has a list of settings, as `settings_for` orders them. A choice is an index into it.
-pub data Search { backfitter: Backfitter, scorer: Scorer, settings: List<List<Setting>> }
+// The search treats each component as a term: first the declared terms, and then the categories of
+// those that may be split. Each has a list of settings, as `settings_for` orders them. A choice is
+// an index into it.
+pub data Search {
+  backfitter: Backfitter,
+  scorer: Scorer,
+  settings: List<List<Setting>>,
+  // The terms that may be split.
+  splits: Map<Int, Split> = Map(),
+}
 
 // A settled fit, with a choice for each term.
 pub data Trial { choices: List<Int>, curves: ByTerm, score: Score }
@@ -17,8 +28,7 @@ pub data Trial { choices: List<Int>, curves: ByTerm, score: Score }
 // The best fit that was found, and how each term's other shapes compare with it.
 pub data Selection { trial: Trial, scores: List<Scores> }
 
-// Building up from nothing misses inputs that only matter together, and cutting down from
-// everything can leave a stand-in where the real input should be. So this tries both.
+// It finds the best model without splits first, so that a split has that model to beat.
 pub fn Search.best(self) -> Selection {
   claim if succeeds {
     result.scores.size == @settings.size
@@ -31,16 +41,34 @@ pub fn Search.best(self) -> Selection {
     score: @scorer.score(0.0, 0.0, 0),
   }
 
-  // Going by strength keeps the order of the declarations from deciding anything but ties.
-  alone = List.filled_by(@settings.size, term => @review(empty, term).0.score)
+  // Going by strength keeps the order of the declarations from deciding anything but ties. The sort
+  // is stable, so a term comes before its categories.
+  alone = List.filled_by(@settings.size, term => {
+    @review(empty, @term_of(term), may_split: false).0.score
+  })
+
   strongest_first = alone.sorted_indexes((a, b) => a < b)
-  built_up = @improve(empty, strongest_first)
-  cut_down = @improve(@fullest(empty, strongest_first), strongest_first.reversed())
+  shared = @best_from(empty, empty, strongest_first, may_split: false)
+  if @splits.is_empty() { return shared }
+  @best_from(shared.trial, empty, strongest_first, may_split: true)
+}
+
+// Building up from a start misses inputs that only matter together, and cutting down from
+// everything can leave a stand-in where the real input should be. So this tries both.
+fn Search.best_from(self, start: Trial, empty: Trial, order: [Int], may_split: Bool) -> Selection {
+  claim if succeeds {
+    result.scores.size == @settings.size and every term in order {
+      result.scores.get(term) is some(scores) and @is_winner(result.trial, term, scores)
+    }
+  }
+
+  built_up = @improve(start, order, may_split)
+  cut_down = @improve(@fullest(empty, order, may_split), order.reversed(), may_split)
   var best = if cut_down.trial.score < built_up.trial.score { cut_down } else { built_up }
   loop {
-    simplified = @simplify(best.trial, strongest_first)
+    simplified = @simplify(best.trial, order)
     if simplified.score >= best.trial.score { return best }
-    best = @improve(simplified, strongest_first)
+    best = @improve(simplified, order, may_split)
   }
 }
 
@@ -48,10 +76,15 @@ pub fn Search.best(self) -> Selection {
 // would draw better. This tries each term straight and absent, and lets its stand-ins adapt.
 fn Search.simplify(self, take best: Trial, order: [Int]) -> Trial {
   for term in order.reversed() {
+    if @is_split(best, term) {
+      best = @unsplit(best, term, order)
+      continue
+    }
+
     for choice, setting in @settings[term] {
       if setting.shape == :curved or choice >= best.choices[term] { break }
       simpler = @attempt(best, term, choice) else panic("a simpler shape needs less room")
-      adapted = @improve(simpler, @stand_ins(best, term, order)).trial
+      adapted = @improve(simpler, @stand_ins(best, term, order), may_split: false).trial
       if adapted.score < best.score { best = adapted }
     }
   }
@@ -61,7 +94,10 @@ fn Search.simplify(self, take best: Trial, order: [Int]) -> Trial {
 
 // The other terms that could draw the most of this one's curve, in the given order.
 fn Search.stand_ins(self, trial: Trial, term: Int, order: [Int]) -> List<Int> {
-  others = order.filter(other => other != term)
+  others = order.filter(other => {
+    other != term and not @is_split(trial, other) and not @is_dormant(trial, other)
+  })
+
   closest_first = others.sorted_by(other => {
     projection = @backfitter.project(other, term, trial.curves[term])
     -math.dot(projection, projection)
@@ -71,10 +107,15 @@ fn Search.stand_ins(self, trial: Trial, term: Int, order: [Int]) -> List<Int> {
 }
 
 // Gives each term its most flexible shape, as far as there are rows for that.
-fn Search.fullest(self, take trial: Trial, order: [Int]) -> Trial {
+fn Search.fullest(self, take trial: Trial, order: [Int], may_split: Bool) -> Trial {
   first_after_absent = 1
   for term in order {
-    choice = @likeliest_curve(trial, term) else first_after_absent
+    choice = if may_split and @splits.has(term) {
+      @settings[term].size - 1
+    } else {
+      @likeliest_curve(trial, term) else first_after_absent
+    }
+
     if @attempt(trial, term, choice) is some(fuller) { trial = fuller }
   }
 
@@ -83,7 +124,7 @@ fn Search.fullest(self, take trial: Trial, order: [Int]) -> Trial {
 
 // Reviews these terms until a whole round changes nothing, so their scores are of the final fit.
 // Each change lowers the score or simplifies a term at the same score, so that round does come.
-fn Search.improve(self, take trial: Trial, order: [Int]) -> Selection {
+fn Search.improve(self, take trial: Trial, order: [Int], may_split: Bool) -> Selection {
   claim if succeeds {
     result.scores.size == @settings.size and every term in order {
       result.scores.get(term) is some(scores) and @is_winner(result.trial, term, scores)
@@ -101,7 +142,7 @@ fn Search.improve(self, take trial: Trial, order: [Int]) -> Selection {
       }
 
       choice_before = trial.choices[term]
-      (trial, scores[term]) = @review(trial, term)
+      (trial, scores[term]) = @review(trial, term, may_split)
       if trial.choices[term] != choice_before { is_settled = false }
     }
 
@@ -110,25 +151,33 @@ fn Search.improve(self, take trial: Trial, order: [Int]) -> Selection {
 }
 
 // Tries a term in each of its shapes, and returns the winning fit and all their scores.
-fn Search.review(self, current: Trial, term: Int) -> (Trial, Scores) {
+fn Search.review(self, current: Trial, term: Int, may_split: Bool) -> (Trial, Scores) {
   claim if succeeds { @is_winner(result.0, term, result.1) }
   claim if succeeds { is_kept_unless_changed(current, result.0, term) }
 
-  settings = @settings[term]
-  by_shape = Shape.all.map(shape => if shape == :curved {
-    @best_curve(current, term)
-  } else {
-    @attempt(current, term, try settings.find_where(setting => setting.shape == shape))
-  })
-
+  by_shape = Shape.all.map(shape => @best_in(current, term, shape, may_split))
   scores = Scores {
     absent: by_shape[Int(Shape.absent)]?.score else panic("dropping a term needs no room"),
     straight: by_shape[Int(Shape.straight)]?.score,
     categorical: by_shape[Int(Shape.categorical)]?.score,
     curved: by_shape[Int(Shape.curved)]?.score,
+    split: by_shape[Int(Shape.split)]?.score,
   }
 
   (by_shape[Int(scores.winner())] else panic("the winner has a score"), scores)
+}
+
+fn Search.best_in(self, current: Trial, term: Int, shape: Shape, may_split: Bool) -> Trial? {
+  claim if succeeds and result is some(trial) {
+    @shape_in(trial, term) == shape and is_kept_unless_changed(current, trial, term)
+  }
+
+  match shape {
+    :absent | :straight | :categorical =>
+      @attempt(current, term, try @settings[term].find_where(setting => setting.shape == shape))
+    :curved => @best_curve(current, term)
+    :split => @best_split(current, term, may_split)
+  }
 }
 
 // Starts from the likeliest stiffness, and then loosens or stiffens the curve while that helps.
@@ -163,11 +212,13 @@ fn Search.is_curved(self, term: Int, choice: Int) -> Bool {
 fn Search.likeliest_curve(self, current: Trial, term: Int) -> Int? {
   claim if result is some(choice) { @is_curved(term, choice) }
 
+  if @is_dormant(current, term) { return none }
   var others = copy current.curves
   others[term].clear()
+  for category in @categories_of(term) { others[category].clear() }
   explained_by_others = @backfitter.explained(others)
   left = @backfitter.left_for(term, others)
-  var choices = copy current.choices, best: Int? = none, best_score = F64.infinity()
+  var choices = @choices_without(current, term), best: Int? = none, best_score = F64.infinity()
   for choice, setting in @settings[term] {
     choices[term] = choice
     if setting.shape != :curved or not @scorer.has_room_for(@freedom(choices)) { continue }
@@ -185,7 +236,8 @@ fn Search.has_curved_copy(self, current: Trial, term: Int) -> Bool {
 }
 
 // Changes one term's setting and refits them all. Returns none if there's no such setting, there
-// are too few rows for it, or it would curve both of two copies.
+// are too few rows for it, it clashes with a copy, or it's for a category of a term that isn't
+// split.
 fn Search.attempt(self, current: Trial, term: Int, choice: Int) -> Trial? {
   claim if succeeds and result is some(trial) {
     trial.choices.get(term) == choice and is_kept_unless_changed(current, trial, term)
@@ -193,13 +245,32 @@ fn Search.attempt(self, current: Trial, term: Int, choice: Int) -> Trial? {
 
   if current.choices[term] == choice { return current }
   setting = try @settings[term].get(choice)
-  var choices = copy current.choices, start = copy current.curves
-  choices[term] = choice
-  if not @scorer.has_room_for(@freedom(choices)) { return none }
   if setting.shape == :curved and @has_curved_copy(current, term) { return none }
+  if @is_dormant(current, term) or @clashes_with_copy(current, term, setting.shape) { return none }
 
-  start[term] = List.filled(setting.shrinkage.size, 0.0)
+  var choices = @choices_without(current, term)
+  choices[term] = choice
+  @refit(current, choices)
+}
+
+// The trial's choices, with this term and any categories of it absent.
+fn Search.choices_without(self, trial: Trial, term: Int) -> List<Int> {
+  var choices = copy trial.choices
+  choices[term] = 0
+  for category in @categories_of(term) { choices[category] = 0 }
+  choices
+}
+
+// Fits these choices, starting from the curves that keep theirs. It's none if the rows are too few.
+fn Search.refit(self, current: Trial, take choices: List<Int>) -> Trial? {
+  claim if succeeds and result is some(trial) { trial.choices == old choices }
+
+  if not @scorer.has_room_for(@freedom(choices)) { return none }
   shrinkage = List.filled_by(choices.size, i => @settings[i][choices[i]].shrinkage)
+  start = List.filled_by(choices.size, i => {
+    if choices[i] == current.choices[i] { current.curves[i] } else { shrinkage[i].map(_ => 0.0) }
+  })
+
   curves = @backfitter.fit(shrinkage, start)
   Trial { score: @score(choices, @backfitter.explained(curves)), choices, curves }
 }
@@ -208,10 +279,14 @@ fn Search.freedom(self, choices: [Int]) -> F64 {
   math.sum_of_pairs(@settings, choices, (settings, choice) => settings[choice].freedom)
 }
 
-fn Search.score(self, choices: [Int], explained: F64) -> Score {
+fn Search.steps(self, choices: [Int]) -> Int {
   var steps = 0
   for term, choice in choices { steps += @settings[term][choice].shape.steps }
-  @scorer.score(explained, @freedom(choices), steps)
+  steps
+}
+
+fn Search.score(self, choices: [Int], explained: F64) -> Score {
+  @scorer.score(explained, @freedom(choices), @steps(choices))
 }
 
 // The trial gives the term the shape that won its comparison, and is the fit that got that score.

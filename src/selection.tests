@@ -1,18 +1,21 @@
 import random
-import ./features { Features }
+import ./features { Features, Local }
 import ./modes { Modes }
-import ./setting { settings_for }
+import ./setting { settings_for, split_setting }
 import ./span { Span }
 import ./spline { Basis }
 
 const rows = 200
 
-fn search_for(inputs: [List<F64>], outcome: [F64]) -> Search {
-  terms = inputs.map(xs => {
-    span = Span.around(xs) else panic("the span fits")
-    Features.spline(Modes(Basis.at_quantiles(xs, span, 8), xs))
-  })
+fn modes_of(xs: [F64]) -> Modes {
+  Modes(Basis.at_quantiles(xs, Span.around(xs) else panic("the span fits"), 8), xs)
+}
 
+fn search_for(inputs: [List<F64>], outcome: [F64]) -> Search {
+  search_among(inputs.map(xs => Features.spline(modes_of(xs))), outcome)
+}
+
+fn search_among(terms: [Features], outcome: [F64]) -> Search {
   centered = outcome.map(y => y - math.sum(outcome) / F64(rows))
   scaled = centered.map(y => y / math.dot(centered, centered).sqrt())
   Search {
@@ -126,4 +129,49 @@ test "a curve moves from the likeliest stiffness, in either direction and by sev
   }
 
   expect moves.any(move => move <= -2) and moves.any(move => move >= 2)
+}
+
+// The first input may be split among three categories, which are components 2 to 4.
+fn search_with_split(a: [F64], b: [F64], outcome: [F64]) -> Search {
+  locals = List.filled_by(3, category => {
+    own = List.filled_by(rows, row => row).filter(row => row % 3 == category)
+    Features.local(Local { rows: own, modes: modes_of(own.map(row => a[row])) })
+  })
+
+  var search = search_among([a, b].map(xs => Features.spline(modes_of(xs))) + locals, outcome)
+  search.settings[0].push(split_setting)
+  search.splits[0] = Split { column: "g", categories: [2, 3, 4] }
+  search
+}
+
+test "a term is split where its categories differ, and each gets its own shape" {
+  var rng = random.new(each(0..5))
+  (a, b) = (normals(edit rng), normals(edit rng))
+  differing = List.filled_by(rows, i => [(2.0 * a[i]).sin(), a[i], 0.0][i % 3] + rng.normal() / 2.0)
+  expect search_with_split(a, b, differing).best().scores.map(scores => scores.winner())
+    == [:split, :absent, :curved, :straight, :absent]
+
+  alike = a.map(x => x * x + rng.normal() / 2.0)
+  expect search_with_split(a, b, alike).best().scores.map(scores => scores.winner())
+    == [:curved, :absent, :absent, :absent, :absent]
+}
+
+test "fresh fits confirm the rivals of a split and of its categories" (seed: u32) {
+  var rng = random.new(seed)
+  a = normals(edit rng)
+  b = a.map(x => x + rng.normal())
+  gap = rng.float()
+  outcome = List.filled_by(rows, i => (1.0 + gap * F64(i % 3)) * a[i] + b[i].abs() + rng.normal())
+  search = search_with_split(a, b, outcome)
+  Selection { trial, scores } = search.best()
+  unsplit = Trial { ..trial, choices: trial.choices[..2] + [0, 0, 0] }
+  expect scores[0].split is not none
+  expect search.is_split(trial, 0) or trial.choices == unsplit.choices
+  for choice, rival in [Shape.absent, :straight] {
+    for term in 0..5 {
+      if search.is_dormant(trial, term) { continue }
+      expected = fresh_score(search, if term == 0 { unsplit } else { trial }, term, choice)
+      expect scores[term].of(rival) is some(score) and score.is_near(expected, 1e-5)
+    }
+  }
 }

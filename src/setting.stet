@@ -49,6 +49,9 @@ pub fn settings_for(features: Features, may_curve: Bool) -> List<Setting> {
   settings
 }
 
+// A term that may be split has this after its other settings. Its categories do the drawing.
+pub const split_setting = Setting { shape: :split, shrinkage: [], freedom: 0.0 }
+
 fn curved_settings(roughness: [F64], has_line: Bool) -> List<Setting> {
   claim every setting in result { setting.shape == :curved }
 
