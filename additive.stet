@@ -19,7 +19,9 @@ pub type Options = model.Options
 // What comes out.
 pub type Model = model.Model
 pub type Effect = effect.Effect
+pub type CategoryEffect = effect.CategoryEffect
 pub type Curve = effect.Curve
+pub type CategoryCurve = effect.CategoryCurve
 pub type Point = effect.Point
 pub type Level = effect.Level
 pub type Shape = score.Shape

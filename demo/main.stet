@@ -54,6 +54,10 @@ fn draw(effect: Effect) {
   match effect.curve(steps: 1) {
     :points(points) => for point in points { draw_bar(point.x.to_fixed(1), point.amount) }
     :levels(levels) => for level in levels { draw_bar(level.category, level.amount) }
+    :split(curves) => for curve in curves {
+      Console.print("in {curve.category}")
+      for point in curve.points { draw_bar(point.x.to_fixed(1), point.amount) }
+    }
   }
 }
 

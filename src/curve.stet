@@ -1,15 +1,16 @@
 // An effect as points to plot.
 part of effect
 
-// Points are in order of x, and are meant to be joined by lines. Levels are in the order that their
-// categories first appeared in the rows.
-pub type Curve = points(List<Point>) | levels(List<Level>)
+// Points are in order of x, and are meant to be joined by lines. Levels, and the curves of a split
+// effect, are in the order that their categories first appeared in the rows.
+pub type Curve = points(List<Point>) | levels(List<Level>) | split(List<CategoryCurve>)
 
 pub Curve is Shown {
   fn text(self) -> Text {
     match self {
       :points(points) => "points {points}"
       :levels(levels) => "levels {levels}"
+      :split(curves) => "split {curves}"
     }
   }
 }
@@ -25,6 +26,12 @@ pub data Level { category: Text, amount: F64 }
 
 pub Level is Shown {
   fn text(self) -> Text { "\"{@category}\" adds {@amount}" }
+}
+
+pub data CategoryCurve { category: Text, points: List<Point> }
+
+pub CategoryCurve is Shown {
+  fn text(self) -> Text { "\"{@category}\" has points {@points}" }
 }
 
 // The effect over the range that was fitted, or over one whole period. A curved one gets this many
@@ -51,5 +58,8 @@ pub fn Effect.curve(self, steps: Int = 8) -> Curve {
   match @form {
     :numbers(profile) => :points(profile.plot(steps))
     :categories(amounts) => :levels(amounts.map((category, amount) => Level { category, amount }))
+    :split(_, parts) => :split(parts.map((category, part) => {
+      CategoryCurve { category, points: part.profile.plot(steps) }
+    }))
   }
 }

@@ -1,6 +1,7 @@
 // One input's fitted effect, in the outcome's units.
-part curve, profile
+part curve, profile, split_effect
 
+import ./category { Category }
 import ./dataset { Dataset }
 import ./features { Features }
 import ./gaps { Gaps }
@@ -12,7 +13,10 @@ import ./spline { Basis }
 import ./term { Term, allows_basis, has_categories, has_range, wraps }
 
 // An absent categorical effect is zero for each category.
-type Form = numbers(Profile) | categories(Map<Text, F64>)
+type Form =
+  | numbers(Profile)
+  | categories(Map<Text, F64>)
+  | split(column: Text, parts: Map<Text, CategoryEffect>)
 
 // An effect averages zero over the rows that it was fitted to.
 pub type Effect {
@@ -21,11 +25,13 @@ pub type Effect {
   // The comparison that decided the shape.
   pub readonly scores: Scores,
   // Effective degrees of freedom: 0 if it's absent, 1 for a line, and more the more it bends.
+  // If it's split, that's the sum over its categories.
   pub readonly freedom: F64,
   form: Form,
 }
   claim @scores.is_earned(@shape)
   claim if @form is :numbers(profile) { profile.is_drawn_as(@shape) }
+  claim (@form is :split(_, _)) == (@shape == :split)
 
 // The coefficients are those of the features in use, in the outcome's units.
 pub fn fitted_effect(
@@ -36,6 +42,8 @@ pub fn fitted_effect(
   scores: Scores,
   freedom: F64,
 ) -> Effect fails Problem {
+  proved require scores.winner() != :split
+
   claim if succeeds { result.input == input and identical(result.scores, scores) }
   claim if succeeds { result.shape == scores.winner() }
   claim if succeeds { is_made_from(result, features) }
@@ -43,27 +51,24 @@ pub fn fitted_effect(
 
   shape = scores.winner()
   form: Form = match features {
-    :spline(modes) => :numbers(fitted_profile(modes, rows.numbers(input), coefficients, shape))
+    :spline(modes) => {
+      profile = fitted_profile(modes, rows.numbers(input), coefficients, shape)
+      if not profile.is_finite() { fail :overflow(input) }
+      :numbers(profile)
+    }
     :groups(groups) => {
       var amounts = Map<Text, F64>()
       for i, name in groups.names {
         amounts[name] = if shape == :absent { 0.0 } else { coefficients[i] * groups.scales[i] }
       }
 
+      if not amounts.all((_, amount) => amount.is_finite()) { fail :overflow(input) }
       :categories(amounts)
     }
     :local(_) => panic("a term's own features cover every row")
   }
 
-  if not form.is_finite() { fail :overflow(input) }
   Effect { input, shape, scores, freedom, form }
-}
-
-fn Form.is_finite(self) -> Bool {
-  match self {
-    :numbers(profile) => profile.is_finite()
-    :categories(amounts) => amounts.all((_, amount) => amount.is_finite())
-  }
 }
 
 pub fn Effect.is_retained(self) -> Bool { @shape != :absent }
@@ -73,11 +78,14 @@ pub fn Effect.slope(self) -> F64? {
   if @form is :numbers(profile) { profile.slope() } else { none }
 }
 
-// What one effect adds to the baseline in one row.
-pub data Contribution { input: Text, amount: F64, support: Support }
+// What one effect adds to the baseline in one row. If it's split, this names the row's category.
+pub data Contribution { input: Text, amount: F64, support: Support, category: Text? = none }
 
 pub Contribution is Shown {
-  fn text(self) -> Text { "{@input} adds {@amount} ({@support})" }
+  fn text(self) -> Text {
+    place = if @category is some(category) { " in \"{category}\"" } else { "" }
+    "{@input} adds {@amount}{place} ({@support})"
+  }
 }
 
 // Whether the fitted rows back an amount. A curve's value is in a gap if it's inside a wide stretch
@@ -132,6 +140,15 @@ pub fn contribution(effect: Effect, rows: Dataset, row: Int) -> Contribution fai
         none => Contribution { input, amount: 0.0, support: :unseen(category) }
       }
     }
+    :split(column, parts) => {
+      x = rows.numbers(input)[row]
+      category = rows.categories(column)[row]
+      part = parts.get(category)
+        else return Contribution { input, amount: 0.0, support: :unseen(category), category }
+
+      Point { amount, support, .. } = part.profile.point_at(x)
+      Contribution { input, amount, support, category }
+    }
   }
 }
 
@@ -143,6 +160,7 @@ pub Unseen is Shown {
 }
 
 // An absent effect has no contribution to mark, but a new category may well differ from the old.
+// A split effect leaves this to its column's categorical term, so that the category is listed once.
 pub fn unseen_in(effect: Effect, rows: Dataset, row: Int) -> Unseen? {
   claim (result is not none) == is_unseen(effect, rows, row)
   claim if result is some(unseen) {
@@ -221,5 +239,6 @@ pub spec fn is_fitted_to(effect: Effect, term: Term, rows: Dataset) -> Bool {
   effect.input == term.input and match effect.form {
     :numbers(profile) => rows.numbers(term.input) returns xs and profile.is_fitted_to(term, xs)
     :categories(amounts) => has_categories(term, amounts.keys(), rows)
+    :split(column, _) => term.by_column == column
   }
 }

@@ -25,13 +25,6 @@ pub fn Groups.new(categories: [Text]) -> Groups {
   Groups { names: groups.keys(), group_of_row, scales: counts.map(n => 1.0 / F64(n).sqrt()) }
 }
 
-// The rows of each category, in order.
-pub fn Groups.members(self) -> List<List<Int>> {
-  var members = List.filled(@names.size, List<Int>())
-  for row, group in @group_of_row { members[group].push(row) }
-  members
-}
-
 // The same features in only these rows, where they're no longer orthonormal.
 pub fn Groups.in_rows(self, rows: [Int]) -> Groups {
   Groups { names: @names, group_of_row: rows.map(row => @group_of_row[row]), scales: @scales }

@@ -25,13 +25,20 @@ pub proof fn curve_shows_contribution(
 
 spec fn shows(curve: Curve, input: Str, rows: Dataset, row: Int, part: Contribution) -> Bool {
   match curve {
-    :points(points) => every point in points {
-      if identical(rows.number_at(input, row), some(point.x)) {
-        identical(point.amount, part.amount) and point.support == part.support
-      }
-    }
+    :points(points) => shows_at(points, rows.number_at(input, row), part)
     :levels(levels) => every level in levels {
       if rows.category_at(input, row) == level.category { identical(level.amount, part.amount) }
+    }
+    :split(curves) => every own in curves {
+      if part.category == own.category { shows_at(own.points, rows.number_at(input, row), part) }
+    }
+  }
+}
+
+spec fn shows_at(points: [Point], x: F64?, part: Contribution) -> Bool {
+  every point in points {
+    if identical(x, some(point.x)) {
+      identical(point.amount, part.amount) and point.support == part.support
     }
   }
 }

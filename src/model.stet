@@ -3,18 +3,21 @@ part prediction, laws
 
 import math
 import ./backfit { Backfitter }
+import ./category { Category, categories_of }
 import ./dataset { Dataset }
 import ./effect {
-  Contribution, Curve, Effect, Unseen, amount_in, contribution, fitted_effect, has_input,
-  has_no_row_in_gap, is_fitted_to, is_made_from, is_out_of_range, is_unseen, support_at, unseen_in,
+  Contribution, Curve, Effect, Point, Unseen, amount_in, category_effect, contribution,
+  fitted_effect, has_input, has_no_row_in_gap, is_fitted_to, is_made_from, is_out_of_range,
+  is_unseen, split_effect, support_at, unseen_in,
 }
+import ./features { Features }
 import ./imitation { Imitation, imitations }
 import ./problem { Problem }
 import ./score { Scorer }
-import ./selection { Search }
-import ./setting { can_take, settings_for }
+import ./selection { Search, Selection, Split }
+import ./setting { can_take, settings_for, split_setting }
 import ./span { Span }
-import ./term { Term, allows_shape, features_of, find_by_term, may_curve, suits }
+import ./term { Term, allows_shape, check_by_column, features_of, may_curve, suits }
 
 pub data Options {
   // Multiplies the score's penalty. Above 1, terms need more evidence, and curves are smoother.
@@ -64,20 +67,52 @@ pub fn fit(rows: Dataset, outcome: Str, terms: [Term], options: Options) -> Mode
 
   check_request(outcome, terms, options)
   target = standardize(rows, outcome)
-  for term in terms { _ = find_by_term(term, terms, rows) }
-  features = terms.map(term => features_of(term, rows))
+  for term in terms { check_by_column(term, terms, rows) }
+  var features = terms.map(term => features_of(term, rows))
   prove every i, term in terms { suits(features[i], term, rows) }
+  categories = terms.map(term => categories_of(term, rows))
+  var settings = List.filled_by(terms.size, i => settings_for(features[i], may_curve(terms[i])))
+  var splits = Map<Int, Split>()
+  for i, term in terms {
+    column = term.by_column else continue
+    if categories[i].is_empty() { continue }
+    splits[i] = Split {
+      column,
+      categories: List.filled_by(categories[i].size, j => settings.size + j),
+    }
+
+    settings[i].push(split_setting)
+    for category in categories[i] {
+      local = Features.local(category.local)
+      settings.push(settings_for(local, may_curve(term)))
+      features.push(local)
+    }
+  }
+
   search = Search {
     backfitter: Backfitter(features, target.values, options.max_passes),
     scorer: Scorer { row_count: rows.row_count, strictness: options.strictness },
-    settings: List.filled_by(terms.size, i => settings_for(features[i], may_curve(terms[i]))),
+    settings,
+    splits,
   }
 
   best = search.best()
+  coefficients = best.trial.curves.map(curve => curve.map(value => value * target.scale))
+  freedoms =
+    List.filled_by(best.scores.size, i => search.settings[i][best.trial.choices[i]].freedom)
   effects = List.filled_by(terms.size, i => {
-    coefficients = best.trial.curves[i].map(coefficient => coefficient * target.scale)
-    freedom = search.settings[i][best.trial.choices[i]].freedom
-    fitted_effect(terms[i].input, rows, features[i], coefficients, best.scores[i], freedom)
+    input = terms[i].input
+    if best.scores[i].winner() != :split {
+      return fitted_effect(input, rows, features[i], coefficients[i], best.scores[i], freedoms[i])
+    }
+
+    split = search.splits[i]
+    parts = List.filled_by(categories[i].size, j => {
+      at = split.categories[j]
+      category_effect(input, categories[i][j], coefficients[at], best.scores[at], freedoms[at])
+    })
+
+    split_effect(input, split.column, parts, best.scores[i])
   })
 
   prove every i, term in terms {
@@ -90,7 +125,7 @@ pub fn fit(rows: Dataset, outcome: Str, terms: [Term], options: Options) -> Mode
     outcome,
     baseline: target.mean,
     effects,
-    warnings: imitations(search, terms, best.trial.curves, options.warning_share),
+    warnings: imitations(search, terms, best.trial.curves[..terms.size], options.warning_share),
     score: best.trial.score,
     explained: search.backfitter.explained(best.trial.curves),
   }

@@ -25,7 +25,7 @@ pub fn with_local_features(edit rng: random.Rng) -> List<Features> {
   var all = related_features(edit rng)
   for term in 2..4 {
     :groups(groups) = all[term] else panic("it's categorical")
-    for rows in groups.members() {
+    for _, rows in List.filled_by(row_count, row => row).group_by(row => groups.group_of_row[row]) {
       xs = rows.map(_ => rng.float())
       basis = Basis.at_quantiles(xs, Span.around(xs) else panic("the span fits"), 2)
       all.push(:local(Local { rows, modes: Modes(basis, xs) }))

@@ -39,15 +39,16 @@ pub fn Term.categorical(input: Str) -> Term { Term { input, kind: :categorical }
 // differences in level.
 pub fn Term.by(self, column: Str) -> Term { Term { ..self, by_column: Text(column) } }
 
-// Returns the position of the categorical term that this one is by, if it's by a column.
-pub fn find_by_term(term: Term, terms: [Term], dataset: Dataset) -> Int? fails Problem {
-  column = try term.by_column
+// Fails unless the column that a term is by, if any, has a categorical term among these.
+pub fn check_by_column(term: Term, terms: [Term], dataset: Dataset) fails Problem {
+  column = term.by_column else return
   if term.kind is :categorical { fail :categorical_by(term.input, column) }
 
   // Adding a term wouldn't help a column that's missing, or that holds numbers.
   _ = dataset.categories(column)
-  terms.find_where(other => other.input == column and other.kind is :categorical)
-    else fail :no_categorical_term(term.input, column)
+  if not terms.any(other => other.input == column and other.kind is :categorical) {
+    fail :no_categorical_term(term.input, column)
+  }
 }
 
 pub fn may_curve(term: Term) -> Bool { term.kind is :smooth(_) | :cyclic(_, _) }

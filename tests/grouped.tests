@@ -1,5 +1,5 @@
 // Rows that have a number x, a category g and an outcome y.
-import additive { Column, Dataset, Model, Term, fit }
+import additive { Column, Dataset, Model, Prediction, Term, fit }
 
 pub data Row { g: Text, x: F64, y: F64 }
 
@@ -27,4 +27,12 @@ pub fn two_lines(start_of_b: F64, slope_of_b: F64) -> List<Row> {
 
 pub fn fit_by_g(rows: [Row], term: Term = Term.smooth("x")) -> Model {
   fit(dataset(rows), "y", [term.by("g"), Term.categorical("g")])
+}
+
+pub fn at(g: Str, x: F64) -> Dataset { dataset([Row { g, x, y: 0.0 }]) }
+
+pub fn predict_at(model: Model, g: Str, x: F64) -> Prediction { model.predict(at(g, x))[0] }
+
+pub fn shapes(model: Model) -> List<Text> {
+  model.effects[0].categories().map(part => "{part.category} is {part.shape}")
 }
