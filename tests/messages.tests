@@ -1,6 +1,7 @@
 // What a user reads when they print one of the package's values.
 import additive { Column, Dataset, Problem, Support, Term, Unseen, fit }
 import ./demand { pairs, shop_model }
+import ./grouped { fit_by_g, predict_at, two_lines }
 
 fn printed(problem: Problem) -> Text { "{problem}" }
 
@@ -72,4 +73,19 @@ test "a prediction prints its unseen categories, even those of an absent term" {
   expect "{weekday_model().predict_allowing_unseen(rows)[0]}"
     == `10 (contributions: [day adds 0 (unseen("Sun"))], `
       + "unseen: [day is Sun, which the model never saw, clerk is Bo, which the model never saw])"
+}
+
+test "a split term prints each category's effect and curve, and names the row's category" {
+  model = fit_by_g(two_lines(50.0, -3.0))
+  b = model.effects[0].categories()[1]
+  slope = b.slope() else panic("it's straight")
+  expect "{b}" == "\"b\" is straight (freedom: 1, slope: {slope}, scores: {b.scores})"
+
+  curve = model.effects[0].curve()
+  :split([first, second]) = curve else panic("there are two categories")
+  expect "{second}" == "\"b\" has {b.curve()}"
+  expect "{curve}" == "split [{first}, {second}]"
+
+  part = predict_at(model, "b", 8.0).contributions[0]
+  expect "{part}" == "x adds {part.amount} in \"b\" (observed)"
 }
