@@ -120,11 +120,12 @@ pub fn Backfitter.left_for(self, term: Int, curves: ByTerm) -> List<F64> {
   left
 }
 
-// One term's curve, projected onto all of another's features.
-pub fn Backfitter.project(self, onto: Int, term: Int, curve: [F64]) -> List<F64> {
+// The sum of these terms' curves, projected onto all of another's features.
+pub fn Backfitter.project(self, onto: Int, terms: [Int], curves: ByTerm) -> List<F64> {
   var projection = List.filled(@outcome[onto].size, 0.0)
-  if @overlaps[onto].get(term) is some(overlap) {
-    overlap.add_projection(edit projection, 1.0, curve)
+  for term in terms {
+    overlap = @overlaps[onto].get(term) else continue
+    overlap.add_projection(edit projection, 1.0, curves[term])
   }
 
   projection

@@ -1,8 +1,10 @@
 // Finds the curves that another term could have drawn instead, which is known as concurvity.
 import math
 import ./backfit { ByTerm }
-import ./score { Scorer }
+import ./category { Category }
+import ./score { Scorer, Shape }
 import ./selection { Search }
+import ./tally { Tally, best_choices, tallies }
 import ./term { Term }
 
 // A curve with less than this share of the outcome's variance is rounding, which a fit with hardly
@@ -11,93 +13,157 @@ const least_variance = 1e-20
 
 // A curve of the imitator can reproduce this share of the variance of the input's fitted effect, so
 // the data can hardly say which of them is responsible. The imitator may itself be absent, perhaps
-// for just that reason.
-pub data Imitation { input: Text, imitator: Text, share: F64 }
+// for just that reason. If a category is named, this is about the effect in that category alone.
+pub data Imitation { input: Text, imitator: Text, share: F64, category: Text? = none }
 
 pub Imitation is Shown {
   fn text(self) -> Text {
-    "{@imitator} can imitate {(100.0 * @share).to_fixed(0)}% of the effect of {@input}"
+    place = if @category is some(category) { "in {category}, " } else { "" }
+    "{place}{@imitator} can imitate {(100.0 * @share).to_fixed(0)}% of the effect of {@input}"
   }
 }
 
-// Returns every pair whose share reaches the threshold, with the closest first.
-pub fn imitations(
-  search: Search,
+// A finished fit. There's a list of categories for each term, and a curve for each component.
+pub data Fit {
+  search: read Search,
   terms: [Term],
-  curves: ByTerm,
-  threshold: F64,
-) -> List<Imitation> {
-  require curves.size == terms.size
+  categories: [List<Category>],
+  curves: read ByTerm,
+}
 
-  claim every term in 0..terms.size {
-    every other in 0..terms.size {
-      has_warning_if_due(result, search, terms, curves, threshold, term, other)
-    }
+// Returns every pair whose share reaches the threshold, with the closest first.
+pub fn imitations(fit: Fit, threshold: F64) -> List<Imitation> {
+  require fit.categories.size == fit.terms.size
+
+  claim every term in 0..fit.terms.size {
+    every other in 0..fit.terms.size { fit.has_warnings_due(result, threshold, term, other) }
   }
 
   claim every warning in result { warning.share >= threshold }
   claim every i in 1..result.size { result[i - 1].share >= result[i].share }
 
   var found = List<Imitation>()
-  for term, curve in curves {
+  for term in 0..fit.terms.size {
     invariant every done in 0..term {
-      every other in 0..terms.size {
-        has_warning_if_due(found, search, terms, curves, threshold, done, other)
-      }
+      every other in 0..fit.terms.size { fit.has_warnings_due(found, threshold, done, other) }
     }
 
-    if curve.is_empty() { continue }
-    for other, imitator in terms {
-      invariant every done in 0..other {
-        has_warning_if_due(found, search, terms, curves, threshold, term, done)
-      }
+    for other in 0..fit.terms.size {
+      invariant every done in 0..other { fit.has_warnings_due(found, threshold, term, done) }
 
-      if other == term { continue }
-      share = imitated_share(search, other, term, curve)
-      if share >= threshold {
-        found.push(Imitation { input: terms[term].input, imitator: imitator.input, share })
-      }
+      if other != term { found.append(fit.warnings_of_pair(threshold, term, other)) }
     }
   }
 
   found.sorted_by(imitation => -imitation.share)
 }
 
-// The imitator has to earn its flexibility by the usual score. Otherwise, with few rows, any
-// flexible term could imitate anything. A stricter score would hide warnings from a careful user.
-fn imitated_share(search: Search, imitator: Int, term: Int, curve: [F64]) -> F64 {
-  total = math.dot(curve, curve)
-  if total < least_variance { return 0.0 }
+// One for the whole effect, or else one for each category where it can be imitated.
+fn Fit.warnings_of_pair(self, threshold: F64, term: Int, other: Int) -> List<Imitation> {
+  require 0 <= term < @terms.size, 0 <= other < @terms.size, @categories.size == @terms.size
 
-  scorer = Scorer { ..search.scorer, strictness: min(search.scorer.strictness, 1.0) }
-  projection = search.backfitter.project(imitator, term, curve)
-  var best_share = 0.0, best_score = F64.infinity()
-  for setting in search.settings[imitator] {
-    if not scorer.has_room_for(setting.freedom) { continue }
-    share = setting.gain(projection) / total
-    score = scorer.score(share, setting.freedom, setting.shape.steps)
-    if score < best_score { (best_share, best_score) = (share, score) }
-  }
+  claim @has_warnings_due(result, threshold, term, other)
+  claim every warning in result { warning.share >= threshold }
 
-  best_share
+  whole = @imitation_of_whole(term, other)
+  if whole.share >= threshold { return [whole] }
+  List
+    .filled_by(@categories[term].size, i => @imitation_in_category(term, i, other))
+    .filter(imitation => imitation.share >= threshold)
 }
 
-// If the other term, kept or not, can imitate enough of this one's curve, a warning says so.
-spec fn has_warning_if_due(
+fn Fit.imitation_of_whole(self, term: Int, other: Int) -> Imitation {
+  share = @share(other, @target([term] + @search.categories_of(term)))
+  Imitation { input: @terms[term].input, imitator: @terms[other].input, share }
+}
+
+fn Fit.imitation_in_category(self, term: Int, i: Int, other: Int) -> Imitation {
+  category = @categories[term][i]
+  target = @target([@search.categories_of(term)[i]])
+  share = if @terms[other].by_column == @terms[term].by_column {
+    @share_within(@search.categories_of(other)[i], target, category.values.size)
+  } else {
+    @share(other, target)
+  }
+
+  Imitation {
+    input: @terms[term].input,
+    imitator: @terms[other].input,
+    share,
+    category: category.name,
+  }
+}
+
+// The sum of some components' curves, of which no two draw in the same row, and its sum of squares.
+data Target { components: List<Int>, total: F64 }
+
+fn Fit.target(self, take components: List<Int>) -> Target {
+  Target { total: components.sum(at => math.dot(@curves[at], @curves[at])), components }
+}
+
+// The imitator has to earn its flexibility by the usual score. Otherwise, with few rows, any
+// flexible term could imitate anything. That includes its split, if it's by a column.
+fn Fit.share(self, imitator: Int, target: Target) -> F64 {
+  if target.total < least_variance { return 0.0 }
+
+  scorer = @scorer(@search.scorer.row_count)
+  var rivals = @options(imitator, target)
+  if @search.splits.get(imitator) is some(split) {
+    base = Tally { explained: 0.0, freedom: 0.0, steps: Shape.split.steps }
+    options = split.categories.map(category => @options(category, target))
+    rivals.push(base.plus_chosen(options, best_choices(scorer, base, options)))
+  }
+
+  winning_share(rivals, scorer)
+}
+
+// For an imitator that draws in the same category as the target, which has this many rows. In the
+// other rows both are 0, which mustn't earn a curve the freedom to pass through each of these.
+fn Fit.share_within(self, imitator: Int, target: Target, row_count: Int) -> F64 {
+  if target.total < least_variance { return 0.0 }
+
+  options = @options(imitator, target)
+  unbent = options.filter(option => option.steps < Shape.curved.steps)
+  max(
+    winning_share(options, @scorer(row_count)),
+    winning_share(unbent, @scorer(@search.scorer.row_count)),
+  )
+}
+
+// A stricter score would hide warnings from a careful user.
+fn Fit.scorer(self, row_count: Int) -> Scorer {
+  Scorer { row_count, strictness: min(@search.scorer.strictness, 1.0) }
+}
+
+// How each of a component's settings would imitate the target.
+fn Fit.options(self, component: Int, target: Target) -> List<Tally> {
+  projection = @search.backfitter.project(component, target.components, @curves)
+  tallies(@search.settings[component], projection, target.total)
+}
+
+fn winning_share(options: [Tally], scorer: Scorer) -> F64 {
+  options.min_by(option => option.score(scorer))?.explained else panic("absent is always an option")
+}
+
+// If the other term, kept or not, can imitate enough of this one's effect, a warning says so. If it
+// can't, a warning names each category where it can.
+spec fn Fit.has_warnings_due(
+  self,
   warnings: [Imitation],
-  search: Search,
-  terms: [Term],
-  curves: ByTerm,
   threshold: F64,
   term: Int,
   other: Int,
 ) -> Bool {
-  require 0 <= term < terms.size, 0 <= other < terms.size, curves.size == terms.size
+  require 0 <= term < @terms.size, 0 <= other < @terms.size, @categories.size == @terms.size
 
-  if other == term or curves[term].is_empty() { return true }
-  if imitated_share(search, other, term, curves[term]) returns share and share >= threshold {
-    return warnings.has(Imitation { input: terms[term].input, imitator: terms[other].input, share })
+  if other == term { return true }
+  if @imitation_of_whole(term, other) returns whole and whole.share >= threshold {
+    return warnings.has(whole)
   }
 
-  true
+  every i in 0..@categories[term].size {
+    if @imitation_in_category(term, i, other) returns own and own.share >= threshold {
+      warnings.has(own)
+    }
+  }
 }

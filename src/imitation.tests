@@ -15,7 +15,9 @@ fn warnings_about(seed: Int, term: Int, size: F64) -> List<Imitation> {
 
   var curves = List.filled(features.size, List<F64>())
   curves[term] = List.filled_by(features[term].count(), _ => size * rng.normal())
-  imitations(search, List.filled_by(features.size, i => Term.smooth("{i}")), curves, 0.1)
+  terms = List.filled_by(features.size, i => Term.smooth("{i}"))
+  categories = List.filled(terms.size, List<Category>())
+  imitations(Fit { search, terms, categories, curves }, 0.1)
 }
 
 // With hardly any penalty, rounding can keep a term whose curve is zero.

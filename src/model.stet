@@ -11,7 +11,7 @@ import ./effect {
   is_unseen, split_effect, support_at, unseen_in,
 }
 import ./features { Features }
-import ./imitation { Imitation, imitations }
+import ./imitation { Fit, Imitation, imitations }
 import ./problem { Problem }
 import ./score { Scorer }
 import ./selection { Search, Selection, Split }
@@ -125,7 +125,10 @@ pub fn fit(rows: Dataset, outcome: Str, terms: [Term], options: Options) -> Mode
     outcome,
     baseline: target.mean,
     effects,
-    warnings: imitations(search, terms, best.trial.curves[..terms.size], options.warning_share),
+    warnings: imitations(
+      Fit { search, terms, categories, curves: best.trial.curves },
+      options.warning_share,
+    ),
     score: best.trial.score,
     explained: search.backfitter.explained(best.trial.curves),
   }

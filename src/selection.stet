@@ -99,7 +99,7 @@ fn Search.stand_ins(self, trial: Trial, term: Int, order: [Int]) -> List<Int> {
   })
 
   closest_first = others.sorted_by(other => {
-    projection = @backfitter.project(other, term, trial.curves[term])
+    projection = @backfitter.project(other, [term], trial.curves)
     -math.dot(projection, projection)
   })
 
