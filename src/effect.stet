@@ -78,12 +78,23 @@ pub fn Effect.slope(self) -> F64? {
   if @form is :numbers(profile) { profile.slope() } else { none }
 }
 
-// What one effect adds to the baseline in one row. If it's split, this names the row's category.
-pub data Contribution { input: Text, amount: F64, support: Support, category: Text? = none }
+// What one effect adds to the baseline in one row.
+pub data Contribution {
+  input: Text,
+  amount: F64,
+  support: Support,
+  // Read this by `category()`. Without the box, every prediction would take a third more memory.
+  boxed_category: Box<Text>? = none,
+}
+
+// The row's category, if the effect is split.
+pub fn Contribution.category(self) -> Str? {
+  if @boxed_category is some(boxed) { boxed.value } else { none }
+}
 
 pub Contribution is Shown {
   fn text(self) -> Text {
-    place = if @category is some(category) { " in \"{category}\"" } else { "" }
+    place = if @category() is some(category) { " in \"{category}\"" } else { "" }
     "{@input} adds {@amount}{place} ({@support})"
   }
 }
@@ -143,11 +154,12 @@ pub fn contribution(effect: Effect, rows: Dataset, row: Int) -> Contribution fai
     :split(column, parts) => {
       x = rows.numbers(input)[row]
       category = rows.categories(column)[row]
+      boxed_category = Box.of(Text(category))
       part = parts.get(category)
-        else return Contribution { input, amount: 0.0, support: :unseen(category), category }
+        else return Contribution { input, amount: 0.0, support: :unseen(category), boxed_category }
 
       Point { amount, support, .. } = part.profile.point_at(x)
-      Contribution { input, amount, support, category }
+      Contribution { input, amount, support, boxed_category }
     }
   }
 }

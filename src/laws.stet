@@ -30,7 +30,7 @@ spec fn shows(curve: Curve, input: Str, rows: Dataset, row: Int, part: Contribut
       if rows.category_at(input, row) == level.category { identical(level.amount, part.amount) }
     }
     :split(curves) => every own in curves {
-      if part.category == own.category { shows_at(own.points, rows.number_at(input, row), part) }
+      if part.category() == own.category { shows_at(own.points, rows.number_at(input, row), part) }
     }
   }
 }

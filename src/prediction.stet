@@ -83,6 +83,7 @@ fn Model.predict_row(self, rows: Dataset, row: Int) -> Prediction fails Problem 
   }
 
   var contributions = List<Contribution>(), value = @baseline
+  contributions.reserve(@effects.count(effect => effect.is_retained()))
   for at, effect in @effects {
     spec done = @effects[..at].filter(earlier => earlier.shape != :absent)
 

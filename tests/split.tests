@@ -38,8 +38,8 @@ test "two lines with different slopes are split" {
   prediction = predict_at(model, "b", 8.0)
   [x, g] = prediction.contributions else panic("there are two terms")
   expect prediction.value.is_near(26.0, 0.01)
-  expect x.input == "x" and x.amount.is_near(-9.0, 0.01) and x.category == "b"
-  expect g.input == "g" and g.amount.is_near(7.5, 0.01) and g.category is none
+  expect x.input == "x" and x.amount.is_near(-9.0, 0.01) and x.category() == "b"
+  expect g.input == "g" and g.amount.is_near(7.5, 0.01) and g.category() is none
 }
 
 test "a split term adds 0 for an unseen category, which is listed once" {
@@ -47,7 +47,7 @@ test "a split term adds 0 for an unseen category, which is listed once" {
   expect model.predict(at("c", 8.0)) fails :unseen_category("g", "c", 0)
   prediction = model.predict_allowing_unseen(at("c", 8.0))[0]
   expect prediction.value.is_near(27.5, 0.01)
-  expect prediction.contributions.size == 2 and prediction.contributions[0].category == "c"
+  expect prediction.contributions.size == 2 and prediction.contributions[0].category() == "c"
   expect prediction.contributions.all(part => part.amount == 0.0 and part.support == :unseen("c"))
   expect prediction.unseen == [Unseen { input: "g", category: "c" }]
 }
@@ -63,7 +63,7 @@ test "parallel lines share an effect, which serves an unseen category too" {
   prediction = model.predict_allowing_unseen(at("c", 8.0))[0]
   x = prediction.contributions[0]
   expect prediction.value.is_near(46.0, 0.01)
-  expect x.amount.is_near(6.0, 0.01) and x.support == :observed and x.category is none
+  expect x.amount.is_near(6.0, 0.01) and x.support == :observed and x.category() is none
 }
 
 test "a split term needs both its columns, even if the categorical term is absent" {
