@@ -21,6 +21,40 @@ fn awkward_numbers(edit rng: random.Rng, earlier: [F64]) -> List<F64> {
 }
 
 fn awkward_problem(seed: u32) -> (Dataset, List<Term>) {
+  (columns, terms) = awkward_columns(seed)
+  (Dataset(columns), terms)
+}
+
+// Most numeric terms are by one of two columns, whose categories may have as few as one row.
+fn awkward_split_problem(seed: u32) -> (Dataset, List<Term>) {
+  (columns, terms) = awkward_columns(seed)
+  plain = Dataset(columns)
+  var rng = random.new(Int(seed) + 1)
+  var outcome = copy plain.numbers("y")
+  groups = List.filled_by(2, _ => {
+    count = 1 + rng.below(5)
+    outcome.map(_ => min(rng.below(count), rng.below(count)))
+  })
+
+  declared = terms.map(term => {
+    xs = plain.numbers(term.input) catch :expected_numbers(_) { return term }
+    by = rng.below(3)
+    if by == 2 { return term }
+    for row, x in xs {
+      outcome[row] += [0.0, 2.0, -3.0][groups[by][row] % 3] * x.atan()
+    }
+
+    term.by("g{by}")
+  })
+
+  added = List.filled_by(2, by => Column.categories("g{by}", groups[by].map(group => "{group}")))
+  (
+    Dataset(columns[..terms.size] + added + [Column.numbers("y", outcome)]),
+    declared + [Term.categorical("g0"), Term.categorical("g1")],
+  )
+}
+
+fn awkward_columns(seed: u32) -> (List<Column>, List<Term>) {
   var rng = random.new(seed)
   noise = 10.0.powi(-rng.below(10))
   var numbers = List.filled_by(1 + rng.below(80), _ => rng.normal())
@@ -50,7 +84,7 @@ fn awkward_problem(seed: u32) -> (Dataset, List<Term>) {
     })
   }
 
-  (Dataset(columns + [Column.numbers("y", outcome)]), terms)
+  (columns + [Column.numbers("y", outcome)], terms)
 }
 
 fn expect_sound(seed: u32) {
@@ -76,6 +110,19 @@ fn expect_sound_fit(rows: Dataset, terms: [Term], options: Options = Options {})
     sum = predictions.sum(prediction => prediction.contributions[i].amount)
     expect sum.is_near(0.0, 1e-5 * total.sqrt())
   }
+
+  for i, effect in model.effects.filter(effect => effect.is_retained()) {
+    for part in effect.categories() {
+      expect part.scores.of(part.shape) == model.score
+      own = predictions.filter(
+        prediction => prediction.contributions[i].category() == part.category
+      )
+      expect not own.is_empty()
+      expect own
+        .sum(prediction => prediction.contributions[i].amount)
+        .is_near(0.0, 1e-5 * total.sqrt())
+    }
+  }
 }
 
 test "awkward data gives a model whose predictions match its own account" (seed: u32) {
@@ -85,6 +132,12 @@ test "awkward data gives a model whose predictions match its own account" (seed:
 test "awkward data gives a sound model with hardly any penalty" (seed: u32) {
   (rows, terms) = awkward_problem(seed)
   expect_sound_fit(rows, terms, Options { strictness: each(1e-300, 1e-6) })
+}
+
+test "awkward data gives a sound model when terms are by a column" (seed: u32) {
+  set_time_limit(120s)
+  (rows, terms) = awkward_split_problem(seed)
+  expect_sound_fit(rows, terms, Options { strictness: each(1.0, 1e-300) })
 }
 
 test "a line and categories that nearly cancel don't spoil the score" { expect_sound(1316444346) }
