@@ -33,22 +33,23 @@ pub type Effect {
   claim if @form is :numbers(profile) { profile.is_drawn_as(@shape) }
   claim (@form is :split(_, _)) == (@shape == :split)
 
-// The coefficients are those of the features in use, in the outcome's units.
-pub fn fitted_effect(
-  input: Str,
-  rows: Dataset,
-  features: Features,
-  coefficients: [F64],
-  scores: Scores,
-  freedom: F64,
-) -> Effect fails Problem {
-  proved require scores.winner() != :split
+// What the search found for a term or a category. The coefficients are those of the features in
+// use, in the outcome's units.
+pub data Estimate { coefficients: List<F64>, scores: Scores, freedom: F64 }
 
-  claim if succeeds { result.input == input and identical(result.scores, scores) }
-  claim if succeeds { result.shape == scores.winner() }
+pub fn fitted_effect(input: Str, rows: Dataset, features: Features, estimate: Estimate) -> Effect
+    fails Problem {
+  proved require estimate.scores.winner() != :split
+
+  claim if succeeds {
+    result.input == input and identical(result.scores, estimate.scores)
+  }
+
+  claim if succeeds { result.shape == estimate.scores.winner() }
   claim if succeeds { is_made_from(result, features) }
   claim if succeeds { has_no_row_in_gap(result, rows) }
 
+  Estimate { coefficients, scores, freedom } = estimate
   shape = scores.winner()
   form: Form = match features {
     :spline(modes) => {

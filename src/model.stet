@@ -3,21 +3,19 @@ part prediction, laws
 
 import math
 import ./backfit { Backfitter }
-import ./category { Category, categories_of }
+import ./components { Components }
 import ./dataset { Dataset }
 import ./effect {
-  Contribution, Curve, Effect, Point, Unseen, amount_in, category_effect, contribution,
-  fitted_effect, has_input, has_no_row_in_gap, is_fitted_to, is_made_from, is_out_of_range,
-  is_unseen, split_effect, support_at, unseen_in,
+  Contribution, Curve, Effect, Estimate, Point, Unseen, amount_in, category_effect, contribution,
+  fitted_effect, has_input, has_no_row_in_gap, is_fitted_to, is_out_of_range, is_unseen,
+  split_effect, support_at, unseen_in,
 }
-import ./features { Features }
 import ./imitation { Fit, Imitation, imitations }
 import ./problem { Problem }
 import ./score { Scorer }
-import ./selection { Search, Selection, Split }
-import ./setting { can_take, settings_for, split_setting }
+import ./selection { Search }
 import ./span { Span }
-import ./term { Term, allows_shape, check_by_column, features_of, may_curve, suits }
+import ./term { Term, allows_shape, check_by_column }
 
 pub data Options {
   // Multiplies the score's penalty. Above 1, terms need more evidence, and curves are smoother.
@@ -68,70 +66,51 @@ pub fn fit(rows: Dataset, outcome: Str, terms: [Term], options: Options) -> Mode
   check_request(outcome, terms, options)
   target = standardize(rows, outcome)
   for term in terms { check_by_column(term, terms, rows) }
-  var features = terms.map(term => features_of(term, rows))
-  prove every i, term in terms { suits(features[i], term, rows) }
-  categories = terms.map(term => categories_of(term, rows))
-  var settings = List.filled_by(terms.size, i => settings_for(features[i], may_curve(terms[i])))
-  var splits = Map<Int, Split>()
-  for i, term in terms {
-    column = term.by_column else continue
-    if categories[i].is_empty() { continue }
-    splits[i] = Split {
-      column,
-      categories: List.filled_by(categories[i].size, j => settings.size + j),
-    }
-
-    settings[i].push(split_setting)
-    for category in categories[i] {
-      local = Features.local(category.local)
-      settings.push(settings_for(local, may_curve(term)))
-      features.push(local)
-    }
-  }
-
+  components = Components(terms, rows)
   search = Search {
-    backfitter: Backfitter(features, target.values, options.max_passes),
+    backfitter: Backfitter(components.features, target.values, options.max_passes),
     scorer: Scorer { row_count: rows.row_count, strictness: options.strictness },
-    settings,
-    splits,
+    settings: components.settings,
+    splits: components.splits,
   }
 
   best = search.best()
-  coefficients = best.trial.curves.map(curve => curve.map(value => value * target.scale))
-  freedoms =
-    List.filled_by(best.scores.size, i => search.settings[i][best.trial.choices[i]].freedom)
-  effects = List.filled_by(terms.size, i => {
-    input = terms[i].input
-    if best.scores[i].winner() != :split {
-      return fitted_effect(input, rows, features[i], coefficients[i], best.scores[i], freedoms[i])
-    }
-
-    split = search.splits[i]
-    parts = List.filled_by(categories[i].size, j => {
-      at = split.categories[j]
-      category_effect(input, categories[i][j], coefficients[at], best.scores[at], freedoms[at])
-    })
-
-    split_effect(input, split.column, parts, best.scores[i])
+  estimates = List.filled_by(best.scores.size, i => Estimate {
+    coefficients: best.trial.curves[i].map(coefficient => coefficient * target.scale),
+    scores: best.scores[i],
+    freedom: search.settings[i][best.trial.choices[i]].freedom,
   })
 
-  prove every i, term in terms {
-    effects[i].input == term.input and is_made_from(effects[i], features[i])
-  }
-
-  // Without this step, the claim on shapes needs a long search.
-  prove every i, term in terms { can_take(features[i], may_curve(term), effects[i].shape) }
+  effects = List.filled_by(terms.size, i => effect_of(terms[i], i, rows, components, estimates))
+  finished = Fit { search, terms, categories: components.categories, curves: best.trial.curves }
   Model {
     outcome,
     baseline: target.mean,
     effects,
-    warnings: imitations(
-      Fit { search, terms, categories, curves: best.trial.curves },
-      options.warning_share,
-    ),
+    warnings: imitations(finished, options.warning_share),
     score: best.trial.score,
     explained: search.backfitter.explained(best.trial.curves),
   }
+}
+
+// There's an estimate for each component, and the term is the i-th.
+fn effect_of(
+  term: Term,
+  i: Int,
+  rows: Dataset,
+  components: Components,
+  estimates: [Estimate],
+) -> Effect fails Problem {
+  if estimates[i].scores.winner() != :split {
+    return fitted_effect(term.input, rows, components.features[i], estimates[i])
+  }
+
+  split = components.splits[i]
+  parts = List.filled_by(components.categories[i].size, j => {
+    category_effect(term.input, components.categories[i][j], estimates[split.categories[j]])
+  })
+
+  split_effect(term.input, split.column, parts, estimates[i].scores)
 }
 
 fn check_request(outcome: Str, terms: [Term], options: Options) fails Problem {

@@ -142,6 +142,8 @@ fn Search.improve(self, take trial: Trial, order: [Int], may_split: Bool) -> Sel
       }
 
       choice_before = trial.choices[term]
+
+      // allow(may-not-terminate): a review comes back here only for categories, which never split.
       (trial, scores[term]) = @review(trial, term, may_split)
       if trial.choices[term] != choice_before { is_settled = false }
     }

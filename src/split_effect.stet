@@ -21,14 +21,9 @@ pub CategoryEffect is Shown {
   }
 }
 
-// The coefficients are those of the modes in use, in the outcome's units.
-pub fn category_effect(
-  input: Str,
-  category: Category,
-  coefficients: [F64],
-  scores: Scores,
-  freedom: F64,
-) -> CategoryEffect fails Problem {
+pub fn category_effect(input: Str, category: Category, estimate: Estimate) -> CategoryEffect
+    fails Problem {
+  Estimate { coefficients, scores, freedom } = estimate
   shape = scores.winner()
   profile = fitted_profile(category.local.modes, category.values, coefficients, shape)
   if not profile.is_finite() { fail :overflow(input) }
