@@ -1,12 +1,12 @@
 // Lays out what the search treats as terms: first the declared ones, and then the categories of
 // those that may be split.
-import ./category { Category, categories_of }
+import ./category { Category, are_categories_of, categories_of }
 import ./dataset { Dataset }
 import ./features { Features }
 import ./problem { Problem }
 import ./selection { Split }
 import ./setting { Setting, settings_for, split_setting }
-import ./term { Term, features_of, may_curve }
+import ./term { Term, allows_shape, features_of, may_curve, suits }
 
 pub data Components {
   // One for each component.
@@ -19,6 +19,14 @@ pub data Components {
 
 pub fn Components.new(terms: [Term], rows: Dataset) -> Components fails Problem {
   require rows.row_count > 0
+
+  claim if succeeds {
+    result.categories.size == terms.size and result.settings.size >= terms.size
+  }
+
+  claim if succeeds {
+    every i, term in terms { result.suit(i, term, rows) }
+  }
 
   var features = terms.map(term => features_of(term, rows))
   categories = terms.map(term => categories_of(term, rows))
@@ -38,4 +46,26 @@ pub fn Components.new(terms: [Term], rows: Dataset) -> Components fails Problem 
   }
 
   Components { features, settings, categories, splits }
+}
+
+// The i-th term's features, categories and settings are the ones that this declaration calls for.
+pub spec fn Components.suit(self, i: Int, term: Term, rows: Dataset) -> Bool {
+  @features.get(i) is some(features)
+    and suits(features, term, rows)
+    and @settings.get(i) is some(settings)
+    and @categories.get(i) is some(categories)
+    and settings.all(
+      setting => allows_shape(term, setting.shape)
+        and (setting.shape != :split or not categories.is_empty())
+    )
+    and (categories.is_empty() or are_categories_of(categories, term, rows))
+    and if @splits.get(i) is some(split) { suits_split(split, term, @settings) }
+}
+
+spec fn suits_split(split: Split, term: Term, settings: [List<Setting>]) -> Bool {
+  term.by_column == split.column and every at in split.categories {
+    settings.get(at) is some(own) and every setting in own {
+      setting.shape != :split and allows_shape(term, setting.shape)
+    }
+  }
 }

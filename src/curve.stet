@@ -44,6 +44,14 @@ pub fn Effect.curve(self, steps: Int = 8) -> Curve {
     result is :points(points) and profile.is_plotted_by(points, steps)
   }
 
+  claim if @form is :split(_, parts) {
+    result is :split(curves)
+      and curves.map(curve => curve.category) == parts.keys()
+      and every curve in curves {
+        parts.get(curve.category) is some(part) and part.profile.is_plotted_by(curve.points, steps)
+      }
+  }
+
   claim (result is :levels(_)) == (@form is :categories(_))
   claim if result is :levels(levels) {
     every level in levels {

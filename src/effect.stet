@@ -1,7 +1,7 @@
 // One input's fitted effect, in the outcome's units.
 part curve, profile, split_effect
 
-import ./category { Category }
+import ./category { Category, values_in }
 import ./dataset { Dataset }
 import ./features { Features }
 import ./gaps { Gaps }
@@ -10,7 +10,7 @@ import ./problem { Problem }
 import ./score { Scores, Shape }
 import ./span { Span }
 import ./spline { Basis }
-import ./term { Term, allows_basis, has_categories, has_range, wraps }
+import ./term { Term, allows_basis, allows_shape, has_categories, has_range, wraps }
 
 // An absent categorical effect is zero for each category.
 type Form =
@@ -124,19 +124,18 @@ pub fn contribution(effect: Effect, rows: Dataset, row: Int) -> Contribution fai
   claim if succeeds { result.input == effect.input }
   claim if succeeds { identical(result.amount, amount_in(effect, rows, row)) }
   claim if succeeds {
-    (result.support is :unseen(_)) == is_unseen(effect, rows, row)
+    (result.support is :unseen(_)) == has_no_amount(effect, rows, row)
   }
 
   claim if succeeds {
     (result.support is :extrapolated) == is_out_of_range(effect, rows, row)
   }
 
-  claim if succeeds and rows.number_at(effect.input, row) is some(x) {
-    result.support == support_at(effect, x)
-  }
-
+  claim if succeeds { has_its_support(effect, rows, row, result.support) }
+  claim if succeeds { names_its_category(effect, rows, row, result) }
   claim if succeeds and result.support is :unseen(category) {
-    rows.category_at(effect.input, row) == category
+    rows.category_at(if effect.form is :split(column, _) { column } else { effect.input }, row)
+      == category
   }
 
   input = effect.input
@@ -191,37 +190,83 @@ pub spec fn is_unseen(effect: Effect, rows: Dataset, row: Int) -> Bool {
     and not amounts.has(category)
 }
 
+// The row's category is one that this categorical or split effect never saw.
+pub spec fn has_no_amount(effect: Effect, rows: Dataset, row: Int) -> Bool {
+  if effect.form is :split(column, parts) {
+    rows.category_at(column, row) is some(category) and not parts.has(category)
+  } else {
+    is_unseen(effect, rows, row)
+  }
+}
+
+// The line or curve that applies to a row. For a split effect, it's that of the row's category.
+spec fn profile_in(effect: Effect, rows: Dataset, row: Int) -> Profile? {
+  match effect.form {
+    :numbers(profile) => profile
+    :categories(_) => none
+    :split(column, parts) => parts.get(try rows.category_at(column, row))?.profile
+  }
+}
+
 pub spec fn is_out_of_range(effect: Effect, rows: Dataset, row: Int) -> Bool {
-  effect.form is :numbers(profile)
+  profile_in(effect, rows, row) is some(profile)
     and rows.number_at(effect.input, row) is some(x)
     and profile.is_out_of_range(x)
 }
 
-// Whether the row has a value of the kind that the effect needs.
-pub spec fn has_input(effect: Effect, rows: Dataset, row: Int) -> Bool {
-  if effect.form is :categories(_) {
-    rows.category_at(effect.input, row) is not none
+pub spec fn has_its_support(effect: Effect, rows: Dataset, row: Int, support: Support) -> Bool {
+  profile = profile_in(effect, rows, row) else return true
+  x = rows.number_at(effect.input, row) else return true
+  support == profile.support_at(x)
+}
+
+pub spec fn names_its_category(
+  effect: Effect,
+  rows: Dataset,
+  row: Int,
+  part: Contribution,
+) -> Bool {
+  if effect.form is :split(column, _) {
+    part.category() is some(name) and rows.category_at(column, row) == name
   } else {
-    rows.number_at(effect.input, row) is not none
+    part.category() is none
   }
 }
 
-// What an effect adds in a row. It depends on nothing but that row's value of its own input.
+// Whether the row has a value of the kind that the effect needs.
+pub spec fn has_input(effect: Effect, rows: Dataset, row: Int) -> Bool {
+  match effect.form {
+    :numbers(_) => rows.number_at(effect.input, row) is not none
+    :categories(_) => rows.category_at(effect.input, row) is not none
+    :split(column, _) =>
+      rows.number_at(effect.input, row) is not none and rows.category_at(column, row) is not none
+  }
+}
+
+// What an effect adds in a row. It depends on nothing but that row's value of its own input, and
+// its category if the effect is split.
 pub spec fn amount_in(effect: Effect, rows: Dataset, row: Int) -> F64 {
   opaque
 
-  if rows.number_at(effect.input, row) is some(x) { return amount_at(effect, x) }
+  if rows.number_at(effect.input, row) is some(x) {
+    return profile_in(effect, rows, row)?.amount_at(x) else 0.0
+  }
+
   category = rows.category_at(effect.input, row) else return 0.0
   amount_for(effect, category) else 0.0
 }
 
-// A numeric effect's value at x, whether or not x is in its range.
-pub spec fn amount_at(effect: Effect, x: F64) -> F64 {
-  if effect.form is :numbers(profile) { profile.amount_at(x) } else { 0.0 }
-}
-
-pub spec fn support_at(effect: Effect, x: F64) -> Support {
-  if effect.form is :numbers(profile) { profile.support_at(x) } else { :observed }
+// The row's number is one that the effect was fitted to, and if it's split, in the row's category.
+pub spec fn repeats_fitted_row(effect: Effect, history: Dataset, rows: Dataset, row: Int) -> Bool {
+  x = rows.number_at(effect.input, row) else return false
+  history.numbers(effect.input) returns xs
+    and if effect.form is :split(column, _) {
+      history.categories(column) returns names
+        and rows.category_at(column, row) is some(name)
+        and any fitted in values_in(name, names, xs) { identical(fitted, x) }
+    } else {
+      any fitted in xs { identical(fitted, x) }
+    }
 }
 
 pub spec fn has_no_row_in_gap(effect: Effect, rows: Dataset) -> Bool {
@@ -252,6 +297,6 @@ pub spec fn is_fitted_to(effect: Effect, term: Term, rows: Dataset) -> Bool {
   effect.input == term.input and match effect.form {
     :numbers(profile) => rows.numbers(term.input) returns xs and profile.is_fitted_to(term, xs)
     :categories(amounts) => has_categories(term, amounts.keys(), rows)
-    :split(column, _) => term.by_column == column
+    :split(column, parts) => are_fitted_to(parts, term, column, rows)
   }
 }

@@ -23,6 +23,25 @@ pub proof fn curve_shows_contribution(
   }
 }
 
+// So does the curve of the category that a split effect's contribution names.
+pub proof fn category_curve_shows_contribution(
+  model: Model,
+  rows: Dataset,
+  row: Int,
+  term: Int,
+  steps: Int,
+) {
+  require 0 <= row < rows.row_count, 0 <= term < retained(model).size, steps >= 1
+
+  spec effect = retained(model)[term]
+  claim if model.predict_allowing_unseen(rows) returns predictions
+      and predictions[row].contributions[term].category() is some(name)
+      and effect.category(name) is some(own)
+      and own.curve(steps) returns curve {
+    shows(curve, effect.input, rows, row, predictions[row].contributions[term])
+  }
+}
+
 spec fn shows(curve: Curve, input: Str, rows: Dataset, row: Int, part: Contribution) -> Bool {
   match curve {
     :points(points) => shows_at(points, rows.number_at(input, row), part)
@@ -43,22 +62,25 @@ spec fn shows_at(points: [Point], x: F64?, part: Contribution) -> Bool {
   }
 }
 
-// A number that was in the fitted rows is always observed, and so is never said to be in a gap.
+// A number that was in the fitted rows is always observed, and so is never said to be in a gap. For
+// a split effect, that goes for the rows of the same category.
 pub proof fn fitted_numbers_are_observed(
   history: Dataset,
   outcome: Str,
   terms: [Term],
   options: Options,
   term: Int,
-  x: F64,
+  rows: Dataset,
+  row: Int,
+  support: Support,
 ) {
   require 0 <= term < terms.size
 
   claim if fit(history, outcome, terms, options) returns model
       and model.effects[term].is_retained()
-      and history.numbers(terms[term].input) returns xs
-      and any fitted in xs { identical(fitted, x) } {
-    support_at(model.effects[term], x) == :observed
+      and repeats_fitted_row(model.effects[term], history, rows, row)
+      and has_its_support(model.effects[term], rows, row, support) {
+    support == :observed
   }
 }
 
@@ -84,6 +106,37 @@ pub proof fn unseen_means_not_fitted(
 
   if fit(history, outcome, terms, options) returns model {
     holds_fitted_categories(model.effects[term], terms[term], history, rows, row)
+  }
+}
+
+// The same goes for the column that a term is by. If the term is split, its contribution is marked
+// for just those categories, and is 0.
+pub proof fn unseen_by_column_is_told(
+  history: Dataset,
+  outcome: Str,
+  terms: [Term],
+  options: Options,
+  rows: Dataset,
+  row: Int,
+  term: Int,
+) {
+  require 0 <= row < rows.row_count, 0 <= term < terms.size
+
+  claim if fit(history, outcome, terms, options) returns model
+      and terms[term].by_column is some(column)
+      and history.categories(column) returns seen
+      and rows.category_at(column, row) is some(category) {
+    effect = model.effects[term]
+    (seen.has(category) or not (model.predict(rows) returns _))
+      and if effect.shape == :split {
+        has_no_amount(effect, rows, row) == not seen.has(category)
+          and (seen.has(category) or amount_in(effect, rows, row) == 0.0)
+      }
+  }
+
+  if terms[term].by_column is some(column)
+      and terms.find_where(other => other.input == column) is some(by) {
+    unseen_means_not_fitted(history, outcome, terms, options, rows, row, by)
   }
 }
 

@@ -8,14 +8,15 @@ import ./dataset { Dataset }
 import ./effect {
   Contribution, Curve, Effect, Estimate, Point, Unseen, amount_in, category_effect, contribution,
   fitted_effect, has_input, has_no_row_in_gap, is_fitted_to, is_out_of_range, is_unseen,
-  split_effect, support_at, unseen_in,
+  split_effect, has_its_support, repeats_fitted_row, has_no_amount, names_its_category,
+  categories_score, is_category_from, is_fitted_category, Support, unseen_in,
 }
 import ./imitation { Fit, Imitation, imitations }
 import ./problem { Problem }
 import ./score { Scorer }
 import ./selection { Search }
 import ./span { Span }
-import ./term { Term, allows_shape, check_by_column }
+import ./term { Term, allows_shape, check_by_column, has_sound_by_column }
 
 pub data Options {
   // Multiplies the score's penalty. Above 1, terms need more evidence, and curves are smoother.
@@ -63,6 +64,14 @@ pub fn fit(rows: Dataset, outcome: Str, terms: [Term], options: Options) -> Mode
     every effect in result.effects { effect.scores.of(effect.shape) == result.score }
   }
 
+  claim if succeeds {
+    every effect in result.effects { categories_score(effect, result.score) }
+  }
+
+  claim if succeeds {
+    every term in terms { has_sound_by_column(term, terms, rows) }
+  }
+
   check_request(outcome, terms, options)
   target = standardize(rows, outcome)
   for term in terms { check_by_column(term, terms, rows) }
@@ -81,7 +90,10 @@ pub fn fit(rows: Dataset, outcome: Str, terms: [Term], options: Options) -> Mode
     freedom: search.settings[i][best.trial.choices[i]].freedom,
   })
 
-  effects = List.filled_by(terms.size, i => effect_of(terms[i], i, rows, components, estimates))
+  effects = List.filled_by(
+    terms.size,
+    i => effect_of(terms[i], i, rows, components, estimates, best.trial.score),
+  )
   finished = Fit { search, terms, categories: components.categories, curves: best.trial.curves }
   Model {
     outcome,
@@ -100,7 +112,20 @@ fn effect_of(
   rows: Dataset,
   components: Components,
   estimates: [Estimate],
+  score: F64,
 ) -> Effect fails Problem {
+  proved require components.suit(i, term, rows)
+  proved require are_offered(estimates, components, score)
+
+  claim if succeeds {
+    is_fitted_to(result, term, rows) and has_no_row_in_gap(result, rows)
+  }
+
+  claim if succeeds { allows_shape(term, result.shape) }
+  claim if succeeds {
+    result.scores.of(result.shape) == score and categories_score(result, score)
+  }
+
   if estimates[i].scores.winner() != :split {
     return fitted_effect(term.input, rows, components.features[i], estimates[i])
   }
@@ -110,7 +135,28 @@ fn effect_of(
     category_effect(term.input, components.categories[i][j], estimates[split.categories[j]])
   })
 
+  prove every j, part in parts { part.category == components.categories[i][j].name }
+  prove every part in parts { part.shape != :split and allows_shape(term, part.shape) }
+  prove every part in parts { part.scores.of(part.shape) == score }
+  prove if rows.categories(split.column) returns names and rows.numbers(term.input) returns xs {
+    every part in parts { is_fitted_category(part, term, names, xs) }
+  }
+
+  prove if rows.categories(split.column) returns names {
+    every name in names {
+      any part in parts { part.category == name }
+    }
+  }
+
   split_effect(term.input, split.column, parts, estimates[i].scores)
+}
+
+// Each component won with this score, in a shape that one of its settings has.
+spec fn are_offered(estimates: [Estimate], components: Components, score: F64) -> Bool {
+  estimates.size == components.settings.size and every at, estimate in estimates {
+    estimate.scores.of(estimate.scores.winner()) == score
+      and components.settings[at].any(setting => setting.shape == estimate.scores.winner())
+  }
 }
 
 fn check_request(outcome: Str, terms: [Term], options: Options) fails Problem {

@@ -128,7 +128,7 @@ spec fn total(baseline: F64, parts: [Contribution]) -> F64 {
 spec fn marks_unseen(model: Model, rows: Dataset, row: Int, prediction: Prediction) -> Bool {
   parts = prediction.contributions
   parts.size == retained(model).size and every i, effect in retained(model) {
-    (parts[i].support is :unseen(_)) == is_unseen(effect, rows, row)
+    (parts[i].support is :unseen(_)) == has_no_amount(effect, rows, row)
   }
 }
 
@@ -150,9 +150,8 @@ spec fn follows_effects(model: Model, rows: Dataset, row: Int, prediction: Predi
   parts.size == retained(model).size and every i, effect in retained(model) {
     identical(parts[i].amount, amount_in(effect, rows, row))
       and (parts[i].support is :extrapolated) == is_out_of_range(effect, rows, row)
-      and if rows.number_at(effect.input, row) is some(x) {
-        parts[i].support == support_at(effect, x)
-      }
+      and has_its_support(effect, rows, row, parts[i].support)
+      and names_its_category(effect, rows, row, parts[i])
   }
 }
 

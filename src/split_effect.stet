@@ -23,6 +23,8 @@ pub CategoryEffect is Shown {
 
 pub fn category_effect(input: Str, category: Category, estimate: Estimate) -> CategoryEffect
     fails Problem {
+  claim if succeeds { is_category_from(result, category, estimate) }
+
   Estimate { coefficients, scores, freedom } = estimate
   shape = scores.winner()
   profile = fitted_profile(category.local.modes, category.values, coefficients, shape)
@@ -32,6 +34,9 @@ pub fn category_effect(input: Str, category: Category, estimate: Estimate) -> Ca
 
 pub fn split_effect(input: Str, column: Str, parts: [CategoryEffect], scores: Scores) -> Effect {
   proved require scores.winner() == :split
+
+  claim result.input == input and result.shape == :split and identical(result.scores, scores)
+  claim is_split_into(result, column, parts)
 
   Effect {
     input,
@@ -63,4 +68,55 @@ pub fn CategoryEffect.curve(self, steps: Int = 8) -> Curve {
   claim result is :points(points) and @profile.is_plotted_by(points, steps)
 
   :points(@profile.plot(steps))
+}
+
+pub spec fn is_category_from(part: CategoryEffect, category: Category, estimate: Estimate) -> Bool {
+  part.category == category.name
+    and identical(part.scores, estimate.scores)
+    and part.shape == estimate.scores.winner()
+    and part.profile.is_made_from(category.local.modes.basis)
+    and part.profile.has_none_in_gap(category.values)
+}
+
+pub spec fn is_split_into(effect: Effect, column: Str, parts: [CategoryEffect]) -> Bool {
+  effect.form is :split(own_column, by_name)
+    and own_column == column
+    and parts.all(part => by_name.has(part.category))
+    and every name, own in by_name {
+      own.category == name and any part in parts { identical(part, own) }
+    }
+}
+
+// There's an effect for each category in the column, and for no other. Each covers just the range
+// of its own rows, has none of them in a gap, and has a shape that the term allows.
+spec fn are_fitted_to(
+  parts: Map<Text, CategoryEffect>,
+  term: Term,
+  column: Str,
+  rows: Dataset,
+) -> Bool {
+  term.by_column == column
+    and rows.categories(column) returns names
+    and rows.numbers(term.input) returns xs
+    and names.all(name => parts.has(name))
+    and every name, part in parts {
+      part.category == name and is_fitted_category(part, term, names, xs)
+    }
+}
+
+pub spec fn is_fitted_category(part: CategoryEffect, term: Term, names: [Text], xs: [F64]) -> Bool {
+  names.has(part.category)
+    and part.shape != :split
+    and allows_shape(term, part.shape)
+    and part.profile.is_fitted_to(term, values_in(part.category, names, xs))
+    and part.profile.has_none_in_gap(values_in(part.category, names, xs))
+}
+
+// The winning score of each category's comparison is this one.
+pub spec fn categories_score(effect: Effect, score: F64) -> Bool {
+  if effect.form is :split(_, parts) {
+    every _, part in parts { part.scores.of(part.shape) == score }
+  } else {
+    true
+  }
 }

@@ -50,7 +50,9 @@ fn Search.best_split(self, current: Trial, term: Int, may_split: Bool) -> Trial?
   if current.choices[term] == choice { return current }
   if not may_split or @clashes_with_copy(current, term, :split) { return none }
   start = try @refit(current, @likeliest_split(current, term, choice))
-  @improve(start, @categories_of(term), may_split: false).trial
+  best = @improve(start, @categories_of(term), may_split: false).trial
+  if best.choices[term] != choice { panic("a category's review can't undo the split") }
+  best
 }
 
 // The choices that would score best with this term split, if the others stayed as they are.

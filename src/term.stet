@@ -41,6 +41,8 @@ pub fn Term.by(self, column: Str) -> Term { Term { ..self, by_column: Text(colum
 
 // Fails unless the column that a term is by, if any, has a categorical term among these.
 pub fn check_by_column(term: Term, terms: [Term], dataset: Dataset) fails Problem {
+  claim succeeds == has_sound_by_column(term, terms, dataset)
+
   column = term.by_column else return
   if term.kind is :categorical { fail :categorical_by(term.input, column) }
 
@@ -49,6 +51,13 @@ pub fn check_by_column(term: Term, terms: [Term], dataset: Dataset) fails Proble
   if not terms.any(other => other.input == column and other.kind is :categorical) {
     fail :no_categorical_term(term.input, column)
   }
+}
+
+pub spec fn has_sound_by_column(term: Term, terms: [Term], dataset: Dataset) -> Bool {
+  column = term.by_column else return true
+  term.kind is not :categorical
+    and dataset.categories(column) returns _
+    and any other in terms { other.input == column and other.kind is :categorical }
 }
 
 pub fn may_curve(term: Term) -> Bool { term.kind is :smooth(_) | :cyclic(_, _) }
@@ -140,6 +149,10 @@ pub spec fn has_categories(term: Term, names: [Text], dataset: Dataset) -> Bool 
 
 // The table of terms in README.md.
 pub spec fn allows_shape(term: Term, shape: Shape) -> Bool {
+  if shape == :split {
+    return term.by_column is not none and term.kind is not :categorical
+  }
+
   match term.kind {
     :smooth(_) => shape is :absent | :straight | :curved
     :straight => shape is :absent | :straight
