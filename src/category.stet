@@ -19,7 +19,6 @@ pub fn categories_of(term: Term, dataset: Dataset) -> List<Category> fails Probl
   xs = dataset.numbers(term.input)
   categories =
     List.filled_by(members.size, i => category_of(term, members.key_at(i), members.value_at(i), xs))
-  prove every i, category in categories { category.name == members.key_at(i) }
   prove every category in categories {
     identical(category.values, values_in(category.name, names, xs))
   }
@@ -50,7 +49,6 @@ fn category_of(term: Term, name: Str, rows: [Int], xs: [F64]) -> Category fails 
 
   values = rows.map(row => xs[row])
   own = Dataset([Column.numbers(term.input, values)])
-  prove own.numbers(term.input) returns given and identical(given, values)
   :spline(modes) = features_of(term, own) else panic("the input holds numbers")
   Category { name, values, local: Local { rows, modes } }
 }

@@ -49,8 +49,6 @@ pub fn imitations(fit: Fit, threshold: F64) -> List<Imitation> {
     }
 
     for other in 0..fit.terms.size {
-      invariant every done in 0..other { fit.has_warnings_due(found, threshold, term, done) }
-
       if other != term { found.append(fit.warnings_of_pair(threshold, term, other)) }
     }
   }

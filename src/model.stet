@@ -94,6 +94,9 @@ pub fn fit(rows: Dataset, outcome: Str, terms: [Term], options: Options) -> Mode
     terms.size,
     i => effect_of(terms[i], i, rows, components, estimates, best.trial.score),
   )
+
+  // Without this step, the first claim needs a long search.
+  prove every i, term in terms { is_fitted_to(effects[i], term, rows) }
   finished = Fit { search, terms, categories: components.categories, curves: best.trial.curves }
   Model {
     outcome,
