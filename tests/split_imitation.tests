@@ -69,6 +69,22 @@ test "an imitator that isn't by the column has to match a category's effect in e
     == ["in a, z can imitate 99% of the effect of x"]
 }
 
+test "an imitator that's by another column draws in the categories of that column" {
+  rows = grid("b", -3.0, (_, j) => j)
+    + grid("a", 2.0, (i, j) => i + j / 10.0)
+    + grid("a", 2.0, (i, j) => -i - j / 10.0)
+  h = Column.categories("h", List.filled_by(300, row => "{row / 100}"))
+  model = fit(Dataset(columns(rows) + [h]), "y", [
+    Term.straight("x").by("g"),
+    Term.straight("z").by("h"),
+    Term.categorical("g"),
+    Term.categorical("h"),
+  ])
+
+  expect printed(model).filter(warning => warning.ends_with("of x"))
+    == ["in a, z can imitate 99% of the effect of x"]
+}
+
 fn unrelated(edit rng: random.Rng, g: Str, count: Int, slope: F64) -> List<Row> {
   List.filled_by(count, _ => {
     x = rng.normal()
