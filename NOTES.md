@@ -1,7 +1,7 @@
 # Notes
 
 ## Open questions about the spec
-- **How many rows does an imitator have, when it draws in one category's rows only?** The ticket doesn't say. If the score counted every row, an unrelated curve would earn enough freedom to imitate anything in a category of about 30 rows or fewer. So when a category's effect is judged alone, such a curve has to earn its freedom from that category's rows. A line, and any imitator of a whole effect, is scored on all the rows.
+- **How many rows does an imitator have, when it draws in one category's rows only?** The ticket doesn't say. If the score counted every row, an unrelated curve would earn enough freedom to imitate anything in a category of about 30 rows or fewer. So when a category's effect is judged alone, such a curve has to earn its freedom from that category's rows. A line, and any imitator of a whole effect, is scored on all the rows. So if nearly all of a split effect lies in one such small category, an unrelated smooth term by the same column is still warned of.
 
 ## Rules that must always hold
 1. My prediction is the baseline plus exactly one contribution from each retained term, and nothing else.

@@ -47,6 +47,7 @@ demo/main.stet goes on to draw the curves and explain a prediction. Build it wit
 | `Term.straight(name)` | numbers | absent or straight |
 | `Term.cyclic(name, period)` | numbers that wrap | absent or curved |
 | `Term.categorical(name)` | categories | absent or categorical |
+| `term.by(column)`, for any of the first three | the same | the same, or split into one such effect for each category |
 
 A curve is a penalized cubic spline of up to 24 segments, and its smoothness is chosen from the data. Pass `segments: 48` for finer detail, at a cost that grows with the cube of that number. 800 take seconds, and 2,000 take minutes. A curve that would have more is refused.
 
@@ -54,6 +55,59 @@ A curve suits rows that are spread over its range. Nothing warns of these cases:
 - **Narrower gaps.** Only a wide gap is marked, by the rule below. A curve can still swing in a narrower one, where its `support` is `:observed`.
 - **Narrow clusters.** Knots stay out of a cluster that's narrow beside the gaps around it, so a bend inside it can be missed, and the effect called absent. Ask for more segments: with a wave in each of two clusters 100 widths apart, 200 segments explained 91%, where 24 explained nothing. If an input spreads over many orders of magnitude, fit its logarithm. Replace codes for a missing value, such as 1e15.
 - **Very rare values.** Every curve is smoothed a little, so a spike at a value that one row in ten thousand has is about halved. Declare such an input as categorical.
+
+## A curve for each category
+A smooth, straight or cyclic term may be declared by a column of categories. That column needs a categorical term too, which carries the differences in level.
+
+```stet
+import stats/additive { Column, Dataset, Term }
+
+fn main() {
+  // Four weeks of made-up hourly demand, which peaks at 8:00 on weekdays and at 13:00 on weekends.
+  hour = List.filled_by(672, row => F64(row % 24))
+  kind: List<Text> = List.filled_by(672, row => if row / 24 % 7 < 5 { "weekday" } else { "weekend" })
+  demand = List.filled_by(672, row => {
+    (level, peak) = if kind[row] == "weekday" { (150.0, 8.0) } else { (120.0, 13.0) }
+    level + 40.0 * (15.0 * (hour[row] - peak)).to_radians().cos()
+  })
+
+  history = Dataset([
+    Column.numbers("demand", demand),
+    Column.numbers("hour", hour),
+    Column.categories("kind", kind),
+  ])
+
+  terms = [Term.cyclic("hour", 24.0).by("kind"), Term.categorical("kind")]
+  model = additive.fit(history, "demand", terms)
+  effect = model.effects[0]
+  Console.print("hour is {effect.shape}")
+  for part in effect.categories() { Console.print("on a {part.category} it's {part.shape}") }
+
+  morning = Dataset([Column.numbers("hour", [8.0]), Column.categories("kind", ["weekend"])])
+  Console.print(model.predict(morning)[0].value.to_fixed(1))
+}
+```
+```text
+hour is split
+on a weekday it's curved
+on a weekend it's curved
+130.4
+```
+
+The term is split only if that scores better than its best shared effect, absent included. Otherwise it's read and predicts like any other term. Each category's effect has its own shape and smoothness, and averages zero over that category's rows. **A category with few rows borrows nothing from the others,** so its effect may be absent, or noisy, where a shared one would have served it well.
+
+| | |
+|-|-|
+| `effect.is_split()` | Whether its `shape` is `:split`. Its `freedom` is then the sum of its categories'. |
+| `effect.scores.split`, `effect.scores.shared()` | The two scores that decided it, whichever won. A single category is never split, and has no split score. |
+| `effect.categories()`, `effect.category(name)` | Each category's `shape`, `scores`, `freedom`, `slope()` and `curve()`, in the order that they first appeared. There are none unless it's split. |
+| `effect.curve()` | It's `:split`, with the `points` of each `category`. |
+| `contribution.category()` | The row's category, if the term is split. |
+| `warning.category` | The category, if a warning is about that one alone. |
+
+- **Predicting.** A split term needs both its columns, and gives one contribution, which is 0 where the category's effect is absent. Ranges and wide gaps are those of the category's own rows. A category that the model never saw fails `predict`. In `predict_allowing_unseen` it adds 0, is marked `:unseen`, and is listed once, under its column.
+- **Warnings.** A split effect is judged as a whole, and then in each category, unless the whole has a warning for that imitator. An imitator that's by a column may use a curve for each category if it earns them, even if it isn't split. Against one category of the same column, it draws in those rows only.
+- **Time.** It grows with the square of the number of categories. In bench/stores.stet, a year of hourly rows for 50 stores fits in under 2 seconds, and 200 stores take 20. 500 take minutes, even with few rows.
 
 ## Reading a model
 | | |
@@ -68,7 +122,7 @@ A curve suits rows that are spread over its range. Nothing warns of these cases:
 
 Beyond the fitted range, an effect follows its tangent, and the contribution's `support` is `:extrapolated`. Every failure is a `Problem` that says what's wrong. NaNs and infinities are refused, so fill in or drop missing values first.
 
-A `Prediction`, `Contribution`, `Curve`, `Point` or `Level` prints all that it holds, as in `Console.print("{prediction}")`.
+A `Prediction`, `Contribution`, `Curve`, `CategoryCurve`, `Point` or `Level` prints all that it holds, as in `Console.print("{prediction}")`. A `CategoryEffect` prints all but its curve.
 
 `fit` takes `Options` as a fourth argument: `strictness` (1) multiplies the penalty, `warning_share` (0.8) is where warnings start, and `max_passes` (10,000) is when backfitting gives up.
 
@@ -84,9 +138,11 @@ Each term is tried in each of its shapes, with the other terms refitted around i
 
     n ln(1 - R² + n / 10¹²) + strictness × (2.8 k n / (n - 1 - k) + s ln n)
 
-Here n is the number of rows, k is the terms' total degrees of freedom, and s counts 1 for each straight or categorical term and 2 for each curved one.
+Here n is the number of rows, k is the terms' total degrees of freedom, and s counts 1 for each straight or categorical term and 2 for each curved one. A split adds 1 to s, and each of its categories' effects counts as a term.
 
 An effect's `scores` are those with the other terms refitted in their own shapes and smoothness. The search runs from an empty model and from a full one. It then tries each term straight and absent while the three terms most like it choose their shapes and smoothness again, so that a term doesn't keep a bend that belongs to another. It doesn't try every combination, so with three or more correlated inputs it may miss a better model, even where there's no warning. At a correlation of 0.97, declaring a term straight scores better for 1 to 3 curves in 100.
+
+If a term may be split, the search first finds the best model without splits, so a split never makes the score worse. It then runs again, from that model and from one with every such term split. It also tries each split term in each shared shape, while all the others choose again. With correlated inputs, it missed a split that scored a little better in about 2 of 1,000 drawn models. As with any score, a losing split's leaves an absent categorical term absent.
 
 In bench/main.stet, a million rows with 11 terms fit in about a second and 750 MB. Terms cost more than rows: 51 correlated ones over 100,000 rows take 16 seconds.
 
@@ -96,27 +152,29 @@ Proved of a dataset:
 
 Proved of every model that `fit` returns:
 - It has one effect for each term, in order, in a shape that the table of terms allows.
-- An effect covers exactly the range or the categories of its fitted column, or its period. A cyclic curve has the segments that its term holds, and a smooth one has no more.
+- A term that's by a column has a categorical term for that column.
+- An effect covers exactly the range or the categories of its fitted column, or its period. A split one has an effect for each category in its column and no other, in a shape that the term allows, and each covers exactly the range of its own rows, or the period. A cyclic curve has the segments that its term holds, and a smooth one has no more.
 - No spline's equations are built for more than 2,000 segments, and the step that sets up a term says `:too_many_segments` only if its curve would have more.
-- An effect is curved only if its reported score beats the absent one, and the straight one where one is reported. Any retained effect's score beats the absent one. The winning score is the model's own. That the scores are right, and that a smooth term's curve always has a straight rival, is only tested.
-- No warning's share is below `warning_share`. The step that lists the warnings leaves out no pair whose share reaches it, and puts the closest first. The shares, and the curves that this step is given, are only tested.
+- An effect is curved only if its reported score beats the absent one, and the straight one where one is reported. Any retained effect's score beats the absent one. The same goes for a category's effect. A term is split only if its reported score beats the absent one and every shared one that's reported. The winning score is the model's own. That the scores are right, and that a curve or a split has every rival that it should, is only tested.
+- No warning's share is below `warning_share`. The step that lists the warnings leaves out no pair whose share reaches it, nor any category whose share does where the whole effect's doesn't, and puts the closest first. The shares, and the curves that this step is given, are only tested.
 
 Proved of predicting:
 - Each row gets one prediction. It's finite, and is exactly the baseline plus its contributions, of which there's one named for each retained term.
-- A contribution's amount is its effect's line, spline or category amount at that row's value, and is 0 for an unseen category. The arithmetic inside a spline is only tested.
-- A row that's at one of the points or levels of `effect.curve()` gets exactly the amount that's plotted there, and a point's `support` too. Every category has a level, and a curve has `steps` points for each segment, and one for its end. Where the other points lie is only tested.
-- A contribution is `:extrapolated` exactly when its term isn't cyclic and the value is outside the fitted range. It's `:unseen` exactly when its category wasn't in the fitted rows.
-- A number that was in an input's fitted rows is always `:observed`. A number is `:in_gap` exactly when its effect is curved, it isn't extrapolated, and it's inside one of the gaps that were found. Finding the gaps, and telling whether a number is inside one, are only tested.
-- `unseen` lists each of the row's categories that its term, retained or not, never saw, and no others.
-- `predict` fails exactly when a row lacks a value of the right kind for a retained term, has an unseen category for any term, or overflows a float as its amounts are worked out or added up. `predict_allowing_unseen` is the same, but lets unseen categories through. Neither can panic.
+- A contribution's amount is its effect's line, spline or category amount at that row's value, and is 0 for an unseen category. A split term's names the row's category, and is that category's line or spline, or 0 if its effect is absent. The arithmetic inside a spline is only tested.
+- A row that's at one of the points or levels of `effect.curve()` gets exactly the amount that's plotted there, and a point's `support` too. If the term is split, that holds of the row's category's points. Every category has a level, or points, and a curve has `steps` points for each segment, and one for its end. Where the other points lie is only tested.
+- A contribution is `:extrapolated` exactly when its term isn't cyclic and the value is outside the fitted range, which for a split term is its category's. It's `:unseen` exactly when its category wasn't in the fitted rows.
+- A number that was in an input's fitted rows is always `:observed`, in the same category if the term is split. A number is `:in_gap` exactly when its effect is curved, it isn't extrapolated, and it's inside one of the gaps that were found. Finding the gaps, and telling whether a number is inside one, are only tested.
+- `unseen` lists each of the row's categories that its categorical term, retained or not, never saw, and no others.
+- `predict` fails exactly when a row lacks a value of the right kind for a retained term or a split term's column, has an unseen category for any term, or overflows a float as its amounts are worked out or added up. `predict_allowing_unseen` is the same, but lets unseen categories through. Neither can panic.
 
 Only tested:
 - The fitted numbers. Splines and backfitting are compared with textbook versions, scores with fresh fits and real residuals, contributions with known effects, and warnings with a fit of the effect by its imitator alone.
 - A cyclic curve has the same value, slope and curvature on both sides of its wrap, and any other follows its tangent beyond its range.
 - That every wide gap is marked, and nothing else is. Supports are compared with the rule worked out in whole numbers, on drawn layouts with ties and rounding.
 - The search: no curve would score better one step stiffer or looser, no term would score better alone, in a model of two terms neither would score better declared simpler, and only one of two copies is kept.
+- Splits: that one scores better than a model with the term declared shared or left out, that noise seldom causes one, that categories keep their order and average zero, that their freedom adds up, that an unseen one is listed only once, and that a warning for the whole effect stands in for its categories'. test/stores.sh times 50 stores.
 - That `fit` accepts sound requests, even on tiny, lopsided or redundant data, refuses the others with a reason, and gives no NaN.
 - That `segments`, `max_passes` and `strictness` take effect, and their defaults.
-- That the package works from another project. test/another_project.sh runs the example above, the demo and tests/ in one, and checks that each type without private fields can be printed there.
+- That the package works from another project. test/another_project.sh runs the examples above, the demo and tests/ in one, and checks that each type without private fields can be printed there.
 
-Indexes in fitting and plotting, that each score is finite, that a spline's equations can be solved, that there's a stretch to take the median of, and that a curve's `steps` is at least 1 are checked at run time, and panic if they're wrong. Nothing proves that `fit` ends.
+Indexes in fitting and plotting, that each score is finite, that a spline's equations can be solved, that there's a stretch to take the median of, that reviewing a term's categories leaves it split, and that a curve's `steps` is at least 1 are checked at run time, and panic if they're wrong. Nothing proves that `fit` ends.

@@ -1,6 +1,6 @@
 #!/bin/sh
 # Adds the package to a new project, where Stet allows less than it does in this one. The README's
-# example, the demo, the benchmark and the tests in tests/ all have to work there.
+# examples, the demo, the benchmarks and the tests in tests/ all have to work there.
 set -eu
 
 package=$(pwd)
@@ -10,13 +10,21 @@ cd "$project"
 stet new . tool empty
 stet add "$package" stats/additive
 
-# Prints the README's block of code in the given language.
-readme_block() { sed -n "/^\`\`\`$1\$/,/^\`\`\`\$/p" "$package/README.md" | sed '1d;$d'; }
+# Prints the README's nth block of code in the given language.
+readme_block() {
+  awk -v fence="\`\`\`$1" -v nth="$2" '
+    $0 == "```" { is_inside = 0 }
+    is_inside { print }
+    $0 == fence { is_inside = ++count == nth }
+  ' "$package/README.md"
+}
 
-readme_block stet > src/main.stet
-readme_block text > expected.txt
-stet run > printed.txt
-diff expected.txt printed.txt
+for nth in 1 2; do
+  readme_block stet $nth > src/main.stet
+  readme_block text $nth > expected.txt
+  stet run > printed.txt
+  diff expected.txt printed.txt
+done
 
 # Every public type can be printed, apart from those that keep fields private.
 {
@@ -34,5 +42,6 @@ for file in "$package"/demo/* "$package"/bench/* "$package"/tests/*; do
 done
 
 stet check bench/main.stet
+stet check bench/stores.stet
 stet test demo
 stet test tests
