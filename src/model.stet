@@ -90,13 +90,7 @@ pub fn fit(rows: Dataset, outcome: Str, terms: [Term], options: Options) -> Mode
     freedom: search.settings[i][best.trial.choices[i]].freedom,
   })
 
-  effects = List.filled_by(
-    terms.size,
-    i => effect_of(terms[i], i, rows, components, estimates, best.trial.score),
-  )
-
-  // Without this step, the first claim needs a long search.
-  prove every i, term in terms { is_fitted_to(effects[i], term, rows) }
+  effects = effects_of(terms, rows, components, estimates, best.trial.score)
   finished = Fit { search, terms, categories: components.categories, curves: best.trial.curves }
   Model {
     outcome,
@@ -108,7 +102,35 @@ pub fn fit(rows: Dataset, outcome: Str, terms: [Term], options: Options) -> Mode
   }
 }
 
-// There's an estimate for each component, and the term is the i-th.
+// There's an estimate for each component, and the score is the model's.
+fn effects_of(
+  terms: [Term],
+  rows: Dataset,
+  components: Components,
+  estimates: [Estimate],
+  score: F64,
+) -> List<Effect> fails Problem {
+  proved require every i, term in terms { components.suit(i, term, rows) }
+  proved require are_offered(estimates, components, score)
+
+  claim if succeeds {
+    result.size == terms.size and every i, term in terms {
+      is_fitted_to(result[i], term, rows) and allows_shape(term, result[i].shape)
+    }
+  }
+
+  claim if succeeds {
+    every effect in result {
+      has_no_row_in_gap(effect, rows)
+        and effect.scores.of(effect.shape) == score
+        and categories_score(effect, score)
+    }
+  }
+
+  List.filled_by(terms.size, i => effect_of(terms[i], i, rows, components, estimates, score))
+}
+
+// The term is the i-th.
 fn effect_of(
   term: Term,
   i: Int,
