@@ -144,7 +144,7 @@ An effect's `scores` are those with the other terms refitted in their own shapes
 
 If a term may be split, the search first finds the best model without splits, so a split never makes the score worse. It then runs again, from that model and from one with every such term split. It also tries each split term in each shared shape, while all the others choose again. With correlated inputs, it missed a split that scored a little better in about 2 of 1,000 drawn models. As with any score, a losing split's leaves an absent categorical term absent.
 
-In bench/main.stet, a million rows with 11 terms fit in about a second and 750 MB. Terms cost more than rows: 51 correlated ones over 100,000 rows take 16 seconds.
+In bench/main.stet, a million rows with 11 terms fit in about a second and 820 MB. Terms cost more than rows: 51 correlated ones over 100,000 rows take 16 seconds.
 
 ## What's proved, and what's tested
 Proved of a dataset:
