@@ -1,7 +1,8 @@
 # Notes
 
 ## Open questions about the spec
-- **How many rows does an imitator have, when it draws in one category's rows only?** The ticket doesn't say. If the score counted every row, an unrelated curve would earn enough freedom to imitate anything in a category of about 30 rows or fewer. So when a category's effect is judged alone, such a curve has to earn its freedom from that category's rows. A line, and any imitator of a whole effect, is scored on all the rows. So if nearly all of a split effect lies in one such small category, an unrelated smooth term by the same column is still warned of.
+- **Should a split effect take a reference?** It's refused for now. Each category's curve would move by its own amount, and one baseline can't take that up. The column's categorical effect could, but that would change an effect that you didn't name, and it may be absent.
+- **Should a reference in a wide gap be allowed?** It's refused for now, to keep rule 8. Every amount would be a difference from a value in the gap, even at the fitted rows. A reference beyond the fitted range is allowed.
 
 ## Rules that must always hold
 1. My prediction is the baseline plus exactly one contribution from each retained term, and nothing else.
@@ -15,6 +16,9 @@
 9. A term is split only if that scores better than one shared effect, and than none.
 10. A split term gives each row one contribution, with the amount and support that its category's plot shows.
 11. A model with no term that's by a column gives the same answers, as fast, as if terms couldn't be split.
+12. An effect reads 0 at its reference, apart from rounding.
+13. A reference changes no prediction's value, apart from rounding. That goes for a row with an unseen category too.
+14. A model without references gives the same answers, as fast, as if there were no such thing.
 
 ## Other rules
 - A constant input is absent, and a constant outcome makes every term absent. One row is enough to fit a baseline.
@@ -23,6 +27,7 @@
 - Of two inputs that are exact copies and are declared alike, one is kept, and the other is absent and named in a warning. It has no curved score while the kept one is curved. If they're by a column, it has no split score either, and only an absent one while the kept one is split. Copies that are declared differently, such as a trend and a season, may both be kept.
 - Imitation is judged in pairs, and a dropped term counts, since the other may have taken its effect. Nothing warns of a curve that only several others together can imitate.
 - An imitator has to earn its flexibility by the score too, but a `strictness` above 1 isn't applied to it, so that hides no warning.
+- When a category's effect is judged alone, a curve that imitates it has to earn its freedom from that category's rows. A line, and any imitator of a whole effect, is scored on all the rows. So if nearly all of a split effect lies in one category of about 30 rows or fewer, an unrelated smooth term by the same column is still warned of.
 - An input has at most one term, and can't be the outcome.
 - A categorical term can't be by a column.
 - Categories are compared exactly, and their amounts aren't shrunk, however few rows they have.
