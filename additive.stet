@@ -15,6 +15,7 @@ pub type Column = dataset.Column
 pub type Dataset = dataset.Dataset
 pub type Term = term.Term
 pub type Options = model.Options
+pub type Reference = effect.Reference
 
 // What comes out.
 pub type Model = model.Model

@@ -41,21 +41,23 @@ pub fn Effect.curve(self, steps: Int = 8) -> Curve {
   require steps >= 1
 
   claim if @form is :numbers(profile) {
-    result is :points(points) and profile.is_plotted_by(points, steps)
+    result is :points(points) and profile.is_plotted_by(points, steps, @offset)
   }
 
   claim if @form is :split(_, parts) {
     result is :split(curves)
       and curves.map(curve => curve.category) == parts.keys()
       and every curve in curves {
-        parts.get(curve.category) is some(part) and part.profile.is_plotted_by(curve.points, steps)
+        parts.get(curve.category) is some(part)
+          and part.profile.is_plotted_by(curve.points, steps, 0.0)
       }
   }
 
   claim (result is :levels(_)) == (@form is :categories(_))
   claim if result is :levels(levels) {
     every level in levels {
-      identical(amount_for(self, level.category), some(level.amount))
+      fitted_amount_for(self, level.category) is some(fitted)
+        and identical(level.amount, fitted - @offset)
     }
   }
 
@@ -64,8 +66,9 @@ pub fn Effect.curve(self, steps: Int = 8) -> Curve {
   }
 
   match @form {
-    :numbers(profile) => :points(profile.plot(steps))
-    :categories(amounts) => :levels(amounts.map((category, amount) => Level { category, amount }))
+    :numbers(profile) => :points(profile.plot(steps, @offset))
+    :categories(amounts) =>
+      :levels(amounts.map((category, amount) => Level { category, amount: amount - @offset }))
     :split(_, parts) => :split(parts.map((category, part) => {
       CategoryCurve { category, points: part.profile.plot(steps) }
     }))

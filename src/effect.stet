@@ -1,5 +1,5 @@
 // One input's fitted effect, in the outcome's units.
-part curve, profile, split_effect
+part curve, profile, reference, split_effect
 
 import ./category { Category, values_in }
 import ./dataset { Dataset }
@@ -18,7 +18,7 @@ type Form =
   | categories(Map<Text, F64>)
   | split(column: Text, parts: Map<Text, CategoryEffect>)
 
-// An effect averages zero over the rows that it was fitted to.
+// An effect is zero at its reference. Without one, it averages zero over the fitted rows.
 pub type Effect {
   pub readonly input: Text,
   pub readonly shape: Shape,
@@ -27,6 +27,11 @@ pub type Effect {
   // Effective degrees of freedom: 0 if it's absent, 1 for a line, and more the more it bends.
   // If it's split, that's the sum over its categories.
   pub readonly freedom: F64,
+  // The value that it's measured from, as it was given.
+  pub readonly reference: Reference? = none,
+  // The form stays as it was fitted. This is its amount at the reference, and is taken off every
+  // amount that's read from it.
+  offset: F64 = 0.0,
   form: Form,
 }
   claim @scores.is_earned(@shape)
@@ -102,7 +107,7 @@ pub Contribution is Shown {
 
 // Whether the fitted rows back an amount. A curve's value is in a gap if it's inside a wide stretch
 // that has no rows. A number outside their range is extrapolated, and a category that wasn't among
-// them is unseen, and adds nothing.
+// them is unseen, and counts as average.
 pub type Support = observed | in_gap | extrapolated | unseen(category: Text)
 
 // Without this, other projects couldn't print one, since it can hold a string.
@@ -138,17 +143,18 @@ pub fn contribution(effect: Effect, rows: Dataset, row: Int) -> Contribution fai
       == category
   }
 
-  input = effect.input
+  Effect { input, offset, .. } = effect
   match effect.form {
     :numbers(profile) => {
-      Point { amount, support, .. } = profile.point_at(rows.numbers(input)[row])
+      Point { amount, support, .. } = profile.point_at(rows.numbers(input)[row], offset)
       Contribution { input, amount, support }
     }
     :categories(amounts) => {
       category = rows.categories(input)[row]
       match amounts.get(category) {
-        some(amount) => Contribution { input, amount, support: :observed }
-        none => Contribution { input, amount: 0.0, support: :unseen(category) }
+        some(amount) => Contribution { input, amount: amount - offset, support: :observed }
+        // The fitted average is 0. Negating the offset instead would print as -0.
+        none => Contribution { input, amount: 0.0 - offset, support: :unseen(category) }
       }
     }
     :split(column, parts) => {
@@ -248,12 +254,17 @@ pub spec fn has_input(effect: Effect, rows: Dataset, row: Int) -> Bool {
 pub spec fn amount_in(effect: Effect, rows: Dataset, row: Int) -> F64 {
   opaque
 
+  fitted_amount_in(effect, rows, row) - effect.offset
+}
+
+// The same, measured from the average whether or not there's a reference.
+spec fn fitted_amount_in(effect: Effect, rows: Dataset, row: Int) -> F64 {
   if rows.number_at(effect.input, row) is some(x) {
     return profile_in(effect, rows, row)?.amount_at(x) else 0.0
   }
 
   category = rows.category_at(effect.input, row) else return 0.0
-  amount_for(effect, category) else 0.0
+  fitted_amount_for(effect, category) else 0.0
 }
 
 // The row's number is one that the effect was fitted to, and if it's split, in the row's category.
@@ -277,7 +288,7 @@ pub spec fn has_no_row_in_gap(effect: Effect, rows: Dataset) -> Bool {
   }
 }
 
-pub spec fn amount_for(effect: Effect, category: Str) -> F64? {
+spec fn fitted_amount_for(effect: Effect, category: Str) -> F64? {
   if effect.form is :categories(amounts) { amounts.get(category) } else { none }
 }
 

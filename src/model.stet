@@ -6,10 +6,11 @@ import ./backfit { Backfitter }
 import ./components { Components }
 import ./dataset { Dataset }
 import ./effect {
-  Contribution, Curve, Effect, Estimate, Point, Unseen, amount_in, category_effect, contribution,
-  fitted_effect, has_input, has_no_row_in_gap, is_fitted_to, is_out_of_range, is_unseen,
-  split_effect, has_its_support, repeats_fitted_row, has_no_amount, names_its_category,
-  categories_score, is_category_from, is_fitted_category, Support, unseen_in,
+  Contribution, Curve, Effect, Estimate, Point, Reference, Unseen, amount_in, category_effect,
+  contribution, fitted_effect, has_input, has_no_row_in_gap, is_fitted_to, is_out_of_range,
+  is_unseen, split_effect, has_its_support, repeats_fitted_row, has_no_amount, names_its_category,
+  categories_score, is_category_from, is_fitted_category, Support, unseen_in, baseline_of,
+  with_reference,
 }
 import ./imitation { Fit, Imitation, imitations }
 import ./problem { Problem }
@@ -30,7 +31,7 @@ pub data Options {
 pub type Model {
   // The name of the column that's predicted.
   pub readonly outcome: Text,
-  // The outcome's mean.
+  // The outcome's mean, plus what each effect added at its reference before it had one.
   pub readonly baseline: F64,
   // One for each term, in the order that they were declared, including those that are absent.
   pub readonly effects: List<Effect>,
@@ -39,6 +40,8 @@ pub type Model {
   pub readonly score: F64,
   // The share of the outcome's variance that's explained in the fitted rows (R squared).
   pub readonly explained: F64,
+  // The outcome's mean.
+  mean: F64,
 }
 
 pub fn fit(rows: Dataset, outcome: Str, terms: [Term], options: Options) -> Model fails Problem {
@@ -99,6 +102,7 @@ pub fn fit(rows: Dataset, outcome: Str, terms: [Term], options: Options) -> Mode
     warnings: imitations(finished, options.warning_share),
     score: best.trial.score,
     explained: search.backfitter.explained(best.trial.curves),
+    mean: target.mean,
   }
 }
 
@@ -221,4 +225,13 @@ fn standardize(dataset: Dataset, outcome: Str) -> Standardized fails Problem {
 
 pub fn Model.effect(self, input: Str) -> read Effect? {
   @effects.first_where(effect => effect.input == input)
+}
+
+// The same model, with this input's effect measured from the reference, in place of its average or
+// an earlier reference. The baseline takes up the change, so predictions keep their values.
+pub fn Model.measured_from(self, input: Str, reference: Reference) -> Model fails Problem {
+  at = @effects.find_where(effect => effect.input == input) else fail :no_term(input)
+  var effects = copy @effects
+  effects[at] = with_reference(@effects[at], reference)
+  Model { ..self, baseline: baseline_of(@mean, effects), effects }
 }

@@ -47,7 +47,8 @@ pub fn Model.predict(self, rows: Dataset) -> List<Prediction> fails Problem {
 }
 
 // Like `predict`, but a category that the model never saw counts as average, and is listed in the
-// prediction's `unseen`. If it has a contribution, that's 0, and is marked too.
+// prediction's `unseen`. If it has a contribution, that's marked too, and is the effect's average,
+// which is 0 unless the effect has a reference.
 pub fn Model.predict_allowing_unseen(self, rows: Dataset) -> List<Prediction> fails Problem {
   claim if succeeds { result.size == rows.row_count }
   claim if succeeds {

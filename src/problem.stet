@@ -1,4 +1,5 @@
-// Why the package refused to build a dataset, fit a model or predict. Rows count from 0.
+// Why the package refused to build a dataset, fit a model, predict or set a reference. Rows count
+// from 0.
 pub type Problem =
   | duplicate_column(Text)
   | uneven_column(column: Text, size: Int, expected: Int)
@@ -18,6 +19,12 @@ pub type Problem =
   | overflow(column: Text)
   | not_settled(passes: Int)
   | unseen_category(input: Text, category: Text, row: Int)
+  | no_term(input: Text)
+  | reference_not_number(input: Text)
+  | reference_not_category(input: Text)
+  | reference_not_finite(input: Text)
+  | unseen_reference(input: Text, category: Text)
+  | split_reference(input: Text, column: Text)
 
 pub Problem is Shown {
   fn text(self) -> Text {
@@ -43,6 +50,15 @@ pub Problem is Shown {
       :not_settled(passes) => "backfitting didn't settle within max_passes, which is {passes}"
       :unseen_category(input, category, row) =>
         "{input} is {category} in row {row}, and the model never saw that category"
+      :no_term(input) => "the model has no term for {input}"
+      :reference_not_number(input) => "the reference of {input} has to be a number"
+      :reference_not_category(input) => "the reference of {input} has to be a category"
+      :reference_not_finite(input) => "the reference of {input} has to be finite"
+      :unseen_reference(input, category) =>
+        "the reference of {input} is {category}, and the model never saw that category"
+      :split_reference(input, column) =>
+        "{input} is split by {column}, so it can't have a reference: each category's effect would "
+          + "move by its own amount, and one baseline can't take that up"
     }
   }
 }

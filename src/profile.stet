@@ -32,39 +32,40 @@ fn Profile.slope(self) -> F64? {
   if self is :line(span, _, rise) { rise / span.width() } else { none }
 }
 
-fn Profile.point_at(self, x: F64) -> Point {
+// The offset is taken off the amount.
+fn Profile.point_at(self, x: F64, offset: F64 = 0.0) -> Point {
   require @has_every_point()
 
-  claim identical(result.x, x) and identical(result.amount, @amount_at(x))
+  claim identical(result.x, x) and identical(result.amount, @amount_at(x) - offset)
   claim result.support == @support_at(x)
 
   match self {
     :flat(span, is_cyclic) => Point {
       x,
-      amount: 0.0,
+      amount: 0.0 - offset,
       support: if is_cyclic { :observed } else { support_in(span, x) },
     }
     :line(span, at_low, rise) => Point {
       x,
-      amount: at_low + rise * span.position(x),
+      amount: at_low + rise * span.position(x) - offset,
       support: support_in(span, x),
     }
     :spline(basis, points, gaps) => Point {
       x,
-      amount: basis.blend(x).of(points),
+      amount: basis.blend(x).of(points) - offset,
       support: curve_support(basis, gaps, x),
     }
   }
 }
 
-fn Profile.plot(self, steps: Int) -> List<Point> {
+fn Profile.plot(self, steps: Int, offset: F64 = 0.0) -> List<Point> {
   require steps >= 1, @has_every_point()
 
-  claim @is_plotted_by(result, steps)
+  claim @is_plotted_by(result, steps, offset)
 
   match self {
-    :flat(span, _) | :line(span, _, _) => [span.low, span.high].map(x => @point_at(x))
-    :spline(basis, _, _) => basis.grid(steps).map(x => @point_at(x))
+    :flat(span, _) | :line(span, _, _) => [span.low, span.high].map(x => @point_at(x, offset))
+    :spline(basis, _, _) => basis.grid(steps).map(x => @point_at(x, offset))
   }
 }
 
@@ -119,13 +120,14 @@ spec fn Profile.support_at(self, x: F64) -> Support {
   if self is :spline(basis, _, gaps) and gaps.has(basis, x) { :in_gap } else { :observed }
 }
 
-spec fn Profile.is_plotted_by(self, points: [Point], steps: Int) -> Bool {
+spec fn Profile.is_plotted_by(self, points: [Point], steps: Int, offset: F64) -> Bool {
   points.size >= 2
     and points.size
       == 1 + if self is :spline(basis, _, _) { basis.segment_count() * steps } else { 1 }
     and identical(points[points.size - 1].x, @range().high)
     and every point in points {
-      identical(point.amount, @amount_at(point.x)) and point.support == @support_at(point.x)
+      identical(point.amount, @amount_at(point.x) - offset)
+        and point.support == @support_at(point.x)
     }
 }
 

@@ -65,7 +65,7 @@ pub fn CategoryEffect.slope(self) -> F64? { @profile.slope() }
 pub fn CategoryEffect.curve(self, steps: Int = 8) -> Curve {
   require steps >= 1
 
-  claim result is :points(points) and @profile.is_plotted_by(points, steps)
+  claim result is :points(points) and @profile.is_plotted_by(points, steps, 0.0)
 
   :points(@profile.plot(steps))
 }

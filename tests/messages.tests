@@ -1,5 +1,5 @@
 // What a user reads when they print one of the package's values.
-import additive { Column, Dataset, Problem, Support, Term, Unseen, fit }
+import additive { Column, Dataset, Problem, Reference, Support, Term, Unseen, fit }
 import ./demand { pairs, shop_model }
 import ./grouped { fit_by_g, predict_at, two_lines }
 
@@ -24,6 +24,19 @@ test printed {
   :unseen_category("x", "a", 4)  => "x is a in row 4, and the model never saw that category"
   :no_categorical_term("x", "g") => `x is by g, so add Term.categorical("g") to the terms`
   :categorical_by("x", "g")      => "x is categorical, so it can't be by g"
+  :no_term("z")                  => "the model has no term for z"
+  :reference_not_number("x")     => "the reference of x has to be a number"
+  :reference_not_category("g")   => "the reference of g has to be a category"
+  :reference_not_finite("x")     => "the reference of x has to be finite"
+}
+
+test "a reference prints, and so does the reason that it's refused" {
+  expect "{Reference.number(2.5)}, {Reference.category("Mon")}" == `2.5, "Mon"`
+  expect printed(:unseen_reference("g", "c"))
+    == "the reference of g is c, and the model never saw that category"
+  expect printed(:split_reference("x", "g"))
+    == "x is split by g, so it can't have a reference: each category's effect would move by its "
+      + "own amount, and one baseline can't take that up"
 }
 
 test "each kind of support prints" {

@@ -1,0 +1,37 @@
+// Measuring an effect from a value that the user chooses.
+part of effect
+
+// It's a number for a smooth, straight or cyclic term, and a category for a categorical one.
+pub type Reference = number(F64) | category(Text)
+
+pub Reference is Shown {
+  fn text(self) -> Text {
+    match self {
+      :number(x) => "{x}"
+      :category(name) => "\"{name}\""
+    }
+  }
+}
+
+pub fn with_reference(effect: Effect, reference: Reference) -> Effect fails Problem {
+  input = effect.input
+  offset = match (effect.form, reference) {
+    (:numbers(profile), :number(x)) => {
+      if not x.is_finite() { fail :reference_not_finite(input) }
+      profile.point_at(x).amount
+    }
+    (:categories(amounts), :category(name)) =>
+      amounts.get(name) else fail :unseen_reference(input, name)
+    (:numbers(_), :category(_)) => fail :reference_not_number(input)
+    (:categories(_), :number(_)) => fail :reference_not_category(input)
+    (:split(column, _), _) => fail :split_reference(input, column)
+  }
+
+  Effect { ..effect, reference, offset }
+}
+
+// Starting from the mean each time leaves no rounding from a reference that was replaced, or from
+// the order that they were given in.
+pub fn baseline_of(mean: F64, effects: [Effect]) -> F64 {
+  mean + effects.sum(effect => effect.offset)
+}
