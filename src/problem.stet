@@ -25,6 +25,7 @@ pub type Problem =
   | reference_not_finite(input: Text)
   | unseen_reference(input: Text, category: Text)
   | split_reference(input: Text, column: Text)
+  | reference_in_gap(input: Text)
 
 pub Problem is Shown {
   fn text(self) -> Text {
@@ -59,6 +60,8 @@ pub Problem is Shown {
       :split_reference(input, column) =>
         "{input} is split by {column}, so it can't have a reference: each category's effect would "
           + "move by its own amount, and one baseline can't take that up"
+      :reference_in_gap(input) =>
+        "the reference of {input} is in a wide gap, where no rows hold its curve in place"
     }
   }
 }

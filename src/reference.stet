@@ -18,7 +18,11 @@ pub fn with_reference(effect: Effect, reference: Reference) -> Effect fails Prob
   offset = match (effect.form, reference) {
     (:numbers(profile), :number(x)) => {
       if not x.is_finite() { fail :reference_not_finite(input) }
-      profile.point_at(x).amount
+      point = profile.point_at(x)
+
+      // Every amount would come from the gap, even those that have to be marked as observed.
+      if point.support == :in_gap { fail :reference_in_gap(input) }
+      point.amount
     }
     (:categories(amounts), :category(name)) =>
       amounts.get(name) else fail :unseen_reference(input, name)

@@ -34,6 +34,8 @@ test "a reference prints, and so does the reason that it's refused" {
   expect "{Reference.number(2.5)}, {Reference.category("Mon")}" == `2.5, "Mon"`
   expect printed(:unseen_reference("g", "c"))
     == "the reference of g is c, and the model never saw that category"
+  expect printed(:reference_in_gap("x"))
+    == "the reference of x is in a wide gap, where no rows hold its curve in place"
   expect printed(:split_reference("x", "g"))
     == "x is split by g, so it can't have a reference: each category's effect would move by its "
       + "own amount, and one baseline can't take that up"

@@ -1,7 +1,7 @@
 // Measuring an effect from a value that the user chooses.
-import additive { Model, Point, Support, Term, fit }
+import additive { Model, Point, Term, fit }
 import math { tau }
-import ./demand { pairs }
+import ./demand { pairs, shop_model }
 import ./grouped { at, dataset, fit_by_g, predict_at, two_lines, whole_numbers }
 
 // The outcome is 10 + 2x in a, and start_of_b + 2x in b.
@@ -145,4 +145,26 @@ test "a split effect is refused a reference, but its column may have one" {
 test "a term that's by a column, but isn't split, takes a reference like any other" {
   model = fit_by_g(two_lines(50.0, 2.0)).measured_from("x", :number(0.0))
   expect_near([model.baseline] + account(model, "b", 8.0), [30.0, 66.0, 16.0, 20.0])
+}
+
+test "a reference in a wide gap is refused, and one at either end of the gap isn't" {
+  first = shop_model()
+  for hour in [0.0, 8.9, 17.1, 25.0, -1.0] {
+    expect first.measured_from("x", :number(hour)) fails :reference_in_gap("x")
+  }
+
+  for hour in [9.0, 12.5, 17.0, 33.0] {
+    model = first.measured_from("x", :number(hour))
+    expect account(model, "a", hour) == [predict_at(first, "a", hour).value, 0.0]
+    expect predict_at(model, "a", 1.0).contributions[0].support == :in_gap
+  }
+}
+
+test "a line has no gaps, so it takes a reference where a curve would be refused" {
+  xs = whole_numbers(0, 20) + whole_numbers(80, 100)
+  curved = curve_through(xs, Term.smooth("x"), x => x * x)
+  expect curved.measured_from("x", :number(50.0)) fails :reference_in_gap("x")
+
+  straight = curve_through(xs, Term.smooth("x"), x => 2.0 * x).measured_from("x", :number(40.0))
+  expect_near([straight.baseline], [80.0])
 }
