@@ -40,8 +40,9 @@ pub type Model {
   pub readonly score: F64,
   // The share of the outcome's variance that's explained in the fitted rows (R squared).
   pub readonly explained: F64,
-  // The outcome's mean.
+  // The outcome's mean, and the distance from its smallest value to its largest.
   mean: F64,
+  range: F64,
 }
 
 pub fn fit(rows: Dataset, outcome: Str, terms: [Term], options: Options) -> Model fails Problem {
@@ -103,6 +104,7 @@ pub fn fit(rows: Dataset, outcome: Str, terms: [Term], options: Options) -> Mode
     score: best.trial.score,
     explained: search.backfitter.explained(best.trial.curves),
     mean: target.mean,
+    range: target.range,
   }
 }
 
@@ -203,7 +205,7 @@ fn check_request(outcome: Str, terms: [Term], options: Options) fails Problem {
 }
 
 // The outcome is mean + scale * values, where the values have length 1 unless they're all zero.
-data Standardized { mean: F64, scale: F64, values: List<F64> }
+data Standardized { mean: F64, range: F64, scale: F64, values: List<F64> }
 
 fn standardize(dataset: Dataset, outcome: Str) -> Standardized fails Problem {
   numbers = dataset.numbers(outcome)
@@ -212,7 +214,9 @@ fn standardize(dataset: Dataset, outcome: Str) -> Standardized fails Problem {
   // Working on positions keeps the squares from overflowing or vanishing.
   span = Span.around(numbers) else fail :overflow(outcome)
   var values = numbers.map(number => span.position(number))
-  if span.width() == 0.0 { return Standardized { mean: span.low, scale: 0.0, values } }
+  if span.width() == 0.0 {
+    return Standardized { mean: span.low, range: 0.0, scale: 0.0, values }
+  }
 
   center = math.sum(values) / F64(values.size)
   for edit value in values { value -= center }
@@ -220,7 +224,7 @@ fn standardize(dataset: Dataset, outcome: Str) -> Standardized fails Problem {
   for edit value in values { value /= length }
   scale = length * span.width()
   if not scale.is_finite() { fail :overflow(outcome) }
-  Standardized { mean: span.low + center * span.width(), scale, values }
+  Standardized { mean: span.low + center * span.width(), range: span.width(), scale, values }
 }
 
 pub fn Model.effect(self, input: Str) -> read Effect? {
@@ -232,6 +236,6 @@ pub fn Model.effect(self, input: Str) -> read Effect? {
 pub fn Model.measured_from(self, input: Str, reference: Reference) -> Model fails Problem {
   at = @effects.find_where(effect => effect.input == input) else fail :no_term(input)
   var effects = copy @effects
-  effects[at] = with_reference(@effects[at], reference)
+  effects[at] = with_reference(@effects[at], reference, @range)
   Model { ..self, baseline: baseline_of(@mean, effects), effects }
 }

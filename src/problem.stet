@@ -26,6 +26,7 @@ pub type Problem =
   | unseen_reference(input: Text, category: Text)
   | split_reference(input: Text, column: Text)
   | reference_in_gap(input: Text)
+  | reference_too_far(input: Text)
 
 pub Problem is Shown {
   fn text(self) -> Text {
@@ -62,6 +63,9 @@ pub Problem is Shown {
           + "move by its own amount, and one baseline can't take that up"
       :reference_in_gap(input) =>
         "the reference of {input} is in a wide gap, where no rows hold its curve in place"
+      :reference_too_far(input) =>
+        "the reference of {input} would move the baseline so far that rounding or overflow could "
+          + "spoil predictions"
     }
   }
 }

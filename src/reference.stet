@@ -1,6 +1,13 @@
 // Measuring an effect from a value that the user chooses.
 part of effect
 
+// An offset is added to the baseline and taken off a contribution, which rounds the prediction by
+// about 1e-16 of it. At this many times the outcome's range, that's under a millionth of the range.
+const most_ranges = 1e9
+
+// Adding this much to a finite float never overflows it.
+const largest_offset = 1e290
+
 // It's a number for a smooth, straight or cyclic term, and a category for a categorical one.
 pub type Reference = number(F64) | category(Text)
 
@@ -13,7 +20,8 @@ pub Reference is Shown {
   }
 }
 
-pub fn with_reference(effect: Effect, reference: Reference) -> Effect fails Problem {
+pub fn with_reference(effect: Effect, reference: Reference, outcome_range: F64) -> Effect
+    fails Problem {
   input = effect.input
   offset = match (effect.form, reference) {
     (:numbers(profile), :number(x)) => {
@@ -29,6 +37,11 @@ pub fn with_reference(effect: Effect, reference: Reference) -> Effect fails Prob
     (:numbers(_), :category(_)) => fail :reference_not_number(input)
     (:categories(_), :number(_)) => fail :reference_not_category(input)
     (:split(column, _), _) => fail :split_reference(input, column)
+  }
+
+  // This refuses a NaN too.
+  if not (offset.abs() <= min(most_ranges * outcome_range, largest_offset)) {
+    fail :reference_too_far(input)
   }
 
   Effect { ..effect, reference, offset }

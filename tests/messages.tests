@@ -36,6 +36,9 @@ test "a reference prints, and so does the reason that it's refused" {
     == "the reference of g is c, and the model never saw that category"
   expect printed(:reference_in_gap("x"))
     == "the reference of x is in a wide gap, where no rows hold its curve in place"
+  expect printed(:reference_too_far("x"))
+    == "the reference of x would move the baseline so far that rounding or overflow could spoil "
+      + "predictions"
   expect printed(:split_reference("x", "g"))
     == "x is split by g, so it can't have a reference: each category's effect would move by its "
       + "own amount, and one baseline can't take that up"

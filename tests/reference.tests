@@ -168,3 +168,39 @@ test "a line has no gaps, so it takes a reference where a curve would be refused
   straight = curve_through(xs, Term.smooth("x"), x => 2.0 * x).measured_from("x", :number(40.0))
   expect_near([straight.baseline], [80.0])
 }
+
+test "a reference beyond the fitted range follows the tangent, and changes no support" {
+  first = curve_through(whole_numbers(0, 40), Term.smooth("x"), x => (x - 18.0).powi(2))
+  model = first.measured_from("x", :number(-10.0))
+  expect_near([model.baseline], [predict_at(first, "a", -10.0).value])
+  expect [-10.0, 0.0].map(x => predict_at(model, "a", x).contributions[0].support)
+    == [:extrapolated, :observed]
+}
+
+// The outcome's range is 60, and x adds 2 for each unit.
+test "a reference may move the baseline by a billion times the outcome's range, and no more" {
+  first = parallel_lines()
+  side = each(1.0, -1.0)
+  model = first.measured_from("x", :number(side * 2.99e10))
+  expect predict_at(model, "b", 8.0).value.is_near(66.0, 60e-6)
+  for x in [3.01e10, 1e18, 1e308] {
+    expect first.measured_from("x", :number(side * x)) fails :reference_too_far("x")
+  }
+}
+
+test "a reference that could overflow a prediction is refused" {
+  curved = curve_through(whole_numbers(0, 40), Term.smooth("x"), x => x * x)
+  expect curved.measured_from("x", :number(F64.max_value())) fails :reference_too_far("x")
+
+  huge = curve_through(whole_numbers(0, 10), Term.smooth("x"), x => 1e300 * x)
+  expect huge.measured_from("x", :number(-1e8)) fails :reference_too_far("x")
+
+  large = curve_through(whole_numbers(0, 10), Term.smooth("x"), x => 1e289 * x)
+  expect large.measured_from("x", :number(1.0)).baseline.is_near(1e289, 1e280)
+}
+
+test "a far reference leaves no trace once it's replaced" {
+  direct = parallel_lines().measured_from("x", :number(0.3))
+  replaced = parallel_lines().measured_from("x", :number(1e10)).measured_from("x", :number(0.3))
+  expect replaced.baseline == direct.baseline and points_of(replaced) == points_of(direct)
+}
