@@ -1,5 +1,5 @@
 // Small, lopsided and redundant data, which should still give a sound model.
-import additive { Column, Dataset, Options, Term, fit }
+import additive { Column, Dataset, Model, Options, Reference, Term, fit }
 import math
 import random
 
@@ -214,4 +214,61 @@ fn in_extreme_units(edit rng: random.Rng, values: [F64]) -> List<F64> {
   largest = max(values.map(value => value.abs()).max() else 0.0, 1e-300)
   unit = [1e-322, 1e-308, 1e-160, 1.0, 1e160, 1e306, 1e307, 5e307, 1.7e308][rng.below(9)]
   values.map(value => value / largest * unit)
+}
+
+fn reference_in(rows: Dataset, input: Str, row: Int) -> Reference {
+  xs = rows.numbers(input) catch :expected_numbers(_) {
+    return :category(rows.categories(input)[row])
+  }
+
+  :number(xs[row])
+}
+
+fn measured_from_row(model: Model, inputs: [Text], rows: Dataset, row: Int) -> Model {
+  var measured = model
+  for input in inputs {
+    measured = measured.measured_from(input, reference_in(rows, input, row))
+  }
+
+  measured
+}
+
+// All that a model reports, apart from its baseline, references and amounts.
+fn findings(model: Model) -> Text {
+  effects = model.effects.map(effect => {
+    "{effect.input} {effect.shape} {effect.slope() else 0.0} {effect.freedom} {effect.scores}"
+  })
+
+  "{model.outcome} {effects} {model.warnings} {model.score} {model.explained}"
+}
+
+test "any fitted row can be the reference, and only the baseline and amounts change" (seed: u32) {
+  set_time_limit(120s)
+  (rows, terms) = if seed % 2 == 0 { awkward_problem(seed) } else { awkward_split_problem(seed) }
+  first = fit(rows, "y", terms)
+  var rng = random.new(seed)
+  inputs = first.effects
+    .filter(effect => not effect.is_split() and rng.chance(0.8))
+    .map(effect => effect.input)
+  origin = rng.below(rows.row_count)
+  model = measured_from_row(first, inputs, rows, origin)
+  expect findings(model) == findings(first)
+
+  (before, after) = (first.predict(rows), model.predict(rows))
+  for row, prediction in before {
+    size = first.baseline.abs()
+      + (prediction.contributions + before[origin].contributions).sum(part => part.amount.abs())
+    expect after[row].value.is_near(prediction.value, 1e-14 * size)
+    expect after[row].contributions.size == prediction.contributions.size
+    for i, part in prediction.contributions {
+      start = if inputs.has(part.input) { before[origin].contributions[i].amount } else { 0.0 }
+      expect after[row].contributions[i]
+        == additive.Contribution { ..part, amount: part.amount - start }
+    }
+  }
+
+  // Neither the order nor an earlier reference leaves any trace.
+  earlier = measured_from_row(first, inputs, rows, rng.below(rows.row_count))
+  again = measured_from_row(earlier, inputs.reversed(), rows, origin)
+  expect again.baseline == model.baseline and again.predict(rows) == after
 }
