@@ -37,6 +37,7 @@ pub type Effect {
   claim @scores.is_earned(@shape)
   claim if @form is :numbers(profile) { profile.is_drawn_as(@shape) }
   claim (@form is :split(_, _)) == (@shape == :split)
+  claim is_offset_of(@offset, @form, @reference)
 
 // What the search found for a term or a category. The coefficients are those of the features in
 // use, in the outcome's units.
@@ -51,7 +52,7 @@ pub fn fitted_effect(input: Str, rows: Dataset, features: Features, estimate: Es
   }
 
   claim if succeeds { result.shape == estimate.scores.winner() }
-  claim if succeeds { is_made_from(result, features) }
+  claim if succeeds { is_made_from(result, features) and result.reference is none }
   claim if succeeds { has_no_row_in_gap(result, rows) }
 
   Estimate { coefficients, scores, freedom } = estimate
@@ -143,6 +144,7 @@ pub fn contribution(effect: Effect, rows: Dataset, row: Int) -> Contribution fai
       == category
   }
 
+  proof zero_offset_changes_nothing(fitted_amount_in(effect, rows, row))
   Effect { input, offset, .. } = effect
   match effect.form {
     :numbers(profile) => {

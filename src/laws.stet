@@ -154,3 +154,79 @@ proof fn holds_fitted_categories(
     is_unseen(effect, rows, row) == not seen.has(category)
   }
 }
+
+// An effect reads exactly 0 at its reference, whatever references were set before or after it.
+pub proof fn reads_zero_at_reference(model: Model, rows: Dataset, row: Int, term: Int) {
+  require 0 <= row < rows.row_count, 0 <= term < retained(model).size
+
+  spec effect = retained(model)[term]
+  spec is_at_reference =
+    effect.reference is some(reference) and is_at(reference, effect.input, rows, row)
+  claim if is_at_reference and model.predict_allowing_unseen(rows) returns predictions {
+    predictions[row].contributions[term].amount == 0.0
+  }
+
+  claim if is_at_reference and model.predict(rows) returns predictions {
+    predictions[row].contributions[term].amount == 0.0
+  }
+
+  amount_at_reference(effect, rows, row)
+}
+
+// Every amount is what a user would get by hand, from the effect without a reference: its amount in
+// that row, less its amount in a row that's at the reference. That goes for an unseen category too.
+pub proof fn amounts_are_differences(
+  model: Model,
+  input: Str,
+  reference: Reference,
+  term: Int,
+  rows: Dataset,
+  row: Int,
+  origin: Int,
+) {
+  require model.effects.find_where(effect => effect.input == input) == term
+  require model.effects[term].reference is none, is_at(reference, input, rows, origin)
+
+  spec effect = model.effects[term]
+  claim if model.measured_from(input, reference) returns measured {
+    identical(
+      amount_in(measured.effects[term], rows, row),
+      amount_in(effect, rows, row) - amount_in(effect, rows, origin),
+    )
+  }
+
+  if model.measured_from(input, reference) returns measured {
+    amount_from_reference(measured.effects[term], effect, reference, rows, row, origin)
+  }
+}
+
+// A second reference for an input gives the very model that it would have given as the first.
+pub proof fn second_reference_replaces_first(
+  model: Model,
+  input: Str,
+  first: Reference,
+  second: Reference,
+) {
+  claim if model.measured_from(input, first) returns earlier
+      and model.measured_from(input, second) returns direct {
+    earlier.measured_from(input, second) returns replaced and identical(replaced, direct)
+  }
+}
+
+// References for two inputs give the very same model in either order.
+pub proof fn references_go_in_any_order(
+  model: Model,
+  a: Str,
+  of_a: Reference,
+  b: Str,
+  of_b: Reference,
+) {
+  require a != b
+
+  claim if model.measured_from(a, of_a) returns with_a
+      and with_a.measured_from(b, of_b) returns a_first {
+    model.measured_from(b, of_b) returns with_b
+      and with_b.measured_from(a, of_a) returns b_first
+      and identical(a_first, b_first)
+  }
+}

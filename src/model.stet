@@ -10,7 +10,7 @@ import ./effect {
   contribution, fitted_effect, has_input, has_no_row_in_gap, is_fitted_to, is_out_of_range,
   is_unseen, split_effect, has_its_support, repeats_fitted_row, has_no_amount, names_its_category,
   categories_score, is_category_from, is_fitted_category, Support, unseen_in, baseline_of,
-  with_reference,
+  with_reference, can_take, is_remeasured, is_at, amount_at_reference, amount_from_reference,
 }
 import ./imitation { Fit, Imitation, imitations }
 import ./problem { Problem }
@@ -61,6 +61,10 @@ pub fn fit(rows: Dataset, outcome: Str, terms: [Term], options: Options) -> Mode
 
   claim if succeeds {
     every warning in result.warnings { warning.share >= options.warning_share }
+  }
+
+  claim if succeeds {
+    every effect in result.effects { effect.reference is none }
   }
 
   // Each effect's comparison was made against this very model.
@@ -128,6 +132,7 @@ fn effects_of(
   claim if succeeds {
     every effect in result {
       has_no_row_in_gap(effect, rows)
+        and effect.reference is none
         and effect.scores.of(effect.shape) == score
         and categories_score(effect, score)
     }
@@ -152,7 +157,10 @@ fn effect_of(
     is_fitted_to(result, term, rows) and has_no_row_in_gap(result, rows)
   }
 
-  claim if succeeds { allows_shape(term, result.shape) }
+  claim if succeeds {
+    allows_shape(term, result.shape) and result.reference is none
+  }
+
   claim if succeeds {
     result.scores.of(result.shape) == score and categories_score(result, score)
   }
@@ -234,6 +242,23 @@ pub fn Model.effect(self, input: Str) -> read Effect? {
 // The same model, with this input's effect measured from the reference, in place of its average or
 // an earlier reference. The baseline takes up the change, so predictions keep their values.
 pub fn Model.measured_from(self, input: Str, reference: Reference) -> Model fails Problem {
+  spec named = @effects.find_where(effect => effect.input == input)
+
+  claim succeeds == (named is some(i) and can_take(@effects[i], reference, @range))
+  claim if succeeds {
+    result.effects.size == @effects.size and every i, effect in @effects {
+      if named == i {
+        is_remeasured(result.effects[i], effect, reference)
+      } else {
+        identical(result.effects[i], effect)
+      }
+    }
+  }
+
+  claim if succeeds {
+    identical(result, Model { ..self, baseline: result.baseline, effects: result.effects })
+  }
+
   at = @effects.find_where(effect => effect.input == input) else fail :no_term(input)
   var effects = copy @effects
   effects[at] = with_reference(@effects[at], reference, @range)

@@ -36,7 +36,7 @@ pub fn split_effect(input: Str, column: Str, parts: [CategoryEffect], scores: Sc
   proved require scores.winner() == :split
 
   claim result.input == input and result.shape == :split and identical(result.scores, scores)
-  claim is_split_into(result, column, parts)
+  claim is_split_into(result, column, parts) and result.reference is none
 
   Effect {
     input,
