@@ -105,6 +105,7 @@ pub proof fn unseen_means_not_fitted(
   }
 
   if fit(history, outcome, terms, options) returns model {
+    // The effect holds just the categories of its fitted column.
     holds_fitted_categories(model.effects[term], terms[term], history, rows, row)
   }
 }

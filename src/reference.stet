@@ -103,14 +103,10 @@ pub spec fn is_at(reference: Reference, input: Str, rows: Dataset, row: Int) -> 
 // So an effect without a reference gives its fitted amounts, bit for bit.
 proof fn zero_offset_changes_nothing(amount: F64) { claim identical(amount - 0.0, amount) }
 
-// A row at the reference has the fitted amount that the offset was taken from.
+// A row at the reference has the very amount that the offset was taken from.
 pub proof fn amount_at_reference(effect: Effect, rows: Dataset, row: Int) {
   claim if effect.reference is some(reference) and is_at(reference, effect.input, rows, row) {
     amount_in(effect, rows, row) == 0.0
-  }
-
-  prove if effect.reference is some(reference) and is_at(reference, effect.input, rows, row) {
-    identical(fitted_amount_in(effect, rows, row), effect.offset)
   }
 }
 

@@ -135,6 +135,7 @@ fn Search.improve(self, take trial: Trial, order: [Int], may_split: Bool) -> Sel
   loop {
     var is_settled = true
     for at, term in order {
+      // Until something changes, each term that's been reviewed is the winner in this very trial.
       invariant if is_settled {
         every done in order[..at] {
           scores.get(done) is some(its) and @is_winner(trial, done, its)
