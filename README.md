@@ -112,19 +112,68 @@ The term is split only if that scores better than its best shared effect, absent
 ## Reading a model
 | | |
 |-|-|
-| `model.baseline` | The outcome's mean. Each effect averages zero over the fitted rows. |
+| `model.baseline` | The outcome's mean, and each effect averages zero over the fitted rows, until you set a reference. |
 | `model.effects`, `model.effect(name)` | Each term's `shape`, the `scores` that decided it, its degrees of `freedom`, and its `slope()` if it's straight. |
 | `effect.curve()` | What to plot: `:points`, each with an `x`, an `amount` and a `support`, or `:levels`, each with a `category` and an `amount`. |
 | `model.warnings` | Each effect that another term, kept or not, can imitate, and the `share` of its variance that's reproduced. |
 | `model.explained`, `model.score` | R squared, and the penalized score. |
 | `model.predict(rows)` | Each row's `value` and `contributions`. It fails on a category that the model never saw, even if that term is absent. An absent term's column may be left out. |
-| `model.predict_allowing_unseen(rows)` | The same, but such a category adds 0, and is listed in the prediction's `unseen`. If its term is retained, the contribution's `support` is `:unseen(category)` too. |
+| `model.predict_allowing_unseen(rows)` | The same, but such a category counts as average, which is 0 unless its effect has a reference, and is listed in the prediction's `unseen`. If its term is retained, the contribution's `support` is `:unseen(category)` too. |
 
 Beyond the fitted range, an effect follows its tangent, and the contribution's `support` is `:extrapolated`. Every failure is a `Problem` that says what's wrong. NaNs and infinities are refused, so fill in or drop missing values first.
 
-A `Prediction`, `Contribution`, `Curve`, `CategoryCurve`, `Point` or `Level` prints all that it holds, as in `Console.print("{prediction}")`. A `CategoryEffect` prints all but its curve.
+A `Prediction`, `Contribution`, `Curve`, `CategoryCurve`, `Point`, `Level` or `Reference` prints all that it holds, as in `Console.print("{prediction}")`. A `CategoryEffect` prints all but its curve.
 
 `fit` takes `Options` as a fourth argument: `strictness` (1) multiplies the penalty, `warning_share` (0.8) is where warnings start, and `max_passes` (10,000) is when backfitting gives up.
+
+## Measuring from a reference
+`model.measured_from(input, reference)` gives another model, in which that input's effect reads 0 at a value that you choose. Its plot and its contributions are differences from there, and the baseline takes up the change, so predictions keep their values, apart from rounding. Nothing is refitted, and the first model stays as it was.
+
+```stet
+import stats/additive { Column, Dataset, Term }
+
+fn main() {
+  // Made-up daily demand, which is lowest at 18 degrees, and lower on Saturdays.
+  days: List<Text> = ["Mon", "Tue", "Wed", "Thu", "Fri", "Sat", "Sun"]
+  temperature = List.filled_by(287, row => F64(row % 41))
+  day = List.filled_by(287, row => days[row % 7])
+  demand = List.filled_by(287, row => {
+    (temperature[row] - 18.0).powi(2) / 6.0 + if day[row] == "Sat" { 60.0 } else { 100.0 }
+  })
+
+  history = Dataset([
+    Column.numbers("demand", demand),
+    Column.numbers("temperature", temperature),
+    Column.categories("day", day),
+  ])
+
+  model = additive.fit(history, "demand", [Term.smooth("temperature"), Term.categorical("day")])
+  report = model.measured_from("temperature", :number(18.0)).measured_from("day", :category("Mon"))
+  Console.print("the baseline is {report.baseline.to_fixed(1)}")
+
+  hot = Dataset([Column.numbers("temperature", [30.0]), Column.categories("day", ["Sat"])])
+  for part in report.predict(hot)[0].contributions {
+    if report.effect(part.input)?.reference is some(reference) {
+      Console.print("{part.input} adds {part.amount.to_fixed(1)}, measured from {reference}")
+    }
+  }
+}
+```
+```text
+the baseline is 100.0
+temperature adds 24.0, measured from 18
+day adds -40.0, measured from "Mon"
+```
+
+- A reference is a `:number` for a smooth, straight or cyclic term, and a `:category` for a categorical one. `effect.reference` holds it as you gave it, or is none. A second one for the same input replaces the first.
+- A number needn't be one that was in the rows, and a cyclic one is taken modulo the period. Beyond the fitted range, the reference is on the effect's tangent, so every difference rests on that. A `support` doesn't say so, as it's still about the row's own value.
+- An absent effect's reference moves nothing. Shapes, slopes, freedom, scores and warnings never change.
+- In `predict_allowing_unseen`, an unseen category still counts as average, and not as the reference. So it adds the average's difference from the reference.
+
+It's refused if the input has no term, or if the reference is of the wrong kind, isn't finite, or is a category that the model never saw. It also has these limits:
+- **A split effect can't have one.** Each category's effect would move by its own amount, and one baseline can't take that up. Its column can have one, and so can a term that's by a column but isn't split.
+- **It can't be in a wide gap.** Every amount would then come from where no rows hold the curve. Either end of the gap will do.
+- **It can't move the baseline by more than a billion times the outcome's range,** since rounding would start to show in predictions. At that limit, it's under a millionth of the range for each reference. Nor can it move it by more than 1e290, where a sum could overflow.
 
 ## Wide gaps
 Where there are no rows, a curve can swing to many times the outcome's range. Fitted to a shop's sales of 12 to 60 between 9:00 and 17:00, a daily cycle predicts -141 for 1:00. The data can't settle what happens there, so the amount is left as it is, and its `support` is `:in_gap`. Both ways of predicting accept such a row. A plotted point has the same `support` as a prediction at its `x`, so you can leave it out or draw it dashed.
@@ -158,9 +207,16 @@ Proved of every model that `fit` returns:
 - An effect is curved only if its reported score beats the absent one, and the straight one where one is reported. Any retained effect's score beats the absent one. The same goes for a category's effect. A term is split only if its reported score beats the absent one and every shared one that's reported. The winning score is the model's own. That the scores are right, and that a curve or a split has every rival that it should, is only tested.
 - No warning's share is below `warning_share`. The step that lists the warnings leaves out no pair whose share reaches it, nor any category whose share does where the whole effect's doesn't, and puts the closest first. The shares, and the curves that this step is given, are only tested.
 
+Proved of references:
+- A model from `fit` has none. `measured_from` gives the named effect its reference, and changes nothing else but that effect's amounts and the baseline.
+- It fails exactly in the cases listed above. Which reason it gives, finding the gaps, and the outcome's range that its limit uses are only tested.
+- A row that's at an effect's reference gets a contribution of exactly 0. Any row's amount is exactly what it was without a reference, less what the reference's was.
+- A second reference for an input gives the very model that it would have given as the first, and references for two inputs give the same model in either order.
+- That the baseline takes up the change, so that predictions keep their values, is only tested. So is that an absent effect's reference moves nothing.
+
 Proved of predicting:
 - Each row gets one prediction. It's finite, and is exactly the baseline plus its contributions, of which there's one named for each retained term.
-- A contribution's amount is its effect's line, spline or category amount at that row's value, and is 0 for an unseen category. A split term's names the row's category, and is that category's line or spline, or 0 if its effect is absent. The arithmetic inside a spline is only tested.
+- A contribution's amount is its effect's line, spline or category amount at that row's value, or 0 for an unseen category, less the amount at its reference if it has one. A split term's names the row's category, and is that category's line or spline, or 0 if its effect is absent. The arithmetic inside a spline is only tested.
 - A row that's at one of the points or levels of `effect.curve()` gets exactly the amount that's plotted there, and a point's `support` too. If the term is split, that holds of the row's category's points. Every category has a level, or points, and a curve has `steps` points for each segment, and one for its end. Where the other points lie is only tested.
 - A contribution is `:extrapolated` exactly when its term isn't cyclic and the value is outside the fitted range, which for a split term is its category's. It's `:unseen` exactly when its category wasn't in the fitted rows.
 - A number that was in an input's fitted rows is always `:observed`, in the same category if the term is split. A number is `:in_gap` exactly when its effect is curved, it isn't extrapolated, and it's inside one of the gaps that were found. Finding the gaps, and telling whether a number is inside one, are only tested.

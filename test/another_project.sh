@@ -19,7 +19,7 @@ readme_block() {
   ' "$package/README.md"
 }
 
-for nth in 1 2; do
+for nth in 1 2 3; do
   readme_block stet $nth > src/main.stet
   readme_block text $nth > expected.txt
   stet run > printed.txt
