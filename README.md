@@ -203,14 +203,16 @@ Proved of every model that `fit` returns:
 - It has one effect for each term, in order, in a shape that the table of terms allows.
 - A term that's by a column has a categorical term for that column.
 - An effect covers exactly the range or the categories of its fitted column, or its period. A split one has an effect for each category in its column and no other, in a shape that the term allows, and each covers exactly the range of its own rows, or the period. A cyclic curve has the segments that its term holds, and a smooth one has no more.
-- No spline's equations are built for more than 2,000 segments, and the step that sets up a term says `:too_many_segments` only if its curve would have more.
+- Setting up a term fails with `:too_many_segments` only if its curve would have more than 2,000. No curve over the limit is fitted, but that the limit is no higher than 2,000 is only tested.
 - An effect is curved only if its reported score beats the absent one, and the straight one where one is reported. Any retained effect's score beats the absent one. The same goes for a category's effect. A term is split only if its reported score beats the absent one and every shared one that's reported. The winning score is the model's own. That the scores are right, and that a curve or a split has every rival that it should, is only tested.
-- No warning's share is below `warning_share`. The step that lists the warnings leaves out no pair whose share reaches it, nor any category whose share does where the whole effect's doesn't, and puts the closest first. The shares, and the curves that this step is given, are only tested.
+- No warning's share is below `warning_share`. Once the shares are worked out, each pair of terms that reaches it is listed, with the largest share first. If a split effect doesn't reach it as a whole, each category that does is listed. Working out the shares from the fitted curves is only tested.
+- That doesn't prove that you're warned of every imitation. A share is of the effect as it was fitted, so an absent effect's is 0. **An input can be absent with no warning, even though another term took its effect.** REVIEWS.md has an example.
 
 Proved of references:
 - A model from `fit` has none. `measured_from` gives the named effect its reference, and changes nothing else but that effect's amounts and the baseline.
-- It fails exactly in the cases listed above. Which reason it gives, finding the gaps, and the outcome's range that its limit uses are only tested.
-- A row that's at an effect's reference gets a contribution of exactly 0. Any row's amount is exactly what it was without a reference, less what the reference's was.
+- It fails exactly in the cases under "Measuring from a reference". Which reason it gives, and measuring the outcome's range for the last limit, are only tested.
+- A row with the very number or category that you gave as the reference gets a contribution of exactly 0. That a cyclic effect also reads 0 whole periods away, apart from rounding, is only tested.
+- Each contribution is exactly what it was without a reference, minus what the effect then added at the reference.
 - A second reference for an input gives the very model that it would have given as the first, and references for two inputs give the same model in either order.
 - That the baseline takes up the change, so that predictions keep their values, is only tested. So is that an absent effect's reference moves nothing.
 
@@ -219,9 +221,11 @@ Proved of predicting:
 - A contribution's amount is its effect's line, spline or category amount at that row's value, or 0 for an unseen category, less the amount at its reference if it has one. A split term's names the row's category, and is that category's line or spline, or 0 if its effect is absent. The arithmetic inside a spline is only tested.
 - A row that's at one of the points or levels of `effect.curve()` gets exactly the amount that's plotted there, and a point's `support` too. If the term is split, that holds of the row's category's points. Every category has a level, or points, and a curve has `steps` points for each segment, and one for its end. Where the other points lie is only tested.
 - A contribution is `:extrapolated` exactly when its term isn't cyclic and the value is outside the fitted range, which for a split term is its category's. It's `:unseen` exactly when its category wasn't in the fitted rows.
-- A number that was in an input's fitted rows is always `:observed`, in the same category if the term is split. A number is `:in_gap` exactly when its effect is curved, it isn't extrapolated, and it's inside one of the gaps that were found. Finding the gaps, and telling whether a number is inside one, are only tested.
+- A number that was in an input's fitted rows is always `:observed`, in the same category if the term is split. A number is `:in_gap` exactly when its effect is curved, it isn't extrapolated, and it's inside a wide gap.
 - `unseen` lists each of the row's categories that its categorical term, retained or not, never saw, and no others.
 - `predict` fails exactly when a row lacks a value of the right kind for a retained term or a split term's column, has an unseen category for any term, or overflows a float as its amounts are worked out or added up. `predict_allowing_unseen` is the same, but lets unseen categories through. Neither can panic.
+
+Where these rules speak of a wide gap, they mean one that the package found. Finding the gaps, and telling whether a number is inside one, are only tested.
 
 Only tested:
 - The fitted numbers. Splines and backfitting are compared with textbook versions, scores with fresh fits and real residuals, contributions with known effects, and warnings with a fit of the effect by its imitator alone.
@@ -233,4 +237,4 @@ Only tested:
 - That `segments`, `max_passes` and `strictness` take effect, and their defaults.
 - That the package works from another project. test/another_project.sh runs the examples above, the demo and tests/ in one, and checks that each type without private fields can be printed there.
 
-Indexes in fitting and plotting, that each score is finite, that a spline's equations can be solved, that there's a stretch to take the median of, that reviewing a term's categories leaves it split, and that a curve's `steps` is at least 1 are checked at run time, and panic if they're wrong. Nothing proves that `fit` ends.
+Nothing proves that `fit` ends, or that fitting and plotting can't panic. They check their own work as they run, such as their indexes, that each score is finite and that a spline's equations can be solved, and panic if it's wrong. `curve` also panics if you give it fewer than 1 for `steps`.
