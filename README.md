@@ -126,6 +126,12 @@ A `Prediction`, `Contribution`, `Curve`, `CategoryCurve`, `Point`, `Level` or `R
 
 `fit` takes `Options` as a fourth argument: `strictness` (1) multiplies the penalty, `warning_share` (0.8) is where warnings start, and `max_passes` (10,000) is when backfitting gives up.
 
+## Warnings about an absent input
+An input can be absent because another term took its effect, as a store does where each store has one price. So an absent input is judged by the effect that it would have as the only term. If a kept term can imitate that effect, you get the usual warning, unless one names those two already. Nothing warns you in these cases:
+- Only several terms together can imitate the effect.
+- The input has no effect alone, because other inputs cancel it or drown it out.
+- The input is kept, and the other term took only a part of its effect, such as its bend, or its effect in one category. A kept input is judged by what it was left with.
+
 ## Measuring from a reference
 `model.measured_from(input, reference)` gives another model, in which that input's effect reads 0 at a value that you choose. Its plot and its contributions are differences from there, and the baseline takes up the change, so predictions keep their values, apart from rounding. Nothing is refitted, and the first model stays as it was.
 
@@ -205,8 +211,7 @@ Proved of every model that `fit` returns:
 - An effect covers exactly the range or the categories of its fitted column, or its period. A split one has an effect for each category in its column and no other, in a shape that the term allows, and each covers exactly the range of its own rows, or the period. A cyclic curve has the segments that its term holds, and a smooth one has no more.
 - Setting up a term fails with `:too_many_segments` only if its curve would have more than 2,000. No curve over the limit is fitted, but that the limit is no higher than 2,000 is only tested.
 - An effect is curved only if its reported score beats the absent one, and the straight one where one is reported. Any retained effect's score beats the absent one. The same goes for a category's effect. A term is split only if its reported score beats the absent one and every shared one that's reported. The winning score is the model's own. That the scores are right, and that a curve or a split has every rival that it should, is only tested.
-- No warning's share is below `warning_share`. Once the shares are worked out, each pair of terms that reaches it is listed, with the largest share first. If a split effect doesn't reach it as a whole, each category that does is listed. Working out the shares from the fitted curves is only tested.
-- That doesn't prove that you're warned of every imitation. A share is of the effect as it was fitted, so an absent effect's is 0. **An input can be absent with no warning, even though another term took its effect.** REVIEWS.md has an example.
+- No warning's share is below `warning_share`. Once the shares are worked out, each pair of terms that reaches it is listed, with the largest share first. If a split effect doesn't reach it as a whole, each category that does is listed. An absent input is left out only if its imitator is absent too, or the pair is listed the other way round. Working out the shares, and the effect that an absent input has alone, is only tested.
 
 Proved of references:
 - A model from `fit` has none. `measured_from` gives the named effect its reference, and changes nothing else but that effect's amounts and the baseline.
@@ -228,7 +233,7 @@ Proved of predicting:
 Where these rules speak of a wide gap, they mean one that the package found. Finding the gaps, and telling whether a number is inside one, are only tested.
 
 Only tested:
-- The fitted numbers. Splines and backfitting are compared with textbook versions, scores with fresh fits and real residuals, contributions with known effects, and warnings with a fit of the effect by its imitator alone.
+- The fitted numbers. Splines and backfitting are compared with textbook versions, scores with fresh fits and real residuals, contributions with known effects, and warnings with a fit of the effect by its imitator alone. An absent input's effect is taken from a fit that has no other term.
 - A cyclic curve has the same value, slope and curvature on both sides of its wrap, and any other follows its tangent beyond its range.
 - That every wide gap is marked, and nothing else is. Supports are compared with the rule worked out in whole numbers, on drawn layouts with ties and rounding.
 - The search: no curve would score better one step stiffer or looser, no term would score better alone, in a model of two terms neither would score better declared simpler, and only one of two copies is kept.

@@ -3,7 +3,7 @@ import math
 import ./backfit { ByTerm }
 import ./category { Category }
 import ./score { Scorer, Shape }
-import ./selection { Search }
+import ./selection { Search, Trial }
 import ./tally { Tally, best_choices, tallies }
 import ./term { Term }
 
@@ -11,9 +11,10 @@ import ./term { Term }
 // any penalty may keep. There's nothing in it to imitate.
 const least_variance = 1e-20
 
-// A curve of the imitator can reproduce this share of the variance of the input's fitted effect, so
-// the data can hardly say which of them is responsible. The imitator may itself be absent, perhaps
-// for just that reason. If a category is named, this is about the effect in that category alone.
+// A curve of the imitator can reproduce this share of the variance of the input's effect, so the
+// data can hardly say which of them is responsible. Either may be absent, perhaps for just that
+// reason. An absent input's effect is the one that it would have as the only term. If a category is
+// named, this is about the effect in that category alone.
 pub data Imitation { input: Text, imitator: Text, share: F64, category: Text? = none }
 
 pub Imitation is Shown {
@@ -23,12 +24,26 @@ pub Imitation is Shown {
   }
 }
 
-// A finished fit. There's a list of categories for each term, and a curve for each component.
+// A finished fit. There's a choice and a curve for each component, and a list of categories for
+// each term. An absent term has the curves that it would have alone.
 pub data Fit {
   search: read Search,
   terms: [Term],
   categories: [List<Category>],
-  curves: read ByTerm,
+  choices: [Int],
+  curves: ByTerm,
+}
+
+// The trial's curves, and for each of the terms that it leaves out, those that it would have alone.
+pub fn curves_to_judge(search: Search, trial: Trial, term_count: Int) -> ByTerm {
+  var curves = copy trial.curves
+  for term in 0..term_count {
+    if trial.choices[term] != 0 { continue }
+    alone = search.alone(term)
+    for at in [term] + search.categories_of(term) { curves[at] = alone.curves[at] }
+  }
+
+  curves
 }
 
 // Returns every pair whose share reaches the threshold, with the closest first.
@@ -36,7 +51,7 @@ pub fn imitations(fit: Fit, threshold: F64) -> List<Imitation> {
   require fit.categories.size == fit.terms.size
 
   claim every term in 0..fit.terms.size {
-    every other in 0..fit.terms.size { fit.has_warnings_due(result, threshold, term, other) }
+    every other in 0..fit.terms.size { fit.is_told(result, threshold, term, other) }
   }
 
   claim every warning in result { warning.share >= threshold }
@@ -45,16 +60,28 @@ pub fn imitations(fit: Fit, threshold: F64) -> List<Imitation> {
   var found = List<Imitation>()
   for term in 0..fit.terms.size {
     invariant every done in 0..term {
-      every other in 0..fit.terms.size { fit.has_warnings_due(found, threshold, done, other) }
+      every other in 0..fit.terms.size { fit.is_told(found, threshold, done, other) }
     }
 
     for other in 0..fit.terms.size {
-      if other != term { found.append(fit.warnings_of_pair(threshold, term, other)) }
+      if fit.is_judged(threshold, term, other) {
+        found.append(fit.warnings_of_pair(threshold, term, other))
+      }
     }
   }
 
   found.sorted_by(imitation => -imitation.share)
 }
+
+// Only a kept term can have taken an absent one's effect, and one warning is enough to say so.
+fn Fit.is_judged(self, threshold: F64, term: Int, other: Int) -> Bool {
+  require 0 <= term < @terms.size, 0 <= other < @terms.size, @categories.size == @terms.size
+
+  if @is_kept(term) { return other != term }
+  @is_kept(other) and @warnings_of_pair(threshold, other, term).is_empty()
+}
+
+fn Fit.is_kept(self, term: Int) -> Bool { @choices[term] != 0 }
 
 // One for the whole effect, or else one for each category where it can be imitated.
 fn Fit.warnings_of_pair(self, threshold: F64, term: Int, other: Int) -> List<Imitation> {
@@ -141,6 +168,16 @@ fn Fit.options(self, component: Int, target: Target) -> List<Tally> {
 
 fn winning_share(options: [Tally], scorer: Scorer) -> F64 {
   options.min_by(option => option.score(scorer))?.explained else panic("absent is always an option")
+}
+
+// The pair has the warnings that it's due. An absent effect is let off only if the other term is
+// absent too, or if the pair has warnings the other way round.
+spec fn Fit.is_told(self, warnings: [Imitation], threshold: F64, term: Int, other: Int) -> Bool {
+  require 0 <= term < @terms.size, 0 <= other < @terms.size, @categories.size == @terms.size
+
+  if @choices.get(term) == 0 and @choices.get(other) == 0 { return true }
+  if @choices.get(term) == 0 and @warnings_of_pair(threshold, other, term).size > 0 { return true }
+  @has_warnings_due(warnings, threshold, term, other)
 }
 
 // If the other term, kept or not, can imitate enough of this one's effect, a warning says so. If it

@@ -17,7 +17,8 @@ fn warnings_about(seed: Int, term: Int, size: F64) -> List<Imitation> {
   curves[term] = List.filled_by(features[term].count(), _ => size * rng.normal())
   terms = List.filled_by(features.size, i => Term.smooth("{i}"))
   categories = List.filled(terms.size, List<Category>())
-  imitations(Fit { search, terms, categories, curves }, 0.1)
+  choices = curves.map(curve => if curve.is_empty() { 0 } else { 1 })
+  imitations(Fit { search, terms, categories, choices, curves }, 0.1)
 }
 
 // With hardly any penalty, rounding can keep a term whose curve is zero.

@@ -12,7 +12,7 @@ import ./effect {
   categories_score, is_category_from, is_fitted_category, Support, unseen_in, baseline_of,
   with_reference, can_take, is_remeasured, is_at, amount_at_reference, amount_from_reference,
 }
-import ./imitation { Fit, Imitation, imitations }
+import ./imitation { Fit, Imitation, curves_to_judge, imitations }
 import ./problem { Problem }
 import ./score { Scorer }
 import ./selection { Search }
@@ -99,7 +99,14 @@ pub fn fit(rows: Dataset, outcome: Str, terms: [Term], options: Options) -> Mode
   })
 
   effects = effects_of(terms, rows, components, estimates, best.trial.score)
-  finished = Fit { search, terms, categories: components.categories, curves: best.trial.curves }
+  finished = Fit {
+    search,
+    terms,
+    categories: components.categories,
+    choices: best.trial.choices,
+    curves: curves_to_judge(search, best.trial, terms.size),
+  }
+
   Model {
     outcome,
     baseline: target.mean,

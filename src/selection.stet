@@ -35,11 +35,7 @@ pub fn Search.best(self) -> Selection {
       and every term, scores in result.scores { @is_winner(result.trial, term, scores) }
   }
 
-  empty = Trial {
-    choices: List.filled(@settings.size, 0),
-    curves: List.filled(@settings.size, List<F64>()),
-    score: @scorer.score(0.0, 0.0, 0),
-  }
+  empty = @empty()
 
   // Going by strength keeps the order of the declarations from deciding anything but ties. The sort
   // is stable, so a term comes before its categories.
@@ -51,6 +47,19 @@ pub fn Search.best(self) -> Selection {
   shared = @best_from(empty, empty, strongest_first, may_split: false)
   if @splits.is_empty() { return shared }
   @best_from(shared.trial, empty, strongest_first, may_split: true)
+}
+
+fn Search.empty(self) -> Trial {
+  Trial {
+    choices: List.filled(@settings.size, 0),
+    curves: List.filled(@settings.size, List<F64>()),
+    score: @scorer.score(0.0, 0.0, 0),
+  }
+}
+
+// The best fit that has no other term.
+pub fn Search.alone(self, term: Int) -> Trial {
+  @improve(@empty(), [term] + @categories_of(term), may_split: true).trial
 }
 
 // Building up from a start misses inputs that only matter together, and cutting down from

@@ -173,7 +173,8 @@ test "a warning's share is what the imitator alone explains of the effect" (seed
     }
   }
 
-  expect model.warnings.size == expected
+  // lost_inputs.tests has the rule for the warnings about an absent input.
+  expect model.warnings.count(warning => model.effect(warning.input)?.shape != :absent) == expected
 }
 
 test "the share to warn at has to be between 0 and 1" {
