@@ -1,0 +1,32 @@
+// Finer measurements in one part of a range mustn't cost the curve in a part that's full of rows.
+import additive { Model, Term, fit }
+import ./demand { pairs }
+
+fn fit_curve(xs: [F64], outcome: fn(F64) -> F64) -> Model {
+  fit(pairs(xs, xs.map(x => outcome(x))), "y", [Term.smooth("x")])
+}
+
+fn temperatures() -> List<F64> {
+  List.filled_by(23_000, i => F64(i % 46 - 10)) + List.filled_by(1000, j => 20.0 + F64(j) / 100.0)
+}
+
+test "hundredths between 20 and 30 degrees don't flatten a peak at freezing" {
+  model = fit_curve(temperatures(), x => 50.0 * (-(x / 3.0).powi(2)).exp())
+  expect model.explained > 0.99
+  for (x, expected) in [(0.0, 50.0), (-5.0, 3.1), (-10.0, 0.0)] {
+    expect model.predict(pairs([x], [0.0]))[0].value.is_near(expected, 2.5)
+  }
+}
+
+test "nor do they lose a wave over the whole range" {
+  expect fit_curve(temperatures(), x => 10.0 * (x / 2.0).sin()).explained > 0.99
+}
+
+test "a long tail is fitted" {
+  expect fit_curve(List.filled_by(1000, i => (F64(i) / 100.0).exp()), x => x.ln()).explained > 0.995
+}
+
+test "an input that's mostly one value is fitted" {
+  xs = List.filled_by(10_000, i => if i % 10 == 0 { F64(i) / 1000.0 } else { 0.0 })
+  expect fit_curve(xs, x => 10.0 * (2.0 * x).sin()).explained > 0.995
+}
