@@ -1,5 +1,7 @@
 // Finer measurements in one part of a range mustn't cost the curve in a part that's full of rows.
 import additive { Model, Term, fit }
+import math
+import random
 import ./demand { pairs }
 
 fn fit_curve(xs: [F64], outcome: fn(F64) -> F64) -> Model {
@@ -29,4 +31,41 @@ test "a long tail is fitted" {
 test "an input that's mostly one value is fitted" {
   xs = List.filled_by(10_000, i => if i % 10 == 0 { F64(i) / 1000.0 } else { 0.0 })
   expect fit_curve(xs, x => 10.0 * (2.0 * x).sin()).explained > 0.995
+}
+
+// The share of the outcome's variance that the model misses in these rows.
+fn missed_in(model: Model, xs: [F64], outcome: fn(F64) -> F64) -> F64 {
+  ys = xs.map(x => outcome(x))
+  predictions = model.predict(pairs(xs, ys))
+  mean = math.sum(ys) / F64(ys.size)
+  math.sum_of_pairs(ys, predictions, (y, prediction) => (y - prediction.value).powi(2))
+    / ys.sum(y => (y - mean).powi(2))
+}
+
+// The finer rows lie in a stretch of any width, may thin out on both sides of it, and may have a
+// second precision among them.
+test "wherever some rows are finer, the curve is about as good as if they were rounded" (
+  seed: u32,
+) {
+  var rng = random.new(seed)
+  values = 4 + rng.below(60)
+  top = F64(values - 1)
+  whole = List.filled_by(3000, _ => F64(rng.below(values)))
+  (middle, spread) = (top * rng.float(), top * rng.float() / 4.0)
+  (has_tails, digits) = (rng.chance(0.5), [1 + rng.below(6), 1 + rng.below(6)])
+  finer = List
+    .filled_by(1 + rng.below(600), row => {
+      x = middle + spread * if has_tails { rng.normal() } else { rng.float() }
+      scale = 10.0.powi(digits[row % 2])
+      (x * scale).round() / scale
+    })
+    .filter(x => 0.0 <= x <= top)
+
+  (frequency, phase) = (min(20.0 / top, 1.0), 6.0 * rng.float())
+  missed = [finer, finer.map(x => x.round())].map(added => {
+    model = fit_curve(whole + added, x => (frequency * x + phase).sin())
+    missed_in(model, whole, x => (frequency * x + phase).sin())
+  })
+
+  expect missed[0] < missed[1] + 0.005
 }
