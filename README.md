@@ -51,6 +51,8 @@ demo/main.stet goes on to draw the curves and explain a prediction. Build it wit
 
 A curve is a penalized cubic spline of up to 24 segments, and its smoothness is chosen from the data. Pass `segments: 48` for finer detail, at a cost that grows with the cube of that number. 800 take seconds, and 2,000 take minutes. A curve that would have more is refused.
 
+Segments hold equal shares of an input's distinct values. Where some rows are measured more finely than others, a coarse value counts as the values that its rows would have had at the finer precision. So a part of the range gets more segments for having more rows, but not just for having more decimals.
+
 A curve suits rows that are spread over its range. Nothing warns of these cases:
 - **Narrower gaps.** Only a wide gap is marked, by the rule below. A curve can still swing in a narrower one, where its `support` is `:observed`.
 - **Narrow clusters.** Knots stay out of a cluster that's narrow beside the gaps around it, so a bend inside it can be missed, and the effect called absent. Ask for more segments: with a wave in each of two clusters 100 widths apart, 200 segments explained 91%, where 24 explained nothing. If an input spreads over many orders of magnitude, fit its logarithm. Replace codes for a missing value, such as 1e15.
@@ -234,6 +236,7 @@ Where these rules speak of a wide gap, they mean one that the package found. Fin
 
 Only tested:
 - The fitted numbers. Splines and backfitting are compared with textbook versions, scores with fresh fits and real residuals, contributions with known effects, and warnings with a fit of the effect by its imitator alone. An absent input's effect is taken from a fit that has no other term.
+- That rows with more decimals don't spoil the curve elsewhere. Drawn mixes are compared with the same rows rounded.
 - A cyclic curve has the same value, slope and curvature on both sides of its wrap, and any other follows its tangent beyond its range.
 - That every wide gap is marked, and nothing else is. Supports are compared with the rule worked out in whole numbers, on drawn layouts with ties and rounding.
 - The search: no curve would score better one step stiffer or looser, no term would score better alone, in a model of two terms neither would score better declared simpler, and only one of two copies is kept.

@@ -1,6 +1,7 @@
 // Cubic B-splines. A curve is a Basis and a list of control points, and its value anywhere is a
 // weighted sum of four neighboring points.
 import ./span { Span }
+import ./weights { distinct, weighted_ranks }
 
 // Positions that are closer than this may differ only by rounding.
 const smallest_gap = 1e-12
@@ -45,26 +46,25 @@ pub fn Basis.cyclic(period: F64, segments: Int) -> Basis {
   Basis { span: Span { low: 0.0, high: period }, is_cyclic: true, knots }
 }
 
-// Puts the knots at quantiles of the distinct values, so that an outlier or a long tail doesn't
-// leave most of the data in one segment.
+// Puts the knots at quantiles of the weighted distinct values, so that an outlier or a long tail
+// doesn't leave most of the data in one segment.
 pub fn Basis.at_quantiles(values: [F64], span: Span, segments: Int) -> Basis {
   require not values.is_empty(), segments >= 1
 
   claim result.segment_count() <= segments
   claim identical(result.span, span) and not result.is_cyclic
 
-  var positions = values.map(value => span.position(value))
-  positions.sort()
-  positions.dedup()
-  count = min(segments, positions.size)
-  last = positions.size - 1
+  sorted = distinct(values.map(value => span.position(value)))
+  count = min(segments, sorted.size)
+  last = sorted.size - 1
 
   // Knots inside a tight cluster would let noise give the curve an enormous slope there.
-  middle_half = positions[last - last / 4] - positions[last / 4]
+  middle_half = sorted[last - last / 4].position - sorted[last / 4].position
   gap = max(middle_half / F64(4 * count), smallest_gap)
+  ranks = weighted_ranks(sorted, count)
   var knots: List<F64> = [0.0]
   for i in 1..count {
-    knot = positions[i * last / count]
+    knot = sorted[ranks.partition_point(rank => rank * count <= i * ranks[last]) - 1].position
     if knot - knots[knots.size - 1] >= gap and 1.0 - knot >= gap { knots.push(knot) }
   }
 

@@ -54,7 +54,7 @@ test "more segments find a wave inside two clusters that are 100 widths apart" {
   expect fit(rows, "y", [Term.smooth("x", 200)]).explained > 0.9
 }
 
-test "segments hold equal shares of the distinct values, however often each occurs" {
+test "segments hold equal shares of the distinct values, even if most rows have one of them" {
   xs = List.filled_by(41, i => F64(i * i)) + List.filled(60, 0.0)
   effect = fit(pairs(xs, xs.map(x => x.sqrt())), "y", [Term.smooth("x", 4)]).effects[0]
   expect plotted_xs(effect, 2).map(x => x.round())
