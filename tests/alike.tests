@@ -1,5 +1,6 @@
 // Inputs that are very alike get the right slopes, or else a refusal that names both.
 import additive { Column, Dataset, Model, Term, fit }
+import random
 
 fn in_either_order(terms: [Term]) -> List<Term> {
   if each(false, true) { terms.reversed() } else { copy terms }
@@ -85,4 +86,70 @@ test "a larger code does too, or is refused" {
   code = each(9_999_999.0, 999_999_999.0, 1e13)
   model = fit_unless_refused(coded_rows(code), x_and_missing(), ["x", "missing"]) else return
   expect_slope_of_1(model, code)
+}
+
+// What `total` is nearly the same as. In :by_group, each group has a slope of its own.
+type Likeness = another_input | sum_of_two | category | by_group
+
+// The outcome follows a small part of `total`, which is all that tells it from the other inputs.
+// Being given that part as a column is the same problem, with nothing alike in it.
+test "a slope is the same as if the difference were an input" (likeness: Likeness, seed: u32) {
+  var rng = random.new(seed)
+  (digits, noise) = (2 + rng.below(13), F64(rng.below(2)))
+  group = List.filled_by(300, _ => rng.below(2))
+  [first, second] = List.filled_by(2, _ => group.map(_ => F64(rng.below(10.pow(digits)))))
+    else panic("there are two")
+  part = group.map(_ => F64(rng.below(100)))
+  total = List.filled_by(
+    group.size,
+    i => part[i] + match likeness {
+      :another_input | :by_group => first[i]
+      :sum_of_two => first[i] + second[i]
+      :category => F64(group[i] * 10.pow(digits))
+    },
+  )
+
+  wave = group.map(_ => F64(rng.below(5)))
+  y = List.filled_by(group.size, i => {
+    rate = if likeness == :by_group and group[i] == 1 { -2.0 } else { 2.0 }
+    rate * part[i] + 50.0 * wave[i].sin() + noise * rng.normal()
+  })
+
+  rows = Dataset([
+    Column.numbers("total", total),
+    Column.numbers("first", first),
+    Column.numbers("second", second),
+    Column.numbers("part", part),
+    Column.categories("group", group.map(its => "{its}")),
+    Column.numbers("wave", wave),
+    Column.numbers("y", y),
+  ])
+
+  is_by_group = likeness == :by_group
+  others: List<Term> = [Term.smooth("wave"), Term.straight("second"), Term.categorical("group")]
+  plain = fit(rows, "y", [line("part", is_by_group)] + others)
+  var terms = [line("total", is_by_group), line("first", is_by_group)] + others
+  rng.shuffle(edit terms)
+  model = fit(rows, "y", terms) catch problem {
+    // At 6 digits, the inputs are less alike than ten-minute calls.
+    expect digits > 6
+    named = terms.map(term => term.input).filter(input => "{problem}".contains(input))
+    expect named.size == 2 and not named.has("wave")
+    return
+  }
+
+  expect model.explained > plain.explained - 1e-5
+  (found, expected) = (slopes(model, "total"), slopes(plain, "part"))
+  expect found.size == expected.size
+  for i, its in found { expect its.is_near(expected[i], 1e-4 + 0.01 * noise) }
+}
+
+fn line(input: Str, is_by_group: Bool) -> Term {
+  if is_by_group { Term.straight(input).by("group") } else { Term.straight(input) }
+}
+
+// The shared slope, and then that of each category.
+fn slopes(model: Model, input: Str) -> List<F64> {
+  effect = model.effect(input) else panic("it has a term")
+  [slope(model, input)] + effect.categories().map(part => part.slope() else 0.0)
 }
