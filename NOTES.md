@@ -11,7 +11,7 @@
 4. I'm always told when a prediction meets a category that the model never saw.
 5. I get one curve for each input, or one for each category if its term is split, and it shows what predictions really use. A plotted point has the same amount and the same support as a prediction at its x.
 6. I'm warned when one input's curve can imitate another's, and when a kept term can imitate the effect that an absent input has alone.
-7. Each term is the fit to what the others leave unexplained. If the data can't be fitted I'm told why, and I never get a NaN.
+7. Each term is the fit to what the others leave unexplained. If the data can't be fitted I'm told why, and I never get a NaN. Inputs that are very alike get their true slopes, or a refusal that names two of them.
 8. I'm always told when a curve's value comes from a wide gap, and never for a row that it was fitted to.
 9. A term is split only if that scores better than one shared effect, and than none.
 10. A split term gives each row one contribution, with the amount and support that its category's plot shows.
@@ -25,6 +25,7 @@
 - A shape isn't tried if the model would then have as many degrees of freedom as rows, so a category for every row is absent.
 - At the default `strictness`, an effect under about a hundred-thousandth of the outcome's spread counts as rounding, and is absent. Near 0, rounding alone can keep a term.
 - Of two inputs that are exact copies and are declared alike, one is kept, and the other is absent and named in a warning. It has no curved score while the kept one is curved. If they're by a column, it has no split score either, and only an absent one while the kept one is split. Copies that are declared differently, such as a trend and a season, may both be kept.
+- Inputs are never refused as too alike for a difference that the outcome doesn't follow. The difference has to earn one degree of freedom by the score, and two steps as well unless every term that draws it is kept. A `strictness` below 1 isn't applied to that.
 - Imitation is judged in pairs, and a dropped term counts as an imitator, since the other may have taken its effect. Nothing warns of a curve that only several others together can imitate.
 - An absent input's effect alone is fitted at the model's `strictness`. If it's by a column, it may be split, but that column's categorical term isn't beside it.
 - An imitator has to earn its flexibility by the score too, but a `strictness` above 1 isn't applied to it, so that hides no warning.

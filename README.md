@@ -134,6 +134,12 @@ An input can be absent because another term took its effect, as a store does whe
 - The input has no effect alone, because other inputs cancel it or drown it out.
 - The input is kept, and the other term took only a part of its effect, such as its bend, or its effect in one category. A kept input is judged by what it was left with.
 
+## Inputs that are very alike
+A start time and an end time get their true slopes, however large and opposite their effects are, and so does an input with a code for a missing value, beside a category that marks those rows. The limit is on what's left of an input once the other terms' lines and categories have copied what they can of it:
+- **A hundred-thousandth of its standard deviation or more** is always fitted. Calls of up to ten minutes over a year leave twice that, and so does a code of 999999 in 2% of the rows, among values from 0 to 10.
+- **Less than that** is often fitted too. But if the model would score better by using more of the difference, `fit` fails with `:too_alike`, which names the input and the one that's most like it. Give the difference a column of its own, or replace the code. In noisy data, a slope that isn't refused may be too small by about two standard errors.
+- **Under about 1e-14 of its largest value** is taken for rounding, so the input counts as a copy, and nothing is refused. One copy is kept, and the other is named in a warning.
+
 ## Measuring from a reference
 `model.measured_from(input, reference)` gives another model, in which that input's effect reads 0 at a value that you choose. Its plot and its contributions are differences from there, and the baseline takes up the change, so predictions keep their values, apart from rounding. Nothing is refitted, and the first model stays as it was.
 
@@ -236,6 +242,7 @@ Where these rules speak of a wide gap, they mean one that the package found. Fin
 
 Only tested:
 - The fitted numbers. Splines and backfitting are compared with textbook versions, scores with fresh fits and real residuals, contributions with known effects, and warnings with a fit of the effect by its imitator alone. An absent input's effect is taken from a fit that has no other term.
+- That inputs which are very alike get their true slopes or are refused, and that copies aren't. Drawn ones are compared with a fit that's given their difference as an input.
 - That rows with more decimals don't spoil the curve elsewhere. Drawn mixes are compared with the same rows rounded.
 - A cyclic curve has the same value, slope and curvature on both sides of its wrap, and any other follows its tangent beyond its range.
 - That every wide gap is marked, and nothing else is. Supports are compared with the rule worked out in whole numbers, on drawn layouts with ties and rounding.

@@ -1,22 +1,28 @@
 // Fits each term in turn to what the others leave unexplained, until none of them changes.
+part refining
+
 import math
 import ./features { Features }
 import ./matrix { add_scaled }
 import ./overlap { Overlap }
 import ./problem { Problem }
+import ./score { rounding }
 
 // The fit has settled when another pass would gain less than this share of the outcome's variance.
 const tolerance = 1e-20
 
 // Each term allows for all but a trace of the others' curves. Terms that imitate each other
-// could otherwise grow huge and opposite, until rounding hid how well their sum fits.
-const coupling = 1.0 - 1e-10
+// could otherwise grow huge and opposite, until rounding hid how well their sum fits. Where
+// that trace matters, `settle` makes up for it.
+const coupling = 1.0 - 1e-13
 
 // For each term, a number for each of the features that it's using.
 pub type ByTerm = List<List<F64>>
 
 pub type Backfitter {
-  // The outcome, projected onto every feature.
+  pub readonly terms: Frozen<List<Features>>,
+  // The outcome in each row, and projected onto every feature.
+  outcome_by_row: List<F64>,
   outcome: ByTerm,
   // A constant of length 1, projected likewise. It's zero for features that are already centered.
   constant: ByTerm,
@@ -28,7 +34,12 @@ pub type Backfitter {
 }
 
 // The outcome has to have mean 0 and length 1, or else be all zeros.
-pub fn Backfitter.new(terms: [Features], outcome: [F64], max_passes: Int) -> Backfitter {
+pub fn Backfitter.new(
+  features: Frozen<List<Features>>,
+  outcome: [F64],
+  max_passes: Int,
+) -> Backfitter {
+  terms = features.value
   var overlaps = List.filled(terms.size, Map<Int, Overlap>())
   var copies = List.filled(terms.size, List<Int>())
   for a in 0..terms.size {
@@ -47,6 +58,8 @@ pub fn Backfitter.new(terms: [Features], outcome: [F64], max_passes: Int) -> Bac
 
   constant = List.filled(outcome.size, 1.0 / F64(outcome.size).sqrt())
   Backfitter {
+    terms: features,
+    outcome_by_row: outcome,
     outcome: terms.map(term => term.project(outcome)),
     constant: terms.map(term => term.project(constant)),
     overlaps,
@@ -56,17 +69,28 @@ pub fn Backfitter.new(terms: [Features], outcome: [F64], max_passes: Int) -> Bac
 }
 
 // Improves the curves until each is the projection of what the others leave, times its shrinkage.
-//
-// Plain passes take thousands of rounds when inputs are alike, so each pass's change is combined
-// with the step before it, by the method of conjugate gradients.
 pub fn Backfitter.fit(self, shrinkage: ByTerm, take curves: ByTerm) -> ByTerm fails Problem {
   var residual = List.filled_by(curves.size, term => copy @outcome[term][..curves[term].size])
   add_each(edit residual, -1.0, @accounted_for(shrinkage, curves))
+  @solve(shrinkage, residual, curves, tolerance)
+}
+
+// Adds the fit of a projected residual to the curves, until a pass would gain only `least_gain`.
+//
+// Plain passes take thousands of rounds when inputs are alike, so each pass's change is combined
+// with the step before it, by the method of conjugate gradients.
+fn Backfitter.solve(
+  self,
+  shrinkage: ByTerm,
+  take residual: ByTerm,
+  take curves: ByTerm,
+  least_gain: F64,
+) -> ByTerm fails Problem {
   var step = zeros_like(curves), last_gain = 1.0
   for _ in 0..@max_passes {
     var change = @pass(shrinkage, residual)
     gain = dot(change, residual)
-    if gain <= tolerance { return curves }
+    if gain <= least_gain { return curves }
     add_each(edit change, gain / last_gain, step)
     step = change
     last_gain = gain

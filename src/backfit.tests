@@ -43,7 +43,7 @@ test "it agrees with plain backfitting over the rows" (seed: u32) {
   terms = if each(false, true) { with_local_features(edit rng) } else { related_features(edit rng) }
   outcome = random_outcome(edit rng)
   shrinkage = random_shrinkage(edit rng, terms)
-  backfitter = Backfitter(terms, outcome, 100)
+  backfitter = Backfitter(Frozen.of(terms), outcome, 100)
   curves = backfitter.fit(shrinkage, zeros_like(shrinkage))
   var residual = copy outcome
   for term, expected in plain_backfit(terms, shrinkage, outcome) {
@@ -61,7 +61,7 @@ test "exact copies of the terms explain nothing more, and don't blow up" (seed: 
   terms = related_features(edit rng)
   outcome = random_outcome(edit rng)
   explained = [terms, terms + terms].map(all => {
-    backfitter = Backfitter(all, outcome, 200)
+    backfitter = Backfitter(Frozen.of(all), outcome, 200)
     shrinkage = all.map(term => List.filled(term.count(), 1.0))
     backfitter.explained(backfitter.fit(shrinkage, zeros_like(shrinkage)))
   })
@@ -73,6 +73,6 @@ test "a fit that hasn't settled is refused" {
   var rng = random.new(1)
   terms = related_features(edit rng)
   shrinkage = terms.map(term => List.filled(term.count(), 1.0))
-  backfitter = Backfitter(terms, random_outcome(edit rng), 2)
+  backfitter = Backfitter(Frozen.of(terms), random_outcome(edit rng), 2)
   expect backfitter.fit(shrinkage, zeros_like(shrinkage)) fails :not_settled(2)
 }

@@ -10,7 +10,7 @@ import ./term { Term, allows_shape, features_of, may_curve, suits }
 
 pub data Components {
   // One for each component.
-  features: List<Features>,
+  features: Frozen<List<Features>>,
   settings: List<List<Setting>>,
   // A list for each term, which is empty unless it may be split.
   categories: List<List<Category>>,
@@ -45,12 +45,12 @@ pub fn Components.new(terms: [Term], rows: Dataset) -> Components fails Problem 
     features.append(locals)
   }
 
-  Components { features, settings, categories, splits }
+  Components { features: Frozen.of(features), settings, categories, splits }
 }
 
 // The i-th term's features, categories and settings are the ones that this declaration calls for.
 pub spec fn Components.suit(self, i: Int, term: Term, rows: Dataset) -> Bool {
-  @features.get(i) is some(features)
+  @features.value.get(i) is some(features)
     and suits(features, term, rows)
     and @settings.get(i) is some(settings)
     and @categories.get(i) is some(categories)

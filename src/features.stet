@@ -1,5 +1,6 @@
 // What a term can draw, as orthonormal columns over the rows. The columns are never stored whole.
 import ./modes { Modes }
+import ./span { Span }
 
 pub type Features = spline(Modes) | groups(Groups) | local(Local)
 
@@ -75,5 +76,37 @@ pub fn Features.project(self, values: [F64]) -> List<F64> {
     :spline(modes) => modes.project(values)
     :groups(groups) => groups.project(values)
     :local(local) => local.modes.project(local.rows.map(row => values[row]))
+  }
+}
+
+// Takes a weighted sum of the first few features off a value for each row.
+pub fn Features.subtract(self, edit values: [F64], coefficients: [F64]) {
+  if coefficients.is_empty() { return }
+  match self {
+    :spline(modes) => {
+      points = modes.combine(coefficients)
+      for row, blend in modes.blends { values[row] -= blend.of(points) }
+    }
+    :groups(groups) => for row, group in groups.group_of_row {
+      values[row] -= groups.scales[group] * coefficients[group]
+    }
+    :local(Local { rows, modes }) => {
+      points = modes.combine(coefficients)
+      for i, blend in modes.blends { values[rows[i]] -= blend.of(points) }
+    }
+  }
+}
+
+// How long the errors in the first feature could be, if each input were off by this share of the
+// largest one. For a spline, that feature has to be the line.
+pub fn Features.error_from(self, share: F64) -> F64 {
+  match self {
+    :groups(_) => share
+    :spline(modes) | :local(Local { modes, .. }) => {
+      Span { low, high } = modes.basis.span
+      rise = modes.basis.blend(high).of(modes.points.row(0))
+        - modes.basis.blend(low).of(modes.points.row(0))
+      share * max(low.abs(), high.abs()) / (high - low) * rise * F64(modes.line.size).sqrt()
+    }
   }
 }

@@ -8,7 +8,7 @@ fn warnings_about(seed: Int, term: Int, size: F64) -> List<Imitation> {
   var rng = random.new(seed)
   features = related_features(edit rng)
   search = Search {
-    backfitter: Backfitter(features, List.filled(row_count, 0.0), 1),
+    backfitter: Backfitter(Frozen.of(features), List.filled(row_count, 0.0), 1),
     scorer: Scorer { row_count, strictness: 1.0 },
     settings: features.map(its => settings_for(its, true)),
   }

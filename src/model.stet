@@ -92,6 +92,10 @@ pub fn fit(rows: Dataset, outcome: Str, terms: [Term], options: Options) -> Mode
   }
 
   best = search.best()
+  if search.too_alike(best.trial, terms.size) is some((a, b)) {
+    fail :too_alike(terms[a].input, terms[b].input)
+  }
+
   estimates = List.filled_by(best.scores.size, i => Estimate {
     coefficients: best.trial.curves[i].map(coefficient => coefficient * target.scale),
     scores: best.scores[i],
@@ -113,7 +117,7 @@ pub fn fit(rows: Dataset, outcome: Str, terms: [Term], options: Options) -> Mode
     effects,
     warnings: imitations(finished, options.warning_share),
     score: best.trial.score,
-    explained: search.backfitter.explained(best.trial.curves),
+    explained: best.trial.explained,
     mean: target.mean,
     range: target.range,
   }
@@ -173,7 +177,7 @@ fn effect_of(
   }
 
   if estimates[i].scores.winner() != :split {
-    return fitted_effect(term.input, rows, components.features[i], estimates[i])
+    return fitted_effect(term.input, rows, components.features.value[i], estimates[i])
   }
 
   split = components.splits[i]

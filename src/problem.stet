@@ -18,6 +18,7 @@ pub type Problem =
   | bad_option(Text)
   | overflow(column: Text)
   | not_settled(passes: Int)
+  | too_alike(input: Text, other: Text)
   | unseen_category(input: Text, category: Text, row: Int)
   | no_term(input: Text)
   | reference_not_number(input: Text)
@@ -50,6 +51,8 @@ pub Problem is Shown {
       :bad_option(option) => "the option {option} is out of range"
       :overflow(column) => "a result for {column} is too large for a float"
       :not_settled(passes) => "backfitting didn't settle within max_passes, which is {passes}"
+      :too_alike(input, other) => "{input} and {other} are too alike to fit, though the outcome depends on how they differ, so "
+        + "give that difference a column of its own"
       :unseen_category(input, category, row) =>
         "{input} is {category} in row {row}, and the model never saw that category"
       :no_term(input) => "the model has no term for {input}"

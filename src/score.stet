@@ -5,7 +5,7 @@ const cost_of_freedom = 2.8
 
 // A change in the fit that's smaller than this share of the variance may be only rounding. Without
 // it, rounding would decide between shapes that both fit exactly.
-const rounding = 1e-12
+pub const rounding = 1e-12
 
 // A shape is charged for each step that it is from being absent. A split term's categories are
 // charged for their own shapes too.

@@ -1,5 +1,5 @@
 // Searches for the settings that give the best penalized score.
-part splitting
+part likeness, splitting
 
 import math
 import ./backfit { Backfitter, ByTerm }
@@ -23,7 +23,7 @@ pub data Search {
 }
 
 // A settled fit, with a choice for each term.
-pub data Trial { choices: List<Int>, curves: ByTerm, score: Score }
+pub data Trial { choices: List<Int>, curves: ByTerm, explained: F64, score: Score }
 
 // The best fit that was found, and how each term's other shapes compare with it.
 pub data Selection { trial: Trial, scores: List<Scores> }
@@ -53,6 +53,7 @@ fn Search.empty(self) -> Trial {
   Trial {
     choices: List.filled(@settings.size, 0),
     curves: List.filled(@settings.size, List<F64>()),
+    explained: 0.0,
     score: @scorer.score(0.0, 0.0, 0),
   }
 }
@@ -283,8 +284,8 @@ fn Search.refit(self, current: Trial, take choices: List<Int>) -> Trial? {
     if choices[i] == current.choices[i] { current.curves[i] } else { shrinkage[i].map(_ => 0.0) }
   })
 
-  curves = @backfitter.fit(shrinkage, start)
-  Trial { score: @score(choices, @backfitter.explained(curves)), choices, curves }
+  (curves, explained) = @backfitter.settle(shrinkage, start)
+  Trial { score: @score(choices, explained), choices, curves, explained }
 }
 
 fn Search.freedom(self, choices: [Int]) -> F64 {

@@ -19,7 +19,7 @@ fn search_among(terms: [Features], outcome: [F64]) -> Search {
   centered = outcome.map(y => y - math.sum(outcome) / F64(rows))
   scaled = centered.map(y => y / math.dot(centered, centered).sqrt())
   Search {
-    backfitter: Backfitter(terms, scaled, 1000),
+    backfitter: Backfitter(Frozen.of(copy terms), scaled, 1000),
     scorer: Scorer { row_count: rows, strictness: 1.0 },
     settings: terms.map(term => settings_for(term, true)),
   }

@@ -21,7 +21,7 @@ pub fn Tally.score(self, scorer: Scorer) -> F64 {
   scorer.score(@explained, @freedom, @steps)
 }
 
-fn Tally.plus(self, other: Tally) -> Tally {
+pub fn Tally.plus(self, other: Tally) -> Tally {
   Tally {
     explained: @explained + other.explained,
     freedom: @freedom + other.freedom,

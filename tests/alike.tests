@@ -153,3 +153,59 @@ fn slopes(model: Model, input: Str) -> List<F64> {
   effect = model.effect(input) else panic("it has a term")
   [slope(model, input)] + effect.categories().map(part => part.slope() else 0.0)
 }
+
+test "what rounding leaves of a difference is no reason to keep a term, or to bend one" {
+  rows = year_of_calls(600)
+  extra = Column.numbers("other", List.filled_by(2000, i => F64(7 * i % 600).powi(2)))
+  columns = ["start", "end", "y"].map(name => Column.numbers(name, rows.numbers(name)))
+  terms = [Term.smooth("start"), Term.smooth("end"), Term.smooth("other")]
+  model = fit(Dataset(columns + [extra]), "y", terms)
+  expect model.effects.map(effect => effect.shape) == [:straight, :straight, :absent]
+  expect_slope_of_1(
+    fit(coded_rows(999_999.0), "y", [Term.smooth("x"), Term.categorical("missing")]),
+    999_999.0,
+  )
+}
+
+// A line misses most of this outcome, and what it misses is easily taken to follow the rounding.
+test "a copy in any units is fitted, and only one is kept" (seed: u32) {
+  var rng = random.new(seed)
+  (values, scale) = (3 + rng.below(40), 10.0.powi(rng.below(9) - 4) * (0.5 + rng.float()))
+  (offset, origin) =
+    (10.0.powi(rng.below(7)) * rng.normal(), 10.0.powi(rng.below(7)) * rng.normal())
+  a = List.filled_by(500, i => origin + 0.1 * F64(i % values))
+  rows = Dataset([
+    Column.numbers("a", a),
+    Column.numbers("b", a.map(x => offset + scale * x)),
+    Column.numbers("y", a.map(x => (x - origin).powi(3))),
+  ])
+
+  model = fit(rows, "y", [Term.straight("a"), Term.straight("b")])
+  expect model.effects.count(effect => effect.is_retained()) == 1 and model.warnings.size == 1
+}
+
+test "a copy doesn't hide that its original is too alike a third input" {
+  rows = year_of_calls(2)
+  (start, end) = (rows.numbers("start"), rows.numbers("end"))
+  all = Dataset([
+    Column.numbers("start", start),
+    Column.numbers("end", end),
+    Column.numbers("start in ms", start.map(s => 1000.0 * s)),
+    Column.numbers("end in ms", end.map(s => 1000.0 * s)),
+    Column.numbers("y", rows.numbers("y")),
+  ])
+
+  terms = ["start", "end", "start in ms", "end in ms"].map(name => Term.straight(name))
+  expect fit(all, "y", terms) fails :too_alike(a, b)
+    and a.starts_with("start") != b.starts_with("start")
+}
+
+test "inputs that are too alike are fitted if the outcome doesn't depend on how they differ" {
+  var rng = random.new(each(0..10))
+  rows = year_of_calls(each(2, 10, 60))
+  y = rows.numbers("start").map(start => start / 1e7 + rng.normal())
+  columns = ["start", "end"].map(name => Column.numbers(name, rows.numbers(name)))
+  terms = [Term.straight("start"), Term.straight("end")]
+  model = fit(Dataset(columns + [Column.numbers("y", y)]), "y", terms)
+  expect model.effects.count(effect => effect.is_retained()) == 1 and model.warnings.size == 1
+}

@@ -87,13 +87,38 @@ fn awkward_columns(seed: u32) -> (List<Column>, List<Term>) {
   (columns + [Column.numbers("y", outcome)], terms)
 }
 
+// Far rows that a category marks can make inputs too alike. The rest then have to fit without one.
+fn fit_enough(rows: Dataset, terms: [Term], options: Options = Options {}) -> (Model, List<Term>) {
+  model = fit(rows, "y", terms, options) catch :too_alike(input, _) {
+    return fit_enough(rows, terms.filter(term => term.input != input), options)
+  }
+
+  (model, copy terms)
+}
+
+test "awkward inputs are seldom too alike" {
+  set_time_limit(120s)
+  refused = List
+    .filled_by(300, seed => awkward_problem(u32(1000 + seed)))
+    .count(((rows, terms)) => fit_enough(rows, terms).1.size < terms.size)
+  expect 1 <= refused <= 3
+}
+
 fn expect_sound(seed: u32) {
   (rows, terms) = awkward_problem(seed)
   expect_sound_fit(rows, terms)
 }
 
-fn expect_sound_fit(rows: Dataset, terms: [Term], options: Options = Options {}) {
-  model = fit(rows, "y", terms, options)
+fn expect_sound_fit(rows: Dataset, terms: [Term]) {
+  expect_sound_model(rows, terms, fit(rows, "y", terms))
+}
+
+fn expect_enough_sound(rows: Dataset, declared: [Term], options: Options) {
+  (model, terms) = fit_enough(rows, declared, options)
+  expect_sound_model(rows, terms, model)
+}
+
+fn expect_sound_model(rows: Dataset, terms: [Term], model: Model) {
   expect model.effects.map(effect => effect.input) == terms.map(term => term.input)
   for effect in model.effects { expect effect.scores.of(effect.shape) == model.score }
   expect model.warnings.all(warning => 0.8 <= warning.share <= 1.0 + 1e-6)
@@ -126,18 +151,19 @@ fn expect_sound_fit(rows: Dataset, terms: [Term], options: Options = Options {})
 }
 
 test "awkward data gives a model whose predictions match its own account" (seed: u32) {
-  expect_sound(seed)
+  (rows, terms) = awkward_problem(seed)
+  expect_enough_sound(rows, terms, Options {})
 }
 
 test "awkward data gives a sound model with hardly any penalty" (seed: u32) {
   (rows, terms) = awkward_problem(seed)
-  expect_sound_fit(rows, terms, Options { strictness: each(1e-300, 1e-6) })
+  expect_enough_sound(rows, terms, Options { strictness: each(1e-300, 1e-6) })
 }
 
 test "awkward data gives a sound model when terms are by a column" (seed: u32) {
   set_time_limit(120s)
   (rows, terms) = awkward_split_problem(seed)
-  expect_sound_fit(rows, terms, Options { strictness: each(1.0, 1e-300) })
+  expect_enough_sound(rows, terms, Options { strictness: each(1.0, 1e-300) })
 }
 
 test "a line and categories that nearly cancel don't spoil the score" { expect_sound(1316444346) }
@@ -171,21 +197,27 @@ test "terms that nearly cancel stay sound over many rows" {
   expect_sound_fit(rows, [Term.straight("x"), each(Term.categorical("code"), Term.straight("z"))])
 }
 
-test "two lines that nearly cancel never grow past what rounding can tell apart" {
+test "two lines that nearly cancel get their true slopes, unless they're too alike" {
   var rng = random.new(1)
   gap = 1e-6 * F64(each(1..30))
   x = List.filled_by(100, _ => rng.normal())
   y = List.filled_by(100, _ => rng.normal())
   z = List.filled_by(100, row => x[row] + gap * y[row])
   rows = Dataset([Column.numbers("x", x), Column.numbers("z", z), Column.numbers("y", y)])
-  model = fit(rows, "y", [Term.straight("x"), Term.straight("z")])
-  expect model.effects.all(effect => (effect.slope() else 0.0).abs() < 5e4)
+  model = fit(rows, "y", [Term.straight("x"), Term.straight("z")]) catch :too_alike("x", "z") {
+    expect gap < 1e-5
+    return
+  }
+
+  for i, expected in [-1.0, 1.0] {
+    expect model.effects[i].slope() is some(slope) and (slope * gap).is_near(expected, 1e-5)
+  }
 }
 
 test "a model never scores worse than one of its terms alone" (seed: u32) {
-  (rows, terms) = awkward_problem(seed)
-  score = fit(rows, "y", terms).score
-  for term in terms { expect score <= fit(rows, "y", [term]).score + 1e-6 }
+  (rows, declared) = awkward_problem(seed)
+  (model, terms) = fit_enough(rows, declared)
+  for term in terms { expect model.score <= fit(rows, "y", [term]).score + 1e-6 }
 }
 
 test "in any units, a fit is either refused as too large or has only finite numbers" (seed: u32) {
@@ -245,7 +277,7 @@ fn findings(model: Model) -> Text {
 test "any fitted row can be the reference, and only the baseline and amounts change" (seed: u32) {
   set_time_limit(120s)
   (rows, terms) = if seed % 2 == 0 { awkward_problem(seed) } else { awkward_split_problem(seed) }
-  first = fit(rows, "y", terms)
+  first = fit_enough(rows, terms).0
   var rng = random.new(seed)
   inputs = first.effects
     .filter(effect => not effect.is_split() and rng.chance(0.8))

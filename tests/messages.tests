@@ -44,6 +44,12 @@ test "a reference prints, and so does the reason that it's refused" {
       + "own amount, and one baseline can't take that up"
 }
 
+test "a refusal of alike inputs says what to do" {
+  expect printed(:too_alike("start", "end"))
+    == "start and end are too alike to fit, though the outcome depends on how they differ, so give "
+      + "that difference a column of its own"
+}
+
 test "each kind of support prints" {
   expect "{Support.observed}, {Support.in_gap}, {Support.extrapolated}, {Support.unseen("Holiday")}"
     == `observed, in_gap, extrapolated, unseen("Holiday")`

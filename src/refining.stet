@@ -1,0 +1,76 @@
+// Goes back to the rows when curves are huge and opposite. The overlaps have too few digits to show
+// what's left of their sum.
+part of backfit
+
+// What's worked out from the overlaps may be off by this share of the curves' sum of squares.
+const overlap_error = 1e-15
+
+// Each round leaves under a thousandth of the error, if the terms are distinct by the limit in
+// likeness.stet.
+const refining_rounds = 4
+
+// Fits the curves, and returns them with the share of the outcome's variance that they explain.
+pub fn Backfitter.settle(self, shrinkage: ByTerm, take start: ByTerm) -> (ByTerm, F64)
+    fails Problem {
+  var curves = @fit(shrinkage, start)
+  explained = @explained(curves)
+
+  // An error of the second size would move the score by 1.
+  harmless = min(1e-8, (1.0 - explained) / F64(@outcome_by_row.size) + rounding)
+  if overlap_error * dot(curves, curves) <= harmless { return (curves, explained) }
+  left = @refine(@outcome_by_row, shrinkage, edit curves)
+  (curves, 1.0 - math.dot(left, left))
+}
+
+// Improves a fit of the target by fitting what it leaves, and returns what's then left in each row.
+fn Backfitter.refine(self, target: [F64], shrinkage: ByTerm, edit curves: ByTerm) -> List<F64>
+    fails Problem {
+  var left = @leave(target, curves)
+  for _ in 0..refining_rounds {
+    residual = List.filled_by(curves.size, term => {
+      if curves[term].is_empty() { return [] }
+      projection = @terms.value[term].project(left)
+      List.filled_by(curves[term].size, i => {
+        projection[i] - curves[term][i] * (1.0 / shrinkage[term][i] - 1.0)
+      })
+    })
+
+    unexplained = math.dot(left, left)
+    change = @solve(shrinkage, residual, zeros_like(curves), 1e-4 * tolerance * unexplained)
+    if dot(change, residual) <= rounding * unexplained { break }
+    add_each(edit curves, 1.0, change)
+    left = @leave(target, curves)
+  }
+
+  left
+}
+
+// What the curves and a constant leave of the target in each row.
+fn Backfitter.leave(self, target: [F64], curves: ByTerm) -> List<F64> {
+  var left = copy target
+  for term, curve in curves { @terms.value[term].subtract(edit left, curve) }
+  mean = math.sum(left) / F64(left.size)
+  for edit value in left { value -= mean }
+  left
+}
+
+// What the curves leave of the outcome in each row.
+pub fn Backfitter.residuals(self, curves: ByTerm) -> List<F64> { @leave(@outcome_by_row, curves) }
+
+// Fits one term's line by the other terms. If that leaves less than `limit` of its length, this
+// returns their curves and what's left in each row.
+pub fn Backfitter.near_copy(self, term: Int, shrinkage: ByTerm, limit: F64) -> (ByTerm, List<F64>)?
+    fails Problem {
+  var line = List.filled(shrinkage.size, List<F64>())
+  line[term] = [1.0]
+  projection = List.filled_by(shrinkage.size, other => {
+    copy @project(other, [term], line)[..shrinkage[other].size]
+  })
+
+  var curves = @solve(shrinkage, projection, zeros_like(shrinkage), tolerance)
+  if 1.0 - dot(curves, projection) >= limit * limit { return none }
+  var target = List.filled(@outcome_by_row.size, 0.0)
+  @terms.value[term].subtract(edit target, [-1.0])
+  left = @refine(target, shrinkage, edit curves)
+  (curves, left)
+}
