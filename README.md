@@ -203,7 +203,12 @@ Each term is tried in each of its shapes, with the other terms refitted around i
 
 Here n is the number of rows, k is the terms' total degrees of freedom, and s counts 1 for each straight or categorical term and 2 for each curved one. A split adds 1 to s, and each of its categories' effects counts as a term.
 
-An effect's `scores` are those with the other terms refitted in their own shapes and smoothness. The search runs from an empty model and from a full one. It then tries each term straight and absent while the three terms most like it choose their shapes and smoothness again, so that a term doesn't keep a bend that belongs to another. It doesn't try every combination, so with three or more correlated inputs it may miss a better model, even where there's no warning. At a correlation of 0.97, declaring a term straight scores better for 1 to 3 curves in 100.
+An effect's `scores` are those with the other terms refitted in their own shapes and smoothness. The search runs from an empty model and from a full one. It then tries each term straight and absent while the three terms most like it choose their shapes and smoothness again, so that a term doesn't keep a bend that belongs to another. Two curves that nearly cancel explain nothing apart, so it also tries each term that may curve together with each of up to three that are much like it, with both equally loose.
+
+It doesn't try every combination, so even with two inputs it may miss a better model, and nothing need warn you:
+- It can miss curves that matter only when three or more are together, and a pair that gains little, or that needs one curve far looser than the other.
+- A term may keep a bend that several others would draw better. At a correlation of 0.97, declaring a term straight scores better for up to 3 curves in 100.
+- Every curve is smoothed a little, so two that have to be thousands of times the outcome's size come out too small. A daily cycle at an actual time less that at a planned time is 99.9% explained if they're within a minute, 68% within ten seconds, and absent within one.
 
 If a term may be split, the search first finds the best model without splits, so a split never makes the score worse. It then runs again, from that model and from one with every such term split. It also tries each split term in each shared shape, while all the others choose again. With correlated inputs, it missed a split that scored a little better in about 2 of 1,000 drawn models. As with any score, a losing split's leaves an absent categorical term absent.
 
@@ -246,7 +251,7 @@ Only tested:
 - That rows with more decimals don't spoil the curve elsewhere. Drawn mixes are compared with the same rows rounded.
 - A cyclic curve has the same value, slope and curvature on both sides of its wrap, and any other follows its tangent beyond its range.
 - That every wide gap is marked, and nothing else is. Supports are compared with the rule worked out in whole numbers, on drawn layouts with ties and rounding.
-- The search: no curve would score better one step stiffer or looser, no term would score better alone, in a model of two terms neither would score better declared simpler, and only one of two copies is kept.
+- The search: no curve would score better one step stiffer or looser, no term would score better alone, in a model of two terms neither would score better declared simpler, two curves that nearly cancel are found, and only one of two copies is kept.
 - Splits: that one scores better than a model with the term declared shared or left out, that noise seldom causes one, that categories keep their order and average zero, that their freedom adds up, that an unseen one is listed only once, and that a warning for the whole effect stands in for its categories'. test/stores.sh times 50 stores.
 - That `fit` accepts sound requests, even on tiny, lopsided or redundant data, refuses the others with a reason, and gives no NaN.
 - That `segments`, `max_passes` and `strictness` take effect, and their defaults.

@@ -155,6 +155,19 @@ pub fn Backfitter.project(self, onto: Int, terms: [Int], curves: ByTerm) -> List
   projection
 }
 
+// The largest share of any feature of one of our terms that one of theirs can draw.
+pub fn Backfitter.likeness(self, ours: [Int], theirs: [Int]) -> F64 {
+  var largest = 0.0
+  for term in ours {
+    for other in theirs {
+      overlap = @overlaps[term].get(other) else continue
+      for share in overlap.shares(@outcome[term].size) { largest = max(largest, share) }
+    }
+  }
+
+  largest
+}
+
 // The share of the outcome's variance that the sum of the curves explains.
 pub fn Backfitter.explained(self, curves: ByTerm) -> F64 {
   var explained = 0.0

@@ -15,15 +15,9 @@ const least_part = 1e-3
 // trial would score better by drawing the difference. The declared terms are the first components.
 pub fn Search.too_alike(self, trial: Trial, term_count: Int) -> (Int, Int)? {
   terms = List.filled_by(term_count, term => term).sorted_by(term => trial.choices[term] == 0)
+  split = terms.flat_map(term => @drawing(term, if_split: true))
   found = @too_alike_among(trial, terms)
-    else if @splits.is_empty() {
-      none
-    } else {
-      @too_alike_among(trial, terms.flat_map(term => {
-        if @splits.has(term) { copy @categories_of(term) } else { [term] }
-      }))
-    }
-
+    else if split == terms { none } else { @too_alike_among(trial, split) }
   (a, b) = try found
   (min(a, b), max(a, b))
 }

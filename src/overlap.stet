@@ -120,3 +120,15 @@ pub fn Overlap.add_projection(self, edit total: [F64], factor: F64, curve: [F64]
     }
   }
 }
+
+// How much of each of a's features can be drawn by b's.
+pub fn Overlap.shares(self, count: Int) -> List<F64> {
+  match self {
+    :dense(matrix) => List.filled_by(count, i => math.dot(matrix.row(i), matrix.row(i)))
+    :sparse(cells) => {
+      var shares = List.filled(count, 0.0)
+      for cell in cells { shares[cell.row] += cell.value * cell.value }
+      shares
+    }
+  }
+}

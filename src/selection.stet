@@ -1,5 +1,5 @@
 // Searches for the settings that give the best penalized score.
-part likeness, splitting
+part likeness, pairing, splitting
 
 import math
 import ./backfit { Backfitter, ByTerm }
@@ -76,9 +76,10 @@ fn Search.best_from(self, start: Trial, empty: Trial, order: [Int], may_split: B
   cut_down = @improve(@fullest(empty, order, may_split), order.reversed(), may_split)
   var best = if cut_down.trial.score < built_up.trial.score { cut_down } else { built_up }
   loop {
-    simplified = @simplify(best.trial, order)
-    if simplified.score >= best.trial.score { return best }
-    best = @improve(simplified, order, may_split)
+    var better = @simplify(best.trial, order)
+    if better.score >= best.trial.score { better = @loosen_pairs(best.trial, order, may_split) }
+    if better.score >= best.trial.score { return best }
+    best = @improve(better, order, may_split)
   }
 }
 
@@ -248,6 +249,11 @@ fn Search.has_curved_copy(self, current: Trial, term: Int) -> Bool {
   @backfitter.copies[term].any(other => @is_curved(other, current.choices[other]))
 }
 
+// Whether the shape that a copy of the term has rules out this one.
+fn Search.is_ruled_out(self, trial: Trial, term: Int, shape: Shape) -> Bool {
+  (shape == :curved and @has_curved_copy(trial, term)) or @clashes_with_copy(trial, term, shape)
+}
+
 // Changes one term's setting and refits them all. Returns none if there's no such setting, there
 // are too few rows for it, it clashes with a copy, or it's for a category of a term that isn't
 // split.
@@ -258,8 +264,7 @@ fn Search.attempt(self, current: Trial, term: Int, choice: Int) -> Trial? {
 
   if current.choices[term] == choice { return current }
   setting = try @settings[term].get(choice)
-  if setting.shape == :curved and @has_curved_copy(current, term) { return none }
-  if @is_dormant(current, term) or @clashes_with_copy(current, term, setting.shape) { return none }
+  if @is_dormant(current, term) or @is_ruled_out(current, term, setting.shape) { return none }
 
   var choices = @choices_without(current, term)
   choices[term] = choice

@@ -1,0 +1,67 @@
+// The part of the search that changes two terms at once. Two curves that nearly cancel have to be
+// large and loose together, and loosening just one of them gains nothing.
+part of selection
+
+// Two terms are tried together if one can draw this share of some mode of the other.
+const least_likeness = 0.5
+
+// The stiffnesses that are tried are this many settings apart. Reviews find those between.
+const pair_stride = 3
+
+// Tries each pair of alike terms equally far from their loosest, from there down to their stiffest.
+fn Search.loosen_pairs(self, take best: Trial, order: [Int], may_split: Bool) -> Trial {
+  for (a, b) in @alike_pairs(order, may_split) {
+    components = @drawing(a, may_split) + @drawing(b, may_split)
+    changed = [a, b] + components
+    most = components.map(at => @loosest(at)).max() else panic("there are two terms")
+    for stiffer in 0..most by pair_stride {
+      var choices = @choices_without(best, a)
+      for at in [b] + @categories_of(b) { choices[at] = 0 }
+      for term in [a, b] {
+        if may_split and @splits.has(term) { choices[term] = @settings[term].size - 1 }
+      }
+
+      for at in components {
+        choices[at] = min(max(@loosest(at) - stiffer, 1), @loosest(at))
+      }
+
+      trial = @refit(best, choices) else continue
+      if trial.score < best.score and not @has_clash(trial, changed) { best = trial }
+    }
+  }
+
+  best
+}
+
+// Pairs each term with the few that are most like it. With splits, one of them has to have a split.
+fn Search.alike_pairs(self, order: [Int], may_split: Bool) -> List<(Int, Int)> {
+  terms = order.filter(at => @term_of(at) == at)
+  var pairs = List<(Int, Int)>()
+  for a in terms {
+    if not @settings[a].any(setting => setting.shape == :curved) { continue }
+    others = terms
+      .filter(b => b != a and (not may_split or @splits.has(a) or @splits.has(b)))
+      .map(b => (b, @backfitter.likeness(@drawing(a, may_split), @drawing(b, may_split))))
+      .sorted_by(((_, likeness)) => -likeness)
+    for (b, likeness) in others.first_items(stand_in_count) {
+      if likeness >= least_likeness { pairs.push_unique((min(a, b), max(a, b))) }
+    }
+  }
+
+  pairs
+}
+
+// The components that draw a term's effect.
+fn Search.drawing(self, term: Int, if_split: Bool) -> List<Int> {
+  if if_split and @splits.has(term) { copy @categories_of(term) } else { [term] }
+}
+
+fn Search.loosest(self, component: Int) -> Int {
+  @settings[component].find_last_where(setting => setting.shape != :split)
+    else panic("absent is always a setting")
+}
+
+// Whether any of these has a shape that its copy's rules out.
+fn Search.has_clash(self, trial: Trial, components: [Int]) -> Bool {
+  components.any(at => @is_ruled_out(trial, at, @settings[at][trial.choices[at]].shape))
+}
