@@ -42,6 +42,7 @@ for file in "$package"/demo/* "$package"/bench/* "$package"/tests/*; do
 done
 
 stet check bench/main.stet
+stet check bench/splits.stet
 stet check bench/stores.stet
 stet test demo
 stet test tests
