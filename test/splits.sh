@@ -19,3 +19,8 @@ check() {
 
 check 100000 500 0 5000 1 0.96
 check 50000 0 3 5000 3 0.93
+
+# The full sizes, and then both causes at once, since a product links every store to the others.
+check 100000 5000 0 27000 1 0.96
+check 50000 0 5 34000 5 0.94
+check 20000 2000 2 30000 2 0.93
