@@ -106,20 +106,29 @@ fn Backfitter.solve(
 
 // Backfits the residual once through the terms and once back, as conjugate gradients need symmetry.
 fn Backfitter.pass(self, shrinkage: ByTerm, residual: ByTerm) -> ByTerm {
-  var curves = zeros_like(residual)
-  for turn in 0..2 * curves.size - 1 {
-    term = min(turn, 2 * curves.size - 2 - turn)
-    var curve = copy residual[term]
-    @add_others(edit curve, -coupling, term, curves)
-    for i, share in shrinkage[term] { curve[i] *= share }
-
-    // Without centering, two categorical terms could drift by opposite amounts.
-    constant = @constant[term][..curve.size]
-    add_scaled(edit curve, -math.dot(curve, constant), constant)
-    curves[term] = curve
+  // Each term's residual, less the earlier terms' curves, serves for the way back too.
+  var curves = List.filled(residual.size, List<F64>()), left = copy residual
+  for term in 0..curves.size {
+    @add_others(edit left[term], -coupling, term, curves)
+    curves[term] = @smooth(term, shrinkage[term], left[term])
   }
 
-  curves
+  var later = List.filled(residual.size, List<F64>())
+  for term in reverse 0..curves.size {
+    @add_others(edit left[term], -coupling, term, later)
+    later[term] = @smooth(term, shrinkage[term], left[term])
+  }
+
+  later
+}
+
+fn Backfitter.smooth(self, term: Int, shrinkage: [F64], left: [F64]) -> List<F64> {
+  var curve = List.filled_by(left.size, i => left[i] * shrinkage[i])
+
+  // Without centering, two categorical terms could drift by opposite amounts.
+  constant = @constant[term][..curve.size]
+  add_scaled(edit curve, -math.dot(curve, constant), constant)
+  curve
 }
 
 // The projected outcome for which these curves would be the settled fit.
@@ -132,6 +141,7 @@ fn Backfitter.accounted_for(self, shrinkage: ByTerm, curves: ByTerm) -> ByTerm {
 }
 
 fn Backfitter.add_others(self, edit total: [F64], factor: F64, term: Int, curves: ByTerm) {
+  if total.is_empty() { return }
   for other, overlap in @overlaps[term] {
     overlap.add_projection(edit total, factor, curves[other])
   }
