@@ -95,12 +95,31 @@ fn Search.simplify(self, take best: Trial, order: [Int]) -> Trial {
     for choice, setting in @settings[term] {
       if setting.shape == :curved or choice >= best.choices[term] { break }
       simpler = @attempt(best, term, choice) else panic("a simpler shape needs less room")
-      adapted = @improve(simpler, @stand_ins(best, term, order), may_split: false).trial
-      if adapted.score < best.score { best = adapted }
+      if @adapt(simpler, @stand_ins(best, term, order), best.score, may_split: false)
+          is some(adapted) {
+        best = adapted
+      }
     }
   }
 
   best
+}
+
+// Lets these components choose again, and returns the fit if it beats the score. That takes many
+// refits, so one comes first, to see if they could beat it with all their flexibility for free.
+fn Search.adapt(self, trial: Trial, components: [Int], to_beat: Score, may_split: Bool) -> Trial? {
+  var loosest = copy trial.choices, unpaid = copy trial.choices
+  for at in components {
+    loosest[at] = if may_split and @splits.has(at) { @settings[at].size - 1 } else { @loosest(at) }
+    unpaid[at] = 0
+  }
+
+  if @refit(trial, loosest) is some(most) and @score(unpaid, most.explained) >= to_beat {
+    return none
+  }
+
+  adapted = @improve(trial, components, may_split).trial
+  if adapted.score < to_beat { adapted } else { none }
 }
 
 // The other terms that could draw the most of this one's curve, in the given order.

@@ -80,12 +80,11 @@ fn Search.likeliest_split(self, current: Trial, term: Int, choice: Int) -> List<
 // Tries a split term in each shared shape, and lets all the other terms adapt. Its categorical term
 // may be needed only by the split, and another term may draw the differences better.
 fn Search.unsplit(self, take best: Trial, term: Int, order: [Int]) -> Trial {
-  others = order.filter(other => other != term)
+  others = order.filter(other => @term_of(other) != term)
   for shared in [Shape.absent, :straight, :curved].filter_map(shape => {
     @best_in(best, term, shape, may_split: false)
   }) {
-    adapted = @improve(shared, others, may_split: true).trial
-    if adapted.score < best.score { best = adapted }
+    if @adapt(shared, others, best.score, may_split: true) is some(adapted) { best = adapted }
   }
 
   best
