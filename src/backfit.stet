@@ -170,8 +170,13 @@ pub fn Backfitter.likeness(self, ours: [Int], theirs: [Int]) -> F64 {
   var largest = 0.0
   for term in ours {
     for other in theirs {
-      overlap = @overlaps[term].get(other) else continue
-      for share in overlap.shares(@outcome[term].size) { largest = max(largest, share) }
+      overlap = @overlaps[other].get(term) else continue
+      for i in 0..@outcome[term].size {
+        var drawn = List.filled(@outcome[other].size, 0.0)
+        feature = List.filled_by(i + 1, j => if j == i { 1.0 } else { 0.0 })
+        overlap.add_projection(edit drawn, 1.0, feature)
+        largest = max(largest, math.dot(drawn, drawn))
+      }
     }
   }
 

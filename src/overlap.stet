@@ -1,21 +1,36 @@
 // The dot products of one term's features with another's. With these, a term can be fitted to what
 // the others leave without another pass over the rows.
+import arrays
 import math
 import ./features { Features, Groups, Local }
 import ./matrix { Matrix, add_scaled, pairwise_dot }
 import ./modes { Modes }
 
-// Two categorical terms get a sparse one, since each may have thousands of categories.
-pub type Overlap = dense(Matrix) | sparse(List<Cell>)
+// Two categorical terms get a sparse one, since each may have thousands of categories. So many can
+// make a spline's matrix larger than the rows that it sums up, and then the rows are kept instead.
+pub type Overlap =
+  | dense(Matrix)
+  | sparse(List<Cell>)
+  | groups_by_modes(Frozen<Rows>)
+  | modes_by_groups(Frozen<Rows>)
 
 pub data Cell { row: Int, column: Int, value: F64 }
+
+// A spline's control points for each mode, and the rows that are in each of its segments.
+pub data Rows { points: Matrix, by_segment: List<List<Row>> }
+
+// The weights are those of the row's blend, times the group's scale.
+pub data Row { group: Int, weights: [F64; 4] }
+
+// A row takes about as long as this many cells of a matrix.
+const cells_per_row = 8
 
 // It has a row for each of a's features, and a column for each of b's.
 pub fn Overlap.between(a: Features, b: Features) -> Overlap {
   match (a, b) {
     (:spline(left), :spline(right)) => :dense(of_splines(left, right))
-    (:groups(groups), :spline(modes)) => :dense(of_groups_and_spline(groups, modes))
-    (:spline(modes), :groups(groups)) => :dense(of_groups_and_spline(groups, modes).transposed())
+    (:groups(groups), :spline(modes)) => of_groups_and_spline(groups, modes)
+    (:spline(modes), :groups(groups)) => of_groups_and_spline(groups, modes).transposed()
     (:groups(left), :groups(right)) => :sparse(of_groups(left, right))
     (:local(local), _) => of_local(local, b)
     (_, :local(local)) => of_local(local, a).transposed()
@@ -33,7 +48,7 @@ fn of_local(local: Local, other: Features) -> Overlap {
       // rows.
       first = groups.group_of_row[local.rows[0]]
       if local.rows.all(row => groups.group_of_row[row] == first) { return :sparse([]) }
-      :dense(of_groups_and_spline(groups.in_rows(local.rows), local.modes).transposed())
+      of_groups_and_spline(groups.in_rows(local.rows), local.modes).transposed()
     }
     :local(Local { rows, modes }) => {
       (ours, theirs) = common_positions(local.rows, rows)
@@ -75,7 +90,18 @@ fn of_splines(a: Modes, b: Modes) -> Matrix {
   overlap
 }
 
-fn of_groups_and_spline(groups: Groups, modes: Modes) -> Matrix {
+fn of_groups_and_spline(groups: Groups, modes: Modes) -> Overlap {
+  if groups.names.size * modes.points.height > cells_per_row * modes.blends.size {
+    var by_segment = List.filled(modes.basis.segment_count(), List<Row>())
+    for row, blend in modes.blends {
+      group = groups.group_of_row[row]
+      weights = arrays.map(blend.weights, weight => groups.scales[group] * weight)
+      by_segment[blend.first].push(Row { group, weights })
+    }
+
+    return :groups_by_modes(Frozen.of(Rows { points: modes.points, by_segment }))
+  }
+
   var sums = Matrix.zeros(groups.names.size, modes.points.width)
   for row, blend in modes.blends {
     group = groups.group_of_row[row]
@@ -88,7 +114,7 @@ fn of_groups_and_spline(groups: Groups, modes: Modes) -> Matrix {
     for group, product in groups.project(modes.line) { overlap.row(group)[0] = product }
   }
 
-  overlap
+  :dense(overlap)
 }
 
 fn of_groups(a: Groups, b: Groups) -> List<Cell> {
@@ -104,6 +130,8 @@ pub fn Overlap.transposed(self) -> Overlap {
     :dense(matrix) => :dense(matrix.transposed())
     :sparse(cells) =>
       :sparse(cells.map(cell => Cell { ..cell, row: cell.column, column: cell.row }))
+    :groups_by_modes(rows) => :modes_by_groups(rows)
+    :modes_by_groups(rows) => :groups_by_modes(rows)
   }
 }
 
@@ -118,17 +146,35 @@ pub fn Overlap.add_projection(self, edit total: [F64], factor: F64, curve: [F64]
     :sparse(cells) => for cell in cells {
       total[cell.row] += factor * cell.value * curve[cell.column]
     }
+    :groups_by_modes(kept) => kept.value.add_to_groups(edit total, factor, curve)
+    :modes_by_groups(kept) => kept.value.add_to_modes(edit total, factor, curve)
   }
 }
 
-// How much of each of a's features can be drawn by b's.
-pub fn Overlap.shares(self, count: Int) -> List<F64> {
-  match self {
-    :dense(matrix) => List.filled_by(count, i => math.dot(matrix.row(i), matrix.row(i)))
-    :sparse(cells) => {
-      var shares = List.filled(count, 0.0)
-      for cell in cells { shares[cell.row] += cell.value * cell.value }
-      shares
+fn Rows.add_to_groups(self, edit total: [F64], factor: F64, curve: [F64]) {
+  var points = List.filled(@points.width, 0.0)
+  for i, coefficient in curve {
+    add_scaled(edit points, factor * coefficient, @points.row(i))
+  }
+
+  for first, rows in @by_segment {
+    (a, b, c, d) = (points[first], points[first + 1], points[first + 2], points[first + 3])
+    for Row { group, weights } in rows {
+      total[group] += (a * weights[0] + b * weights[1]) + (c * weights[2] + d * weights[3])
     }
   }
+}
+
+fn Rows.add_to_modes(self, edit total: [F64], factor: F64, levels: [F64]) {
+  var sums = List.filled(@points.width, 0.0)
+  for first, rows in @by_segment {
+    var own = [0.0; 4]
+    for Row { group, weights } in rows {
+      for k in 0..4 { own[k] += levels[group] * weights[k] }
+    }
+
+    for k in 0..4 { sums[first + k] += own[k] }
+  }
+
+  for i in 0..total.size { total[i] += factor * math.dot(@points.row(i), sums) }
 }
