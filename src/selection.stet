@@ -1,5 +1,5 @@
 // Searches for the settings that give the best penalized score.
-part likeness, pairing, splitting
+part likeness, pairing, shortcut, splitting
 
 import math
 import ./backfit { Backfitter, ByTerm }
@@ -20,16 +20,20 @@ pub data Search {
   settings: List<List<Setting>>,
   // The terms that may be split.
   splits: Map<Int, Split> = Map(),
+  // The categories that hardly overlap other terms, and whether a losing change to one may be
+  // scored without a refit. See shortcut.stet.
+  apart: Set<Int> = Set(),
+  may_estimate: Bool = false,
 }
 
-// A settled fit, with a choice for each term.
+// A fit, with a choice for each term. It's settled, unless it's the estimate of a change that lost.
 pub data Trial { choices: List<Int>, curves: ByTerm, explained: F64, score: Score }
 
 // The best fit that was found, and how each term's other shapes compare with it.
 pub data Selection { trial: Trial, scores: List<Scores> }
 
 // It finds the best model without splits first, so that a split has that model to beat.
-pub fn Search.best(self) -> Selection {
+pub fn Search.best(self, shortcut_from: Int = many_categories) -> Selection {
   claim if succeeds {
     result.scores.size == @settings.size
       and every term, scores in result.scores { @is_winner(result.trial, term, scores) }
@@ -39,14 +43,21 @@ pub fn Search.best(self) -> Selection {
 
   // Going by strength keeps the order of the declarations from deciding anything but ties. The sort
   // is stable, so a term comes before its categories.
-  alone = List.filled_by(@settings.size, term => {
-    @review(empty, @term_of(term), may_split: false).0.score
-  })
+  var alone = List<Score>()
+  for at in 0..@settings.size {
+    term = @term_of(at)
+    alone.push(if term < at { alone[term] } else { @review(empty, at, may_split: false).0.score })
+  }
 
   strongest_first = alone.sorted_indexes((a, b) => a < b)
   shared = @best_from(empty, empty, strongest_first, may_split: false)
   if @splits.is_empty() { return shared }
-  @best_from(shared.trial, empty, strongest_first, may_split: true)
+  var search = @with_shortcut(strongest_first, shortcut_from)
+  found = search.best_from(shared.trial, empty, strongest_first, may_split: true).trial
+
+  // The scores that are reported all come from refits.
+  search.may_estimate = false
+  search.improve(found, strongest_first, may_split: true)
 }
 
 fn Search.empty(self) -> Trial {
@@ -92,6 +103,7 @@ fn Search.simplify(self, take best: Trial, order: [Int]) -> Trial {
       continue
     }
 
+    if @apart.has(term) { continue }
     for choice, setting in @settings[term] {
       if setting.shape == :curved or choice >= best.choices[term] { break }
       simpler = @attempt(best, term, choice) else panic("a simpler shape needs less room")
@@ -149,7 +161,8 @@ fn Search.fullest(self, take trial: Trial, order: [Int], may_split: Bool) -> Tri
     if @attempt(trial, term, choice) is some(fuller) { trial = fuller }
   }
 
-  trial
+  // The last change may have been an estimate.
+  @refit(trial, trial.choices) else panic("there was room for it")
 }
 
 // Reviews these terms until a whole round changes nothing, so their scores are of the final fit.
@@ -223,6 +236,8 @@ fn Search.best_curve(self, current: Trial, term: Int) -> Trial? {
   if @is_curved(term, current.choices[term]) and current.score <= best.score { best = current }
   start = best.choices[term]
   for direction in [1, -1] {
+    // With nothing to refit around it, the likeliest stiffness is the best.
+    if @apart.has(term) { break }
     while @is_curved(term, best.choices[term] + direction) {
       neighbor = @attempt(best, term, best.choices[term] + direction) else break
       if neighbor.score < best.score { best = neighbor } else { break }
@@ -247,19 +262,31 @@ fn Search.likeliest_curve(self, current: Trial, term: Int) -> Int? {
 
   if @is_dormant(current, term) { return none }
   var others = copy current.curves
-  others[term].clear()
-  for category in @categories_of(term) { others[category].clear() }
-  explained_by_others = @backfitter.explained(others)
-  left = @backfitter.left_for(term, others)
-  var choices = @choices_without(current, term), best: Int? = none, best_score = F64.infinity()
-  for choice, setting in @settings[term] {
-    choices[term] = choice
-    if setting.shape != :curved or not @scorer.has_room_for(@freedom(choices)) { continue }
-    score = @score(choices, explained_by_others + setting.gain(left))
+  own = [term] + @categories_of(term)
+  for at in own { others[at].clear() }
+  choices = @choices_without(current, term)
+  base = Tally {
+    explained: current.explained - own.sum(at => {
+      if current.curves[at].is_empty() { return 0.0 }
+      gain_of(current.curves[at], @backfitter.left_for(at, others))
+    }),
+    freedom: @freedom(choices),
+    steps: @steps(choices),
+  }
+
+  var best: Int? = none, best_score = F64.infinity()
+  for choice, option in tallies(@settings[term], @backfitter.left_for(term, others), 1.0) {
+    if not @is_curved(term, choice) { continue }
+    score = base.plus(option).score(@scorer)
     if score < best_score { (best, best_score) = (choice, score) }
   }
 
   best
+}
+
+// How much of a target's sum of squares a curve explains, given the target's projection.
+fn gain_of(curve: [F64], projection: [F64]) -> F64 {
+  2.0 * math.dot(curve, projection[..curve.size]) - math.dot(curve, curve)
 }
 
 // Two copies of a curve would only share its work, and so be smoothed less than any curve may be.
@@ -287,6 +314,11 @@ fn Search.attempt(self, current: Trial, term: Int, choice: Int) -> Trial? {
 
   var choices = @choices_without(current, term)
   choices[term] = choice
+  if @may_estimate and @apart.has(term) {
+    estimate = try @estimate(current, term, choices)
+    if estimate.score > current.score { return estimate }
+  }
+
   @refit(current, choices)
 }
 

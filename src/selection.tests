@@ -159,13 +159,14 @@ test "a term is split where its categories differ, and each gets its own shape" 
 test "fresh fits confirm the rivals of a split and of its categories" (seed: u32) {
   var rng = random.new(seed)
   a = normals(edit rng)
-  b = a.map(x => x + rng.normal())
+  b = if each(true, false) { a.map(x => x + rng.normal()) } else { normals(edit rng) }
   gap = rng.float()
   outcome = List.filled_by(rows, i => (1.0 + gap * F64(i % 3)) * a[i] + b[i].abs() + rng.normal())
   search = search_with_split(a, b, outcome)
-  Selection { trial, scores } = search.best()
+  Selection { trial, scores } = search.best(shortcut_from: each(4, 3))
   unsplit = Trial { ..trial, choices: trial.choices[..2] + [0, 0, 0] }
   expect scores[0].split is not none
+  expect trial.score.is_near(fresh_score(search, trial, 0, trial.choices[0]), 1e-5)
   expect search.is_split(trial, 0) or trial.choices == unsplit.choices
   for choice, rival in [Shape.absent, :straight] {
     for term in 0..5 {
@@ -174,4 +175,23 @@ test "fresh fits confirm the rivals of a split and of its categories" (seed: u32
       expect scores[term].of(rival) is some(score) and score.is_near(expected, 1e-5)
     }
   }
+}
+
+test "the shortcut is for categories that stand apart, and finds about as good a model" (
+  seed: u32,
+) {
+  var rng = random.new(seed)
+  (a, b) = (normals(edit rng), normals(edit rng))
+  gap = rng.float()
+  outcome = List.filled_by(rows, i => {
+    (1.0 + gap * F64(i % 3)) * (2.0 * a[i]).sin() + b[i].abs() + rng.normal() / 2.0
+  })
+
+  order = [0, 1, 2, 3, 4]
+  copies_first = List.filled_by(rows, i => if i % 3 == 0 { a[i] } else { 0.0 })
+  expect not search_with_split(a, copies_first, outcome).with_shortcut(order, 3).apart.has(2)
+
+  search = search_with_split(a, b, outcome)
+  if search.with_shortcut(order, 3).apart.is_empty() { return }
+  expect search.best(shortcut_from: 3).trial.score < search.best().trial.score + 1.0
 }
