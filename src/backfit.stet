@@ -72,21 +72,45 @@ pub fn Backfitter.new(
 pub fn Backfitter.fit(self, shrinkage: ByTerm, take curves: ByTerm) -> ByTerm fails Problem {
   var residual = List.filled_by(curves.size, term => copy @outcome[term][..curves[term].size])
   add_each(edit residual, -1.0, @accounted_for(shrinkage, curves))
-  @solve(shrinkage, residual, curves, tolerance)
+  is_moving = @unsettled(shrinkage, residual)
+  for term, edit own in residual {
+    if not is_moving[term] { own.clear() }
+  }
+
+  for term, change in @solve(shrinkage, residual, tolerance) {
+    if is_moving[term] { add_scaled(edit curves[term], 1.0, change) }
+  }
+
+  curves
 }
 
-// Adds the fit of a projected residual to the curves, until a pass would gain only `least_gain`.
+// The terms that have something left to fit, and all that are linked to those through terms in use.
+// If every term is by one column, a change in one category leaves the others as they are.
+fn Backfitter.unsettled(self, shrinkage: ByTerm, residual: ByTerm) -> List<Bool> {
+  var is_found = List.filled_by(residual.size, term => {
+    math.sum_of_pairs(residual[term], shrinkage[term], (left, share) => left * left * share)
+      > tolerance
+  })
+
+  var to_visit = List.filled_by(residual.size, term => term).filter(term => is_found[term])
+  while to_visit.pop() is some(term) {
+    for other, _ in @overlaps[term] {
+      if is_found[other] or residual[other].is_empty() { continue }
+      is_found[other] = true
+      to_visit.push(other)
+    }
+  }
+
+  is_found
+}
+
+// Fits a projected residual, until a pass would gain only `least_gain`.
 //
 // Plain passes take thousands of rounds when inputs are alike, so each pass's change is combined
 // with the step before it, by the method of conjugate gradients.
-fn Backfitter.solve(
-  self,
-  shrinkage: ByTerm,
-  take residual: ByTerm,
-  take curves: ByTerm,
-  least_gain: F64,
-) -> ByTerm fails Problem {
-  var step = zeros_like(curves), last_gain = 1.0
+fn Backfitter.solve(self, shrinkage: ByTerm, take residual: ByTerm, least_gain: F64) -> ByTerm
+    fails Problem {
+  var curves = zeros_like(residual), step = zeros_like(residual), last_gain = 1.0
   for _ in 0..@max_passes {
     var change = @pass(shrinkage, residual)
     gain = dot(change, residual)

@@ -36,7 +36,7 @@ fn Backfitter.refine(self, target: [F64], shrinkage: ByTerm, edit curves: ByTerm
     })
 
     unexplained = math.dot(left, left)
-    change = @solve(shrinkage, residual, zeros_like(curves), 1e-4 * tolerance * unexplained)
+    change = @solve(shrinkage, residual, 1e-4 * tolerance * unexplained)
     if dot(change, residual) <= rounding * unexplained { break }
     add_each(edit curves, 1.0, change)
     left = @leave(target, curves)
@@ -67,7 +67,7 @@ pub fn Backfitter.near_copy(self, term: Int, shrinkage: ByTerm, limit: F64) -> (
     copy @project(other, [term], line)[..shrinkage[other].size]
   })
 
-  var curves = @solve(shrinkage, projection, zeros_like(shrinkage), tolerance)
+  var curves = @solve(shrinkage, projection, tolerance)
   if 1.0 - dot(curves, projection) >= limit * limit { return none }
   var target = List.filled(@outcome_by_row.size, 0.0)
   @terms.value[term].subtract(edit target, [-1.0])
