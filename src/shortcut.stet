@@ -3,8 +3,8 @@
 // judges those with the others held still, and refits when one changes.
 part of selection
 
-// A category stands apart if the other terms' likenesses to it add up to less than this.
-const most_entangled = 0.5
+// A category stands apart if no other term can draw this share of any of its modes.
+const most_entangled = 1.0 / 3.0
 
 // With fewer categories than this, refitting is quick enough.
 const many_categories = 10
@@ -18,11 +18,12 @@ fn Search.with_shortcut(self, order: [Int], fewest: Int) -> Search {
   for term, split in @splits {
     if split.categories.size < fewest { continue }
     for category in split.categories {
-      likeness = terms.filter(other => other != term).sum(other => {
-        @backfitter.likeness([category], [other] + @categories_of(other))
+      is_apart = terms.all(other => {
+        other == term
+          or @backfitter.likeness([category], [other] + @categories_of(other)) < most_entangled
       })
 
-      if likeness < most_entangled { apart.add(category) }
+      if is_apart { apart.add(category) }
     }
   }
 
