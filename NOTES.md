@@ -1,8 +1,7 @@
 # Notes
 
 ## Open questions about the spec
-- **Should a split effect take a reference?** It's refused for now. Each category's curve would move by its own amount, and one baseline can't take that up. The column's categorical effect could, but that would change an effect that you didn't name, and it may be absent.
-- **Should a reference in a wide gap be allowed?** It's refused for now, to keep rule 8. Every amount would be a difference from a value in the gap, even at the fitted rows. A reference beyond the fitted range is allowed.
+None.
 
 ## Rules that must always hold
 1. My prediction is the baseline plus exactly one contribution from each retained term, and nothing else.
@@ -19,6 +18,7 @@
 12. An effect reads 0 at its reference, apart from rounding.
 13. A reference changes no prediction's value, apart from rounding. That goes for a row with an unseen category too.
 14. A model without references gives the same answers, as fast, as if there were no such thing.
+15. Finer measurements in one part of a range don't cost me the curve in a part that's full of rows.
 
 ## Other rules
 - A constant input is absent, and a constant outcome makes every term absent. One row is enough to fit a baseline.

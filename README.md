@@ -55,8 +55,10 @@ Segments hold equal shares of an input's distinct values. Where some rows are me
 
 A curve suits rows that are spread over its range. Nothing warns of these cases:
 - **Narrower gaps.** Only a wide gap is marked, by the rule below. A curve can still swing in a narrower one, where its `support` is `:observed`.
-- **Narrow clusters.** Knots stay out of a cluster that's narrow beside the gaps around it, so a bend inside it can be missed, and the effect called absent. Ask for more segments: with a wave in each of two clusters 100 widths apart, 200 segments explained 91%, where 24 explained nothing. If an input spreads over many orders of magnitude, fit its logarithm. Replace codes for a missing value, such as 1e15.
+- **Narrow clusters.** Knots stay out of a cluster that's narrow beside the gaps around it, so a bend inside it can be missed, and the effect called absent. Ask for more segments: with a wave in each of two clusters 100 widths apart, 200 segments explained 91%, where 24 explained nothing. If an input spreads over many orders of magnitude, fit its logarithm. Replace codes for a missing value: one x of 1e15 among values from 0 to 99 makes a plain wave absent.
 - **Very rare values.** Every curve is smoothed a little, so a spike at a value that one row in ten thousand has is about halved. Declare such an input as categorical.
+- **One stray input.** A curve has one smoothness throughout, so if it loosens to reach a stray row, it wiggles everywhere. On a noisy line from 0 to 10, one x in 500 that's mistyped as 100 turns a straight effect into a curve with 10 degrees of freedom. Check each input's extremes.
+- **Noise that drifts.** The score takes each row's noise to be independent. Noise that drifts over time is taken for an effect of time, or of any input that changes slowly. Where each row kept 90% of the last one's noise, time had an effect in all of 100 draws.
 
 ## A curve for each category
 A smooth, straight or cyclic term may be declared by a column of categories. That column needs a categorical term too, which carries the differences in level.
@@ -109,7 +111,8 @@ The term is split only if that scores better than its best shared effect, absent
 
 - **Predicting.** A split term needs both its columns, and gives one contribution, which is 0 where the category's effect is absent. Ranges and wide gaps are those of the category's own rows. A category that the model never saw fails `predict`. In `predict_allowing_unseen` it adds 0, is marked `:unseen`, and is listed once, under its column.
 - **Warnings.** A split effect is judged as a whole, and then in each category, unless the whole has a warning for that imitator. An imitator that's by a column may use a curve for each category if it earns them, even if it isn't split. Against one category of the same column, it draws in those rows only.
-- **Time.** It grows with the square of the number of categories. In bench/stores.stet, a year of hourly rows for 50 stores fits in under 2 seconds, and 200 stores take 20. 500 take minutes, even with few rows.
+- **Levels.** The categorical term compares each category's own average, and not the categories at the same x. If a is 2x from 0 to 10, and b is x + 3 from 5 to 15, b's level is 3 above a's, though b is below a at every x that they share. To compare them at one x, predict both there.
+- **Uneven noise.** The score takes all rows to be equally noisy, so one noisy category can cause a split. With noise of 2 in one of four categories and 0.1 in the others, an input with no effect was split in over 80 of 100 draws.
 
 ## Reading a model
 | | |
@@ -128,6 +131,11 @@ A `Prediction`, `Contribution`, `Curve`, `CategoryCurve`, `Point`, `Level` or `R
 
 `fit` takes `Options` as a fourth argument: `strictness` (1) multiplies the penalty, `warning_share` (0.8) is where warnings start, and `max_passes` (10,000) is when backfitting gives up.
 
+## What the data can't settle
+Warnings are about pairs of terms, so neither of these gets one:
+- **Several terms that imitate another together.** With an age, a year and a year of birth, the outcome age + 2 × year is fitted with year absent, and a slope of 3 for age.
+- **Categories that aren't linked.** If two sets of stores sell no product in common, the difference between the sets could belong to the stores or to the products. The order of the terms decides which gets it, and there's a warning only if it's most of an effect.
+
 ## Warnings about an absent input
 An input can be absent because another term took its effect, as a store does where each store has one price. So an absent input is judged by the effect that it would have as the only term. If a kept term can imitate that effect, you get the usual warning, unless one names those two already. Nothing warns you in these cases:
 - Only several terms together can imitate the effect.
@@ -138,7 +146,7 @@ An input can be absent because another term took its effect, as a store does whe
 A start time and an end time get their true slopes, however large and opposite their effects are, and so does an input with a code for a missing value, beside a category that marks those rows. The limit is on what's left of an input once the other terms' lines and categories have copied what they can of it:
 - **A hundred-thousandth of its standard deviation or more** is always fitted. Calls of up to ten minutes over a year leave twice that, and so does a code of 999999 in 2% of the rows, among values from 0 to 10.
 - **Less than that** is often fitted too. But if the model would score better by using more of the difference, `fit` fails with `:too_alike`, which names the input and the one that's most like it. Give the difference a column of its own, or replace the code. In noisy data, a slope that isn't refused may be too small by about two standard errors.
-- **Under about 1e-14 of its largest value** is taken for rounding, so the input counts as a copy, and nothing is refused. One copy is kept, and the other is named in a warning.
+- **Under about 1e-14 of its largest value** is taken for rounding, so the input counts as a copy, and nothing is refused. One copy is kept, and the other is named in a warning. A copy that was rounded more than that, as by storing it in 32 bits, counts as another input. It's refused only if the outcome follows its rounding, which can happen by chance where it has few values, and then you should leave it out.
 
 ## Measuring from a reference
 `model.measured_from(input, reference)` gives another model, in which that input's effect reads 0 at a value that you choose. Its plot and its contributions are differences from there, and the baseline takes up the change, so predictions keep their values, apart from rounding. Nothing is refitted, and the first model stays as it was.
@@ -203,16 +211,36 @@ Each term is tried in each of its shapes, with the other terms refitted around i
 
 Here n is the number of rows, k is the terms' total degrees of freedom, and s counts 1 for each straight or categorical term and 2 for each curved one. A split adds 1 to s, and each of its categories' effects counts as a term.
 
-An effect's `scores` are those with the other terms refitted in their own shapes and smoothness. The search runs from an empty model and from a full one. It then tries each term straight and absent while the three terms most like it choose their shapes and smoothness again, so that a term doesn't keep a bend that belongs to another. Two curves that nearly cancel explain nothing apart, so it also tries each term that may curve together with each of up to three that are much like it, with both equally loose.
+An effect's `scores` are those with the other terms refitted in their own shapes and smoothness. The search runs from an empty model and from a full one. It then tries each term straight and absent while the three terms most like it choose their shapes and smoothness again, so that a term doesn't keep a bend that belongs to another. It skips that where they couldn't make up the loss even if their flexibility were free. Two curves that nearly cancel explain nothing apart, so it also tries each term that may curve together with each of up to three that are much like it, with both equally loose.
 
 It doesn't try every combination, so even with two inputs it may miss a better model, and nothing need warn you:
 - It can miss curves that matter only when three or more are together, and a pair that gains little, or that needs one curve far looser than the other.
 - A term may keep a bend that several others would draw better. At a correlation of 0.97, declaring a term straight scores better for up to 3 curves in 100.
+- The order of the terms or the rows can change what it finds. That moved the score by over 20 in about 2 of 1,000 awkward models, mostly with 30 rows or fewer.
 - Every curve is smoothed a little, so two that have to be thousands of times the outcome's size come out too small. A daily cycle at an actual time less that at a planned time is 99.9% explained if they're within a minute, 68% within ten seconds, and absent within one.
 
 If a term may be split, the search first finds the best model without splits, so a split never makes the score worse. It then runs again, from that model and from one with every such term split. It also tries each split term in each shared shape, while all the others choose again. With correlated inputs, it missed a split that scored a little better in about 2 of 1,000 drawn models. As with any score, a losing split's leaves an absent categorical term absent.
 
-In bench/main.stet, a million rows with 11 terms fit in about a second and 820 MB. Terms cost more than rows: 51 correlated ones over 100,000 rows take 16 seconds.
+With 10 or more categories, one that no other term can draw much of is given the stiffness that's best with the other terms held still. Its reported scores still come from refits. That can cost the model a few points of score.
+
+## What makes a fit slow
+| | Rows | Seconds |
+|-|-:|-:|
+| 11 terms, in 820 MB (bench/main.stet) | 1,000,000 | 2 |
+| 51 correlated terms | 100,000 | 17 |
+| Hour by store, for a year at 50 stores (bench/stores.stet) | 438,000 | 0.3 |
+| The same for 500 stores | 4,380,000 | 10 |
+| Hour by store for 50 stores, beside 5,000 products (bench/splits.stet) | 100,000 | 2 |
+| Five inputs by store | 50,000 | 3 |
+| Three correlated inputs by store | 50,000 | 7 |
+| Three inputs by store, beside 2,000 products | 50,000 | 13 |
+| Five inputs by store, with 200 rows for each | 10,000 | 15 |
+| Ten smooth terms beside 20,000 categories | 100,000 | 16 |
+| 3,650 days, beside batches that run from one midday to the next | 73,000 | 20 |
+
+Terms and segments cost more than rows. These can still take minutes:
+- **Splits.** The time grows with the square of the number of categories, and faster than that with the number of split terms. It's many times longer if those inputs are correlated, if a category has few rows for so many curves, if a split only just wins, or if another term links the categories, as products do.
+- **Large categorical terms.** Every trial of every other term refits all their categories. Two that are linked only in a long chain settle slowly, and 12,000 such days and batches are refused at the default `max_passes`.
 
 ## What's proved, and what's tested
 Proved of a dataset:
@@ -252,7 +280,7 @@ Only tested:
 - A cyclic curve has the same value, slope and curvature on both sides of its wrap, and any other follows its tangent beyond its range.
 - That every wide gap is marked, and nothing else is. Supports are compared with the rule worked out in whole numbers, on drawn layouts with ties and rounding.
 - The search: no curve would score better one step stiffer or looser, no term would score better alone, in a model of two terms neither would score better declared simpler, two curves that nearly cancel are found, and only one of two copies is kept.
-- Splits: that one scores better than a model with the term declared shared or left out, that noise seldom causes one, that categories keep their order and average zero, that their freedom adds up, that an unseen one is listed only once, and that a warning for the whole effect stands in for its categories'. test/stores.sh times 50 stores.
+- Splits: that one scores better than a model with the term declared shared or left out, that even noise seldom causes one, that categories keep their order and average zero, that their freedom adds up, that an unseen one is listed only once, and that a warning for the whole effect stands in for its categories'. The shortcut for many categories is compared with the search without it. test/stores.sh and test/splits.sh time 50 stores.
 - That `fit` accepts sound requests, even on tiny, lopsided or redundant data, refuses the others with a reason, and gives no NaN.
 - That `segments`, `max_passes` and `strictness` take effect, and their defaults.
 - That the package works from another project. test/another_project.sh runs the examples above, the demo and tests/ in one, and checks that each type without private fields can be printed there.
