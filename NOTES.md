@@ -24,7 +24,7 @@ None.
 - A constant input is absent, and a constant outcome makes every term absent. One row is enough to fit a baseline.
 - A shape isn't tried if the model would then have as many degrees of freedom as rows, so a category for every row is absent.
 - At the default `strictness`, an effect under about a hundred-thousandth of the outcome's spread counts as rounding, and is absent. Near 0, rounding alone can keep a term.
-- Of two inputs that are exact copies and are declared alike, one is kept, and the other is absent and named in a warning. It has no curved score while the kept one is curved. If they're by a column, it has no split score either, and only an absent one while the kept one is split. Copies that are declared differently, such as a trend and a season, may both be kept.
+- Of two inputs that are exact copies and are declared alike, one is kept, and the other is absent and named in a warning. It has no curved score while the kept one is curved. If they're by a column, it has no split score either, and only an absent one while the kept one is split. A copy that lies millions of times its spread from 0 has no straight score either. Copies that are declared differently, such as a trend and a season, may both be kept.
 - Inputs are never refused as too alike for a difference that the outcome doesn't follow. The difference has to earn one degree of freedom by the score, and two steps as well unless every term that draws it is kept. A `strictness` below 1 isn't applied to that.
 - Imitation is judged in pairs, and a dropped term counts as an imitator, since the other may have taken its effect. Nothing warns of a curve that only several others together can imitate.
 - An absent input's effect alone is fitted at the model's `strictness`. If it's by a column, it may be split, but that column's categorical term isn't beside it.

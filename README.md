@@ -144,9 +144,9 @@ An input can be absent because another term took its effect, as a store does whe
 
 ## Inputs that are very alike
 A start time and an end time get their true slopes, however large and opposite their effects are, and so does an input with a code for a missing value, beside a category that marks those rows. The limit is on what's left of an input once the other terms' lines and categories have copied what they can of it:
-- **A hundred-thousandth of its standard deviation or more** is always fitted. Calls of up to ten minutes over a year leave twice that, and so does a code of 999999 in 2% of the rows, among values from 0 to 10.
+- **A hundred-thousandth of its standard deviation or more** is never refused, and gets the true slope. Calls of up to ten minutes over a year leave twice that, and so does a code of 999999 in 2% of the rows, among values from 0 to 10.
 - **Less than that** is often fitted too. But if the model would score better by using more of the difference, `fit` fails with `:too_alike`, which names the input and the one that's most like it. Give the difference a column of its own, or replace the code. In noisy data, a slope that isn't refused may be too small by about two standard errors.
-- **Under about 1e-14 of its largest value** is taken for rounding, so the input counts as a copy, and nothing is refused. One copy is kept, and the other is named in a warning. A copy that was rounded more than that, as by storing it in 32 bits, counts as another input. It's refused only if the outcome follows its rounding, which can happen by chance where it has few values, and then you should leave it out.
+- **Under about 1e-14 of its largest value** is taken for rounding, whatever share of its spread that is. The input then counts as a copy, and nothing is refused. One copy is kept, and the other is named in a warning. A copy that was rounded more than that, as by storing it in 32 bits, counts as another input. It's refused only if the outcome follows its rounding, which can happen by chance where it has few values, and then you should leave it out.
 
 ## Measuring from a reference
 `model.measured_from(input, reference)` gives another model, in which that input's effect reads 0 at a value that you choose. Its plot and its contributions are differences from there, and the baseline takes up the change, so predictions keep their values, apart from rounding. Nothing is refitted, and the first model stays as it was.

@@ -30,6 +30,9 @@ pub type Backfitter {
   overlaps: List<Map<Int, Overlap>>,
   // For each term, the others that are copies of it.
   pub readonly copies: List<List<Int>>,
+  // For each term, the others whose lines differ from its own only by rounding that a fit could
+  // use.
+  pub readonly coarse_copies: List<List<Int>>,
   max_passes: Int,
 }
 
@@ -41,7 +44,7 @@ pub fn Backfitter.new(
 ) -> Backfitter {
   terms = features.value
   var overlaps = List.filled(terms.size, Map<Int, Overlap>())
-  var copies = List.filled(terms.size, List<Int>())
+  var copies = List.filled(terms.size, List<Int>()), coarse_copies = copy copies
   for a in 0..terms.size {
     for b in 0..a {
       if terms[a].is_copy_of(terms[b]) {
@@ -51,6 +54,11 @@ pub fn Backfitter.new(
 
       overlap = Overlap.between(terms[a], terms[b])
       if overlap.is_empty() { continue }
+      if are_coarse_copies(terms[a], terms[b], overlap) {
+        coarse_copies[a].push(b)
+        coarse_copies[b].push(a)
+      }
+
       overlaps[b][a] = overlap.transposed()
       overlaps[a][b] = overlap
     }
@@ -64,8 +72,20 @@ pub fn Backfitter.new(
     constant: terms.map(term => term.project(constant)),
     overlaps,
     copies,
+    coarse_copies,
     max_passes,
   }
+}
+
+// An input that lies far from 0, beside its spread, has few digits to vary in. Rounding that's
+// finer than an overlap can show is of no use to a fit.
+fn are_coarse_copies(a: Features, b: Features, overlap: Overlap) -> Bool {
+  (:spline(ours), :spline(theirs)) = (a, b) else return false
+  if ours.line.is_empty() or theirs.line.is_empty() { return false }
+  var correlation = [0.0]
+  overlap.add_projection(edit correlation, 1.0, [1.0])
+  blur = (a.rounding_error() + b.rounding_error()).powi(2)
+  blur >= overlap_error and 2.0 * (1.0 - correlation[0].abs()) <= blur
 }
 
 // Improves the curves until each is the projection of what the others leave, times its shrinkage.

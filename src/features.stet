@@ -2,6 +2,9 @@
 import ./modes { Modes }
 import ./span { Span }
 
+// Inputs that differ by less than this share of their largest values differ only by rounding.
+const input_rounding = 1e-14
+
 pub type Features = spline(Modes) | groups(Groups) | local(Local)
 
 // A spline that's made from one category's rows, which are in order, and is 0 in all the others.
@@ -97,16 +100,16 @@ pub fn Features.subtract(self, edit values: [F64], coefficients: [F64]) {
   }
 }
 
-// How long the errors in the first feature could be, if each input were off by this share of the
-// largest one. For a spline, that feature has to be the line.
-pub fn Features.error_from(self, share: F64) -> F64 {
+// How long the first feature's errors from rounding could be. For a spline, it has to be the line.
+pub fn Features.rounding_error(self) -> F64 {
   match self {
-    :groups(_) => share
+    :groups(_) => input_rounding
     :spline(modes) | :local(Local { modes, .. }) => {
       Span { low, high } = modes.basis.span
       rise = modes.basis.blend(high).of(modes.points.row(0))
         - modes.basis.blend(low).of(modes.points.row(0))
-      share * max(low.abs(), high.abs()) / (high - low) * rise * F64(modes.line.size).sqrt()
+      input_rounding * max(low.abs(), high.abs()) / (high - low) * rise
+        * F64(modes.line.size).sqrt()
     }
   }
 }

@@ -5,9 +5,6 @@ part of selection
 // Backfitting can be trusted with a line if the other terms leave this much of its length.
 const least_difference = 1e-5
 
-// Inputs that differ by less than this share of their largest values differ only by rounding.
-const input_rounding = 1e-14
-
 // A term that draws less than this much of a line's length has no real part in copying it.
 const least_part = 1e-3
 
@@ -59,9 +56,9 @@ fn Search.too_alike_among(self, trial: Trial, components: [Int]) -> (Int, Int)? 
 // The sizes are those of the curves that copy the line.
 fn Search.is_rounding(self, difference: [F64], line: Int, sizes: [F64]) -> Bool {
   features = @backfitter.terms.value
-  var error = features[line].error_from(input_rounding)
+  var error = features[line].rounding_error()
   for at, size in sizes {
-    if size > 0.0 { error += size * features[at].error_from(input_rounding) }
+    if size > 0.0 { error += size * features[at].rounding_error() }
   }
 
   math.dot(difference, difference).sqrt() <= error

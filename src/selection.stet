@@ -297,7 +297,12 @@ fn Search.has_curved_copy(self, current: Trial, term: Int) -> Bool {
 
 // Whether the shape that a copy of the term has rules out this one.
 fn Search.is_ruled_out(self, trial: Trial, term: Int, shape: Shape) -> Bool {
-  (shape == :curved and @has_curved_copy(trial, term)) or @clashes_with_copy(trial, term, shape)
+  if shape == :curved and @has_curved_copy(trial, term) { return true }
+  if @clashes_with_copy(trial, term, shape) { return true }
+
+  // Two lines would grow huge and opposite, to draw the rounding between them.
+  shape is :straight | :curved
+    and @backfitter.coarse_copies[term].any(other => not trial.curves[other].is_empty())
 }
 
 // Changes one term's setting and refits them all. Returns none if there's no such setting, there

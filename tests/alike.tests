@@ -169,6 +169,12 @@ test "what rounding leaves of a difference is no reason to keep a term, or to be
 
 // A line misses most of this outcome, and what it misses is easily taken to follow the rounding.
 test "a copy in any units is fitted, and only one is kept" (seed: u32) {
+  expect_one_line_kept(seed)
+}
+
+test "a copy that lies far from 0 isn't kept for its rounding" { expect_one_line_kept(3438189661) }
+
+fn expect_one_line_kept(seed: u32) {
   var rng = random.new(seed)
   (values, scale) = (3 + rng.below(40), 10.0.powi(rng.below(9) - 4) * (0.5 + rng.float()))
   (offset, origin) =
