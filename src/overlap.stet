@@ -1,6 +1,5 @@
 // The dot products of one term's features with another's. With these, a term can be fitted to what
 // the others leave without another pass over the rows.
-import arrays
 import math
 import ./features { Features, Groups, Local }
 import ./matrix { Matrix, add_scaled, pairwise_dot }
@@ -95,7 +94,8 @@ fn of_groups_and_spline(groups: Groups, modes: Modes) -> Overlap {
     var by_segment = List.filled(modes.basis.segment_count(), List<Row>())
     for row, blend in modes.blends {
       group = groups.group_of_row[row]
-      weights = arrays.map(blend.weights, weight => groups.scales[group] * weight)
+      var weights = blend.weights
+      for edit weight in weights { weight *= groups.scales[group] }
       by_segment[blend.first].push(Row { group, weights })
     }
 
