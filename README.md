@@ -219,7 +219,7 @@ It doesn't try every combination, so even with two inputs it may miss a better m
 - The order of the terms or the rows can change what it finds. That moved the score by over 20 in about 2 of 1,000 awkward models, mostly with 30 rows or fewer.
 - Every curve is smoothed a little, so two that have to be thousands of times the outcome's size come out too small. A daily cycle at an actual time less that at a planned time is 99.9% explained if they're within a minute, 68% within ten seconds, and absent within one.
 
-If a term may be split, the search first finds the best model without splits, so a split never makes the score worse. It then runs again, from that model and from one with every such term split. It also tries each split term in each shared shape, while all the others choose again. With correlated inputs, it missed a split that scored a little better in about 2 of 1,000 drawn models, and more rarely it keeps a split where a shared curve would score a little better. As with any score, a losing split's leaves an absent categorical term absent.
+If a term may be split, the search first finds the best model without splits, so a split never makes the score worse. It then runs again, from that model and from one with every such term split. It also tries each split term in each shared shape, and as its loosest shared curve, while all the others choose again. With correlated inputs, it missed a split that scored a little better in about 2 of 1,000 drawn models, and it could also keep a split where a shared curve would score a little better. As with any score, a losing split's leaves an absent categorical term absent.
 
 With 10 or more categories, one that no other term can draw much of is given the stiffness that's best with the other terms held still. Its reported scores still come from refits. That can cost the model a few points of score.
 
@@ -234,7 +234,7 @@ With 10 or more categories, one that no other term can draw much of is given the
 | Five inputs by store | 50,000 | 3 |
 | Three correlated inputs by store | 50,000 | 7 |
 | Three inputs by store, beside 2,000 products | 50,000 | 13 |
-| Five inputs by store, with 200 rows for each | 10,000 | 15 |
+| Five inputs by store, with 200 rows for each | 10,000 | 25 |
 | Ten smooth terms beside 20,000 categories | 100,000 | 16 |
 | 3,650 days, beside batches that run from one midday to the next | 73,000 | 20 |
 

@@ -107,18 +107,17 @@ fn Search.simplify(self, take best: Trial, order: [Int]) -> Trial {
     for choice, setting in @settings[term] {
       if setting.shape == :curved or choice >= best.choices[term] { break }
       simpler = @attempt(best, term, choice) else panic("a simpler shape needs less room")
-      if @adapt(simpler, @stand_ins(best, term, order), best.score, may_split: false)
-          is some(adapted) {
-        best = adapted
-      }
+      adapted =
+        @adapt(simpler, @stand_ins(best, term, order), best.score, may_split: false) else continue
+      if adapted.score < best.score { best = adapted }
     }
   }
 
   best
 }
 
-// Lets these components choose again, and returns the fit if it beats the score. That takes many
-// refits, so one comes first, to see if they could beat it with all their flexibility for free.
+// Lets these components choose again. That takes many refits, so one comes first, and the result is
+// none if they couldn't beat the score even with all their flexibility for free.
 fn Search.adapt(self, trial: Trial, components: [Int], to_beat: Score, may_split: Bool) -> Trial? {
   var loosest = copy trial.choices, unpaid = copy trial.choices
   for at in components {
@@ -130,8 +129,7 @@ fn Search.adapt(self, trial: Trial, components: [Int], to_beat: Score, may_split
     return none
   }
 
-  adapted = @improve(trial, components, may_split).trial
-  if adapted.score < to_beat { adapted } else { none }
+  @improve(trial, components, may_split).trial
 }
 
 // The other terms that could draw the most of this one's curve, in the given order.

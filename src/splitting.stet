@@ -81,10 +81,19 @@ fn Search.likeliest_split(self, current: Trial, term: Int, choice: Int) -> List<
 // may be needed only by the split, and another term may draw the differences better.
 fn Search.unsplit(self, take best: Trial, term: Int, order: [Int]) -> Trial {
   others = order.filter(other => @term_of(other) != term)
-  for shared in [Shape.absent, :straight, :curved].filter_map(shape => {
+  var starts = [Shape.absent, :straight, :curved].filter_map(shape => {
     @best_in(best, term, shape, may_split: false)
-  }) {
-    if @adapt(shared, others, best.score, may_split: true) is some(adapted) { best = adapted }
+  })
+
+  // The others may have been drawing bends that a looser shared curve would take over.
+  if @is_curved(term, @loosest(term)) and @attempt(best, term, @loosest(term)) is some(loose) {
+    starts.push(loose)
+  }
+
+  for shared in starts {
+    adapted = @adapt(shared, others, best.score, may_split: true) else continue
+    retuned = @improve(adapted, [term], may_split: false).trial
+    if retuned.score < best.score { best = retuned }
   }
 
   best

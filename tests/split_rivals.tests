@@ -50,6 +50,10 @@ test "a split term scores better than one that's declared shared, or left out" (
   expect_no_rival_wins(seed)
 }
 
+test "a term isn't split where a looser shared curve wins once the others are stiffer" {
+  expect_no_rival_wins(3952699218)
+}
+
 test "the predictions bear out the score, where a split adds 1 to s" (seed: u32) {
   rows = drawn_rows(seed)
   terms = [Term.smooth("x", 6).by("g"), Term.smooth("z", 6).by("g"), Term.categorical("g")]
