@@ -41,6 +41,7 @@ for file in "$package"/demo/* "$package"/bench/* "$package"/tests/*; do
   sed 's|^import additive|import stats/additive|' "$file" > "${file#"$package"/}"
 done
 
+stet check bench/detail.stet
 stet check bench/main.stet
 stet check bench/splits.stet
 stet check bench/stores.stet

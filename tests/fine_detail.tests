@@ -1,0 +1,97 @@
+// Inputs that are alike still fit when their curves have many segments.
+import additive { Column, Dataset, Model, Options, Term, fit }
+import math { tau }
+import random
+
+fn trend_and_season(day: F64) -> F64 { day / 100.0 + 5.0 * (tau * day / 365.0).sin() }
+
+fn calendar(days: [F64], noise: [F64]) -> Dataset {
+  y = List.filled_by(days.size, i => trend_and_season(days[i]) + noise[i])
+  Dataset([Column.numbers("day", days), Column.numbers("season", days), Column.numbers("y", y)])
+}
+
+fn patterned(row_count: Int, rows_per_day: F64) -> Dataset {
+  calendar(
+    List.filled_by(row_count, i => F64(i) / rows_per_day),
+    List.filled_by(row_count, i => F64(7 * i % 11 - 5) / 2.0),
+  )
+}
+
+fn fit_either_way(rows: Dataset, terms: [Term], options: Options = Options {}) -> Model {
+  fit(rows, "y", if each(false, true) { terms.reversed() } else { copy terms }, options)
+}
+
+fn calendar_terms(segments: Int) -> List<Term> {
+  [Term.smooth("day", segments), Term.cyclic("season", 365.0, segments)]
+}
+
+fn expect_predictions(model: Model, error: F64) {
+  predictions = model.predict(calendar([100.0, 300.0], [0.0, 0.0]))
+  expect predictions[0].value.is_near(5.94, error) and predictions[1].value.is_near(-1.5, error)
+}
+
+test "two years of hourly rows get a straight trend and a curved season" {
+  set_time_limit(120s)
+  model = fit_either_way(patterned(17_520, 24.0), calendar_terms(365))
+  expect model.effect("day")?.shape == :straight and model.effect("season")?.shape == :curved
+  expect model.effect("day")?.slope() is some(slope) and slope.is_near(0.01, 0.0005)
+  expect model.explained > 0.81
+  expect_predictions(model, 0.1)
+}
+
+test "so do 800 daily rows" {
+  set_time_limit(120s)
+  model = fit_either_way(patterned(800, 1.0), calendar_terms(365))
+  expect model.effect("day")?.shape == :straight and model.effect("season")?.shape == :curved
+  expect model.explained > 0.84
+  expect_predictions(model, 0.25)
+}
+
+test "450 daily rows are fitted, with a warning that names both terms" {
+  set_time_limit(120s)
+  model = fit_either_way(patterned(450, 1.0), calendar_terms(200))
+  expect model.explained > 0.81
+  expect_predictions(model, 0.3)
+  expect model.warnings.any(warning => {
+    (warning.input, warning.imitator) is ("day", "season") | ("season", "day")
+  })
+}
+
+// test/detail.sh tries more draws.
+test "a job that refits as daily rows come in is never refused" {
+  set_time_limit(240s)
+  (row_count, segments) = (each(365, 400, 450, 500, 600), each(150, 200))
+  var rng = random.new(row_count + segments)
+  days = List.filled_by(row_count, i => F64(i))
+  rows = calendar(days, days.map(_ => 2.0 * rng.normal()))
+  expect fit_either_way(rows, calendar_terms(segments)).explained > 0.6
+}
+
+fn hours(planned: [F64], actual: [F64]) -> Dataset {
+  y = List.filled_by(planned.size, i => {
+    100.0 * ((tau * actual[i] / 24.0).sin() - (tau * planned[i] / 24.0).sin())
+  })
+
+  Dataset([
+    Column.numbers("planned", planned),
+    Column.numbers("actual", actual),
+    Column.numbers("y", y),
+  ])
+}
+
+test "two curves that only matter together are found with many segments too" {
+  set_time_limit(120s)
+  planned = List.filled_by(480, i => F64(i % 96) / 4.0)
+  actual = List.filled_by(480, i => planned[i] + 0.5 * F64(i % 5 - 2))
+  segments = each(96, 192)
+  terms = [Term.cyclic("planned", 24.0, segments), Term.cyclic("actual", 24.0, segments)]
+  model = fit_either_way(hours(planned, actual), terms)
+  expect model.effects.all(effect => effect.shape == :curved) and model.explained > 0.999
+  expect model.predict(hours([0.0], [1.0]))[0].value.is_near(25.9, 0.1)
+}
+
+test "a trend and a season are still refused if they may take only one pass" {
+  options = Options { max_passes: 1 }
+  expect fit_either_way(patterned(800, 1.0), calendar_terms(24), options) fails problem
+    and "{problem}" == "backfitting didn't settle within max_passes, which is 1"
+}
