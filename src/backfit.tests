@@ -1,9 +1,14 @@
 import random
+import ./features { Groups, Local }
+import ./modes { Modes }
 import ./samples { related_features, row_count, values_by_row, with_local_features }
+import ./setting { settings_for }
+import ./span { Span }
+import ./spline { Basis }
 
-fn random_outcome(edit rng: random.Rng) -> List<F64> {
-  values = List.filled_by(row_count, _ => rng.normal())
-  centered = values.map(value => value - math.sum(values) / F64(row_count))
+fn random_outcome(edit rng: random.Rng, size: Size = row_count) -> List<F64> {
+  values = List.filled_by(size, _ => rng.normal())
+  centered = values.map(value => value - math.sum(values) / F64(size))
   centered.map(value => value / math.dot(centered, centered).sqrt())
 }
 
@@ -75,4 +80,56 @@ test "a fit that hasn't settled is refused" {
   shrinkage = terms.map(term => List.filled(term.count(), 1.0))
   backfitter = Backfitter(Frozen.of(terms), random_outcome(edit rng), 2)
   expect backfitter.fit(shrinkage, zeros_like(shrinkage)) fails :not_settled(2)
+}
+
+fn fine_modes(edit rng: random.Rng, days: [F64]) -> Modes {
+  (segments, blur) = (30 + rng.below(30), [0.0, 1e-3, 0.1][rng.below(3)])
+  xs = days.map(day => day + blur * rng.float())
+  if rng.chance(0.5) { return Modes(Basis.cyclic(70.0, segments), xs) }
+  Modes(Basis.at_quantiles(xs, Span.around(xs) else panic("the span fits"), segments), xs)
+}
+
+// Curves, curves for each category and categories, which nearly all follow the day.
+fn alike_features(edit rng: random.Rng, size: Size) -> List<Features> {
+  days = List.filled_by(size, _ => F64(rng.below(100)))
+  var all = List<Features>()
+  for _ in 0..2 + rng.below(3) {
+    match rng.below(6) {
+      0 => all.push(:groups(Groups(days.map(day => "{day}"))))
+      1 => all.push(:groups(Groups(days.map(_ => "{rng.below(10)}"))))
+      2 => {
+        count = 2 + rng.below(2)
+        for _, rows in List.filled_by(size, row => row).group_by(row => row % count) {
+          all.push(:local(Local { rows, modes: fine_modes(edit rng, rows.map(row => days[row])) }))
+        }
+      }
+      else => all.push(:spline(fine_modes(edit rng, days)))
+    }
+  }
+
+  all
+}
+
+// The search may ask for any settings, and the loosest are the hardest.
+test "alike terms settle in any settings, each as the fit to what the others leave" (seed: u32) {
+  set_time_limit(120s)
+  var rng = random.new(seed)
+  terms = alike_features(edit rng, 300)
+  outcome = random_outcome(edit rng, 300)
+  shrinkage = terms.map(term => {
+    settings = settings_for(term, may_curve: true)
+    settings[if rng.chance(0.8) { settings.size - 1 } else { rng.below(settings.size) }].shrinkage
+  })
+
+  backfitter = Backfitter(Frozen.of(terms), outcome, 1000)
+  (curves, explained) = backfitter.settle(shrinkage, zeros_like(shrinkage))
+  var residual = copy outcome
+  for term, curve in curves { terms[term].subtract(edit residual, curve) }
+  expect explained.is_near(1.0 - math.dot(residual, residual), 1e-7)
+  for term, curve in curves {
+    left = terms[term].project(residual)
+    for i, own in curve {
+      expect own.is_near(shrinkage[term][i] * (left[i] + own), 1e-8)
+    }
+  }
 }

@@ -95,3 +95,69 @@ test "a trend and a season are still refused if they may take only one pass" {
   expect fit_either_way(patterned(800, 1.0), calendar_terms(24), options) fails problem
     and "{problem}" == "backfitting didn't settle within max_passes, which is 1"
 }
+
+type Likeness = trend_and_season | two_clocks | three_terms | with_dates | by_store | with_products
+
+// Each store has its own days, and its own phase of the season.
+fn alike_problem(likeness: Likeness, seed: Int, segments: Int) -> (Dataset, List<Term>) {
+  var rng = random.new(seed)
+  day_count = 380 + rng.below(400)
+  days = List.filled_by(600, _ => F64(rng.below(day_count)))
+  store = days.map(_ => if likeness is :by_store | :with_products { rng.below(2) } else { 0 })
+  product = days.map(_ => if likeness == :with_products { rng.below(20) } else { 0 })
+  y = List.filled_by(days.size, i => {
+    trend_and_season(days[i] + 90.0 * F64(store[i])) + 5.0 * F64(product[i]).sin() + rng.normal()
+  })
+
+  rows = Dataset([
+    Column.numbers("day", days),
+    Column.numbers("season", days),
+    Column.numbers("clock", days.map(day => day + 0.01 * rng.float())),
+    Column.categories("date", days.map(day => "{day}")),
+    Column.categories("store", store.map(number => "{number}")),
+    Column.categories("product", product.map(number => "{number}")),
+    Column.numbers("y", y),
+  ])
+
+  both = calendar_terms(segments)
+  split = both.map(term => term.by("store")) + [Term.categorical("store")]
+  var terms: List<Term> = match likeness {
+    :trend_and_season => both
+    :two_clocks => [Term.smooth("day", segments), Term.smooth("clock", segments)]
+    :three_terms => both + [Term.smooth("clock", segments)]
+    :with_dates => both + [Term.categorical("date")]
+    :by_store => split
+    :with_products => split + [Term.categorical("product")]
+  }
+
+  rng.shuffle(edit terms)
+  (rows, terms)
+}
+
+// A tenth of the default passes keeps this quick, and leaves room for far more segments.
+test "alike inputs of any kind fit about as well with many segments as with few" {
+  set_time_limit(240s)
+  (likeness, seed) = (each(Likeness.all), each(0..2))
+  [few, many] = [16, 64].map(segments => {
+    (rows, terms) = alike_problem(likeness, seed, segments)
+    fit(rows, "y", terms, Options { max_passes: 1000 })
+  }) else panic("there are two")
+
+  expect many.explained > few.explained - 0.005
+}
+
+test "a lower limit on passes gives a refusal or the very same model" {
+  set_time_limit(120s)
+  (rows, terms) = alike_problem(:trend_and_season, 0, 64)
+  settled = fit(rows, "y", terms)
+  for max_passes in [1, 10, 64, 65, 100, 300] {
+    model = fit(rows, "y", terms, Options { max_passes }) catch problem {
+      expect problem == :not_settled(max_passes) and max_passes < 300
+      continue
+    }
+
+    expect max_passes > 10
+    expect model.effects.map(effect => effect.scores)
+      == settled.effects.map(effect => effect.scores)
+  }
+}
