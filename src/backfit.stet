@@ -1,5 +1,5 @@
 // Fits each term in turn to what the others leave unexplained, until none of them changes.
-part refining
+part joining, refining
 
 import math
 import ./features { Features }
@@ -7,6 +7,7 @@ import ./matrix { add_scaled }
 import ./overlap { Overlap }
 import ./problem { Problem }
 import ./score { rounding }
+import ./skyline { Skyline, factoring_work }
 
 // The fit has settled when another pass would gain less than this share of the outcome's variance.
 const tolerance = 1e-20
@@ -131,8 +132,16 @@ fn Backfitter.unsettled(self, shrinkage: ByTerm, residual: ByTerm) -> List<Bool>
 fn Backfitter.solve(self, shrinkage: ByTerm, take residual: ByTerm, least_gain: F64) -> ByTerm
     fails Problem {
   var curves = zeros_like(residual), step = zeros_like(residual), last_gain = 1.0
-  for _ in 0..@max_passes {
-    var change = @pass(shrinkage, residual)
+  var joint = Joint { terms: [], equations: Skyline.empty() }
+  for passes in 0..@max_passes {
+    if passes >= plain_passes and passes.is_power_of_two() {
+      // Steps can be combined only while the passes stay the same.
+      if @wider_joint(joint.terms, shrinkage, step, passes) is some(wider) {
+        (joint, step) = (wider, zeros_like(step))
+      }
+    }
+
+    var change = @pass(shrinkage, residual, joint)
     gain = dot(change, residual)
     if gain <= least_gain { return curves }
     add_each(edit change, gain / last_gain, step)
@@ -149,16 +158,21 @@ fn Backfitter.solve(self, shrinkage: ByTerm, take residual: ByTerm, least_gain: 
 }
 
 // Backfits the residual once through the terms and once back, as conjugate gradients need symmetry.
-fn Backfitter.pass(self, shrinkage: ByTerm, residual: ByTerm) -> ByTerm {
+// The joint's terms are fitted together, at the turn.
+fn Backfitter.pass(self, shrinkage: ByTerm, residual: ByTerm, joint: Joint) -> ByTerm {
   // Each term's residual, less the earlier terms' curves, serves for the way back too.
   var curves = List.filled(residual.size, List<F64>()), left = copy residual
   for term in 0..curves.size {
+    if joint.terms.has(term) { continue }
     @add_others(edit left[term], -coupling, term, curves)
     curves[term] = @smooth(term, shrinkage[term], left[term])
   }
 
   var later = List.filled(residual.size, List<F64>())
+  for term in joint.terms { @add_others(edit left[term], -coupling, term, curves) }
+  @smooth_jointly(joint, left, edit later)
   for term in reverse 0..curves.size {
+    if joint.terms.has(term) { continue }
     @add_others(edit left[term], -coupling, term, later)
     later[term] = @smooth(term, shrinkage[term], left[term])
   }
@@ -167,9 +181,11 @@ fn Backfitter.pass(self, shrinkage: ByTerm, residual: ByTerm) -> ByTerm {
 }
 
 fn Backfitter.smooth(self, term: Int, shrinkage: [F64], left: [F64]) -> List<F64> {
-  var curve = List.filled_by(left.size, i => left[i] * shrinkage[i])
+  @centered(term, List.filled_by(left.size, i => left[i] * shrinkage[i]))
+}
 
-  // Without centering, two categorical terms could drift by opposite amounts.
+// Without centering, two categorical terms could drift by opposite amounts.
+fn Backfitter.centered(self, term: Int, take curve: List<F64>) -> List<F64> {
   constant = @constant[term][..curve.size]
   add_scaled(edit curve, -math.dot(curve, constant), constant)
   curve

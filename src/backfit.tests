@@ -133,3 +133,69 @@ test "alike terms settle in any settings, each as the fit to what the others lea
     }
   }
 }
+
+test "a joint of every term fits them in one pass" (seed: u32) {
+  var rng = random.new(seed)
+  terms = with_local_features(edit rng)
+  shrinkage = terms.map(term => List.filled_by(term.count(), _ => 0.01 + 0.9 * rng.float()))
+  backfitter = Backfitter(Frozen.of(terms), random_outcome(edit rng), 1)
+  var order = List.filled_by(terms.size, term => term)
+  rng.shuffle(edit order)
+  rows = backfitter.equations(order, shrinkage, backfitter.first_columns(order, shrinkage))
+  joint = Joint { terms: order, equations: Skyline.of(rows) else panic("every term is shrunk") }
+  curves = List.filled_by(terms.size, term => {
+    if backfitter.is_categorical(term) { return shrinkage[term].map(_ => 0.0) }
+    shrinkage[term].map(_ => rng.normal())
+  })
+
+  for term, found in backfitter.pass(
+    shrinkage,
+    backfitter.accounted_for(shrinkage, curves),
+    joint,
+  ) {
+    for i, value in found { expect value.is_near(curves[term][i], 1e-6) }
+  }
+}
+
+// Terms 0 to 2 are a curve for each of three stores, and so are 3 to 5. Then come a shared curve,
+// 150 dates, and 150 batches that each span two dates.
+fn stores_and_dates() -> (Backfitter, ByTerm) {
+  var rng = random.new(1)
+  all_rows = List.filled_by(300, row => row)
+  var terms = List.filled_by(6, term => {
+    rows = all_rows.filter(row => row % 3 == term % 3)
+    Features.local(Local { rows, modes: Modes(Basis.cyclic(1.0, 8), rows.map(_ => rng.float())) })
+  })
+
+  terms.push(:spline(Modes(Basis.cyclic(1.0, 8), all_rows.map(_ => rng.float()))))
+  for shift in [0, 1] {
+    terms.push(:groups(Groups(all_rows.map(row => "{(row + shift) / 2 % 150}"))))
+  }
+
+  ones = terms.map(term => List.filled(term.count(), 1.0))
+  (Backfitter(Frozen.of(terms), random_outcome(edit rng, 300), 1), ones)
+}
+
+test "a joint keeps each store's curves together, and puts many categories first" {
+  (backfitter, ones) = stores_and_dates()
+  expect backfitter.sparsest_first([6, 0, 1, 2, 3, 4, 5], ones) == [0, 3, 1, 4, 2, 5, 6]
+  expect backfitter.sparsest_first([6, 7], ones) == [7, 6]
+}
+
+test "a categorical term joins only if it holds up the fit, and is worth the work" {
+  (backfitter, ones) = stores_and_dates()
+  (spline, date, batch, passes, expected) = each(
+    (1.0, 0.0, 0.0, 64, 7),
+    (1.0, 1.0, 0.0, 64, 8),
+    (1.0, 1.0, 0.5, 16, 8),
+    (1.0, 1.0, 0.5, 1024, 9),
+    (0.0, 1.0, 1.0, 1024, 0),
+    (1.0, 1.0, 1.0, 0, 0),
+  )
+
+  step = List.filled_by(9, term => ones[term].map(_ => [spline, date, batch][max(term - 6, 0)]))
+  shrinkage = ones.map(own => own.map(_ => 0.9))
+  joined = backfitter.wider_joint([], shrinkage, step, passes)?.terms else []
+  expect joined.sorted() == List.filled_by(expected, term => term)
+  expect backfitter.wider_joint(joined, shrinkage, step, passes) is none
+}

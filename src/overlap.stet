@@ -151,6 +151,21 @@ pub fn Overlap.add_projection(self, edit total: [F64], factor: F64, curve: [F64]
   }
 }
 
+// About how many products `add_projection` takes, for a total and a curve of these sizes.
+pub fn Overlap.work(self, total_size: Size, curve_size: Size) -> Int {
+  if total_size == 0 or curve_size == 0 { return 0 }
+  match self {
+    :dense(_) => total_size * curve_size
+    :sparse(cells) => cells_per_row * cells.size
+    :groups_by_modes(kept) => kept.value.work(curve_size)
+    :modes_by_groups(kept) => kept.value.work(total_size)
+  }
+}
+
+fn Rows.work(self, mode_count: Size) -> Int {
+  mode_count * @points.width + cells_per_row * @by_segment.sum(rows => rows.size)
+}
+
 fn Rows.add_to_groups(self, edit total: [F64], factor: F64, curve: [F64]) {
   var points = List.filled(@points.width, 0.0)
   for i, coefficient in curve {
