@@ -113,6 +113,14 @@ fn alike_features(edit rng: random.Rng, size: Size) -> List<Features> {
 // The search may ask for any settings, and the loosest are the hardest.
 test "alike terms settle in any settings, each as the fit to what the others leave" (seed: u32) {
   set_time_limit(120s)
+  expect_alike_terms_settle(seed)
+}
+
+test "two curves that are nearly copies don't hide that categories are like them too" {
+  expect_alike_terms_settle(509160662)
+}
+
+fn expect_alike_terms_settle(seed: u32) {
   var rng = random.new(seed)
   terms = alike_features(edit rng, 300)
   outcome = random_outcome(edit rng, 300)
@@ -182,20 +190,21 @@ test "a joint keeps each store's curves together, and puts many categories first
   expect backfitter.sparsest_first([6, 7], ones) == [7, 6]
 }
 
-test "a categorical term joins only if it holds up the fit, and is worth the work" {
+test "categorical terms join after the splines, as far as that's worth the work" {
   (backfitter, ones) = stores_and_dates()
-  (spline, date, batch, passes, expected) = each(
-    (1.0, 0.0, 0.0, 64, 7),
-    (1.0, 1.0, 0.0, 64, 8),
-    (1.0, 1.0, 0.5, 16, 8),
-    (1.0, 1.0, 0.5, 1024, 9),
-    (0.0, 1.0, 1.0, 1024, 0),
-    (1.0, 1.0, 1.0, 0, 0),
+  (spline, already, passes, expected) = each(
+    (1.0, 0, 0, 0),
+    (1.0, 0, 1024, 7),
+    (1.0, 7, 16, 8),
+    (1.0, 7, 1024, 9),
+    (1.0, 8, 16, 0),
+    (1.0, 9, 1024, 0),
+    (0.0, 0, 1024, 0),
   )
 
-  step = List.filled_by(9, term => ones[term].map(_ => [spline, date, batch][max(term - 6, 0)]))
+  step = List.filled_by(9, term => ones[term].map(_ => [spline, 1.0, 0.5][max(term - 6, 0)]))
   shrinkage = ones.map(own => own.map(_ => 0.9))
-  joined = backfitter.wider_joint([], shrinkage, step, passes)?.terms else []
-  expect joined.sorted() == List.filled_by(expected, term => term)
-  expect backfitter.wider_joint(joined, shrinkage, step, passes) is none
+  joined = List.filled_by(already, term => term)
+  wider = backfitter.wider_joint(joined, shrinkage, step, passes)?.terms else []
+  expect wider.sorted() == List.filled_by(expected, term => term)
 }

@@ -41,15 +41,16 @@ fn Backfitter.wider_joint(
 }
 
 // If a spline is holding up the fit, this lists every one that's in use. Categorical terms may be
-// huge, so only those that hold it up too are added, with the least needed last.
+// huge, so they're added only where that wasn't enough, with those that move least at the end.
 fn Backfitter.worth_joining(self, joined: [Int], step: ByTerm) -> List<Int> {
   movements = step.map(own => math.dot(own, own))
   largest = movements.max() else panic("a term is unsettled")
   in_use = List.filled_by(step.size, term => term).filter(term => not step[term].is_empty())
-  moving = in_use.filter(term => movements[term] >= least_movement * largest)
-  if moving.all(term => @is_categorical(term)) { return [] }
-  kept = in_use.filter(term => not @is_categorical(term) or joined.has(term))
-  kept + moving.filter(term => not kept.has(term)).sorted_by(term => -movements[term])
+  splines = in_use.filter(term => not @is_categorical(term))
+  if splines.all(term => movements[term] < least_movement * largest) { return [] }
+  first = if joined.is_empty() { splines } else { copy joined }
+  if first.size > max(joined.size, 1) { return first }
+  first + in_use.filter(term => not first.has(term)).sorted_by(term => -movements[term])
 }
 
 fn Backfitter.is_categorical(self, term: Int) -> Bool { @terms.value[term] is :groups(_) }
