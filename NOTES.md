@@ -19,6 +19,8 @@ None.
 13. A reference changes no prediction's value, apart from rounding. That goes for a row with an unseen category too.
 14. A model without references gives the same answers, as fast, as if there were no such thing.
 15. Finer measurements in one part of a range don't cost me the curve in a part that's full of rows.
+16. Alike inputs aren't refused just because I gave their curves many segments.
+17. Every score that I'm given comes from a fit that settled. If one doesn't settle within `max_passes`, I'm told.
 
 ## Other rules
 - A constant input is absent, and a constant outcome makes every term absent. One row is enough to fit a baseline.

@@ -129,7 +129,7 @@ Beyond the fitted range, an effect follows its tangent, and the contribution's `
 
 A `Prediction`, `Contribution`, `Curve`, `CategoryCurve`, `Point`, `Level` or `Reference` prints all that it holds, as in `Console.print("{prediction}")`. A `CategoryEffect` prints all but its curve.
 
-`fit` takes `Options` as a fourth argument: `strictness` (1) multiplies the penalty, `warning_share` (0.8) is where warnings start, and `max_passes` (10,000) is when backfitting gives up.
+`fit` takes `Options` as a fourth argument: `strictness` (1) multiplies the penalty, `warning_share` (0.8) is where warnings start, and `max_passes` (10,000) is when backfitting gives up. That limit is on each fit that the search tries, and `fit` fails with `:not_settled` if any of them reaches it. So a lower limit can refuse a model, but can't change it.
 
 ## What the data can't settle
 Warnings are about pairs of terms, so neither of these gets one:
@@ -147,6 +147,8 @@ A start time and an end time get their true slopes, however large and opposite t
 - **A hundred-thousandth of its standard deviation or more** is never refused, and gets the true slope. Calls of up to ten minutes over a year leave twice that, and so does a code of 999999 in 2% of the rows, among values from 0 to 10.
 - **Less than that** is often fitted too. But if the model would score better by using more of the difference, `fit` fails with `:too_alike`, which names the input and the one that's most like it. Give the difference a column of its own, or replace the code. In noisy data, a slope that isn't refused may be too small by about two standard errors.
 - **Under about 1e-14 of its largest value** is taken for rounding, whatever share of its spread that is. The input then counts as a copy, and nothing is refused. One copy is kept, and the other is named in a warning. A copy that was rounded more than that, as by storing it in 32 bits, counts as another input. It's refused only if the outcome follows its rounding, which can happen by chance where it has few values, and then you should leave it out.
+
+Curves that are alike, such as a trend and a yearly season, may each have many segments. Fitted in turn, they could take tens of thousands of passes, so where passes are slow to settle they're fitted together, with any categories that hold them up. That starts after 64 passes, or some hundreds for the largest curves, so a `max_passes` as low as that can still refuse them.
 
 ## Measuring from a reference
 `model.measured_from(input, reference)` gives another model, in which that input's effect reads 0 at a value that you choose. Its plot and its contributions are differences from there, and the baseline takes up the change, so predictions keep their values, apart from rounding. Nothing is refitted, and the first model stays as it was.
@@ -228,6 +230,7 @@ With 10 or more categories, one that no other term can draw much of is given the
 |-|-:|-:|
 | 11 terms, in 820 MB (bench/main.stet) | 1,000,000 | 2 |
 | 51 correlated terms | 100,000 | 17 |
+| A trend and a season, with 365 segments each (bench/detail.stet) | 17,520 | 2 |
 | Hour by store, for a year at 50 stores (bench/stores.stet) | 438,000 | 0.3 |
 | The same for 500 stores | 4,380,000 | 10 |
 | Hour by store for 50 stores, beside 5,000 products (bench/splits.stet) | 100,000 | 2 |
@@ -240,7 +243,7 @@ With 10 or more categories, one that no other term can draw much of is given the
 
 Terms and segments cost more than rows. These can still take minutes:
 - **Splits.** The time grows with the square of the number of categories, and faster than that with the number of split terms. It's many times longer if those inputs are correlated, if a category has few rows for so many curves, if a split only just wins, or if another term links the categories, as products do.
-- **Large categorical terms.** Every trial of every other term refits all their categories. Two that are linked only in a long chain settle slowly, and 12,000 such days and batches are refused at the default `max_passes`.
+- **Large categorical terms.** Every trial of every other term refits all their categories. Two that are linked only in a long chain settle slowly, and 12,000 such days and batches are refused at the default `max_passes`. A trend and a season of 200 segments each, beside 1,500 such days and batches, take several minutes.
 
 ## What's proved, and what's tested
 Proved of a dataset:
@@ -276,6 +279,7 @@ Where these rules speak of a wide gap, they mean one that the package found. Fin
 Only tested:
 - The fitted numbers. Splines and backfitting are compared with textbook versions, scores with fresh fits and real residuals, contributions with known effects, and warnings with a fit of the effect by its imitator alone. An absent input's effect is taken from a fit that has no other term.
 - That inputs which are very alike get their true slopes or are refused, and that copies aren't. Drawn ones are compared with a fit that's given their difference as an input.
+- That alike inputs with many segments aren't refused. Drawn ones have to settle in any smoothness, each as the fit to what the others leave, and to explain about as much as with few segments. test/detail.sh times a trend and a season.
 - That rows with more decimals don't spoil the curve elsewhere. Drawn mixes are compared with the same rows rounded.
 - A cyclic curve has the same value, slope and curvature on both sides of its wrap, and any other follows its tangent beyond its range.
 - That every wide gap is marked, and nothing else is. Supports are compared with the rule worked out in whole numbers, on drawn layouts with ties and rounding.
