@@ -1,5 +1,5 @@
 // Inputs that are very alike get the right slopes, or else a refusal that names both.
-import additive { Column, Dataset, Model, Term, fit }
+import additive { Column, Dataset, Model, Options, Term, fit }
 import random
 
 fn in_either_order(terms: [Term]) -> List<Term> {
@@ -36,6 +36,11 @@ test "calls of up to ten minutes cost 2 a second" {
   model = fit(year_of_calls(600), "y", start_and_end())
   expect slope(model, "start").is_near(-2.0, 0.001) and slope(model, "end").is_near(2.0, 0.001)
   expect model.predict(calls([1_710_000_000.0], _ => 600))[0].value.is_near(1200.0, 1.0)
+}
+
+test "calls of up to 200 seconds are checked for being too alike, and pass" {
+  model = fit(year_of_calls(200), "y", start_and_end())
+  expect slope(model, "start").is_near(-2.0, 0.001) and slope(model, "end").is_near(2.0, 0.001)
 }
 
 test "shorter calls cost the same, or are refused" {
@@ -214,4 +219,14 @@ test "inputs that are too alike are fitted if the outcome doesn't depend on how 
   terms = [Term.straight("start"), Term.straight("end")]
   model = fit(Dataset(columns + [Column.numbers("y", y)]), "y", terms)
   expect model.effects.count(effect => effect.is_retained()) == 1 and model.warnings.size == 1
+}
+
+test "with hardly any penalty, inputs still aren't refused as too alike for their noise" {
+  rows = year_of_calls(2)
+  y = List.filled_by(2000, i => rows.numbers("start")[i] / 1e7 + F64(7 * i % 11 - 5) / 2.0)
+  columns = ["start", "end"].map(name => Column.numbers(name, rows.numbers(name)))
+  options = Options { strictness: 1e-6 }
+  model = fit(Dataset(columns + [Column.numbers("y", y)]), "y", start_and_end(), options)
+  expect model.effects.count(effect => effect.is_retained()) == 1
+  expect model.predict(calls([1_710_000_000.0], _ => 1))[0].value.is_near(171.0, 0.01)
 }

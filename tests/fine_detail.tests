@@ -96,6 +96,25 @@ test "a trend and a season are still refused if they may take only one pass" {
     and "{problem}" == "backfitting didn't settle within max_passes, which is 1"
 }
 
+// All that a model reports, to the last digit.
+fn report(model: Model) -> Text {
+  effects = model.effects.map(effect => {
+    "{effect.input} {effect.shape} {effect.freedom} {effect.scores} {effect.curve()}"
+  })
+
+  warnings = model.warnings.map(warning => "{warning} {warning.share}")
+  "{model.baseline} {model.score} {model.explained} {effects} {warnings}"
+}
+
+test "100 segments each are refused within 30 passes, and give the usual model within 300" {
+  set_time_limit(120s)
+  rows = patterned(800, 1.0)
+  terms = if each(false, true) { calendar_terms(100).reversed() } else { calendar_terms(100) }
+  expect fit(rows, "y", terms, Options { max_passes: 30 }) fails problem
+    and "{problem}" == "backfitting didn't settle within max_passes, which is 30"
+  expect report(fit(rows, "y", terms, Options { max_passes: 300 })) == report(fit(rows, "y", terms))
+}
+
 type Likeness = trend_and_season | two_clocks | three_terms | with_dates | by_store | with_products
 
 // Each store has its own days, and its own phase of the season.

@@ -24,6 +24,26 @@ test "nor do they lose a wave over the whole range" {
   expect fit_curve(temperatures(), x => 10.0 * (x / 2.0).sin()).explained > 0.99
 }
 
+fn expect_predictions(model: Model, expected: [(F64, F64)]) {
+  for (x, value) in expected {
+    expect model.predict(pairs([x], [0.0]))[0].value.is_near(value, 0.1)
+  }
+}
+
+test "one finer row beside a whole degree doesn't make that degree look finely measured" {
+  xs = temperatures() + List.filled_by(30, k => F64(k) - 9.99)
+  model = fit_curve(xs, x => 10.0 * (x / 2.0).sin())
+  expect model.explained > 0.999
+  expect_predictions(model, [(-5.0, -5.98), (3.0, 9.97)])
+}
+
+test "two values that have most of the rows leave segments for the others" {
+  xs = [0.0, 50.0].repeat(3000).sorted() + List.filled_by(1000, j => 100.0 + F64(j) / 100.0)
+  model = fit_curve(xs, x => 10.0 * (3.0 * x).sin())
+  expect model.explained > 0.99
+  expect_predictions(model, [(0.0, 0.0), (50.0, -7.15), (105.0, 7.45)])
+}
+
 test "a long tail is fitted" {
   expect fit_curve(List.filled_by(1000, i => (F64(i) / 100.0).exp()), x => x.ln()).explained > 0.995
 }
