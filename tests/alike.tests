@@ -1,10 +1,7 @@
 // Inputs that are very alike get the right slopes, or else a refusal that names both.
 import additive { Column, Dataset, Model, Options, Term, fit }
 import random
-
-fn in_either_order(terms: [Term]) -> List<Term> {
-  if each(false, true) { terms.reversed() } else { copy terms }
-}
+import ./helpers { in_either_order }
 
 fn slope(model: Model, input: Str) -> F64 { model.effect(input)?.slope() else 0.0 }
 

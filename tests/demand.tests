@@ -2,6 +2,7 @@
 import additive { Column, Dataset, Model, Term }
 import math { tau }
 import random
+import ./helpers { xy_rows }
 
 pub const days: List<Text> = ["Mon", "Tue", "Wed", "Thu", "Fri", "Sat", "Sun"]
 
@@ -45,10 +46,6 @@ pub fn terms() -> List<Term> {
 
 pub fn demand_model(seed: Int) -> Model { additive.fit(history(seed), "demand", terms()) }
 
-pub fn pairs(xs: [F64], ys: [F64]) -> Dataset {
-  Dataset([Column.numbers("x", xs), Column.numbers("y", ys)])
-}
-
 // 100 days of a shop that's open from 9:00 to 17:00.
 pub fn shop_hours() -> List<F64> { List.filled_by(900, row => F64(9 + row % 9)) }
 
@@ -57,5 +54,5 @@ pub fn shop_sales() -> List<F64> {
 }
 
 pub fn shop_model() -> Model {
-  additive.fit(pairs(shop_hours(), shop_sales()), "y", [Term.cyclic("x", 24.0)])
+  additive.fit(xy_rows(shop_hours(), shop_sales()), "y", [Term.cyclic("x", 24.0)])
 }

@@ -2,6 +2,8 @@
 import additive { Column, Dataset, Model, Options, Term, fit }
 import math { tau }
 import random
+import ./helpers { in_either_order }
+import ./schedule { hours, quarter_hours }
 
 fn trend_and_season(day: F64) -> F64 { day / 100.0 + 5.0 * (tau * day / 365.0).sin() }
 
@@ -17,10 +19,6 @@ fn patterned(row_count: Int, rows_per_day: F64) -> Dataset {
   )
 }
 
-fn fit_either_way(rows: Dataset, terms: [Term], options: Options = Options {}) -> Model {
-  fit(rows, "y", if each(false, true) { terms.reversed() } else { copy terms }, options)
-}
-
 fn calendar_terms(segments: Int) -> List<Term> {
   [Term.smooth("day", segments), Term.cyclic("season", 365.0, segments)]
 }
@@ -32,7 +30,7 @@ fn expect_predictions(model: Model, error: F64) {
 
 test "two years of hourly rows get a straight trend and a curved season" {
   set_time_limit(120s)
-  model = fit_either_way(patterned(17_520, 24.0), calendar_terms(365))
+  model = fit(patterned(17_520, 24.0), "y", in_either_order(calendar_terms(365)))
   expect model.effect("day")?.shape == :straight and model.effect("season")?.shape == :curved
   expect model.effect("day")?.slope() is some(slope) and slope.is_near(0.01, 0.0005)
   expect model.explained > 0.81
@@ -41,7 +39,7 @@ test "two years of hourly rows get a straight trend and a curved season" {
 
 test "so do 800 daily rows" {
   set_time_limit(120s)
-  model = fit_either_way(patterned(800, 1.0), calendar_terms(365))
+  model = fit(patterned(800, 1.0), "y", in_either_order(calendar_terms(365)))
   expect model.effect("day")?.shape == :straight and model.effect("season")?.shape == :curved
   expect model.explained > 0.84
   expect_predictions(model, 0.25)
@@ -49,7 +47,7 @@ test "so do 800 daily rows" {
 
 test "450 daily rows are fitted, with a warning that names both terms" {
   set_time_limit(120s)
-  model = fit_either_way(patterned(450, 1.0), calendar_terms(200))
+  model = fit(patterned(450, 1.0), "y", in_either_order(calendar_terms(200)))
   expect model.explained > 0.81
   expect_predictions(model, 0.3)
   expect model.warnings.any(warning => {
@@ -64,35 +62,21 @@ test "a job that refits as daily rows come in is never refused" {
   var rng = random.new(row_count + segments)
   days = List.filled_by(row_count, i => F64(i))
   rows = calendar(days, days.map(_ => 2.0 * rng.normal()))
-  expect fit_either_way(rows, calendar_terms(segments)).explained > 0.6
-}
-
-fn hours(planned: [F64], actual: [F64]) -> Dataset {
-  y = List.filled_by(planned.size, i => {
-    100.0 * ((tau * actual[i] / 24.0).sin() - (tau * planned[i] / 24.0).sin())
-  })
-
-  Dataset([
-    Column.numbers("planned", planned),
-    Column.numbers("actual", actual),
-    Column.numbers("y", y),
-  ])
+  expect fit(rows, "y", in_either_order(calendar_terms(segments))).explained > 0.6
 }
 
 test "two curves that only matter together are found with many segments too" {
   set_time_limit(120s)
-  planned = List.filled_by(480, i => F64(i % 96) / 4.0)
-  actual = List.filled_by(480, i => planned[i] + 0.5 * F64(i % 5 - 2))
   segments = each(96, 192)
   terms = [Term.cyclic("planned", 24.0, segments), Term.cyclic("actual", 24.0, segments)]
-  model = fit_either_way(hours(planned, actual), terms)
+  model = fit(quarter_hours(), "y", in_either_order(terms))
   expect model.effects.all(effect => effect.shape == :curved) and model.explained > 0.999
-  expect model.predict(hours([0.0], [1.0]))[0].value.is_near(25.9, 0.1)
+  expect model.predict(hours([0.0], [1.0], [0.0]))[0].value.is_near(25.9, 0.1)
 }
 
 test "a trend and a season are still refused if they may take only one pass" {
   options = Options { max_passes: 1 }
-  expect fit_either_way(patterned(800, 1.0), calendar_terms(24), options) fails problem
+  expect fit(patterned(800, 1.0), "y", in_either_order(calendar_terms(24)), options) fails problem
     and "{problem}" == "backfitting didn't settle within max_passes, which is 1"
 }
 
@@ -109,7 +93,7 @@ fn report(model: Model) -> Text {
 test "100 segments each are refused within 30 passes, and give the usual model within 300" {
   set_time_limit(120s)
   rows = patterned(800, 1.0)
-  terms = if each(false, true) { calendar_terms(100).reversed() } else { calendar_terms(100) }
+  terms = in_either_order(calendar_terms(100))
   expect fit(rows, "y", terms, Options { max_passes: 30 }) fails problem
     and "{problem}" == "backfitting didn't settle within max_passes, which is 30"
   expect report(fit(rows, "y", terms, Options { max_passes: 300 })) == report(fit(rows, "y", terms))

@@ -1,6 +1,7 @@
 import additive { Column, Dataset, Options, Shape, Term, fit }
 import math
-import ./demand { demand_model, history, pairs, terms }
+import ./demand { demand_model, history, terms }
+import ./helpers { xy_rows }
 
 test "each effect gets its true shape" {
   seed = each(0..4)
@@ -25,7 +26,7 @@ test "the order of the terms doesn't matter" {
 test "an exact line is straight, in any units" {
   (x_unit, y_unit) = (each(1e-150, 1.0, 1e150), each(1e-150, 1.0, 1e150))
   xs = List.filled_by(each(3, 50), i => F64(1000 + i) * x_unit)
-  model = fit(pairs(xs, xs.map(x => (2.0 * x / x_unit + 7.0) * y_unit)), "y", [Term.smooth("x")])
+  model = fit(xy_rows(xs, xs.map(x => (2.0 * x / x_unit + 7.0) * y_unit)), "y", [Term.smooth("x")])
   expect model.effects[0].slope() is some(slope) and (slope * x_unit / y_unit).is_near(2.0, 1e-9)
 }
 
@@ -86,10 +87,10 @@ test "there's no effect if the input or the outcome is constant, or the rows are
   rising = List.filled_by(20, i => F64(i))
   constant = List.filled(20, 0.1)
   rows = each(
-    pairs(rising, constant),
-    pairs(constant, rising),
-    pairs([1.0], [2.0]),
-    pairs([1.0, 2.0], [3.0, 5.0]),
+    xy_rows(rising, constant),
+    xy_rows(constant, rising),
+    xy_rows([1.0], [2.0]),
+    xy_rows([1.0, 2.0], [3.0, 5.0]),
   )
   model = fit(rows, "y", [each(Term.smooth("x"), Term.straight("x"), Term.cyclic("x", 7.0))])
   expect model.effects[0].shape == :absent
@@ -106,9 +107,9 @@ test "a different category in every row explains nothing" {
 }
 
 test "a request that makes no sense is refused" {
-  rows = pairs([1.0, 2.0, 3.0], [2.0, 4.0, 7.0])
+  rows = xy_rows([1.0, 2.0, 3.0], [2.0, 4.0, 7.0])
   x = Term.smooth("x")
-  expect fit(pairs([], []), "y", [x]) fails :no_rows
+  expect fit(xy_rows([], []), "y", [x]) fails :no_rows
   expect fit(rows, "z", [x]) fails :missing_column("z")
   expect fit(rows, "y", [Term.categorical("x")]) fails :expected_categories("x")
   expect fit(rows, "y", [x, Term.straight("x")]) fails :duplicate_term("x")
@@ -126,8 +127,9 @@ test "a range or a slope that no float can hold is refused" {
   small = [-1.0, 0.0, 1.0]
   huge = [-1e308, 0.0, 1e308]
   x = Term.smooth("x")
-  expect fit(pairs(huge, small), "y", [x]) fails :overflow("x")
-  expect fit(pairs(small, huge), "y", [x]) fails :overflow("y")
-  expect fit(pairs(small.repeat(4), [-8e307, 0.0, 8e307].repeat(4)), "y", [x]) fails :overflow("y")
-  expect fit(pairs([-1e-300, 0.0, 1e-300], [-1e300, 0.0, 1e300]), "y", [x]) fails :overflow("x")
+  expect fit(xy_rows(huge, small), "y", [x]) fails :overflow("x")
+  expect fit(xy_rows(small, huge), "y", [x]) fails :overflow("y")
+  large = [-8e307, 0.0, 8e307]
+  expect fit(xy_rows(small.repeat(4), large.repeat(4)), "y", [x]) fails :overflow("y")
+  expect fit(xy_rows([-1e-300, 0.0, 1e-300], [-1e300, 0.0, 1e300]), "y", [x]) fails :overflow("x")
 }

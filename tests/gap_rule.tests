@@ -2,7 +2,7 @@
 // package gets those numbers as floats in other units, so only it meets any rounding.
 import additive { Shape, Term, fit }
 import random
-import ./demand { pairs }
+import ./helpers { points_of, xy_rows }
 
 // The distinct fitted values in order, and the period if it's a cycle.
 data Layout { ticks: List<Int>, period: Int? }
@@ -72,26 +72,26 @@ fn expect_rule(layout: Layout, edit rng: random.Rng) {
     none => if rng.chance(0.8) { Term.smooth("x", 8) } else { Term.straight("x") }
   }
 
-  model = fit(pairs(xs, ys), "y", [term])
+  model = fit(xy_rows(xs, ys), "y", [term])
   effect = model.effects[0]
-  :points(points) = effect.curve() else panic("the input is numeric")
+  points = points_of(effect.curve())
   if not effect.is_retained() {
     expect points.all(point => point.support == :observed)
     return
   }
 
   plotted = points.map(point => point.x)
-  for row, prediction in model.predict(pairs(plotted, plotted)) {
+  for row, prediction in model.predict(xy_rows(plotted, plotted)) {
     part = prediction.contributions[0]
     expect points[row].amount == part.amount and points[row].support == part.support
   }
 
-  expect model.predict(pairs(xs, ys))
+  expect model.predict(xy_rows(xs, ys))
     .all(prediction => prediction.contributions[0].support == :observed)
 
   ticks = List.filled_by(240, i => i - 80)
   asked = ticks.map(tick => F64(origin + tick) * unit)
-  for row, prediction in model.predict(pairs(asked, asked)) {
+  for row, prediction in model.predict(xy_rows(asked, asked)) {
     expect "{prediction.contributions[0].support}"
       == expected_support(layout, effect.shape, ticks[row])
   }

@@ -1,22 +1,23 @@
 // A curve's value is marked where it comes from a wide gap between the fitted rows.
 import additive { Column, Dataset, Model, Support, Term, fit }
-import ./demand { pairs, shop_hours, shop_model, shop_sales }
+import ./demand { shop_hours, shop_model, shop_sales }
+import ./helpers { points_of, xy_rows }
 
 fn supports(model: Model, xs: [F64]) -> List<Support> {
-  predictions = model.predict(pairs(xs, xs))
-  expect predictions == model.predict_allowing_unseen(pairs(xs, xs))
+  predictions = model.predict(xy_rows(xs, xs))
+  expect predictions == model.predict_allowing_unseen(xy_rows(xs, xs))
   predictions.map(prediction => prediction.contributions[0].support)
 }
 
 test "a shop's night isn't passed off as observed" {
   model = shop_model()
-  expect model.predict(pairs([1.0], [0.0]))[0].value.is_near(-140.9, 0.05)
+  expect model.predict(xy_rows([1.0], [0.0]))[0].value.is_near(-140.9, 0.05)
   expect supports(model, [1.0, 8.5, 17.5, 24.0, -1.0]) == [Support.in_gap; 5]
   expect supports(model, [9.0, 12.5, 17.0, 33.0, 41.0]) == [Support.observed; 5]
 }
 
 test "a shop's plot is observed from opening to closing, and in a gap elsewhere" {
-  :points(points) = shop_model().effects[0].curve() else panic("the input is numeric")
+  points = points_of(shop_model().effects[0].curve())
   expect points.size == 193
     and points[72].x.is_near(9.0, 1e-12)
     and points[136].x.is_near(17.0, 1e-12)
@@ -27,14 +28,14 @@ test "a shop's plot is observed from opening to closing, and in a gap elsewhere"
 
 test "hours that differ by rounding from day to day count as the same" {
   times = List.filled_by(900, row => F64(row / 9) + F64(9 + row % 9) / 24.0)
-  model = fit(pairs(times, shop_sales()), "y", [Term.cyclic("x", 1.0)])
+  model = fit(xy_rows(times, shop_sales()), "y", [Term.cyclic("x", 1.0)])
   expect supports(model, [9.0, 17.0, 1.0].map(hour => 2000.0 + hour / 24.0))
     == [:observed, :observed, :in_gap]
 }
 
 fn weekly_model(outcomes: [F64]) -> Model {
   days = List.filled_by(20 * outcomes.size, row => F64(row % outcomes.size))
-  fit(pairs(days, outcomes.repeat(20)), "y", [Term.cyclic("x", 7.0)])
+  fit(xy_rows(days, outcomes.repeat(20)), "y", [Term.cyclic("x", 7.0)])
 }
 
 test "a missing weekday is a gap, but the stretch between two weekdays isn't" {
@@ -49,7 +50,7 @@ fn around_50(distance: F64) -> List<F64> {
 }
 
 fn parabola_model(xs: [F64]) -> Model {
-  fit(pairs(xs, xs.map(x => (x - 50.0).powi(2))), "y", [Term.smooth("x")])
+  fit(xy_rows(xs, xs.map(x => (x - 50.0).powi(2))), "y", [Term.smooth("x")])
 }
 
 test "a smooth curve has a gap where over a tenth of its range has no rows" {
@@ -63,16 +64,16 @@ test "a hole of just over a tenth is found wherever it is among dense rows" {
   (start, term) = (each(0..180), each(Term.smooth("x", 4), Term.cyclic("x", 200.0, 4)))
   (low, high) = (F64(start), F64(start) + 20.01)
   xs = List.filled_by(201, i => F64(i)).filter(x => not (low < x < high)) + [high]
-  model = fit(pairs(xs, xs.map(x => (x - 100.0).powi(2))), "y", [term])
+  model = fit(xy_rows(xs, xs.map(x => (x - 100.0).powi(2))), "y", [term])
   expect supports(model, [low, low + 10.0, high]) == [:observed, :in_gap, :observed]
 }
 
 test "a straight effect has no gaps" {
   xs = around_50(10.0)
-  model = fit(pairs(xs, xs.map(x => 2.0 * x)), "y", [Term.smooth("x")])
+  model = fit(xy_rows(xs, xs.map(x => 2.0 * x)), "y", [Term.smooth("x")])
   expect model.effects[0].shape == :straight
   expect supports(model, [50.0]) == [:observed]
-  expect model.predict(pairs([50.0], [0.0]))[0].value.is_near(100.0, 1e-9)
+  expect model.predict(xy_rows([50.0], [0.0]))[0].value.is_near(100.0, 1e-9)
 }
 
 test "a value within a billionth of the range from a gap's end is at that end" {
@@ -84,7 +85,7 @@ test "a value within a billionth of the range from a gap's end is at that end" {
 test "a gap's end is observed from either side of the wrap" {
   (shift, error) = (each(9.0, 17.0), each(-1e-12, 0.0, 1e-12))
   hours = shop_hours().map(hour => hour - shift + error)
-  model = fit(pairs(hours, shop_sales()), "y", [Term.cyclic("x", 24.0)])
+  model = fit(xy_rows(hours, shop_sales()), "y", [Term.cyclic("x", 24.0)])
   expect supports(model, [-1e-8, 0.0, 1e-8, 24.0]) == [Support.observed; 4]
   expect supports(model, [if shift == 9.0 { -1e-7 } else { 1e-7 }, 12.0]) == [Support.in_gap; 2]
 }

@@ -2,8 +2,7 @@
 import additive { Column, Dataset, Model, Options, Term, fit }
 import math { tau }
 import random
-
-fn printed(model: Model) -> List<Text> { model.warnings.map(warning => "{warning}") }
+import ./helpers { in_either_order, printed_warnings }
 
 fn fit_stores(price: fn(Int) -> Int, sales: fn(Int) -> Int) -> Model {
   rows = Dataset([
@@ -12,13 +11,12 @@ fn fit_stores(price: fn(Int) -> Int, sales: fn(Int) -> Int) -> Model {
     Column.numbers("y", List.filled_by(2000, i => F64(sales(i % 20)))),
   ])
 
-  terms = [Term.categorical("store"), Term.smooth("price")]
-  fit(rows, "y", if each(false, true) { terms.reversed() } else { terms })
+  fit(rows, "y", in_either_order([Term.categorical("store"), Term.smooth("price")]))
 }
 
 test "a price that each store keeps to is warned of" {
   model = fit_stores(i => 5 + i % 20 % 5, s => 200 - 10 * (5 + s % 5) + 10 * (s / 5))
-  expect printed(model) == ["store can imitate 100% of the effect of price"]
+  expect printed_warnings(model) == ["store can imitate 100% of the effect of price"]
 }
 
 test "a price that has no effect alone isn't warned of" {
@@ -35,8 +33,7 @@ test "a temperature that follows the season is warned of" {
   })
 
   rows = Dataset([Column.numbers("day", day), Column.numbers("temp", temp), Column.numbers("y", y)])
-  terms = [Term.cyclic("day", 365.0), Term.smooth("temp")]
-  model = fit(rows, "y", if each(false, true) { terms.reversed() } else { terms })
+  model = fit(rows, "y", in_either_order([Term.cyclic("day", 365.0), Term.smooth("temp")]))
   expect model.warnings is [warning]
     and warning.imitator == "day"
     and warning.input == "temp"
@@ -112,5 +109,5 @@ test "an input that would be split as the only term is warned of too" {
   expect fit(rows, "y", terms).effects[0].is_split()
   model = fit(rows, "y", terms + [Term.categorical("store")])
   expect model.effects[0].shape == :absent
-  expect printed(model) == ["store can imitate 100% of the effect of x"]
+  expect printed_warnings(model) == ["store can imitate 100% of the effect of x"]
 }

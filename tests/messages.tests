@@ -1,7 +1,8 @@
 // What a user reads when they print one of the package's values.
 import additive { Column, Dataset, Problem, Reference, Support, Term, Unseen, fit }
-import ./demand { pairs, shop_model }
+import ./demand { shop_model }
 import ./grouped { fit_by_g, predict_at, two_lines }
+import ./helpers { points_of, xy_rows }
 
 fn printed(problem: Problem) -> Text { "{problem}" }
 
@@ -61,7 +62,7 @@ test "an unseen category prints" {
 }
 
 test "a prediction and its contribution print their numbers, input and support" {
-  prediction = shop_model().predict(pairs([1.0], [0.0]))[0]
+  prediction = shop_model().predict(xy_rows([1.0], [0.0]))[0]
   part = prediction.contributions[0]
   expect "{part}" == "x adds {part.amount} (in_gap)"
   expect "{prediction}" == "{prediction.value} (contributions: [{part}], unseen: [])"
@@ -69,7 +70,7 @@ test "a prediction and its contribution print their numbers, input and support" 
 
 test "a curve prints each of its points" {
   curve = shop_model().effects[0].curve()
-  :points(points) = curve else panic("the input is numeric")
+  points = points_of(curve)
   expect "{points[8]}" == "x = 1 adds {points[8].amount} (in_gap)"
   expect "{curve}" == "points [{points.map(point => "{point}").join(", ")}]"
 }

@@ -2,10 +2,10 @@
 import additive { Model, Term, fit }
 import math
 import random
-import ./demand { pairs }
+import ./helpers { xy_rows }
 
 fn fit_curve(xs: [F64], outcome: fn(F64) -> F64) -> Model {
-  fit(pairs(xs, xs.map(x => outcome(x))), "y", [Term.smooth("x")])
+  fit(xy_rows(xs, xs.map(x => outcome(x))), "y", [Term.smooth("x")])
 }
 
 fn temperatures() -> List<F64> {
@@ -16,7 +16,7 @@ test "hundredths between 20 and 30 degrees don't flatten a peak at freezing" {
   model = fit_curve(temperatures(), x => 50.0 * (-(x / 3.0).powi(2)).exp())
   expect model.explained > 0.99
   for (x, expected) in [(0.0, 50.0), (-5.0, 3.1), (-10.0, 0.0)] {
-    expect model.predict(pairs([x], [0.0]))[0].value.is_near(expected, 2.5)
+    expect model.predict(xy_rows([x], [0.0]))[0].value.is_near(expected, 2.5)
   }
 }
 
@@ -26,7 +26,7 @@ test "nor do they lose a wave over the whole range" {
 
 fn expect_predictions(model: Model, expected: [(F64, F64)]) {
   for (x, value) in expected {
-    expect model.predict(pairs([x], [0.0]))[0].value.is_near(value, 0.1)
+    expect model.predict(xy_rows([x], [0.0]))[0].value.is_near(value, 0.1)
   }
 }
 
@@ -56,7 +56,7 @@ test "an input that's mostly one value is fitted" {
 // The share of the outcome's variance that the model misses in these rows.
 fn missed_in(model: Model, xs: [F64], outcome: fn(F64) -> F64) -> F64 {
   ys = xs.map(x => outcome(x))
-  predictions = model.predict(pairs(xs, ys))
+  predictions = model.predict(xy_rows(xs, ys))
   mean = math.sum(ys) / F64(ys.size)
   math.sum_of_pairs(ys, predictions, (y, prediction) => (y - prediction.value).powi(2))
     / ys.sum(y => (y - mean).powi(2))

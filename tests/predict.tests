@@ -1,6 +1,7 @@
 import additive { Column, Dataset, Term, Unseen, fit }
 import math
-import ./demand { demand_model, history, pairs }
+import ./demand { demand_model, history }
+import ./helpers { xy_rows }
 
 // It has no columns for the terms that are absent.
 fn plan(days: [Text], temperature: F64 = 18.0, hour: F64 = 6.0, price: F64 = 10.0) -> Dataset {
@@ -48,7 +49,7 @@ test "a number outside the fitted range is marked, unless it's cyclic" {
 // A parabola, fitted from 2 to 6. Its slope is -2 at the low end, and 6 at the high one.
 fn parabola_model(term: Term) -> additive.Model {
   xs = List.filled_by(201, i => 2.0 + F64(i) / 50.0)
-  fit(pairs(xs, xs.map(x => (x - 3.0).powi(2))), "y", [term])
+  fit(xy_rows(xs, xs.map(x => (x - 3.0).powi(2))), "y", [term])
 }
 
 test "beyond the fitted range, a curved effect follows its tangent" {
@@ -56,7 +57,7 @@ test "beyond the fitted range, a curved effect follows its tangent" {
   (end, outward, true_rise) = each((2.0, -1.0, 2.0), (6.0, 1.0, 6.0))
   distances = [-1e-6, 0.0, 0.1, 4.0, 1000.0]
   xs = distances.map(distance => end + outward * distance)
-  values = model.predict(pairs(xs, xs)).map(prediction => prediction.value)
+  values = model.predict(xy_rows(xs, xs)).map(prediction => prediction.value)
   rise = (values[1] - values[0]) / 1e-6
   expect rise.is_near(true_rise, 0.01 * true_rise)
   for row, distance in distances {
@@ -67,13 +68,13 @@ test "beyond the fitted range, a curved effect follows its tangent" {
 test "the smallest and largest fitted values are observed, and the next ones out aren't" {
   model = parabola_model(each(Term.smooth("x"), Term.straight("x")))
   xs = [2.0 - 1e-15, 2.0, 6.0, 6.0 + 1e-15]
-  expect model.predict(pairs(xs, xs)).map(prediction => prediction.contributions[0].support)
+  expect model.predict(xy_rows(xs, xs)).map(prediction => prediction.contributions[0].support)
     == [:extrapolated, :observed, :observed, :extrapolated]
 }
 
 test "a prediction that can't be made is refused" {
   model = demand_model(1)
-  expect model.predict(pairs([1.0], [2.0])) fails :missing_column("temperature")
+  expect model.predict(xy_rows([1.0], [2.0])) fails :missing_column("temperature")
   expect model.predict(plan(["Mon"], price: 1e308)) fails :overflow("demand")
   expect model.predict(plan(["Mon"], temperature: 1e308)) fails :overflow("demand")
   expect parabola_model(Term.smooth("x"))

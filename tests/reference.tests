@@ -1,8 +1,9 @@
 // Measuring an effect from a value that the user chooses.
-import additive { Model, Point, Term, fit }
+import additive { Model, Term, fit }
 import math { tau }
-import ./demand { pairs, shop_model }
+import ./demand { shop_model }
 import ./grouped { at, dataset, fit_by_g, predict_at, two_lines, whole_numbers }
+import ./helpers { points_of, xy_rows }
 
 // The outcome is 10 + 2x in a, and start_of_b + 2x in b.
 fn parallel_lines(start_of_b: F64 = 50.0) -> Model {
@@ -10,12 +11,7 @@ fn parallel_lines(start_of_b: F64 = 50.0) -> Model {
 }
 
 fn curve_through(xs: [F64], term: Term, outcome: fn(F64) -> F64) -> Model {
-  fit(pairs(xs, xs.map(outcome)), "y", [term])
-}
-
-fn points_of(model: Model) -> List<Point> {
-  :points(points) = model.effects[0].curve() else panic("x is numeric")
-  points
+  fit(xy_rows(xs, xs.map(outcome)), "y", [term])
 }
 
 fn levels_of(model: Model) -> List<F64> {
@@ -38,8 +34,9 @@ test "a line is measured from a number, and the first model stays as it was" {
   first = parallel_lines()
   model = first.measured_from("x", :number(0.0))
   expect_near([model.baseline, model.effects[0].slope() else 0.0], [30.0, 2.0])
-  expect points_of(model).map(point => point.x) == [0.0, 10.0]
-  expect_near(points_of(model).map(point => point.amount), [0.0, 20.0])
+  points = points_of(model.effects[0].curve())
+  expect points.map(point => point.x) == [0.0, 10.0]
+  expect_near(points.map(point => point.amount), [0.0, 20.0])
   expect_near(account(model, "b", 8.0), [66.0, 16.0, 20.0])
   expect model.effects[0].reference == :number(0.0) and model.effects[1].reference is none
 
@@ -69,7 +66,8 @@ test "a curve is measured from a number, and keeps its shape, freedom and scores
     curve_through(whole_numbers(0, 40), Term.smooth("x"), x => { 100.0 + (x - 18.0).powi(2) / 6.0 })
 
   model = first.measured_from("x", :number(18.0))
-  expect_near([first.baseline, model.baseline, points_of(model)[0].amount], [124.0, 100.0, 54.0])
+  start = points_of(model.effects[0].curve())[0]
+  expect_near([first.baseline, model.baseline, start.amount], [124.0, 100.0, 54.0])
   expect_near(account(model, "a", 30.0), [124.0, 24.0])
   (before, after) = (first.effects[0], model.effects[0])
   expect after.shape == :curved
@@ -84,7 +82,7 @@ test "a cyclic reference is taken modulo the period, and is read back as it was 
 
   hour = each(18.0, -6.0, 42.0)
   model = first.measured_from("x", :number(hour))
-  [start, .., end] = points_of(model) else panic("a curve has two ends")
+  [start, .., end] = points_of(model.effects[0].curve()) else panic("a curve has two ends")
   expect_near(
     [model.baseline, start.x, start.amount, end.x, end.amount],
     [70.0, 0.0, 30.0, 24.0, 30.0],
@@ -106,7 +104,8 @@ test "the reference of an absent numeric effect moves nothing, however far away 
     curve_through(whole_numbers(0, 10), each(Term.smooth("x"), Term.cyclic("x", 24.0)), _ => 7.0)
   x = each(3.0, 18.0, -1e308)
   model = first.measured_from("x", :number(x))
-  expect model.baseline == 7.0 and points_of(model) == points_of(first)
+  expect model.baseline == 7.0
+    and points_of(model.effects[0].curve()) == points_of(first.effects[0].curve())
   expect model.effects[0].reference == :number(x) and account(model, "a", 3.0) == [7.0]
 }
 
@@ -202,5 +201,6 @@ test "a reference that could overflow a prediction is refused" {
 test "a far reference leaves no trace once it's replaced" {
   direct = parallel_lines().measured_from("x", :number(0.3))
   replaced = parallel_lines().measured_from("x", :number(1e10)).measured_from("x", :number(0.3))
-  expect replaced.baseline == direct.baseline and points_of(replaced) == points_of(direct)
+  expect replaced.baseline == direct.baseline
+    and points_of(replaced.effects[0].curve()) == points_of(direct.effects[0].curve())
 }

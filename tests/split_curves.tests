@@ -1,13 +1,9 @@
 // Each category of a split term has its own shape, range, gaps and plot.
-import additive { CategoryEffect, Model, Point, Support, Term }
+import additive { Model, Point, Support, Term }
 import math { tau }
 import random
 import ./grouped { Row, category, dataset, fit_by_g, predict_at, shapes, whole_numbers }
-
-fn points_of(part: CategoryEffect, steps: Int = 8) -> List<Point> {
-  :points(points) = part.curve(steps) else panic("the input is numeric")
-  points
-}
+import ./helpers { points_of }
 
 fn expect_prediction(model: Model, g: Str, x: F64, value: F64, support: Support) {
   prediction = predict_at(model, g, x)
@@ -37,7 +33,7 @@ test "ranges and gaps are those of the category's own rows" {
   expect_prediction(model, "c", 80.0, 7.0, :observed)
   expect predict_at(model, "c", 80.0).contributions[0].amount == 0.0
   expect_prediction(model, "c", 1e308, 7.0, :extrapolated)
-  expect points_of(model.effects[0].categories()[1]).map(point => point.x) == [0.0, 50.0]
+  expect points_of(model.effects[0].categories()[1].curve()).map(point => point.x) == [0.0, 50.0]
 }
 
 test "a cycle is never extrapolated, even in a category where it's absent" {
@@ -77,7 +73,7 @@ test "the plots are what predictions use, in the order that the categories first
   names.dedup()
   expect curves.map(curve => curve.category) == names
   expect curves.map(curve => curve.points)
-    == model.effects[0].categories().map(part => points_of(part, steps: 3))
+    == model.effects[0].categories().map(part => points_of(part.curve(steps: 3)))
   for curve in curves {
     asked = curve.points.map(point => Row { g: curve.category, x: point.x, y: 0.0 })
     for i, prediction in model.predict(dataset(asked)) {

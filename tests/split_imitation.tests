@@ -1,6 +1,7 @@
 // Warnings about split effects, and about imitators that are by a column.
 import additive { Column, Dataset, Model, Options, Term, fit }
 import random
+import ./helpers { printed_warnings }
 
 data Row { g: Text, x: F64, z: F64, y: F64 }
 
@@ -21,8 +22,6 @@ fn fit_both_by_g(rows: [Row]) -> Model {
   fit_with(rows, Term.smooth("x").by("g"), Term.smooth("z").by("g"))
 }
 
-fn printed(model: Model) -> List<Text> { model.warnings.map(warning => "{warning}") }
-
 // A row for each pair of whole numbers i and j from 0 to 9, with x = i.
 fn grid(g: Str, slope: F64, z: fn(F64, F64) -> F64) -> List<Row> {
   List.filled_by(100, row => {
@@ -39,33 +38,33 @@ test "a warning names the one category where the effect can be imitated" {
   rows = grid("a", 2.0, (i, j) => i + j / 10.0) + grid("b", -3.0, (_, j) => j)
   model = fit_lines(rows)
   expect model.effects[0].is_split() and model.effects[1].shape == :absent
-  expect printed(model) == ["in a, z can imitate 99% of the effect of x"]
+  expect printed_warnings(model) == ["in a, z can imitate 99% of the effect of x"]
   expect model.warnings[0].category == "a"
-  expect printed(fit_lines(rows, Options { warning_share: 0.25 }))
+  expect printed_warnings(fit_lines(rows, Options { warning_share: 0.25 }))
     == ["z can imitate 30% of the effect of x"]
 }
 
 test "a warning for the whole effect stands in for those of its categories" {
   model =
     fit_lines(grid("a", 2.0, (i, j) => i + j / 10.0) + grid("b", -3.0, (i, j) => i + j / 10.0))
-  expect printed(model) == ["z can imitate 99% of the effect of x"]
+  expect printed_warnings(model) == ["z can imitate 99% of the effect of x"]
   expect model.warnings[0].category is none
 }
 
 test "only an imitator that's by the column may draw a curve for each category" {
   rows = grid("a", 2.0, (i, j) => i + j / 10.0) + grid("b", 2.0, (i, j) => 9.0 - i - j / 10.0)
   x = Term.straight("x")
-  expect printed(fit_with(rows, x, Term.straight("z"))).is_empty()
+  expect printed_warnings(fit_with(rows, x, Term.straight("z"))).is_empty()
   model = fit_with(rows, x, Term.straight("z").by("g"))
   expect model.effects[1].shape == :absent
-  expect printed(model) == ["z can imitate 99% of the effect of x"]
+  expect printed_warnings(model) == ["z can imitate 99% of the effect of x"]
 }
 
 test "an imitator that isn't by the column has to match a category's effect in every row" {
   a = grid("a", 2.0, (i, j) => i + j / 10.0)
   (x, z) = (Term.straight("x").by("g"), Term.straight("z"))
-  expect printed(fit_with(a + grid("b", -3.0, (_, j) => j), x, z)).is_empty()
-  expect printed(fit_with(a + grid("b", -3.0, (_, _) => 4.95), x, z))
+  expect printed_warnings(fit_with(a + grid("b", -3.0, (_, j) => j), x, z)).is_empty()
+  expect printed_warnings(fit_with(a + grid("b", -3.0, (_, _) => 4.95), x, z))
     == ["in a, z can imitate 99% of the effect of x"]
 }
 
@@ -81,7 +80,7 @@ test "an imitator that's by another column draws in the categories of that colum
     Term.categorical("h"),
   ])
 
-  expect printed(model).filter(warning => warning.ends_with("of x"))
+  expect printed_warnings(model).filter(warning => warning.ends_with("of x"))
     == ["in a, z can imitate 99% of the effect of x"]
 }
 
@@ -95,14 +94,14 @@ fn unrelated(edit rng: random.Rng, g: Str, count: Int, slope: F64) -> List<Row> 
 test "an unrelated curve can't imitate an effect just because its category has few rows" {
   var rng = random.new(each(0..5))
   model = fit_both_by_g(unrelated(edit rng, "a", 300, 1.0) + unrelated(edit rng, "b", 20, -1.0))
-  expect model.effects[0].is_split() and printed(model).is_empty()
+  expect model.effects[0].is_split() and printed_warnings(model).is_empty()
 }
 
 test "in a category of two rows, any line can imitate another" {
   var rng = random.new(1)
   two: List<Row> = [Row { g: "b", x: 0.0, z: 0.0, y: 3.0 }, Row { g: "b", x: 1.0, z: 1.0, y: -3.0 }]
   rows = unrelated(edit rng, "a", 300, 1.0) + two
-  expect printed(fit_lines(rows)) == ["in b, z can imitate 100% of the effect of x"]
+  expect printed_warnings(fit_lines(rows)) == ["in b, z can imitate 100% of the effect of x"]
 }
 
 test "of two copies that are by one column, one is kept, and the other is warned of" (seed: u32) {
