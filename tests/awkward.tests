@@ -88,9 +88,13 @@ fn awkward_columns(seed: u32) -> (List<Column>, List<Term>) {
 }
 
 // Far rows that a category marks can make inputs too alike. The rest then have to fit without one.
-fn fit_enough(rows: Dataset, terms: [Term], options: Options = Options {}) -> (Model, List<Term>) {
+fn fit_dropping_too_alike(
+  rows: Dataset,
+  terms: [Term],
+  options: Options = Options {},
+) -> (Model, List<Term>) {
   model = fit(rows, "y", terms, options) catch :too_alike(input, _) {
-    return fit_enough(rows, terms.filter(term => term.input != input), options)
+    return fit_dropping_too_alike(rows, terms.filter(term => term.input != input), options)
   }
 
   (model, copy terms)
@@ -100,24 +104,21 @@ test "awkward inputs are seldom too alike" {
   set_time_limit(120s)
   refused = List
     .filled_by(300, seed => awkward_problem(u32(1000 + seed)))
-    .count(((rows, terms)) => fit_enough(rows, terms).1.size < terms.size)
+    .count(((rows, terms)) => fit_dropping_too_alike(rows, terms).1.size < terms.size)
   expect 1 <= refused <= 3
 }
 
-fn expect_sound(seed: u32) {
-  (rows, terms) = awkward_problem(seed)
-  expect_sound_fit(rows, terms)
-}
-
-fn expect_sound_fit(rows: Dataset, terms: [Term]) {
+// A refusal fails the test.
+fn expect_sound_with_every_term(rows: Dataset, terms: [Term]) {
   expect_sound_model(rows, terms, fit(rows, "y", terms))
 }
 
-fn expect_enough_sound(rows: Dataset, declared: [Term], options: Options) {
-  (model, terms) = fit_enough(rows, declared, options)
+fn expect_sound_dropping_too_alike(rows: Dataset, declared: [Term], options: Options = Options {}) {
+  (model, terms) = fit_dropping_too_alike(rows, declared, options)
   expect_sound_model(rows, terms, model)
 }
 
+// The model's scores agree with each other, and its predictions bear out what it reports.
 fn expect_sound_model(rows: Dataset, terms: [Term], model: Model) {
   expect model.effects.map(effect => effect.input) == terms.map(term => term.input)
   for effect in model.effects { expect effect.scores.of(effect.shape) == model.score }
@@ -152,27 +153,39 @@ fn expect_sound_model(rows: Dataset, terms: [Term], model: Model) {
 
 test "awkward data gives a model whose predictions match its own account" (seed: u32) {
   (rows, terms) = awkward_problem(seed)
-  expect_enough_sound(rows, terms, Options {})
+  expect_sound_dropping_too_alike(rows, terms)
 }
 
 test "awkward data gives a sound model with hardly any penalty" (seed: u32) {
   (rows, terms) = awkward_problem(seed)
-  expect_enough_sound(rows, terms, Options { strictness: each(1e-300, 1e-6) })
+  expect_sound_dropping_too_alike(rows, terms, Options { strictness: each(1e-300, 1e-6) })
 }
 
 test "awkward data gives a sound model when terms are by a column" (seed: u32) {
   set_time_limit(120s)
   (rows, terms) = awkward_split_problem(seed)
-  expect_enough_sound(rows, terms, Options { strictness: each(1.0, 1e-300) })
+  expect_sound_dropping_too_alike(rows, terms, Options { strictness: each(1.0, 1e-300) })
 }
 
-test "a line and categories that nearly cancel don't spoil the score" { expect_sound(1316444346) }
+test "a line and categories that nearly cancel don't spoil the score" {
+  (rows, terms) = awkward_problem(1316444346)
+  expect_sound_with_every_term(rows, terms)
+}
 
-test "two categorical terms don't drift apart" { expect_sound(2316098849) }
+test "two categorical terms don't drift apart" {
+  (rows, terms) = awkward_problem(2316098849)
+  expect_sound_with_every_term(rows, terms)
+}
 
-test "two far rows don't spoil a line's overlap with categories" { expect_sound(2100928211) }
+test "two far rows don't spoil a line's overlap with categories" {
+  (rows, terms) = awkward_problem(2100928211)
+  expect_sound_with_every_term(rows, terms)
+}
 
-test "a curve that returns to its stiffness leaves no stale scores" { expect_sound(10020059) }
+test "a curve that returns to its stiffness leaves no stale scores" {
+  (rows, terms) = awkward_problem(10020059)
+  expect_sound_with_every_term(rows, terms)
+}
 
 // Codes such as 9999999 for "unknown" make data like this. Rounding grows with the number of rows.
 test "terms that nearly cancel stay sound over many rows" {
@@ -194,7 +207,8 @@ test "terms that nearly cancel stay sound over many rows" {
     Column.numbers("y", y),
   ])
 
-  expect_sound_fit(rows, [Term.straight("x"), each(Term.categorical("code"), Term.straight("z"))])
+  rival = each(Term.categorical("code"), Term.straight("z"))
+  expect_sound_with_every_term(rows, [Term.straight("x"), rival])
 }
 
 test "two lines that nearly cancel get their true slopes, unless they're too alike" {
@@ -216,7 +230,7 @@ test "two lines that nearly cancel get their true slopes, unless they're too ali
 
 test "a model never scores worse than one of its terms alone" (seed: u32) {
   (rows, declared) = awkward_problem(seed)
-  (model, terms) = fit_enough(rows, declared)
+  (model, terms) = fit_dropping_too_alike(rows, declared)
   for term in terms { expect model.score <= fit(rows, "y", [term]).score + 1e-6 }
 }
 
@@ -277,7 +291,7 @@ fn findings(model: Model) -> Text {
 test "any fitted row can be the reference, and only the baseline and amounts change" (seed: u32) {
   set_time_limit(120s)
   (rows, terms) = if seed % 2 == 0 { awkward_problem(seed) } else { awkward_split_problem(seed) }
-  first = fit_enough(rows, terms).0
+  first = fit_dropping_too_alike(rows, terms).0
   var rng = random.new(seed)
   inputs = first.effects
     .filter(effect => not effect.is_split() and rng.chance(0.8))
