@@ -6,7 +6,7 @@ import ./features { Features }
 import ./matrix { add_scaled }
 import ./overlap { Overlap }
 import ./problem { Problem }
-import ./score { rounding }
+import ./score { variance_rounding }
 import ./skyline { Skyline, factoring_work }
 
 // The fit has settled when another pass would gain less than this share of the outcome's variance.

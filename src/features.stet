@@ -1,4 +1,5 @@
-// What a term can draw, as orthonormal columns over the rows. The columns are never stored whole.
+// What a term can draw, as orthonormal columns over the rows. Only a spline's line is stored whole,
+// as `Modes.line`. The other columns are worked out from each row's blend or category.
 import ./modes { Modes }
 import ./span { Span }
 

@@ -10,7 +10,7 @@ const narrow_share = 0.1
 const narrow_medians = 1.5
 
 // A difference that's smaller than this may be only rounding, so it decides nothing.
-const rounding = 1e-9
+const position_rounding = 1e-9
 
 // A stretch that's longer than two of this many equal cells has to leave one of them empty.
 const cells = 20
@@ -71,11 +71,11 @@ fn fills_every_cell(basis: Basis, values: [F64]) -> Bool {
   false
 }
 
-fn is_longer(stretch: Span, limit: F64) -> Bool { stretch.width() > limit + rounding }
+fn is_longer(stretch: Span, limit: F64) -> Bool { stretch.width() > limit + position_rounding }
 
 // It leaves out the stretches between rows that have the same value, or nearly.
 fn median_length(stretches: [Span]) -> F64 {
-  lengths = stretches.map(stretch => stretch.width()).filter(length => length >= rounding)
+  lengths = stretches.map(stretch => stretch.width()).filter(length => length >= position_rounding)
   medians = sorted.quantiles(lengths, [0.5]) else panic("one stretch is long")
   medians[0]
 }
@@ -88,5 +88,7 @@ pub fn Gaps.has(self, basis: Basis, value: F64) -> Bool {
 
   if @spans.is_empty() { return false }
   position = basis.position(value)
-  @spans.any(span => position - span.low >= rounding and span.high - position >= rounding)
+  @spans.any(
+    span => position - span.low >= position_rounding and span.high - position >= position_rounding
+  )
 }

@@ -10,7 +10,8 @@ import ./effect {
   contribution, fitted_effect, has_input, has_no_row_in_gap, is_fitted_to, is_out_of_range,
   is_unseen, split_effect, has_its_support, repeats_fitted_row, has_no_amount, names_its_category,
   categories_score, is_category_from, is_fitted_category, Support, unseen_in, baseline_of,
-  with_reference, can_take, is_remeasured, is_at, amount_at_reference, amount_from_reference,
+  with_reference, accepts_reference, is_remeasured, is_at, amount_at_reference,
+  amount_from_reference,
 }
 import ./imitation { Fit, Imitation, curves_to_judge, imitations }
 import ./problem { Problem }
@@ -255,7 +256,7 @@ pub fn Model.effect(self, input: Str) -> read Effect? {
 pub fn Model.measured_from(self, input: Str, reference: Reference) -> Model fails Problem {
   spec named = @effects.find_where(effect => effect.input == input)
 
-  claim succeeds == (named is some(i) and can_take(@effects[i], reference, @range))
+  claim succeeds == (named is some(i) and accepts_reference(@effects[i], reference, @range))
   claim if succeeds {
     result.effects.size == @effects.size and every i, effect in @effects {
       if named == i {

@@ -5,6 +5,10 @@ part of selection
 // Two terms are tried together if one can draw this share of some mode of the other.
 const least_likeness = 0.5
 
+// Each term is paired with at most this many others, or the trials would grow with the square of
+// the number of terms.
+const partner_count = 3
+
 // The stiffnesses that are tried are this many settings apart. Reviews find those between.
 const pair_stride = 3
 
@@ -43,7 +47,7 @@ fn Search.alike_pairs(self, order: [Int], may_split: Bool) -> List<(Int, Int)> {
       .filter(b => b != a and (not may_split or @splits.has(a) or @splits.has(b)))
       .map(b => (b, @backfitter.likeness(@drawing(a, may_split), @drawing(b, may_split))))
       .sorted_by(((_, likeness)) => -likeness)
-    for (b, likeness) in others.first_items(stand_in_count) {
+    for (b, likeness) in others.first_items(partner_count) {
       if likeness >= least_likeness { pairs.push_unique((min(a, b), max(a, b))) }
     }
   }

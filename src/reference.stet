@@ -22,7 +22,7 @@ pub Reference is Shown {
 
 pub fn with_reference(effect: Effect, reference: Reference, outcome_range: F64) -> Effect
     fails Problem {
-  claim succeeds == can_take(effect, reference, outcome_range)
+  claim succeeds == accepts_reference(effect, reference, outcome_range)
   claim if succeeds { is_remeasured(result, effect, reference) }
 
   input = effect.input
@@ -76,7 +76,7 @@ spec fn is_offset_of(offset: F64, form: Form, reference: Reference?) -> Bool {
 }
 
 // The limits are README.md's. They're written out, so that changing the code's breaks the proof.
-pub spec fn can_take(effect: Effect, reference: Reference, outcome_range: F64) -> Bool {
+pub spec fn accepts_reference(effect: Effect, reference: Reference, outcome_range: F64) -> Bool {
   fitted_amount_at(effect.form, reference) is some(amount)
     and amount.abs() <= 1e9 * outcome_range
     and amount.abs() <= 1e290

@@ -6,7 +6,7 @@ part of backfit
 const overlap_error = 1e-15
 
 // Each round leaves under a thousandth of the error, if the terms are distinct by the limit in
-// likeness.stet.
+// too_alike.stet.
 const refining_rounds = 4
 
 // Fits the curves, and returns them with the share of the outcome's variance that they explain.
@@ -16,7 +16,7 @@ pub fn Backfitter.settle(self, shrinkage: ByTerm, take start: ByTerm) -> (ByTerm
   explained = @explained(curves)
 
   // An error of the second size would move the score by 1.
-  harmless = min(1e-8, (1.0 - explained) / F64(@outcome_by_row.size) + rounding)
+  harmless = min(1e-8, (1.0 - explained) / F64(@outcome_by_row.size) + variance_rounding)
   if overlap_error * dot(curves, curves) <= harmless { return (curves, explained) }
   left = @refine(@outcome_by_row, shrinkage, edit curves)
   (curves, 1.0 - math.dot(left, left))
@@ -37,7 +37,7 @@ fn Backfitter.refine(self, target: [F64], shrinkage: ByTerm, edit curves: ByTerm
 
     unexplained = math.dot(left, left)
     change = @solve(shrinkage, residual, 1e-4 * tolerance * unexplained)
-    if dot(change, residual) <= rounding * unexplained { break }
+    if dot(change, residual) <= variance_rounding * unexplained { break }
     add_each(edit curves, 1.0, change)
     left = @leave(target, curves)
   }

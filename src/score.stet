@@ -5,7 +5,7 @@ const cost_of_freedom = 2.8
 
 // A change in the fit that's smaller than this share of the variance may be only rounding. Without
 // it, rounding would decide between shapes that both fit exactly.
-pub const rounding = 1e-12
+pub const variance_rounding = 1e-12
 
 // A shape is charged for each step that it is from being absent. A split term's categories are
 // charged for their own shapes too.
@@ -37,7 +37,7 @@ pub fn Scorer.score(self, explained: F64, freedom: F64, steps: Int) -> Score {
 
   // Rounding can take a perfect fit just over 1.
   unexplained = max(1.0 - explained, 0.0)
-  n * (unexplained + n * rounding).ln() + @strictness * penalty
+  n * (unexplained + n * variance_rounding).ln() + @strictness * penalty
 }
 
 // The whole model's score with one term in each shape, and the other terms refitted around it.

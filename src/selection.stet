@@ -1,5 +1,5 @@
 // Searches for the settings that give the best penalized score.
-part likeness, pairing, shortcut, splitting
+part too_alike, pairing, shortcut, splitting
 
 import math
 import ./backfit { Backfitter, ByTerm }

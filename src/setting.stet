@@ -27,7 +27,7 @@ pub fn Setting.gain(self, projection: [F64]) -> F64 {
 
 // Returns them from the least flexible to the most, so the first is always absent.
 pub fn settings_for(features: Features, may_curve: Bool) -> List<Setting> {
-  claim every setting in result { can_take(features, may_curve, setting.shape) }
+  claim every setting in result { suits_features(features, may_curve, setting.shape) }
 
   var settings: List<Setting> = [Setting { shape: :absent, shrinkage: [], freedom: 0.0 }]
   count = features.count()
@@ -69,7 +69,7 @@ fn curved_settings(roughness: [F64], has_line: Bool) -> List<Setting> {
   settings
 }
 
-pub spec fn can_take(features: Features, may_curve: Bool, shape: Shape) -> Bool {
+pub spec fn suits_features(features: Features, may_curve: Bool, shape: Shape) -> Bool {
   match (shape, features) {
     (:absent, _) | (:categorical, :groups(_)) => true
     (:straight, :spline(modes) | :local(Local { modes, .. })) => not modes.basis.is_cyclic

@@ -1,5 +1,6 @@
-// Chooses a setting for each of a term's categories. They share no rows, so as long as the other
-// terms hold still, what they explain adds up, and nothing has to be refitted.
+// Scores settings without refitting anything, by adding up what each explains and what it costs.
+// That holds as long as the other terms stay as they are. The search uses it to guess where to
+// start, and the warnings and the `:too_alike` refusal use it to judge what would earn its place.
 import ./score { Scorer }
 import ./setting { Setting }
 
@@ -36,6 +37,8 @@ pub fn Tally.plus_chosen(self, options: [List<Tally>], choices: [Int]) -> Tally 
   sum
 }
 
+// Chooses a setting for each of a term's categories. They share no rows, so their tallies add up.
+//
 // The less that's unexplained, the more a gain is worth. So categories may earn their shapes only
 // together, and this starts from all of them absent, all at their stiffest and all at their
 // loosest.

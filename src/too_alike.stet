@@ -1,5 +1,6 @@
-// Finds inputs that are too alike for backfitting to be sure of, where that has spoiled the fit.
-// Only lines and categories can be, since smoothing keeps bends from growing huge and opposite.
+// Decides when a fit is refused as `:too_alike`: two inputs are too alike for backfitting to be
+// sure of, and that has spoiled the fit. Only lines and categories can be, since smoothing keeps
+// bends from growing huge and opposite.
 part of selection
 
 // Backfitting can be trusted with a line if the other terms leave this much of its length.
