@@ -14,7 +14,7 @@ const tolerance = 1e-20
 
 // Each term allows for all but a trace of the others' curves. Terms that imitate each other
 // could otherwise grow huge and opposite, until rounding hid how well their sum fits. Where
-// that trace matters, `settle` makes up for it.
+// that trace matters, refining.stet makes up for it.
 const coupling = 1.0 - 1e-13
 
 // For each term, a number for each of the features that it's using.
@@ -89,8 +89,18 @@ fn are_coarse_copies(a: Features, b: Features, overlap: Overlap) -> Bool {
   blur >= overlap_error and 2.0 * (1.0 - correlation[0].abs()) <= blur
 }
 
+// Fits the curves, and returns them with the share of the outcome's variance that they explain.
+pub fn Backfitter.fit(self, shrinkage: ByTerm, take start: ByTerm) -> (ByTerm, F64) fails Problem {
+  var curves = @fit_by_overlaps(shrinkage, start)
+  explained = @explained(curves)
+  if @can_trust_overlaps(curves, explained) { return (curves, explained) }
+  left = @refine(@outcome_by_row, shrinkage, edit curves)
+  (curves, 1.0 - math.dot(left, left))
+}
+
 // Improves the curves until each is the projection of what the others leave, times its shrinkage.
-pub fn Backfitter.fit(self, shrinkage: ByTerm, take curves: ByTerm) -> ByTerm fails Problem {
+fn Backfitter.fit_by_overlaps(self, shrinkage: ByTerm, take curves: ByTerm) -> ByTerm
+    fails Problem {
   var residual = List.filled_by(curves.size, term => copy @outcome[term][..curves[term].size])
   add_each(edit residual, -1.0, @accounted_for(shrinkage, curves))
   is_moving = @unsettled(shrinkage, residual)

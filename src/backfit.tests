@@ -49,7 +49,7 @@ test "it agrees with plain backfitting over the rows" (seed: u32) {
   outcome = random_outcome(edit rng)
   shrinkage = random_shrinkage(edit rng, terms)
   backfitter = Backfitter(Frozen.of(terms), outcome, 100)
-  curves = backfitter.fit(shrinkage, zeros_like(shrinkage))
+  curves = backfitter.fit_by_overlaps(shrinkage, zeros_like(shrinkage))
   var residual = copy outcome
   for term, expected in plain_backfit(terms, shrinkage, outcome) {
     for row, value in values_by_row(terms[term], curves[term]) {
@@ -68,7 +68,7 @@ test "exact copies of the terms explain nothing more, and don't blow up" (seed: 
   explained = [terms, terms + terms].map(all => {
     backfitter = Backfitter(Frozen.of(all), outcome, 200)
     shrinkage = all.map(term => List.filled(term.count(), 1.0))
-    backfitter.explained(backfitter.fit(shrinkage, zeros_like(shrinkage)))
+    backfitter.explained(backfitter.fit_by_overlaps(shrinkage, zeros_like(shrinkage)))
   })
 
   expect explained[0].is_near(explained[1], 1e-6)
@@ -79,7 +79,7 @@ test "a fit that hasn't settled is refused" {
   terms = related_features(edit rng)
   shrinkage = terms.map(term => List.filled(term.count(), 1.0))
   backfitter = Backfitter(Frozen.of(terms), random_outcome(edit rng), 2)
-  expect backfitter.fit(shrinkage, zeros_like(shrinkage)) fails :not_settled(2)
+  expect backfitter.fit_by_overlaps(shrinkage, zeros_like(shrinkage)) fails :not_settled(2)
 }
 
 fn fine_modes(edit rng: random.Rng, days: [F64]) -> Modes {
@@ -130,7 +130,7 @@ fn expect_alike_terms_settle(seed: u32) {
   })
 
   backfitter = Backfitter(Frozen.of(terms), outcome, 1000)
-  (curves, explained) = backfitter.settle(shrinkage, zeros_like(shrinkage))
+  (curves, explained) = backfitter.fit(shrinkage, zeros_like(shrinkage))
   var residual = copy outcome
   for term, curve in curves { terms[term].subtract(edit residual, curve) }
   expect explained.is_near(1.0 - math.dot(residual, residual), 1e-7)

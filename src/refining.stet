@@ -9,17 +9,11 @@ const overlap_error = 1e-15
 // too_alike.stet.
 const refining_rounds = 4
 
-// Fits the curves, and returns them with the share of the outcome's variance that they explain.
-pub fn Backfitter.settle(self, shrinkage: ByTerm, take start: ByTerm) -> (ByTerm, F64)
-    fails Problem {
-  var curves = @fit(shrinkage, start)
-  explained = @explained(curves)
-
+// Whether the overlaps have enough digits for curves of this size, which explain this share.
+fn Backfitter.can_trust_overlaps(self, curves: ByTerm, explained: F64) -> Bool {
   // An error of the second size would move the score by 1.
   harmless = min(1e-8, (1.0 - explained) / F64(@outcome_by_row.size) + variance_rounding)
-  if overlap_error * dot(curves, curves) <= harmless { return (curves, explained) }
-  left = @refine(@outcome_by_row, shrinkage, edit curves)
-  (curves, 1.0 - math.dot(left, left))
+  overlap_error * dot(curves, curves) <= harmless
 }
 
 // Improves a fit of the target by fitting what it leaves, and returns what's then left in each row.

@@ -343,7 +343,7 @@ fn Search.refit(self, current: Trial, take choices: List<Int>) -> Trial? {
     if choices[i] == current.choices[i] { current.curves[i] } else { shrinkage[i].map(_ => 0.0) }
   })
 
-  (curves, explained) = @backfitter.settle(shrinkage, start)
+  (curves, explained) = @backfitter.fit(shrinkage, start)
   Trial { score: @score(choices, explained), choices, curves, explained }
 }
 

@@ -34,7 +34,7 @@ fn fresh_score(search: Search, trial: Trial, term: Int, choice: Int) -> F64 {
   var choices = copy trial.choices
   choices[term] = choice
   shrinkage = List.filled_by(choices.size, i => search.settings[i][choices[i]].shrinkage)
-  curves = search.backfitter.fit(shrinkage, shrinkage.map(list => list.map(_ => 0.0)))
+  (curves, _) = search.backfitter.fit(shrinkage, shrinkage.map(list => list.map(_ => 0.0)))
   search.score(choices, search.backfitter.explained(curves))
 }
 
