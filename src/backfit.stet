@@ -1,4 +1,5 @@
-// Fits each term in turn to what the others leave unexplained, until none of them changes.
+// Fits each component in turn to what the others leave unexplained, until none of them changes. A
+// component is a declared term, or one category of a term that may be split (see components.stet).
 part joining, refining
 
 import math
@@ -12,27 +13,27 @@ import ./skyline { Skyline, factoring_work }
 // The fit has settled when another pass would gain less than this share of the outcome's variance.
 const tolerance = 1e-20
 
-// Each term allows for all but a trace of the others' curves. Terms that imitate each other
-// could otherwise grow huge and opposite, until rounding hid how well their sum fits. Where
+// Each component allows for all but a trace of the others' curves. Components that imitate each
+// other could otherwise grow huge and opposite, until rounding hid how well their sum fits. Where
 // that trace matters, refining.stet makes up for it.
 const coupling = 1.0 - 1e-13
 
-// For each term, a number for each of the features that it's using.
-pub type ByTerm = List<List<F64>>
+// For each component, a number for each of the features that it's using.
+pub type ByComponent = List<List<F64>>
 
 pub type Backfitter {
-  pub readonly terms: Frozen<List<Features>>,
+  pub readonly features: Frozen<List<Features>>,
   // The outcome in each row, and projected onto every feature.
   outcome_by_row: List<F64>,
-  outcome: ByTerm,
+  outcome: ByComponent,
   // A constant of length 1, projected likewise. It's zero for features that are already centered.
-  constant: ByTerm,
-  // For each term, the others that it overlaps. The categories of one column don't overlap.
+  constant: ByComponent,
+  // For each component, the others that it overlaps. The categories of one column don't overlap.
   overlaps: List<Map<Int, Overlap>>,
-  // For each term, the others that are copies of it.
+  // For each component, the others that are copies of it.
   pub readonly copies: List<List<Int>>,
-  // For each term, the others whose lines differ from its own only by rounding that a fit could
-  // use.
+  // For each component, the others whose lines differ from its own only by rounding that a fit
+  // could use.
   pub readonly coarse_copies: List<List<Int>>,
   max_passes: Int,
 }
@@ -43,19 +44,19 @@ pub fn Backfitter.new(
   outcome: [F64],
   max_passes: Int,
 ) -> Backfitter {
-  terms = features.value
-  var overlaps = List.filled(terms.size, Map<Int, Overlap>())
-  var copies = List.filled(terms.size, List<Int>()), coarse_copies = copy copies
-  for a in 0..terms.size {
+  all = features.value
+  var overlaps = List.filled(all.size, Map<Int, Overlap>())
+  var copies = List.filled(all.size, List<Int>()), coarse_copies = copy copies
+  for a in 0..all.size {
     for b in 0..a {
-      if terms[a].is_copy_of(terms[b]) {
+      if all[a].is_copy_of(all[b]) {
         copies[a].push(b)
         copies[b].push(a)
       }
 
-      overlap = Overlap.between(terms[a], terms[b])
+      overlap = Overlap.between(all[a], all[b])
       if overlap.is_empty() { continue }
-      if are_coarse_copies(terms[a], terms[b], overlap) {
+      if are_coarse_copies(all[a], all[b], overlap) {
         coarse_copies[a].push(b)
         coarse_copies[b].push(a)
       }
@@ -67,10 +68,10 @@ pub fn Backfitter.new(
 
   constant = List.filled(outcome.size, 1.0 / F64(outcome.size).sqrt())
   Backfitter {
-    terms: features,
+    features,
     outcome_by_row: outcome,
-    outcome: terms.map(term => term.project(outcome)),
-    constant: terms.map(term => term.project(constant)),
+    outcome: all.map(own => own.project(outcome)),
+    constant: all.map(own => own.project(constant)),
     overlaps,
     copies,
     coarse_copies,
@@ -90,7 +91,8 @@ fn are_coarse_copies(a: Features, b: Features, overlap: Overlap) -> Bool {
 }
 
 // Fits the curves, and returns them with the share of the outcome's variance that they explain.
-pub fn Backfitter.fit(self, shrinkage: ByTerm, take start: ByTerm) -> (ByTerm, F64) fails Problem {
+pub fn Backfitter.fit(self, shrinkage: ByComponent, take start: ByComponent) -> (ByComponent, F64)
+    fails Problem {
   var curves = @fit_by_overlaps(shrinkage, start)
   explained = @explained(curves)
   if @can_trust_overlaps(curves, explained) { return (curves, explained) }
@@ -99,33 +101,33 @@ pub fn Backfitter.fit(self, shrinkage: ByTerm, take start: ByTerm) -> (ByTerm, F
 }
 
 // Improves the curves until each is the projection of what the others leave, times its shrinkage.
-fn Backfitter.fit_by_overlaps(self, shrinkage: ByTerm, take curves: ByTerm) -> ByTerm
+fn Backfitter.fit_by_overlaps(self, shrinkage: ByComponent, take curves: ByComponent) -> ByComponent
     fails Problem {
-  var residual = List.filled_by(curves.size, term => copy @outcome[term][..curves[term].size])
+  var residual = List.filled_by(curves.size, at => copy @outcome[at][..curves[at].size])
   add_each(edit residual, -1.0, @accounted_for(shrinkage, curves))
   is_moving = @unsettled(shrinkage, residual)
-  for term, edit own in residual {
-    if not is_moving[term] { own.clear() }
+  for component, edit own in residual {
+    if not is_moving[component] { own.clear() }
   }
 
-  for term, change in @solve(shrinkage, residual, tolerance) {
-    if is_moving[term] { add_scaled(edit curves[term], 1.0, change) }
+  for component, change in @solve(shrinkage, residual, tolerance) {
+    if is_moving[component] { add_scaled(edit curves[component], 1.0, change) }
   }
 
   curves
 }
 
-// The terms that have something left to fit, and all that are linked to those through terms in use.
-// If every term is by one column, a change in one category leaves the others as they are.
-fn Backfitter.unsettled(self, shrinkage: ByTerm, residual: ByTerm) -> List<Bool> {
-  var is_found = List.filled_by(residual.size, term => {
-    math.sum_of_pairs(residual[term], shrinkage[term], (left, share) => left * left * share)
-      > tolerance
+// The components that have something left to fit, and all that are linked to those through
+// components in use. If every term is by one column, a change in one category leaves the others as
+// they are.
+fn Backfitter.unsettled(self, shrinkage: ByComponent, residual: ByComponent) -> List<Bool> {
+  var is_found = List.filled_by(residual.size, at => {
+    math.sum_of_pairs(residual[at], shrinkage[at], (left, share) => left * left * share) > tolerance
   })
 
-  var to_visit = List.filled_by(residual.size, term => term).filter(term => is_found[term])
-  while to_visit.pop() is some(term) {
-    for other, _ in @overlaps[term] {
+  var to_visit = List.filled_by(residual.size, at => at).filter(at => is_found[at])
+  while to_visit.pop() is some(component) {
+    for other, _ in @overlaps[component] {
       if is_found[other] or residual[other].is_empty() { continue }
       is_found[other] = true
       to_visit.push(other)
@@ -139,14 +141,18 @@ fn Backfitter.unsettled(self, shrinkage: ByTerm, residual: ByTerm) -> List<Bool>
 //
 // Plain passes take thousands of rounds when inputs are alike, so each pass's change is combined
 // with the step before it, by the method of conjugate gradients.
-fn Backfitter.solve(self, shrinkage: ByTerm, take residual: ByTerm, least_gain: F64) -> ByTerm
-    fails Problem {
+fn Backfitter.solve(
+  self,
+  shrinkage: ByComponent,
+  take residual: ByComponent,
+  least_gain: F64,
+) -> ByComponent fails Problem {
   var curves = zeros_like(residual), step = zeros_like(residual), last_gain = 1.0
-  var joint = Joint { terms: [], equations: Skyline.empty() }
+  var joint = Joint { components: [], equations: Skyline.empty() }
   for passes in 0..@max_passes {
     if passes >= plain_passes and passes.is_power_of_two() {
       // Steps can be combined only while the passes stay the same.
-      if @wider_joint(joint.terms, shrinkage, step, passes) is some(wider) {
+      if @wider_joint(joint.components, shrinkage, step, passes) is some(wider) {
         (joint, step) = (wider, zeros_like(step))
       }
     }
@@ -167,81 +173,96 @@ fn Backfitter.solve(self, shrinkage: ByTerm, take residual: ByTerm, least_gain: 
   fail :not_settled(@max_passes)
 }
 
-// Backfits the residual once through the terms and once back, as conjugate gradients need symmetry.
-// The joint's terms are fitted together, at the turn.
-fn Backfitter.pass(self, shrinkage: ByTerm, residual: ByTerm, joint: Joint) -> ByTerm {
-  // Each term's residual, less the earlier terms' curves, serves for the way back too.
+// Backfits the residual once through the components and once back, as conjugate gradients need
+// symmetry. The joint's components are fitted together, at the turn.
+fn Backfitter.pass(
+  self,
+  shrinkage: ByComponent,
+  residual: ByComponent,
+  joint: Joint,
+) -> ByComponent {
+  // Each component's residual, less the earlier components' curves, serves for the way back too.
   var curves = List.filled(residual.size, List<F64>()), left = copy residual
-  for term in 0..curves.size {
-    if joint.terms.has(term) { continue }
-    @add_others(edit left[term], -coupling, term, curves)
-    curves[term] = @smooth(term, shrinkage[term], left[term])
+  for component in 0..curves.size {
+    if joint.components.has(component) { continue }
+    @add_others(edit left[component], -coupling, component, curves)
+    curves[component] = @smooth(component, shrinkage[component], left[component])
   }
 
   var later = List.filled(residual.size, List<F64>())
-  for term in joint.terms { @add_others(edit left[term], -coupling, term, curves) }
+  for component in joint.components {
+    @add_others(edit left[component], -coupling, component, curves)
+  }
+
   @smooth_jointly(joint, left, edit later)
-  for term in reverse 0..curves.size {
-    if joint.terms.has(term) { continue }
-    @add_others(edit left[term], -coupling, term, later)
-    later[term] = @smooth(term, shrinkage[term], left[term])
+  for component in reverse 0..curves.size {
+    if joint.components.has(component) { continue }
+    @add_others(edit left[component], -coupling, component, later)
+    later[component] = @smooth(component, shrinkage[component], left[component])
   }
 
   later
 }
 
-fn Backfitter.smooth(self, term: Int, shrinkage: [F64], left: [F64]) -> List<F64> {
-  @centered(term, List.filled_by(left.size, i => left[i] * shrinkage[i]))
+fn Backfitter.smooth(self, component: Int, shrinkage: [F64], left: [F64]) -> List<F64> {
+  @centered(component, List.filled_by(left.size, i => left[i] * shrinkage[i]))
 }
 
 // Without centering, two categorical terms could drift by opposite amounts.
-fn Backfitter.centered(self, term: Int, take curve: List<F64>) -> List<F64> {
-  constant = @constant[term][..curve.size]
+fn Backfitter.centered(self, component: Int, take curve: List<F64>) -> List<F64> {
+  constant = @constant[component][..curve.size]
   add_scaled(edit curve, -math.dot(curve, constant), constant)
   curve
 }
 
 // The projected outcome for which these curves would be the settled fit.
-fn Backfitter.accounted_for(self, shrinkage: ByTerm, curves: ByTerm) -> ByTerm {
-  List.filled_by(curves.size, term => {
-    var total = List.filled_by(curves[term].size, i => curves[term][i] / shrinkage[term][i])
-    @add_others(edit total, coupling, term, curves)
+fn Backfitter.accounted_for(self, shrinkage: ByComponent, curves: ByComponent) -> ByComponent {
+  List.filled_by(curves.size, component => {
+    curve = curves[component]
+    var total = List.filled_by(curve.size, i => curve[i] / shrinkage[component][i])
+    @add_others(edit total, coupling, component, curves)
     total
   })
 }
 
-fn Backfitter.add_others(self, edit total: [F64], factor: F64, term: Int, curves: ByTerm) {
+fn Backfitter.add_others(
+  self,
+  edit total: [F64],
+  factor: F64,
+  component: Int,
+  curves: ByComponent,
+) {
   if total.is_empty() { return }
-  for other, overlap in @overlaps[term] {
+  for other, overlap in @overlaps[component] {
     overlap.add_projection(edit total, factor, curves[other])
   }
 }
 
-// What the other terms leave unexplained, projected onto all of this term's features.
-pub fn Backfitter.left_for(self, term: Int, curves: ByTerm) -> List<F64> {
-  var left = copy @outcome[term]
-  @add_others(edit left, -1.0, term, curves)
+// What the other components leave unexplained, projected onto all of this one's features.
+pub fn Backfitter.left_for(self, component: Int, curves: ByComponent) -> List<F64> {
+  var left = copy @outcome[component]
+  @add_others(edit left, -1.0, component, curves)
   left
 }
 
-// The sum of these terms' curves, projected onto all of another's features.
-pub fn Backfitter.project(self, onto: Int, terms: [Int], curves: ByTerm) -> List<F64> {
+// The sum of these components' curves, projected onto all of another's features.
+pub fn Backfitter.project(self, onto: Int, components: [Int], curves: ByComponent) -> List<F64> {
   var projection = List.filled(@outcome[onto].size, 0.0)
-  for term in terms {
-    overlap = @overlaps[onto].get(term) else continue
-    overlap.add_projection(edit projection, 1.0, curves[term])
+  for component in components {
+    overlap = @overlaps[onto].get(component) else continue
+    overlap.add_projection(edit projection, 1.0, curves[component])
   }
 
   projection
 }
 
-// The largest share of any feature of one of our terms that one of theirs can draw.
+// The largest share of any feature of one of our components that one of theirs can draw.
 pub fn Backfitter.likeness(self, ours: [Int], theirs: [Int]) -> F64 {
   var largest = 0.0
-  for term in ours {
+  for component in ours {
     for other in theirs {
-      overlap = @overlaps[other].get(term) else continue
-      for i in 0..@outcome[term].size {
+      overlap = @overlaps[other].get(component) else continue
+      for i in 0..@outcome[component].size {
         var drawn = List.filled(@outcome[other].size, 0.0)
         feature = List.filled_by(i + 1, j => if j == i { 1.0 } else { 0.0 })
         overlap.add_projection(edit drawn, 1.0, feature)
@@ -254,21 +275,21 @@ pub fn Backfitter.likeness(self, ours: [Int], theirs: [Int]) -> F64 {
 }
 
 // The share of the outcome's variance that the sum of the curves explains.
-pub fn Backfitter.explained(self, curves: ByTerm) -> F64 {
+pub fn Backfitter.explained(self, curves: ByComponent) -> F64 {
   var explained = 0.0
-  for term, curve in curves {
+  for component, curve in curves {
     var fitted = copy curve
-    @add_others(edit fitted, 1.0, term, curves)
-    explained += 2.0 * math.dot(curve, @outcome[term][..curve.size]) - math.dot(curve, fitted)
+    @add_others(edit fitted, 1.0, component, curves)
+    explained += 2.0 * math.dot(curve, @outcome[component][..curve.size]) - math.dot(curve, fitted)
   }
 
   explained
 }
 
-fn zeros_like(lists: ByTerm) -> ByTerm { lists.map(list => List.filled(list.size, 0.0)) }
+fn zeros_like(lists: ByComponent) -> ByComponent { lists.map(list => List.filled(list.size, 0.0)) }
 
-fn add_each(edit totals: ByTerm, factor: F64, lists: ByTerm) {
-  for term, list in lists { add_scaled(edit totals[term], factor, list) }
+fn add_each(edit totals: ByComponent, factor: F64, lists: ByComponent) {
+  for component, list in lists { add_scaled(edit totals[component], factor, list) }
 }
 
-fn dot(a: ByTerm, b: ByTerm) -> F64 { math.sum_of_pairs(a, b, (x, y) => math.dot(x, y)) }
+fn dot(a: ByComponent, b: ByComponent) -> F64 { math.sum_of_pairs(a, b, (x, y) => math.dot(x, y)) }

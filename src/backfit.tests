@@ -13,7 +13,7 @@ fn random_outcome(edit rng: random.Rng, size: Size = row_count) -> List<F64> {
 }
 
 // Backfitting as the textbook has it, over the rows. Returns each term's value in each row.
-fn plain_backfit(terms: [Features], shrinkage: ByTerm, outcome: [F64]) -> List<List<F64>> {
+fn plain_backfit(terms: [Features], shrinkage: ByComponent, outcome: [F64]) -> List<List<F64>> {
   var fitted = List.filled(terms.size, List.filled(row_count, 0.0))
   loop {
     var largest_change = 0.0
@@ -35,7 +35,7 @@ fn plain_backfit(terms: [Features], shrinkage: ByTerm, outcome: [F64]) -> List<L
 }
 
 // Splines use some of their modes and shrink them, and categorical terms are all in or all out.
-fn random_shrinkage(edit rng: random.Rng, terms: [Features]) -> ByTerm {
+fn random_shrinkage(edit rng: random.Rng, terms: [Features]) -> ByComponent {
   terms.map(term => match term {
     :spline(_) | :local(_) =>
       List.filled_by(rng.below(term.count() + 1), _ => 0.01 + 0.9 * rng.float())
@@ -150,7 +150,11 @@ test "a joint of every term fits them in one pass" (seed: u32) {
   var order = List.filled_by(terms.size, term => term)
   rng.shuffle(edit order)
   rows = backfitter.equations(order, shrinkage, backfitter.first_columns(order, shrinkage))
-  joint = Joint { terms: order, equations: Skyline.of(rows) else panic("every term is shrunk") }
+  joint = Joint {
+    components: order,
+    equations: Skyline.of(rows) else panic("every term is shrunk"),
+  }
+
   curves = List.filled_by(terms.size, term => {
     if backfitter.is_categorical(term) { return shrinkage[term].map(_ => 0.0) }
     shrinkage[term].map(_ => rng.normal())
@@ -167,7 +171,7 @@ test "a joint of every term fits them in one pass" (seed: u32) {
 
 // Terms 0 to 2 are a curve for each of three stores, and so are 3 to 5. Then come a shared curve,
 // 150 dates, and 150 batches that each span two dates.
-fn stores_and_dates() -> (Backfitter, ByTerm) {
+fn stores_and_dates() -> (Backfitter, ByComponent) {
   var rng = random.new(1)
   all_rows = List.filled_by(300, row => row)
   var terms = List.filled_by(6, term => {
@@ -205,6 +209,6 @@ test "categorical terms join after the splines, as far as that's worth the work"
   step = List.filled_by(9, term => ones[term].map(_ => [spline, 1.0, 0.5][max(term - 6, 0)]))
   shrinkage = ones.map(own => own.map(_ => 0.9))
   joined = List.filled_by(already, term => term)
-  wider = backfitter.wider_joint(joined, shrinkage, step, passes)?.terms else []
+  wider = backfitter.wider_joint(joined, shrinkage, step, passes)?.components else []
   expect wider.sorted() == List.filled_by(expected, term => term)
 }

@@ -1,5 +1,8 @@
-// Lays out what the search treats as terms: first the declared ones, and then the categories of
-// those that may be split.
+// Lays out the components, which are what the search and backfitting work on. Each declared term is
+// one, at its own index. After those comes one for each category of each term that may be split.
+//
+// In that code, `term` always means a declared term, and `category` the component of a category.
+// An index that may be either is called `component`, or `at` in a short closure.
 import ./category { Category, are_categories_of, categories_of }
 import ./dataset { Dataset }
 import ./features { Features }

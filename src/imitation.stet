@@ -1,6 +1,6 @@
 // Finds the curves that another term could have drawn instead, which is known as concurvity.
 import math
-import ./backfit { ByTerm }
+import ./backfit { ByComponent }
 import ./category { Category }
 import ./score { Scorer, Shape }
 import ./selection { Search, Trial }
@@ -31,11 +31,11 @@ pub data Fit {
   terms: [Term],
   categories: [List<Category>],
   choices: [Int],
-  curves: ByTerm,
+  curves: ByComponent,
 }
 
 // The trial's curves, and for each of the terms that it leaves out, those that it would have alone.
-pub fn curves_to_judge(search: Search, trial: Trial, term_count: Int) -> ByTerm {
+pub fn curves_to_judge(search: Search, trial: Trial, term_count: Int) -> ByComponent {
   var curves = copy trial.curves
   for term in 0..term_count {
     if trial.choices[term] != 0 { continue }

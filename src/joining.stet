@@ -1,40 +1,44 @@
-// Fits several terms as one when passes are slow to settle. Two loose curves that are alike can
-// trade each of their modes at a different, tiny cost, and with many segments that takes tens of
-// thousands of passes. Solving their equations together takes a few.
+// Fits several components as one when passes are slow to settle. Two loose curves that are alike
+// can trade each of their modes at a different, tiny cost, and with many segments that takes tens
+// of thousands of passes. Solving their equations together takes a few.
 part of backfit
 
 // Most fits settle in fewer passes than this. The others try joining whenever the count doubles.
 const plain_passes = 64
 
-// A term is holding up the fit if its step has this share of the largest one's sum of squares.
+// A component is holding up the fit if its step has this share of the largest one's sum of squares.
 const least_movement = 1e-3
 
 // This much is added to a joint's diagonal, so that rounding in the overlaps can't make it
 // singular. Later passes make up for it, so it changes nothing but their number.
 const ridge = 1e-9
 
-// Terms that a pass fits together, and their equations, in which their features have that order.
-type Joint { terms: List<Int>, equations: Skyline }
+// Components that a pass fits together, and their equations, in which their features have that
+// order.
+type Joint { components: List<Int>, equations: Skyline }
 
-// A joint of more terms than are joined now, if making it takes no more work than the passes so far
-// have. So a fit that was about to settle loses little.
+// A joint of more components than are joined now, if making it takes no more work than the passes
+// so far have. So a fit that was about to settle loses little.
 fn Backfitter.wider_joint(
   self,
   joined: [Int],
-  shrinkage: ByTerm,
-  step: ByTerm,
+  shrinkage: ByComponent,
+  step: ByComponent,
   passes: Int,
 ) -> Joint? {
   budget = F64(passes) * @work_of_pass(step)
-  var terms = @worth_joining(joined, step)
-  while terms.size > max(joined.size, 1) {
-    order = @sparsest_first(terms, shrinkage)
+  var components = @worth_joining(joined, step)
+  while components.size > max(joined.size, 1) {
+    order = @sparsest_first(components, shrinkage)
     firsts = @first_columns(order, shrinkage)
     if factoring_work(firsts) <= budget {
-      return Joint { equations: try Skyline.of(@equations(order, shrinkage, firsts)), terms: order }
+      return Joint {
+        equations: try Skyline.of(@equations(order, shrinkage, firsts)),
+        components: order,
+      }
     }
 
-    if terms.pop() is some(last) and not @is_categorical(last) { break }
+    if components.pop() is some(last) and not @is_categorical(last) { break }
   }
 
   none
@@ -42,24 +46,26 @@ fn Backfitter.wider_joint(
 
 // If a spline is holding up the fit, this lists every one that's in use. Categorical terms may be
 // huge, so they're added only where that wasn't enough, with those that move least at the end.
-fn Backfitter.worth_joining(self, joined: [Int], step: ByTerm) -> List<Int> {
+fn Backfitter.worth_joining(self, joined: [Int], step: ByComponent) -> List<Int> {
   movements = step.map(own => math.dot(own, own))
-  largest = movements.max() else panic("a term is unsettled")
-  in_use = List.filled_by(step.size, term => term).filter(term => not step[term].is_empty())
-  splines = in_use.filter(term => not @is_categorical(term))
-  if splines.all(term => movements[term] < least_movement * largest) { return [] }
+  largest = movements.max() else panic("a component is unsettled")
+  in_use = List.filled_by(step.size, at => at).filter(at => not step[at].is_empty())
+  splines = in_use.filter(at => not @is_categorical(at))
+  if splines.all(at => movements[at] < least_movement * largest) { return [] }
   first = if joined.is_empty() { splines } else { copy joined }
   if first.size > max(joined.size, 1) { return first }
-  first + in_use.filter(term => not first.has(term)).sorted_by(term => -movements[term])
+  first + in_use.filter(at => not first.has(at)).sorted_by(at => -movements[at])
 }
 
-fn Backfitter.is_categorical(self, term: Int) -> Bool { @terms.value[term] is :groups(_) }
+fn Backfitter.is_categorical(self, component: Int) -> Bool {
+  @features.value[component] is :groups(_)
+}
 
 // About how many products a pass and its step take, with curves of these sizes.
-fn Backfitter.work_of_pass(self, curves: ByTerm) -> F64 {
+fn Backfitter.work_of_pass(self, curves: ByComponent) -> F64 {
   var work = 0.0
-  for term, curve in curves {
-    for other, overlap in @overlaps[term] {
+  for component, curve in curves {
+    for other, overlap in @overlaps[component] {
       work += 2.0 * F64(overlap.work(curve.size, curves[other].size))
     }
   }
@@ -67,25 +73,25 @@ fn Backfitter.work_of_pass(self, curves: ByTerm) -> F64 {
   work
 }
 
-// Puts first the terms whose features are each linked to the fewest, which keeps most zeros in the
-// factor. The curves of one category have the same links, and so end up side by side.
-fn Backfitter.sparsest_first(self, terms: [Int], shrinkage: ByTerm) -> List<Int> {
-  terms.sorted_by(term => {
-    linked = terms.filter(other => {
-      if other == term { not @is_categorical(term) } else { @overlaps[term].has(other) }
+// Puts first the components whose features are each linked to the fewest, which keeps most zeros in
+// the factor. The curves of one category have the same links, and so end up side by side.
+fn Backfitter.sparsest_first(self, components: [Int], shrinkage: ByComponent) -> List<Int> {
+  components.sorted_by(at => {
+    linked = components.filter(other => {
+      if other == at { not @is_categorical(at) } else { @overlaps[at].has(other) }
     })
 
     (linked.sum(other => shrinkage[other].size), linked)
   })
 }
 
-// For each of the terms' features, the first one that it may overlap, which may be itself.
-fn Backfitter.first_columns(self, terms: [Int], shrinkage: ByTerm) -> List<Int> {
+// For each of the components' features, the first one that it may overlap, which may be itself.
+fn Backfitter.first_columns(self, components: [Int], shrinkage: ByComponent) -> List<Int> {
   var firsts = List<Int>(), starts = List<Int>()
-  for at, term in terms {
+  for at, component in components {
     starts.push(firsts.size)
-    earliest = terms[..at].find_where(other => @overlaps[term].has(other))
-    for _ in shrinkage[term] {
+    earliest = components[..at].find_where(other => @overlaps[component].has(other))
+    for _ in shrinkage[component] {
       firsts.push(if earliest is some(other) { starts[other] } else { firsts.size })
     }
   }
@@ -93,18 +99,23 @@ fn Backfitter.first_columns(self, terms: [Int], shrinkage: ByTerm) -> List<Int> 
   firsts
 }
 
-// The matrix that `accounted_for` multiplies these terms' curves by, as a skyline's rows.
-fn Backfitter.equations(self, terms: [Int], shrinkage: ByTerm, firsts: [Int]) -> List<List<F64>> {
+// The matrix that `accounted_for` multiplies these components' curves by, as a skyline's rows.
+fn Backfitter.equations(
+  self,
+  components: [Int],
+  shrinkage: ByComponent,
+  firsts: [Int],
+) -> List<List<F64>> {
   var rows = List<List<F64>>(), starts = List<Int>()
-  for at, term in terms {
+  for at, component in components {
     starts.push(rows.size)
-    var feature = List.filled(shrinkage[term].size, 0.0)
-    for i, share in shrinkage[term] {
+    var feature = List.filled(shrinkage[component].size, 0.0)
+    for i, share in shrinkage[component] {
       first = firsts[rows.size]
       var row = List.filled(rows.size - first, 0.0)
       feature[i] = 1.0
-      for earlier, other in terms[..at] {
-        overlap = @overlaps[other].get(term) else continue
+      for earlier, other in components[..at] {
+        overlap = @overlaps[other].get(component) else continue
         edit cells = row[starts[earlier] - first..starts[earlier + 1] - first]
         overlap.add_projection(edit cells, coupling, feature)
       }
@@ -119,10 +130,10 @@ fn Backfitter.equations(self, terms: [Int], shrinkage: ByTerm, firsts: [Int]) ->
 }
 
 // Sets the joint's curves to the fit of what's left for them.
-fn Backfitter.smooth_jointly(self, joint: Joint, left: ByTerm, edit curves: ByTerm) {
-  var values = joint.terms.flat_map(term => @centered(term, left[term]))
+fn Backfitter.smooth_jointly(self, joint: Joint, left: ByComponent, edit curves: ByComponent) {
+  var values = joint.components.flat_map(component => @centered(component, left[component]))
   joint.equations.solve(edit values)
-  for term in reverse joint.terms {
-    curves[term] = @centered(term, values.split_off(values.size - left[term].size))
+  for component in reverse joint.components {
+    curves[component] = @centered(component, values.split_off(values.size - left[component].size))
   }
 }

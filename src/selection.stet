@@ -2,7 +2,7 @@
 part too_alike, pairing, shortcut, splitting
 
 import math
-import ./backfit { Backfitter, ByTerm }
+import ./backfit { Backfitter, ByComponent }
 import ./score { Score, Scorer, Scores, Shape }
 import ./setting { Setting }
 import ./tally { Tally, best_choices, tallies }
@@ -27,7 +27,7 @@ pub data Search {
 }
 
 // A fit, with a choice for each term. It's settled, unless it's the estimate of a change that lost.
-pub data Trial { choices: List<Int>, curves: ByTerm, explained: F64, score: Score }
+pub data Trial { choices: List<Int>, curves: ByComponent, explained: F64, score: Score }
 
 // The best fit that was found, and how each term's other shapes compare with it.
 pub data Selection { trial: Trial, scores: List<Scores> }

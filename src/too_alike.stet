@@ -56,7 +56,7 @@ fn Search.too_alike_among(self, trial: Trial, components: [Int]) -> (Int, Int)? 
 
 // The sizes are those of the curves that copy the line.
 fn Search.is_rounding(self, difference: [F64], line: Int, sizes: [F64]) -> Bool {
-  features = @backfitter.terms.value
+  features = @backfitter.features.value
   var error = features[line].rounding_error()
   for at, size in sizes {
     if size > 0.0 { error += size * features[at].rounding_error() }
