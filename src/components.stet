@@ -2,7 +2,7 @@
 // one, at its own index. After those comes one for each category of each term that may be split.
 //
 // In that code, `term` always means a declared term, and `category` the component of a category.
-// An index that may be either is called `component`, or `at` in a short closure.
+// An index that may be either is called `component`, unless it lasts only a line or two.
 import ./category { Category, are_categories_of, categories_of }
 import ./dataset { Dataset }
 import ./features { Features }

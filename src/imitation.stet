@@ -40,7 +40,7 @@ pub fn curves_to_judge(search: Search, trial: Trial, term_count: Int) -> ByCompo
   for term in 0..term_count {
     if trial.choices[term] != 0 { continue }
     alone = search.alone(term)
-    for at in [term] + search.categories_of(term) { curves[at] = alone.curves[at] }
+    for at in search.with_categories(term) { curves[at] = alone.curves[at] }
   }
 
   curves
@@ -98,7 +98,7 @@ fn Fit.warnings_of_pair(self, threshold: F64, term: Int, other: Int) -> List<Imi
 }
 
 fn Fit.imitation_of_whole(self, term: Int, other: Int) -> Imitation {
-  share = @share(other, @target([term] + @search.categories_of(term)))
+  share = @share(other, @target(@search.with_categories(term)))
   Imitation { input: @terms[term].input, imitator: @terms[other].input, share }
 }
 
@@ -126,14 +126,14 @@ fn Fit.target(self, take components: List<Int>) -> Target {
   Target { total: components.sum(at => math.dot(@curves[at], @curves[at])), components }
 }
 
-// The imitator has to earn its flexibility by the usual score. Otherwise, with few rows, any
+// The imitating term has to earn its flexibility by the usual score. Otherwise, with few rows, any
 // flexible term could imitate anything. That includes its split, if it's by a column.
-fn Fit.share(self, imitator: Int, target: Target) -> F64 {
+fn Fit.share(self, term: Int, target: Target) -> F64 {
   if target.total < least_variance { return 0.0 }
 
   scorer = @scorer(@search.scorer.row_count)
-  var rivals = @options(imitator, target)
-  if @search.splits.get(imitator) is some(split) {
+  var rivals = @options(term, target)
+  if @search.splits.get(term) is some(split) {
     base = Tally { explained: 0.0, freedom: 0.0, steps: Shape.split.steps }
     options = split.categories.map(category => @options(category, target))
     rivals.push(base.plus_chosen(options, best_choices(scorer, base, options)))
@@ -142,12 +142,12 @@ fn Fit.share(self, imitator: Int, target: Target) -> F64 {
   winning_share(rivals, scorer)
 }
 
-// For an imitator that draws in the same category as the target, which has this many rows. In the
+// For the imitator's own component in the target's category, which has this many rows. In the
 // other rows both are 0, which mustn't earn a curve the freedom to pass through each of these.
-fn Fit.share_within(self, imitator: Int, target: Target, row_count: Int) -> F64 {
+fn Fit.share_within(self, category: Int, target: Target, row_count: Int) -> F64 {
   if target.total < least_variance { return 0.0 }
 
-  options = @options(imitator, target)
+  options = @options(category, target)
   unbent = options.filter(option => option.steps < Shape.curved.steps)
   max(
     winning_share(options, @scorer(row_count)),

@@ -19,14 +19,14 @@ fn Search.loosen_pairs(self, take best: Trial, order: [Int], may_split: Bool) ->
     changed = [a, b] + components
     most = components.map(at => @loosest(at)).max() else panic("there are two terms")
     for stiffer in 0..most by pair_stride {
-      var choices = @choices_without(best, a)
-      for at in [b] + @categories_of(b) { choices[at] = 0 }
+      var choices = @choices_without(best, [a, b])
       for term in [a, b] {
         if may_split and @splits.has(term) { choices[term] = @settings[term].size - 1 }
       }
 
-      for at in components {
-        choices[at] = min(max(@loosest(at) - stiffer, 1), @loosest(at))
+      for component in components {
+        loosest = @loosest(component)
+        choices[component] = min(max(loosest - stiffer, 1), loosest)
       }
 
       trial = @refit(best, choices) else continue
@@ -39,7 +39,7 @@ fn Search.loosen_pairs(self, take best: Trial, order: [Int], may_split: Bool) ->
 
 // Pairs each term with the few that are most like it. With splits, one of them has to have a split.
 fn Search.alike_pairs(self, order: [Int], may_split: Bool) -> List<(Int, Int)> {
-  terms = order.filter(at => @term_of(at) == at)
+  terms = @terms_among(order)
   var pairs = List<(Int, Int)>()
   for a in terms {
     if not @settings[a].any(setting => setting.shape == :curved) { continue }
@@ -53,16 +53,6 @@ fn Search.alike_pairs(self, order: [Int], may_split: Bool) -> List<(Int, Int)> {
   }
 
   pairs
-}
-
-// The components that draw a term's effect.
-fn Search.drawing(self, term: Int, if_split: Bool) -> List<Int> {
-  if if_split and @splits.has(term) { copy @categories_of(term) } else { [term] }
-}
-
-fn Search.loosest(self, component: Int) -> Int {
-  @settings[component].find_last_where(setting => setting.shape != :split)
-    else panic("absent is always a setting")
 }
 
 // Whether any of these has a shape that its copy's rules out.

@@ -30,9 +30,9 @@ fn chosen_shapes(inputs: [List<F64>], outcome: [F64]) -> List<Shape> {
 }
 
 // The score of a fit from nothing, with one of the trial's choices changed.
-fn fresh_score(search: Search, trial: Trial, term: Int, choice: Int) -> F64 {
+fn fresh_score(search: Search, trial: Trial, component: Int, choice: Int) -> F64 {
   var choices = copy trial.choices
-  choices[term] = choice
+  choices[component] = choice
   shrinkage = List.filled_by(choices.size, i => search.settings[i][choices[i]].shrinkage)
   (curves, _) = search.backfitter.fit(shrinkage, shrinkage.map(list => list.map(_ => 0.0)))
   search.score(choices, search.backfitter.explained(curves))
@@ -169,10 +169,11 @@ test "fresh fits confirm the rivals of a split and of its categories" (seed: u32
   expect trial.score.is_near(fresh_score(search, trial, 0, trial.choices[0]), 1e-5)
   expect search.is_split(trial, 0) or trial.choices == unsplit.choices
   for choice, rival in [Shape.absent, :straight] {
-    for term in 0..5 {
-      if search.is_dormant(trial, term) { continue }
-      expected = fresh_score(search, if term == 0 { unsplit } else { trial }, term, choice)
-      expect scores[term].of(rival) is some(score) and score.is_near(expected, 1e-5)
+    for component in 0..5 {
+      if search.is_dormant(trial, component) { continue }
+      expected =
+        fresh_score(search, if component == 0 { unsplit } else { trial }, component, choice)
+      expect scores[component].of(rival) is some(score) and score.is_near(expected, 1e-5)
     }
   }
 }

@@ -13,14 +13,13 @@ const many_categories = 10
 fn Search.with_shortcut(self, order: [Int], fewest: Int) -> Search {
   claim identical(result.settings, @settings)
 
-  terms = order.filter(at => @term_of(at) == at)
+  terms = @terms_among(order)
   var apart = Set<Int>()
   for term, split in @splits {
     if split.categories.size < fewest { continue }
     for category in split.categories {
       is_apart = terms.all(other => {
-        other == term
-          or @backfitter.likeness([category], [other] + @categories_of(other)) < most_entangled
+        other == term or @backfitter.likeness([category], @with_categories(other)) < most_entangled
       })
 
       if is_apart { apart.add(category) }

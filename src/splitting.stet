@@ -1,38 +1,11 @@
 // The part of the search that decides whether a term is split.
 part of selection
 
-// A term that may be split has a component for each of its categories, besides its own. They're all
-// absent unless its own has the setting :split, which draws nothing.
-pub data Split { column: Text, categories: List<Int> }
-
-pub fn Search.categories_of(self, term: Int) -> [Int] {
-  if @splits.get(term) is some(split) { split.categories } else { [] }
-}
-
-// The term that a component belongs to.
-fn Search.term_of(self, component: Int) -> Int {
-  for term, split in @splits {
-    if split.categories.has(component) { return term }
-  }
-
-  component
-}
-
-fn Search.is_split(self, trial: Trial, term: Int) -> Bool {
-  @settings[term][trial.choices[term]].shape == :split
-}
-
-// Whether it's a category of a term that isn't split.
-fn Search.is_dormant(self, trial: Trial, component: Int) -> Bool {
-  term = @term_of(component)
-  term != component and not @is_split(trial, term)
-}
-
 // Two copies that are by one column could share one effect's work, with one of them drawing what
 // the categories have in common. So neither is kept while the other is split.
-fn Search.clashes_with_copy(self, trial: Trial, term: Int, shape: Shape) -> Bool {
-  split = @splits.get(term) else return false
-  shape != :absent and @backfitter.copies[term].any(other => {
+fn Search.clashes_with_copy(self, trial: Trial, component: Int, shape: Shape) -> Bool {
+  split = @splits.get(component) else return false
+  shape != :absent and @backfitter.copies[component].any(other => {
     @splits.get(other)?.column == split.column
       and trial.choices[other] != 0
       and (shape == :split or @is_split(trial, other))
@@ -41,17 +14,17 @@ fn Search.clashes_with_copy(self, trial: Trial, term: Int, shape: Shape) -> Bool
 
 // Starts from the likeliest setting for each category, and then reviews each of them. A term that's
 // split already is left as it is, since its categories get reviews of their own.
-fn Search.best_split(self, current: Trial, term: Int, may_split: Bool) -> Trial? {
+fn Search.best_split(self, current: Trial, component: Int, may_split: Bool) -> Trial? {
   claim if succeeds and result is some(trial) {
-    @shape_in(trial, term) == :split and is_kept_unless_changed(current, trial, term)
+    @shape_in(trial, component) == :split and is_kept_unless_changed(current, trial, component)
   }
 
-  choice = try @settings[term].find_where(setting => setting.shape == :split)
-  if current.choices[term] == choice { return current }
-  if not may_split or @clashes_with_copy(current, term, :split) { return none }
-  start = try @refit(current, @likeliest_split(current, term, choice))
-  best = @improve(start, @categories_of(term), may_split: false).trial
-  if best.choices[term] != choice { panic("a category's review can't undo the split") }
+  choice = try @settings[component].find_where(setting => setting.shape == :split)
+  if current.choices[component] == choice { return current }
+  if not may_split or @clashes_with_copy(current, component, :split) { return none }
+  start = try @refit(current, @likeliest_split(current, component, choice))
+  best = @improve(start, @categories_of(component), may_split: false).trial
+  if best.choices[component] != choice { panic("a category's review can't undo the split") }
   best
 }
 

@@ -6,7 +6,7 @@ part of selection
 // Backfitting can be trusted with a line if the other terms leave this much of its length.
 const least_difference = 1e-5
 
-// A term that draws less than this much of a line's length has no real part in copying it.
+// A component that draws less than this much of a line's length has no real part in copying it.
 const least_part = 1e-3
 
 // Returns a term whose line the others nearly copy, and the one that has most part in that, if the
@@ -24,13 +24,13 @@ pub fn Search.too_alike(self, trial: Trial, term_count: Int) -> (Int, Int)? {
 // together are both dropped if backfitting can't tell them apart.
 fn Search.too_alike_among(self, trial: Trial, components: [Int]) -> (Int, Int)? {
   var shrinkage = List.filled(@settings.size, List<F64>()), freedom = 0.0, lines = List<Int>()
-  for at in components {
-    unbent =
-      @settings[at].first_where(setting => setting.shape is :straight | :categorical) else continue
+  for component in components {
+    unbent = @settings[component].first_where(setting => setting.shape is :straight | :categorical)
+      else continue
     if not @scorer.has_room_for(freedom + unbent.freedom) { continue }
     freedom += unbent.freedom
-    shrinkage[at] = unbent.shrinkage
-    if unbent.shape == :straight { lines.push(at) }
+    shrinkage[component] = unbent.shrinkage
+    if unbent.shape == :straight { lines.push(component) }
   }
 
   for line in reverse lines {
@@ -58,8 +58,8 @@ fn Search.too_alike_among(self, trial: Trial, components: [Int]) -> (Int, Int)? 
 fn Search.is_rounding(self, difference: [F64], line: Int, sizes: [F64]) -> Bool {
   features = @backfitter.features.value
   var error = features[line].rounding_error()
-  for at, size in sizes {
-    if size > 0.0 { error += size * features[at].rounding_error() }
+  for component, size in sizes {
+    if size > 0.0 { error += size * features[component].rounding_error() }
   }
 
   math.dot(difference, difference).sqrt() <= error
