@@ -4,6 +4,7 @@ import ./backfit { ByComponent }
 import ./category { Category }
 import ./score { Scorer, Shape }
 import ./selection { Search, Trial }
+import ./setting { Choice, absent_choice }
 import ./tally { Tally, best_choices, tallies }
 import ./term { Term }
 
@@ -30,7 +31,7 @@ pub data Fit {
   search: read Search,
   terms: [Term],
   categories: [List<Category>],
-  choices: [Int],
+  choices: [Choice],
   curves: ByComponent,
 }
 
@@ -38,7 +39,7 @@ pub data Fit {
 pub fn curves_to_judge(search: Search, trial: Trial, term_count: Int) -> ByComponent {
   var curves = copy trial.curves
   for term in 0..term_count {
-    if trial.choices[term] != 0 { continue }
+    if search.is_kept(trial, term) { continue }
     alone = search.alone(term)
     for at in search.with_categories(term) { curves[at] = alone.curves[at] }
   }
@@ -81,7 +82,7 @@ fn Fit.is_judged(self, threshold: F64, term: Int, other: Int) -> Bool {
   @is_kept(other) and @warnings_of_pair(threshold, other, term).is_empty()
 }
 
-fn Fit.is_kept(self, term: Int) -> Bool { @choices[term] != 0 }
+fn Fit.is_kept(self, term: Int) -> Bool { @choices[term] != absent_choice }
 
 // One for the whole effect, or else one for each category where it can be imitated.
 fn Fit.warnings_of_pair(self, threshold: F64, term: Int, other: Int) -> List<Imitation> {
@@ -175,8 +176,11 @@ fn winning_share(options: [Tally], scorer: Scorer) -> F64 {
 spec fn Fit.is_told(self, warnings: [Imitation], threshold: F64, term: Int, other: Int) -> Bool {
   require 0 <= term < @terms.size, 0 <= other < @terms.size, @categories.size == @terms.size
 
-  if @choices.get(term) == 0 and @choices.get(other) == 0 { return true }
-  if @choices.get(term) == 0 and @warnings_of_pair(threshold, other, term).size > 0 { return true }
+  if @choices.get(term) == absent_choice and @choices.get(other) == absent_choice { return true }
+  if @choices.get(term) == absent_choice and @warnings_of_pair(threshold, other, term).size > 0 {
+    return true
+  }
+
   @has_warnings_due(warnings, threshold, term, other)
 }
 

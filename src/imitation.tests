@@ -1,7 +1,7 @@
 import random
 import ./backfit { Backfitter }
 import ./samples { related_features, row_count }
-import ./setting { settings_for }
+import ./setting { settings_for, stiffest_choice }
 
 // The warnings about one term's curve, if the other terms are absent.
 fn warnings_about(seed: Int, term: Int, size: F64) -> List<Imitation> {
@@ -17,7 +17,7 @@ fn warnings_about(seed: Int, term: Int, size: F64) -> List<Imitation> {
   curves[term] = List.filled_by(features[term].count(), _ => size * rng.normal())
   terms = List.filled_by(features.size, i => Term.smooth("{i}"))
   categories = List.filled(terms.size, List<Category>())
-  choices = curves.map(curve => if curve.is_empty() { 0 } else { 1 })
+  choices = curves.map(curve => if curve.is_empty() { absent_choice } else { stiffest_choice })
   imitations(Fit { search, terms, categories, choices, curves }, 0.1)
 }
 

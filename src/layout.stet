@@ -33,17 +33,36 @@ fn Search.terms_among(self, components: [Int]) -> List<Int> {
   components.filter(at => @term_of(at) == at)
 }
 
-fn Search.loosest(self, component: Int) -> Int {
+// The first choice that has this shape.
+fn Search.choice_of(self, component: Int, shape: Shape) -> Choice? {
+  @settings[component].find_where(setting => setting.shape == shape)
+}
+
+// There's none unless splits are being tried, and the component is a term that can have one.
+fn Search.split_choice(self, component: Int, may_split: Bool) -> Choice? {
+  if may_split { @choice_of(component, :split) } else { none }
+}
+
+// The most flexible choice that isn't a split.
+fn Search.loosest(self, component: Int) -> Choice {
   @settings[component].find_last_where(setting => setting.shape != :split)
     else panic("absent is always a setting")
 }
 
-fn Search.is_curved(self, component: Int, choice: Int) -> Bool {
+fn Search.is_curved(self, component: Int, choice: Choice) -> Bool {
   @settings[component].get(choice)?.shape == :curved
 }
 
+pub fn Search.shape_of(self, trial: Trial, component: Int) -> Shape {
+  @settings[component][trial.choices[component]].shape
+}
+
+pub fn Search.is_kept(self, trial: Trial, component: Int) -> Bool {
+  @shape_of(trial, component) != :absent
+}
+
 fn Search.is_split(self, trial: Trial, component: Int) -> Bool {
-  @settings[component][trial.choices[component]].shape == :split
+  @shape_of(trial, component) == :split
 }
 
 // Whether it's a category of a term that isn't split.
@@ -53,10 +72,10 @@ fn Search.is_dormant(self, trial: Trial, component: Int) -> Bool {
 }
 
 // The trial's choices, with these components and any categories of them absent.
-fn Search.choices_without(self, trial: Trial, components: [Int]) -> List<Int> {
+fn Search.choices_without(self, trial: Trial, components: [Int]) -> List<Choice> {
   var choices = copy trial.choices
   for component in components {
-    for at in @with_categories(component) { choices[at] = 0 }
+    for at in @with_categories(component) { choices[at] = absent_choice }
   }
 
   choices

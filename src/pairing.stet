@@ -21,12 +21,12 @@ fn Search.loosen_pairs(self, take best: Trial, order: [Int], may_split: Bool) ->
     for stiffer in 0..most by pair_stride {
       var choices = @choices_without(best, [a, b])
       for term in [a, b] {
-        if may_split and @splits.has(term) { choices[term] = @settings[term].size - 1 }
+        if @split_choice(term, may_split) is some(split) { choices[term] = split }
       }
 
       for component in components {
         loosest = @loosest(component)
-        choices[component] = min(max(loosest - stiffer, 1), loosest)
+        choices[component] = min(max(loosest - stiffer, stiffest_choice), loosest)
       }
 
       trial = @refit(best, choices) else continue
@@ -42,7 +42,7 @@ fn Search.alike_pairs(self, order: [Int], may_split: Bool) -> List<(Int, Int)> {
   terms = @terms_among(order)
   var pairs = List<(Int, Int)>()
   for a in terms {
-    if not @settings[a].any(setting => setting.shape == :curved) { continue }
+    if @choice_of(a, :curved) is none { continue }
     others = terms
       .filter(b => b != a and (not may_split or @splits.has(a) or @splits.has(b)))
       .map(b => (b, @backfitter.likeness(@drawing(a, may_split), @drawing(b, may_split))))
@@ -57,5 +57,5 @@ fn Search.alike_pairs(self, order: [Int], may_split: Bool) -> List<(Int, Int)> {
 
 // Whether any of these has a shape that its copy's rules out.
 fn Search.has_clash(self, trial: Trial, components: [Int]) -> Bool {
-  components.any(at => @is_ruled_out(trial, at, @settings[at][trial.choices[at]].shape))
+  components.any(at => @is_ruled_out(trial, at, @shape_of(trial, at)))
 }

@@ -4,7 +4,7 @@ part layout, pairing, shortcut, splitting, too_alike
 import math
 import ./backfit { Backfitter, ByComponent }
 import ./score { Score, Scorer, Scores, Shape }
-import ./setting { Setting }
+import ./setting { Choice, Setting, absent_choice, stiffest_choice }
 import ./tally { Tally, best_choices, tallies }
 
 // How many other components may change their settings to make up for one that's simplified. Letting
@@ -12,10 +12,10 @@ import ./tally { Tally, best_choices, tallies }
 const stand_in_count = 3
 
 // It chooses a setting for each component, which is a term or a category (see components.stet).
-// Each has a list of settings, as `settings_for` orders them. A choice is an index into it.
 pub data Search {
   backfitter: Backfitter,
   scorer: Scorer,
+  // For each component, the settings that it may have.
   settings: List<List<Setting>>,
   // The terms that may be split.
   splits: Map<Int, Split> = Map(),
@@ -27,7 +27,7 @@ pub data Search {
 
 // A fit, with a choice for each component. It's settled, unless it's the estimate of a change that
 // lost.
-pub data Trial { choices: List<Int>, curves: ByComponent, explained: F64, score: Score }
+pub data Trial { choices: List<Choice>, curves: ByComponent, explained: F64, score: Score }
 
 // The best fit that was found, and how each component's other shapes compare with it.
 pub data Selection { trial: Trial, scores: List<Scores> }
@@ -64,7 +64,7 @@ pub fn Search.best(self, shortcut_from: Int = many_categories) -> Selection {
 
 fn Search.empty(self) -> Trial {
   Trial {
-    choices: List.filled(@settings.size, 0),
+    choices: List.filled(@settings.size, absent_choice),
     curves: List.filled(@settings.size, List<F64>()),
     explained: 0.0,
     score: @scorer.score(0.0, 0.0, 0),
@@ -123,13 +123,8 @@ fn Search.simplify(self, take best: Trial, order: [Int]) -> Trial {
 fn Search.adapt(self, trial: Trial, components: [Int], to_beat: Score, may_split: Bool) -> Trial? {
   var loosest = copy trial.choices, unpaid = copy trial.choices
   for component in components {
-    loosest[component] = if may_split and @splits.has(component) {
-      @settings[component].size - 1
-    } else {
-      @loosest(component)
-    }
-
-    unpaid[component] = 0
+    loosest[component] = @split_choice(component, may_split) else @loosest(component)
+    unpaid[component] = absent_choice
   }
 
   if @refit(trial, loosest) is some(most) and @score(unpaid, most.explained) >= to_beat {
@@ -155,14 +150,10 @@ fn Search.stand_ins(self, trial: Trial, component: Int, order: [Int]) -> List<In
 
 // Gives each component its most flexible shape, as far as there are rows for that.
 fn Search.fullest(self, take trial: Trial, order: [Int], may_split: Bool) -> Trial {
-  first_after_absent = 1
   for component in order {
-    choice = if may_split and @splits.has(component) {
-      @settings[component].size - 1
-    } else {
-      @likeliest_curve(trial, component) else first_after_absent
-    }
-
+    choice = @split_choice(component, may_split)
+      else @likeliest_curve(trial, component)
+      else stiffest_choice
     if @attempt(trial, component, choice) is some(fuller) { trial = fuller }
   }
 
@@ -224,11 +215,8 @@ fn Search.best_in(self, current: Trial, component: Int, shape: Shape, may_split:
   }
 
   match shape {
-    :absent | :straight | :categorical => @attempt(
-      current,
-      component,
-      try @settings[component].find_where(setting => setting.shape == shape),
-    )
+    :absent | :straight | :categorical =>
+      @attempt(current, component, try @choice_of(component, shape))
     :curved => @best_curve(current, component)
     :split => @best_split(current, component, may_split)
   }
@@ -264,7 +252,7 @@ fn Search.best_curve(self, current: Trial, component: Int) -> Trial? {
 
 // The curved setting that would score best if the other components stayed as they are. That needs
 // no refitting, so every stiffness can be tried.
-fn Search.likeliest_curve(self, current: Trial, component: Int) -> Int? {
+fn Search.likeliest_curve(self, current: Trial, component: Int) -> Choice? {
   claim if result is some(choice) { @is_curved(component, choice) }
 
   if @is_dormant(current, component) { return none }
@@ -282,7 +270,7 @@ fn Search.likeliest_curve(self, current: Trial, component: Int) -> Int? {
   }
 
   options = tallies(@settings[component], @backfitter.left_for(component, others), 1.0)
-  var best: Int? = none, best_score = F64.infinity()
+  var best: Choice? = none, best_score = F64.infinity()
   for choice, option in options {
     if not @is_curved(component, choice) { continue }
     score = base.plus(option).score(@scorer)
@@ -316,7 +304,7 @@ fn Search.is_ruled_out(self, trial: Trial, component: Int, shape: Shape) -> Bool
 // Changes one component's setting and refits them all. Returns none if there's no such setting,
 // there are too few rows for it, it clashes with a copy, or it's for a category of a term that
 // isn't split.
-fn Search.attempt(self, current: Trial, component: Int, choice: Int) -> Trial? {
+fn Search.attempt(self, current: Trial, component: Int, choice: Choice) -> Trial? {
   claim if succeeds and result is some(trial) {
     trial.choices.get(component) == choice and is_kept_unless_changed(current, trial, component)
   }
@@ -338,7 +326,7 @@ fn Search.attempt(self, current: Trial, component: Int, choice: Int) -> Trial? {
 }
 
 // Fits these choices, starting from the curves that keep theirs. It's none if the rows are too few.
-fn Search.refit(self, current: Trial, take choices: List<Int>) -> Trial? {
+fn Search.refit(self, current: Trial, take choices: List<Choice>) -> Trial? {
   claim if succeeds and result is some(trial) { trial.choices == old choices }
 
   if not @scorer.has_room_for(@freedom(choices)) { return none }
@@ -351,17 +339,17 @@ fn Search.refit(self, current: Trial, take choices: List<Int>) -> Trial? {
   Trial { score: @score(choices, explained), choices, curves, explained }
 }
 
-fn Search.freedom(self, choices: [Int]) -> F64 {
+fn Search.freedom(self, choices: [Choice]) -> F64 {
   math.sum_of_pairs(@settings, choices, (settings, choice) => settings[choice].freedom)
 }
 
-fn Search.steps(self, choices: [Int]) -> Int {
+fn Search.steps(self, choices: [Choice]) -> Int {
   var steps = 0
   for component, choice in choices { steps += @settings[component][choice].shape.steps }
   steps
 }
 
-fn Search.score(self, choices: [Int], explained: F64) -> Score {
+fn Search.score(self, choices: [Choice], explained: F64) -> Score {
   @scorer.score(explained, @freedom(choices), @steps(choices))
 }
 

@@ -30,7 +30,7 @@ fn chosen_shapes(inputs: [List<F64>], outcome: [F64]) -> List<Shape> {
 }
 
 // The score of a fit from nothing, with one of the trial's choices changed.
-fn fresh_score(search: Search, trial: Trial, component: Int, choice: Int) -> F64 {
+fn fresh_score(search: Search, trial: Trial, component: Int, choice: Choice) -> F64 {
   var choices = copy trial.choices
   choices[component] = choice
   shrinkage = List.filled_by(choices.size, i => search.settings[i][choices[i]].shrinkage)
@@ -118,7 +118,7 @@ test "a curve moves from the likeliest stiffness, in either direction and by sev
     search = search_of_look_alikes(seed)
     settled = search.best().trial
     for term in 0..2 {
-      for choice in [0, search.settings[term].size - 1] {
+      for choice in [absent_choice, search.loosest(term)] {
         start = search.attempt(settled, term, choice) else panic("there's room")
         likeliest = search.likeliest_curve(start, term) else panic("there's room")
         best = search.best_curve(start, term) else panic("there's room")
@@ -164,7 +164,7 @@ test "fresh fits confirm the rivals of a split and of its categories" (seed: u32
   outcome = List.filled_by(rows, i => (1.0 + gap * F64(i % 3)) * a[i] + b[i].abs() + rng.normal())
   search = search_with_split(a, b, outcome)
   Selection { trial, scores } = search.best(shortcut_from: each(4, 3))
-  unsplit = Trial { ..trial, choices: trial.choices[..2] + [0, 0, 0] }
+  unsplit = Trial { ..trial, choices: trial.choices[..2] + [absent_choice; 3] }
   expect scores[0].split is not none
   expect trial.score.is_near(fresh_score(search, trial, 0, trial.choices[0]), 1e-5)
   expect search.is_split(trial, 0) or trial.choices == unsplit.choices

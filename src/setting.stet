@@ -25,8 +25,18 @@ pub fn Setting.gain(self, projection: [F64]) -> F64 {
   math.sum_of_pairs(used, @shrinkage, (x, share) => x * x * share * (2.0 - share))
 }
 
-// Returns them from the least flexible to the most, so the first is always absent.
+// An index into a component's settings. They run from absent, through the line or the categorical
+// one, to the curves from stiffest to loosest, and end with the split. Only absent is always there.
+pub type Choice = Int
+
+pub const absent_choice: Choice = 0
+
+// The least flexible setting that draws anything, if the component has one.
+pub const stiffest_choice: Choice = 1
+
+// Returns them in the order of their choices.
 pub fn settings_for(features: Features, may_curve: Bool) -> List<Setting> {
+  claim result.get(absent_choice)?.shape == :absent
   claim every setting in result { suits_features(features, may_curve, setting.shape) }
 
   var settings: List<Setting> = [Setting { shape: :absent, shrinkage: [], freedom: 0.0 }]

@@ -30,7 +30,7 @@ fn Search.with_shortcut(self, order: [Int], fewest: Int) -> Search {
 }
 
 // Changes one category's setting, and refits only that category.
-fn Search.estimate(self, current: Trial, category: Int, take choices: List<Int>) -> Trial? {
+fn Search.estimate(self, current: Trial, category: Int, take choices: List<Choice>) -> Trial? {
   claim if result is some(trial) { trial.choices == old choices }
 
   if not @scorer.has_room_for(@freedom(choices)) { return none }

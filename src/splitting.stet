@@ -7,7 +7,7 @@ fn Search.clashes_with_copy(self, trial: Trial, component: Int, shape: Shape) ->
   split = @splits.get(component) else return false
   shape != :absent and @backfitter.copies[component].any(other => {
     @splits.get(other)?.column == split.column
-      and trial.choices[other] != 0
+      and @is_kept(trial, other)
       and (shape == :split or @is_split(trial, other))
   })
 }
@@ -19,7 +19,7 @@ fn Search.best_split(self, current: Trial, component: Int, may_split: Bool) -> T
     @shape_in(trial, component) == :split and is_kept_unless_changed(current, trial, component)
   }
 
-  choice = try @settings[component].find_where(setting => setting.shape == :split)
+  choice = try @choice_of(component, :split)
   if current.choices[component] == choice { return current }
   if not may_split or @clashes_with_copy(current, component, :split) { return none }
   start = try @refit(current, @likeliest_split(current, component, choice))
@@ -29,7 +29,7 @@ fn Search.best_split(self, current: Trial, component: Int, may_split: Bool) -> T
 }
 
 // The choices that would score best with this term split, if the others stayed as they are.
-fn Search.likeliest_split(self, current: Trial, term: Int, choice: Int) -> List<Int> {
+fn Search.likeliest_split(self, current: Trial, term: Int, choice: Choice) -> List<Choice> {
   var choices = copy current.choices, others = copy current.curves
   choices[term] = choice
   others[term].clear()

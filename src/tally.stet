@@ -2,7 +2,7 @@
 // That holds as long as the other terms stay as they are. The search uses it to guess where to
 // start, and the warnings and the `:too_alike` refusal use it to judge what would earn its place.
 import ./score { Scorer }
-import ./setting { Setting }
+import ./setting { Choice, Setting, absent_choice, stiffest_choice }
 
 // What a score is made from.
 pub data Tally { explained: F64, freedom: F64, steps: Int }
@@ -31,7 +31,7 @@ pub fn Tally.plus(self, other: Tally) -> Tally {
 }
 
 // Each category has a list of options, as `settings_for` orders them, and a choice among them.
-pub fn Tally.plus_chosen(self, options: [List<Tally>], choices: [Int]) -> Tally {
+pub fn Tally.plus_chosen(self, options: [List<Tally>], choices: [Choice]) -> Tally {
   var sum = self
   for category, choice in choices { sum = sum.plus(options[category][choice]) }
   sum
@@ -42,11 +42,14 @@ pub fn Tally.plus_chosen(self, options: [List<Tally>], choices: [Int]) -> Tally 
 // The less that's unexplained, the more a gain is worth. So categories may earn their shapes only
 // together, and this starts from all of them absent, all at their stiffest and all at their
 // loosest.
-pub fn best_choices(scorer: Scorer, base: Tally, options: [List<Tally>]) -> List<Int> {
-  ends = [0, 1, Int.max_value()].map(start => {
-    descend(scorer, base, options, options.map(its => min(start, its.size - 1)))
-  })
+pub fn best_choices(scorer: Scorer, base: Tally, options: [List<Tally>]) -> List<Choice> {
+  starts = [
+    options.map(_ => absent_choice),
+    options.map(its => min(stiffest_choice, its.size - 1)),
+    options.map(its => its.size - 1),
+  ]
 
+  ends = starts.map(start => descend(scorer, base, options, start))
   ends.min_by(choices => base.plus_chosen(options, choices).score(scorer))
     else panic("there are three")
 }
@@ -56,12 +59,12 @@ fn descend(
   scorer: Scorer,
   base: Tally,
   options: [List<Tally>],
-  take choices: List<Int>,
-) -> List<Int> {
+  take choices: List<Choice>,
+) -> List<Choice> {
   loop {
     var next = copy choices
     for category, its in options {
-      next[category] = 0
+      next[category] = absent_choice
       others = base.plus_chosen(options, next)
       next[category] = its.find_min_by(option => others.plus(option).score(scorer))
         else panic("absent is always an option")

@@ -12,7 +12,7 @@ const least_part = 1e-3
 // Returns a term whose line the others nearly copy, and the one that has most part in that, if the
 // trial would score better by drawing the difference. The declared terms are the first components.
 pub fn Search.too_alike(self, trial: Trial, term_count: Int) -> (Int, Int)? {
-  terms = List.filled_by(term_count, term => term).sorted_by(term => trial.choices[term] == 0)
+  terms = List.filled_by(term_count, term => term).sorted_by(term => not @is_kept(trial, term))
   split = terms.flat_map(term => @drawing(term, if_split: true))
   found = @too_alike_among(trial, terms)
     else if split == terms { none } else { @too_alike_among(trial, split) }
