@@ -259,16 +259,12 @@ fn Search.likeliest_curve(self, current: Trial, component: Int) -> Choice? {
   var others = copy current.curves
   own = @with_categories(component)
   for at in own { others[at].clear() }
-  choices = @choices_without(current, [component])
-  base = Tally {
-    explained: current.explained - own.sum(at => {
-      if current.curves[at].is_empty() { return 0.0 }
-      gain_of(current.curves[at], @backfitter.left_for(at, others))
-    }),
-    freedom: @freedom(choices),
-    steps: @steps(choices),
-  }
+  lost = own.sum(at => {
+    if current.curves[at].is_empty() { return 0.0 }
+    gain_of(current.curves[at], @backfitter.left_for(at, others))
+  })
 
+  base = @tally(@choices_without(current, [component]), current.explained - lost)
   options = tallies(@settings[component], @backfitter.left_for(component, others), 1.0)
   var best: Choice? = none, best_score = F64.infinity()
   for choice, option in options {
@@ -347,6 +343,10 @@ fn Search.steps(self, choices: [Choice]) -> Int {
   var steps = 0
   for component, choice in choices { steps += @settings[component][choice].shape.steps }
   steps
+}
+
+fn Search.tally(self, choices: [Choice], explained: F64) -> Tally {
+  Tally { explained, freedom: @freedom(choices), steps: @steps(choices) }
 }
 
 fn Search.score(self, choices: [Choice], explained: F64) -> Score {

@@ -33,12 +33,7 @@ fn Search.likeliest_split(self, current: Trial, term: Int, choice: Choice) -> Li
   var choices = copy current.choices, others = copy current.curves
   choices[term] = choice
   others[term].clear()
-  base = Tally {
-    explained: @backfitter.explained(others),
-    freedom: @freedom(choices),
-    steps: @steps(choices),
-  }
-
+  base = @tally(choices, @backfitter.explained(others))
   categories = @categories_of(term)
   options = categories.map(category => {
     may_curve = not @has_curved_copy(current, category)

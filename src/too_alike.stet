@@ -77,11 +77,6 @@ fn Search.would_earn(self, trial: Trial, difference: [F64], components: [Int]) -
   }
 
   scorer = Scorer { ..@scorer, strictness: max(@scorer.strictness, 1.0) }
-  now = Tally {
-    explained: trial.explained,
-    freedom: @freedom(trial.choices),
-    steps: @steps(trial.choices),
-  }
-
+  now = @tally(trial.choices, trial.explained)
   now.plus(added).score(scorer) < now.score(scorer)
 }
