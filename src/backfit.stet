@@ -30,11 +30,6 @@ pub type Backfitter {
   constant: ByComponent,
   // For each component, the others that it overlaps. The categories of one column don't overlap.
   overlaps: List<Map<Int, Overlap>>,
-  // For each component, the others that are copies of it.
-  pub readonly copies: List<List<Int>>,
-  // For each component, the others whose lines differ from its own only by rounding that a fit
-  // could use.
-  pub readonly coarse_copies: List<List<Int>>,
   max_passes: Int,
 }
 
@@ -46,21 +41,10 @@ pub fn Backfitter.new(
 ) -> Backfitter {
   all = features.value
   var overlaps = List.filled(all.size, Map<Int, Overlap>())
-  var copies = List.filled(all.size, List<Int>()), coarse_copies = copy copies
   for a in 0..all.size {
     for b in 0..a {
-      if all[a].is_copy_of(all[b]) {
-        copies[a].push(b)
-        copies[b].push(a)
-      }
-
       overlap = Overlap.between(all[a], all[b])
       if overlap.is_empty() { continue }
-      if are_coarse_copies(all[a], all[b], overlap) {
-        coarse_copies[a].push(b)
-        coarse_copies[b].push(a)
-      }
-
       overlaps[b][a] = overlap.transposed()
       overlaps[a][b] = overlap
     }
@@ -73,21 +57,8 @@ pub fn Backfitter.new(
     outcome: all.map(own => own.project(outcome)),
     constant: all.map(own => own.project(constant)),
     overlaps,
-    copies,
-    coarse_copies,
     max_passes,
   }
-}
-
-// An input that lies far from 0, beside its spread, has few digits to vary in. Rounding that's
-// finer than an overlap can show is of no use to a fit.
-fn are_coarse_copies(a: Features, b: Features, overlap: Overlap) -> Bool {
-  (:spline(ours), :spline(theirs)) = (a, b) else return false
-  if ours.line.is_empty() or theirs.line.is_empty() { return false }
-  var correlation = [0.0]
-  overlap.add_projection(edit correlation, 1.0, [1.0])
-  blur = (a.rounding_error() + b.rounding_error()).powi(2)
-  blur >= overlap_error and 2.0 * (1.0 - correlation[0].abs()) <= blur
 }
 
 // Fits the curves, and returns them with the share of the outcome's variance that they explain.
@@ -254,6 +225,13 @@ pub fn Backfitter.project(self, onto: Int, components: [Int], curves: ByComponen
   }
 
   projection
+}
+
+// Both have to be splines that have a line, and that share some rows.
+pub fn Backfitter.line_correlation(self, a: Int, b: Int) -> F64 {
+  var correlation = [0.0]
+  @overlaps[a][b].add_projection(edit correlation, 1.0, [1.0])
+  correlation[0]
 }
 
 // The largest share of any feature of one of our components that one of theirs can draw.

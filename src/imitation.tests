@@ -7,12 +7,9 @@ import ./setting { settings_for, stiffest_choice }
 fn warnings_about(seed: Int, term: Int, size: F64) -> List<Imitation> {
   var rng = random.new(seed)
   features = related_features(edit rng)
-  search = Search {
-    backfitter: Backfitter(Frozen.of(features), List.filled(row_count, 0.0), 1),
-    scorer: Scorer { row_count, strictness: 1.0 },
-    settings: features.map(its => settings_for(its, true)),
-  }
-
+  backfitter = Backfitter(Frozen.of(features), List.filled(row_count, 0.0), 1)
+  settings = features.map(its => settings_for(its, true))
+  search = Search(backfitter, Scorer { row_count, strictness: 1.0 }, settings, Map())
   var curves = List.filled(features.size, List<F64>())
   curves[term] = List.filled_by(features[term].count(), _ => size * rng.normal())
   terms = List.filled_by(features.size, i => Term.smooth("{i}"))

@@ -85,13 +85,9 @@ pub fn fit(rows: Dataset, outcome: Str, terms: [Term], options: Options) -> Mode
   target = standardize(rows, outcome)
   for term in terms { check_by_column(term, terms, rows) }
   components = Components(terms, rows)
-  search = Search {
-    backfitter: Backfitter(components.features, target.values, options.max_passes),
-    scorer: Scorer { row_count: rows.row_count, strictness: options.strictness },
-    settings: components.settings,
-    splits: components.splits,
-  }
-
+  backfitter = Backfitter(components.features, target.values, options.max_passes)
+  scorer = Scorer { row_count: rows.row_count, strictness: options.strictness }
+  search = Search(backfitter, scorer, components.settings, components.splits)
   best = search.best()
   if search.too_alike(best.trial, terms.size) is some((a, b)) {
     fail :too_alike(terms[a].input, terms[b].input)

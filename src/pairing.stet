@@ -30,7 +30,8 @@ fn Search.loosen_pairs(self, take best: Trial, order: [Int], may_split: Bool) ->
       }
 
       trial = @refit(best, choices) else continue
-      if trial.score < best.score and not @has_clash(trial, changed) { best = trial }
+      is_allowed = changed.all(at => not @is_ruled_out(trial, at, @shape_of(trial, at)))
+      if is_allowed and trial.score < best.score { best = trial }
     }
   }
 
@@ -53,9 +54,4 @@ fn Search.alike_pairs(self, order: [Int], may_split: Bool) -> List<(Int, Int)> {
   }
 
   pairs
-}
-
-// Whether any of these has a shape that its copy's rules out.
-fn Search.has_clash(self, trial: Trial, components: [Int]) -> Bool {
-  components.any(at => @is_ruled_out(trial, at, @shape_of(trial, at)))
 }

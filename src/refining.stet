@@ -3,7 +3,7 @@
 part of backfit
 
 // What's worked out from the overlaps may be off by this share of the curves' sum of squares.
-const overlap_error = 1e-15
+pub const overlap_error = 1e-15
 
 // Each round leaves under a thousandth of the error, if the components are distinct by the limit in
 // too_alike.stet.

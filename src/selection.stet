@@ -1,8 +1,8 @@
 // Searches for the settings that give the best penalized score.
-part layout, pairing, shortcut, splitting, too_alike
+part copies, layout, pairing, shortcut, splitting, too_alike
 
 import math
-import ./backfit { Backfitter, ByComponent }
+import ./backfit { Backfitter, ByComponent, overlap_error }
 import ./score { Score, Scorer, Scores, Shape }
 import ./setting { Choice, Setting, absent_choice, stiffest_choice }
 import ./tally { Tally, best_choices, tallies }
@@ -18,11 +18,25 @@ pub data Search {
   // For each component, the settings that it may have.
   settings: List<List<Setting>>,
   // The terms that may be split.
-  splits: Map<Int, Split> = Map(),
+  splits: Map<Int, Split>,
+  // For each component, the others that limit its shapes. See copies.stet.
+  copies: List<List<CopyOf>>,
   // The categories that hardly overlap other terms, and whether a losing change to one may be
   // scored without a refit. See shortcut.stet.
   apart: Set<Int> = Set(),
   may_estimate: Bool = false,
+}
+
+pub fn Search.new(
+  take backfitter: Backfitter,
+  scorer: Scorer,
+  take settings: List<List<Setting>>,
+  take splits: Map<Int, Split>,
+) -> Search {
+  claim identical(result.settings, old settings)
+
+  copies = find_copies(backfitter, splits)
+  Search { backfitter, scorer, settings, splits, copies }
 }
 
 // A fit, with a choice for each component. It's settled, unless it's the estimate of a change that
@@ -279,22 +293,6 @@ fn Search.likeliest_curve(self, current: Trial, component: Int) -> Choice? {
 // How much of a target's sum of squares a curve explains, given the target's projection.
 fn gain_of(curve: [F64], projection: [F64]) -> F64 {
   2.0 * math.dot(curve, projection[..curve.size]) - math.dot(curve, curve)
-}
-
-// Two copies of a curve would only share its work, and so be smoothed less than any curve may be.
-// On data with hardly any noise, that would score well.
-fn Search.has_curved_copy(self, current: Trial, component: Int) -> Bool {
-  @backfitter.copies[component].any(other => @is_curved(other, current.choices[other]))
-}
-
-// Whether the shape that a copy of the component has rules out this one.
-fn Search.is_ruled_out(self, trial: Trial, component: Int, shape: Shape) -> Bool {
-  if shape == :curved and @has_curved_copy(trial, component) { return true }
-  if @clashes_with_copy(trial, component, shape) { return true }
-
-  // Two lines would grow huge and opposite, to draw the rounding between them.
-  shape is :straight | :curved
-    and @backfitter.coarse_copies[component].any(other => not trial.curves[other].is_empty())
 }
 
 // Changes one component's setting and refits them all. Returns none if there's no such setting,

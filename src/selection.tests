@@ -12,17 +12,16 @@ fn modes_of(xs: [F64]) -> Modes {
 }
 
 fn search_for(inputs: [List<F64>], outcome: [F64]) -> Search {
-  search_among(inputs.map(xs => Features.spline(modes_of(xs))), outcome)
+  search_among(inputs.map(xs => Features.spline(modes_of(xs))), outcome, Map())
 }
 
-fn search_among(terms: [Features], outcome: [F64]) -> Search {
+fn search_among(features: [Features], outcome: [F64], splits: Map<Int, Split>) -> Search {
   centered = outcome.map(y => y - math.sum(outcome) / F64(rows))
   scaled = centered.map(y => y / math.dot(centered, centered).sqrt())
-  Search {
-    backfitter: Backfitter(Frozen.of(copy terms), scaled, 1000),
-    scorer: Scorer { row_count: rows, strictness: 1.0 },
-    settings: terms.map(term => settings_for(term, true)),
-  }
+  var settings = features.map(its => settings_for(its, true))
+  for term, _ in splits { settings[term].push(split_setting) }
+  backfitter = Backfitter(Frozen.of(copy features), scaled, 1000)
+  Search(backfitter, Scorer { row_count: rows, strictness: 1.0 }, settings, splits)
 }
 
 fn chosen_shapes(inputs: [List<F64>], outcome: [F64]) -> List<Shape> {
@@ -138,10 +137,8 @@ fn search_with_split(a: [F64], b: [F64], outcome: [F64]) -> Search {
     Features.local(Local { rows: own, modes: modes_of(own.map(row => a[row])) })
   })
 
-  var search = search_among([a, b].map(xs => Features.spline(modes_of(xs))) + locals, outcome)
-  search.settings[0].push(split_setting)
-  search.splits[0] = Split { column: "g", categories: [2, 3, 4] }
-  search
+  splits = Map.of_pairs([(0, Split { column: "g", categories: [2, 3, 4] })])
+  search_among([a, b].map(xs => Features.spline(modes_of(xs))) + locals, outcome, splits)
 }
 
 test "a term is split where its categories differ, and each gets its own shape" {

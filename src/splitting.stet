@@ -1,17 +1,6 @@
 // The part of the search that decides whether a term is split.
 part of selection
 
-// Two copies that are by one column could share one effect's work, with one of them drawing what
-// the categories have in common. So neither is kept while the other is split.
-fn Search.clashes_with_copy(self, trial: Trial, component: Int, shape: Shape) -> Bool {
-  split = @splits.get(component) else return false
-  shape != :absent and @backfitter.copies[component].any(other => {
-    @splits.get(other)?.column == split.column
-      and @is_kept(trial, other)
-      and (shape == :split or @is_split(trial, other))
-  })
-}
-
 // Starts from the likeliest setting for each category, and then reviews each of them. A term that's
 // split already is left as it is, since its categories get reviews of their own.
 fn Search.best_split(self, current: Trial, component: Int, may_split: Bool) -> Trial? {
@@ -21,7 +10,7 @@ fn Search.best_split(self, current: Trial, component: Int, may_split: Bool) -> T
 
   choice = try @choice_of(component, :split)
   if current.choices[component] == choice { return current }
-  if not may_split or @clashes_with_copy(current, component, :split) { return none }
+  if not may_split or @is_ruled_out(current, component, :split) { return none }
   start = try @refit(current, @likeliest_split(current, component, choice))
   best = @improve(start, @categories_of(component), may_split: false).trial
   if best.choices[component] != choice { panic("a category's review can't undo the split") }
@@ -36,7 +25,7 @@ fn Search.likeliest_split(self, current: Trial, term: Int, choice: Choice) -> Li
   base = @tally(choices, @backfitter.explained(others))
   categories = @categories_of(term)
   options = categories.map(category => {
-    may_curve = not @has_curved_copy(current, category)
+    may_curve = not @is_ruled_out(current, category, :curved)
     settings = @settings[category].filter(setting => may_curve or setting.shape != :curved)
     tallies(settings, @backfitter.left_for(category, others), 1.0)
   })
