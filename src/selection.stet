@@ -13,7 +13,8 @@ const stand_in_count = 3
 
 // It chooses a setting for each component, which is a term or a category (see components.stet).
 pub data Search {
-  backfitter: Backfitter,
+  // The searches that `with_effort` makes all share it.
+  backfitter: Frozen<Backfitter>,
   scorer: Scorer,
   // For each component, the settings that it may have.
   settings: List<List<Setting>>,
@@ -21,10 +22,8 @@ pub data Search {
   splits: Map<Int, Split>,
   // For each component, the others that limit its shapes. See copies.stet.
   copies: List<List<CopyOf>>,
-  // The categories that hardly overlap other terms, and whether a losing change to one may be
-  // scored without a refit. See shortcut.stet.
-  apart: Set<Int> = Set(),
-  may_estimate: Bool = false,
+  // The components that get less than the full effort. See shortcut.stet.
+  efforts: Map<Int, Effort> = Map(),
 }
 
 pub fn Search.new(
@@ -36,7 +35,7 @@ pub fn Search.new(
   claim identical(result.settings, old settings)
 
   copies = find_copies(backfitter, splits)
-  Search { backfitter, scorer, settings, splits, copies }
+  Search { backfitter: Frozen.of(backfitter), scorer, settings, splits, copies }
 }
 
 // A fit, with a choice for each component. It's settled, unless it's the estimate of a change that
@@ -68,12 +67,10 @@ pub fn Search.best(self, shortcut_from: Int = many_categories) -> Selection {
   strongest_first = alone.sorted_indexes((a, b) => a < b)
   shared = @best_from(empty, empty, strongest_first, may_split: false)
   if @splits.is_empty() { return shared }
-  var search = @with_shortcut(strongest_first, shortcut_from)
-  found = search.best_from(shared.trial, empty, strongest_first, may_split: true).trial
-
-  // The scores that are reported all come from refits.
-  search.may_estimate = false
-  search.improve(found, strongest_first, may_split: true)
+  apart = @categories_apart(strongest_first, shortcut_from)
+  found =
+    @with_effort(:quick, apart).best_from(shared.trial, empty, strongest_first, may_split: true)
+  @with_effort(:reported, apart).improve(found.trial, strongest_first, may_split: true)
 }
 
 fn Search.empty(self) -> Trial {
@@ -119,7 +116,7 @@ fn Search.simplify(self, take best: Trial, order: [Int]) -> Trial {
       continue
     }
 
-    if @apart.has(component) { continue }
+    if not @effort(component).tries_stand_ins { continue }
     for choice, setting in @settings[component] {
       if setting.shape == :curved or choice >= best.choices[component] { break }
       simpler = @attempt(best, component, choice) else panic("a simpler shape needs less room")
@@ -236,7 +233,7 @@ fn Search.best_in(self, current: Trial, component: Int, shape: Shape, may_split:
   }
 }
 
-// Starts from the likeliest stiffness, and then loosens or stiffens the curve while that helps.
+// Starts from the likeliest stiffness, or the current one if that scores as well.
 fn Search.best_curve(self, current: Trial, component: Int) -> Trial? {
   claim if succeeds and result is some(trial) {
     @shape_in(trial, component) == :curved and is_kept_unless_changed(current, trial, component)
@@ -247,10 +244,21 @@ fn Search.best_curve(self, current: Trial, component: Int) -> Trial? {
     best = current
   }
 
+  if @effort(component).tunes_stiffness { best = @tune(best, component) }
+
+  // Coming back to the same choice changes only the rounding. `improve` wouldn't count that as a
+  // change, and would keep the other components' scores against a fit that had been replaced.
+  if best.choices[component] == current.choices[component] { current } else { best }
+}
+
+// Loosens a curve while that helps, or else stiffens it.
+fn Search.tune(self, take best: Trial, component: Int) -> Trial {
+  claim if succeeds and @shape_in(old best, component) == :curved {
+    @shape_in(result, component) == :curved
+  }
+
   start = best.choices[component]
   for direction in [1, -1] {
-    // With nothing to refit around it, the likeliest stiffness is the best.
-    if @apart.has(component) { break }
     while @is_curved(component, best.choices[component] + direction) {
       neighbor = @attempt(best, component, best.choices[component] + direction) else break
       if neighbor.score < best.score { best = neighbor } else { break }
@@ -259,9 +267,7 @@ fn Search.best_curve(self, current: Trial, component: Int) -> Trial? {
     if best.choices[component] != start { break }
   }
 
-  // Coming back to the same choice changes only the rounding. `improve` wouldn't count that as a
-  // change, and would keep the other components' scores against a fit that had been replaced.
-  if best.choices[component] == current.choices[component] { current } else { best }
+  best
 }
 
 // The curved setting that would score best if the other components stayed as they are. That needs
@@ -295,7 +301,7 @@ fn gain_of(curve: [F64], projection: [F64]) -> F64 {
   2.0 * math.dot(curve, projection[..curve.size]) - math.dot(curve, curve)
 }
 
-// Changes one component's setting and refits them all. Returns none if there's no such setting,
+// Changes one component's setting, and scores the result. Returns none if there's no such setting,
 // there are too few rows for it, it clashes with a copy, or it's for a category of a term that
 // isn't split.
 fn Search.attempt(self, current: Trial, component: Int, choice: Choice) -> Trial? {
@@ -311,12 +317,7 @@ fn Search.attempt(self, current: Trial, component: Int, choice: Choice) -> Trial
 
   var choices = @choices_without(current, [component])
   choices[component] = choice
-  if @may_estimate and @apart.has(component) {
-    estimate = try @estimate(current, component, choices)
-    if estimate.score > current.score { return estimate }
-  }
-
-  @refit(current, choices)
+  @judge(current, component, choices)
 }
 
 // Fits these choices, starting from the curves that keep theirs. It's none if the rows are too few.

@@ -187,9 +187,9 @@ test "the shortcut is for categories that stand apart, and finds about as good a
 
   order = [0, 1, 2, 3, 4]
   copies_first = List.filled_by(rows, i => if i % 3 == 0 { a[i] } else { 0.0 })
-  expect not search_with_split(a, copies_first, outcome).with_shortcut(order, 3).apart.has(2)
+  expect not search_with_split(a, copies_first, outcome).categories_apart(order, 3).has(2)
 
   search = search_with_split(a, b, outcome)
-  if search.with_shortcut(order, 3).apart.is_empty() { return }
+  if search.categories_apart(order, 3).is_empty() { return }
   expect search.best(shortcut_from: 3).trial.score < search.best().trial.score + 1.0
 }

@@ -9,12 +9,29 @@ const most_entangled = 1.0 / 3.0
 // With fewer categories than this, refitting is quick enough.
 const many_categories = 10
 
-// The same search, with the shortcut for terms that have at least this many categories.
-fn Search.with_shortcut(self, order: [Int], fewest: Int) -> Search {
+// How much refitting the search spends on a component. Each gets :full unless it stands apart. Then
+// no stand-in could make up for it, and with nothing to refit around it, its likeliest stiffness is
+// its best. It gets :quick while the search explores, and :reported once its scores have to be
+// exact.
+pub table Effort | tries_stand_ins: Bool | tunes_stiffness: Bool | estimates_losses: Bool {
+  full           | true                  | true                  | false
+  quick          | false                 | false                 | true
+  reported       | false                 | false                 | false
+}
+
+fn Search.effort(self, component: Int) -> Effort { @efforts.get(component) else :full }
+
+// The same search, but with this effort for these categories.
+fn Search.with_effort(self, effort: Effort, categories: [Int]) -> Search {
   claim identical(result.settings, @settings)
 
+  Search { ..self, efforts: Map.of(categories, category => (category, effort)) }
+}
+
+// Only terms that have at least `fewest` categories are looked at.
+fn Search.categories_apart(self, order: [Int], fewest: Int) -> List<Int> {
   terms = @terms_among(order)
-  var apart = Set<Int>()
+  var apart = List<Int>()
   for term, split in @splits {
     if split.categories.size < fewest { continue }
     for category in split.categories {
@@ -22,11 +39,23 @@ fn Search.with_shortcut(self, order: [Int], fewest: Int) -> Search {
         other == term or @backfitter.likeness([category], @with_categories(other)) < most_entangled
       })
 
-      if is_apart { apart.add(category) }
+      if is_apart { apart.push(category) }
     }
   }
 
-  Search { ..self, apart, may_estimate: true }
+  apart
+}
+
+// Scores choices that change just this component, by a refit unless its effort allows less.
+fn Search.judge(self, current: Trial, component: Int, take choices: List<Choice>) -> Trial? {
+  claim if succeeds and result is some(trial) { trial.choices == old choices }
+
+  if @effort(component).estimates_losses {
+    estimate = try @estimate(current, component, choices)
+    if estimate.score > current.score { return estimate }
+  }
+
+  @refit(current, choices)
 }
 
 // Changes one category's setting, and refits only that category.
