@@ -4,7 +4,6 @@ import ./backfit { ByComponent }
 import ./category { Category }
 import ./score { Scorer, Shape }
 import ./selection { Search, Trial }
-import ./setting { Choice, absent_choice }
 import ./tally { Tally, best_choices, tallies }
 import ./term { Term }
 
@@ -25,26 +24,23 @@ pub Imitation is Shown {
   }
 }
 
-// A finished fit. There's a choice and a curve for each component, and a list of categories for
-// each term. An absent term has the curves that it would have alone.
+// A finished fit. There's a list of categories for each term.
 pub data Fit {
   search: read Search,
   terms: [Term],
   categories: [List<Category>],
-  choices: [Choice],
-  curves: ByComponent,
+  best: read Trial,
+  // For each term that the best fit leaves out, the fit that has no other term.
+  alone: Map<Int, Trial>,
 }
 
-// The trial's curves, and for each of the terms that it leaves out, those that it would have alone.
-pub fn curves_to_judge(search: Search, trial: Trial, term_count: Int) -> ByComponent {
-  var curves = copy trial.curves
-  for term in 0..term_count {
-    if search.is_kept(trial, term) { continue }
-    alone = search.alone(term)
-    for at in search.with_categories(term) { curves[at] = alone.curves[at] }
+pub fn Fit.new(search: Search, terms: [Term], categories: [List<Category>], best: Trial) -> Fit {
+  var alone = Map<Int, Trial>()
+  for term in 0..terms.size {
+    if not search.is_kept(best, term) { alone[term] = search.alone(term) }
   }
 
-  curves
+  Fit { search, terms, categories, best, alone }
 }
 
 // Returns every pair whose share reaches the threshold, with the closest first.
@@ -82,7 +78,7 @@ fn Fit.is_judged(self, threshold: F64, term: Int, other: Int) -> Bool {
   @is_kept(other) and @warnings_of_pair(threshold, other, term).is_empty()
 }
 
-fn Fit.is_kept(self, term: Int) -> Bool { @choices[term] != absent_choice }
+fn Fit.is_kept(self, term: Int) -> Bool { @search.is_kept(@best, term) }
 
 // One for the whole effect, or else one for each category where it can be imitated.
 fn Fit.warnings_of_pair(self, threshold: F64, term: Int, other: Int) -> List<Imitation> {
@@ -99,13 +95,13 @@ fn Fit.warnings_of_pair(self, threshold: F64, term: Int, other: Int) -> List<Imi
 }
 
 fn Fit.imitation_of_whole(self, term: Int, other: Int) -> Imitation {
-  share = @share(other, @target(@search.with_categories(term)))
+  share = @share(other, @target(term, @search.with_categories(term)))
   Imitation { input: @terms[term].input, imitator: @terms[other].input, share }
 }
 
 fn Fit.imitation_in_category(self, term: Int, i: Int, other: Int) -> Imitation {
   category = @categories[term][i]
-  target = @target([@search.categories_of(term)[i]])
+  target = @target(term, [@search.categories_of(term)[i]])
   share = if @terms[other].by_column == @terms[term].by_column {
     @share_within(@search.categories_of(other)[i], target, category.values.size)
   } else {
@@ -120,11 +116,14 @@ fn Fit.imitation_in_category(self, term: Int, i: Int, other: Int) -> Imitation {
   }
 }
 
-// The sum of some components' curves, of which no two draw in the same row, and its sum of squares.
-data Target { components: List<Int>, total: F64 }
+// The sum of some components' curves in one fit, of which no two draw in the same row, and its sum
+// of squares.
+data Target { curves: read ByComponent, components: List<Int>, total: F64 }
 
-fn Fit.target(self, take components: List<Int>) -> Target {
-  Target { total: components.sum(at => math.dot(@curves[at], @curves[at])), components }
+// The components are the term's own. If it's absent, they're taken from the fit that it has alone.
+fn Fit.target(self, term: Int, take components: List<Int>) -> Target {
+  curves = if @alone.get(term) is some(trial) { trial.curves } else { @best.curves }
+  Target { curves, total: components.sum(at => math.dot(curves[at], curves[at])), components }
 }
 
 // The imitating term has to earn its flexibility by the usual score. Otherwise, with few rows, any
@@ -163,7 +162,7 @@ fn Fit.scorer(self, row_count: Int) -> Scorer {
 
 // How each of a component's settings would imitate the target.
 fn Fit.options(self, component: Int, target: Target) -> List<Tally> {
-  projection = @search.backfitter.project(component, target.components, @curves)
+  projection = @search.backfitter.project(component, target.components, target.curves)
   tallies(@search.settings[component], projection, target.total)
 }
 
@@ -176,9 +175,9 @@ fn winning_share(options: [Tally], scorer: Scorer) -> F64 {
 spec fn Fit.is_told(self, warnings: [Imitation], threshold: F64, term: Int, other: Int) -> Bool {
   require 0 <= term < @terms.size, 0 <= other < @terms.size, @categories.size == @terms.size
 
-  if @choices.get(term) == absent_choice and @choices.get(other) == absent_choice { return true }
-  if @choices.get(term) == absent_choice and @warnings_of_pair(threshold, other, term).size > 0 {
-    return true
+  if @search.shape_in(@best, term) == :absent {
+    if @search.shape_in(@best, other) == :absent { return true }
+    if @warnings_of_pair(threshold, other, term).size > 0 { return true }
   }
 
   @has_warnings_due(warnings, threshold, term, other)

@@ -1,7 +1,7 @@
 import random
 import ./backfit { Backfitter }
 import ./samples { related_features, row_count }
-import ./setting { settings_for, stiffest_choice }
+import ./setting { absent_choice, settings_for, stiffest_choice }
 
 // The warnings about one term's curve, if the other terms are absent.
 fn warnings_about(seed: Int, term: Int, size: F64) -> List<Imitation> {
@@ -15,7 +15,8 @@ fn warnings_about(seed: Int, term: Int, size: F64) -> List<Imitation> {
   terms = List.filled_by(features.size, i => Term.smooth("{i}"))
   categories = List.filled(terms.size, List<Category>())
   choices = curves.map(curve => if curve.is_empty() { absent_choice } else { stiffest_choice })
-  imitations(Fit { search, terms, categories, choices, curves }, 0.1)
+  best = Trial { choices, curves, explained: 0.0, score: 0.0 }
+  imitations(Fit(search, terms, categories, best), 0.1)
 }
 
 // With hardly any penalty, rounding can keep a term whose curve is zero.

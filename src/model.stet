@@ -13,7 +13,7 @@ import ./effect {
   with_reference, accepts_reference, is_remeasured, is_at, amount_at_reference,
   amount_from_reference,
 }
-import ./imitation { Fit, Imitation, curves_to_judge, imitations }
+import ./imitation { Fit, Imitation, imitations }
 import ./problem { Problem }
 import ./score { Scorer }
 import ./selection { Search }
@@ -100,14 +100,7 @@ pub fn fit(rows: Dataset, outcome: Str, terms: [Term], options: Options) -> Mode
   })
 
   effects = effects_of(terms, rows, components, estimates, best.trial.score)
-  finished = Fit {
-    search,
-    terms,
-    categories: components.categories,
-    choices: best.trial.choices,
-    curves: curves_to_judge(search, best.trial, terms.size),
-  }
-
+  finished = Fit(search, terms, components.categories, best.trial)
   Model {
     outcome,
     baseline: target.mean,
