@@ -61,6 +61,8 @@ pub fn imitations(fit: Fit, threshold: F64) -> List<Imitation> {
     }
 
     for other in 0..fit.terms.size {
+      invariant every done in 0..other { fit.is_told(found, threshold, term, done) }
+
       if fit.is_judged(threshold, term, other) {
         found.append(fit.warnings_of_pair(threshold, term, other))
       }
