@@ -27,27 +27,45 @@ pub fn weighted_ranks(values: [Distinct], segments: Int) -> List<Int> {
 }
 
 fn weights(values: [Distinct], segments: Int) -> List<Int> {
+  // Each counts once if there's a segment for every value, or if none has more rows than another.
   if values.size <= segments or values.all(value => value.rows == values[0].rows) {
     return values.map(_ => 1)
   }
 
   steps = List.filled_by(values.size, i => step_at(values, i))
-  fine_step = steps.map(step => step.width).sorted()[values.size / 4]
-  var fine_rows = 0, fine_count = 0
+  fine = fine_precision(values, steps)
+  capped(List.filled_by(values.size, i => fine.weight_of(values[i].rows, steps[i])), segments)
+}
+
+// The width of a finely measured value's step, how many values are that fine, and their rows.
+data Precision { width: F64, value_count: Int, rows: Int }
+
+// Fine values can crowd the others out of the knots only if they're a good part of all the values,
+// so this takes the width that the finest quarter have. The very narrowest may be just two values
+// that fell close together.
+fn fine_precision(values: [Distinct], steps: [Step]) -> Precision {
+  width = steps.map(step => step.width).sorted()[values.size / 4]
+  var fine = Precision { width, value_count: 0, rows: 0 }
   for i, step in steps {
-    if step.width > fine_step * (1.0 + slack) { continue }
-    fine_rows += values[i].rows
-    fine_count += 1
+    if step.width > width * (1.0 + slack) { continue }
+    fine.value_count += 1
+    fine.rows += values[i].rows
   }
 
-  capped(
-    List.filled_by(values.size, i => {
-      by_rows = values[i].rows * fine_count / fine_rows
-      by_width = steps[i].width / fine_step + slack - F64(steps[i].finer_values)
-      by_width.to_int_clamped(1, max(by_rows, 1))
-    }),
-    segments,
-  )
+  fine
+}
+
+// How many values these rows would have had at this precision. There can't be more than they have
+// rows for, or than there's room for, and there's at least the one that they do have.
+fn Precision.weight_of(self, rows: Int, step: Step) -> Int {
+  // Each would have as many rows as a fine value does. So a lone value in a thin tail counts once,
+  // however wide its step is.
+  rows_for = rows * @value_count / @rows
+
+  // Each would take one fine step. So a value that's common, but as fine as any, counts once too.
+  // The finer values within its step count for themselves, and so take up some of the room.
+  room_for = step.width / @width + slack - F64(step.finer_values)
+  room_for.to_int_clamped(1, max(rows_for, 1))
 }
 
 // Keeps rounding from giving an input other knots than its copy in other units.
