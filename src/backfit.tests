@@ -169,8 +169,13 @@ test "a joint of every term fits them in one pass" (seed: u32) {
   }
 }
 
-// Terms 0 to 2 are a curve for each of three stores, and so are 3 to 5. Then come a shared curve,
-// 150 dates, and 150 batches that each span two dates.
+// The components of `stores_and_dates`. The first three are a curve for each of three stores, and
+// so are the next three. There are 150 dates, and 150 batches that each span two dates.
+const shared_curve = 6
+const splines: List<Int> = [0, 1, 2, 3, 4, 5, shared_curve]
+const dates = 7
+const batches = 8
+
 fn stores_and_dates() -> (Backfitter, ByComponent) {
   var rng = random.new(1)
   all_rows = List.filled_by(300, row => row)
@@ -190,25 +195,54 @@ fn stores_and_dates() -> (Backfitter, ByComponent) {
 
 test "a joint keeps each store's curves together, and puts many categories first" {
   (backfitter, ones) = stores_and_dates()
-  expect backfitter.sparsest_first([6, 0, 1, 2, 3, 4, 5], ones) == [0, 3, 1, 4, 2, 5, 6]
-  expect backfitter.sparsest_first([6, 7], ones) == [7, 6]
+  expect backfitter.sparsest_first([shared_curve, 0, 1, 2, 3, 4, 5], ones)
+    == [0, 3, 1, 4, 2, 5, shared_curve]
+  expect backfitter.sparsest_first([shared_curve, dates], ones) == [dates, shared_curve]
+}
+
+// A few passes earn the work of joining the dates, but it takes many to join the batches too.
+const few_passes = 16
+const many_passes = 1024
+
+// The components of the next joint, in order, or nothing if there's none. The dates move more than
+// the batches, and as much as the moving splines. The other splines are in use, but are still.
+fn next_joint(joined: [Int], passes: Int, moving: [Int] = splines) -> List<Int> {
+  (backfitter, ones) = stores_and_dates()
+  step = List.filled_by(ones.size, at => {
+    size = if at == batches { 0.5 } else if at == dates or moving.has(at) { 1.0 } else { 0.0 }
+    ones[at].map(_ => size)
+  })
+
+  shrinkage = ones.map(own => own.map(_ => 0.9))
+  wider = backfitter.wider_joint(joined, shrinkage, step, passes) else return []
+  wider.components.sorted()
+}
+
+test "the splines join first, once the passes have earned the work" {
+  expect next_joint(joined: [], passes: 0).is_empty()
+  expect next_joint(joined: [], passes: many_passes) == splines
 }
 
 test "categorical terms join after the splines, as far as that's worth the work" {
-  (backfitter, ones) = stores_and_dates()
-  (spline, already, passes, expected) = each(
-    (1.0, 0, 0, 0),
-    (1.0, 0, 1024, 7),
-    (1.0, 7, 16, 8),
-    (1.0, 7, 1024, 9),
-    (1.0, 8, 16, 0),
-    (1.0, 9, 1024, 0),
-    (0.0, 0, 1024, 0),
-  )
+  expect next_joint(joined: splines, passes: few_passes) == splines + [dates]
+  expect next_joint(joined: splines, passes: many_passes) == splines + [dates, batches]
+}
 
-  step = List.filled_by(9, term => ones[term].map(_ => [spline, 1.0, 0.5][max(term - 6, 0)]))
-  shrinkage = ones.map(own => own.map(_ => 0.9))
-  joined = List.filled_by(already, term => term)
-  wider = backfitter.wider_joint(joined, shrinkage, step, passes)?.components else []
-  expect wider.sorted() == List.filled_by(expected, term => term)
+test "a joint is replaced only by a wider one" {
+  expect next_joint(joined: splines + [dates], passes: few_passes).is_empty()
+  expect next_joint(joined: splines + [dates, batches], passes: many_passes).is_empty()
+}
+
+test "nothing joins unless a spline is holding up the fit, and then they all do" {
+  expect next_joint(joined: [], passes: many_passes, moving: []).is_empty()
+  expect next_joint(joined: [], passes: many_passes, moving: [shared_curve]) == splines
+}
+
+test "a spline that's the only one joins the categorical terms at once" {
+  (backfitter, ones) = stores_and_dates()
+  var step = copy ones
+  for at in 0..shared_curve { step[at].clear() }
+  step[batches] = ones[batches].map(_ => 0.5)
+  expect backfitter.candidates_to_join([], step)
+    == [[shared_curve, dates, batches], [shared_curve, dates]]
 }

@@ -17,8 +17,8 @@ const ridge = 1e-9
 // order.
 type Joint { components: List<Int>, equations: Skyline }
 
-// A joint of more components than are joined now, if making it takes no more work than the passes
-// so far have. So a fit that was about to settle loses little.
+// The first of the candidates that takes no more work to make than the passes so far have. So a fit
+// that was about to settle loses little.
 fn Backfitter.wider_joint(
   self,
   joined: [Int],
@@ -27,34 +27,35 @@ fn Backfitter.wider_joint(
   passes: Int,
 ) -> Joint? {
   budget = F64(passes) * @work_of_pass(step)
-  var components = @worth_joining(joined, step)
-  while components.size > max(joined.size, 1) {
-    order = @sparsest_first(components, shrinkage)
-    firsts = @first_columns(order, shrinkage)
-    if factoring_work(firsts) <= budget {
-      return Joint {
-        equations: try Skyline.of(@equations(order, shrinkage, firsts)),
-        components: order,
-      }
-    }
-
-    if components.pop() is some(last) and not @is_categorical(last) { break }
+  for candidate in @candidates_to_join(joined, step) {
+    components = @sparsest_first(candidate, shrinkage)
+    firsts = @first_columns(components, shrinkage)
+    if factoring_work(firsts) > budget { continue }
+    equations = try Skyline.of(@equations(components, shrinkage, firsts))
+    return Joint { components, equations }
   }
 
   none
 }
 
-// If a spline is holding up the fit, this lists every one that's in use. Categorical terms may be
-// huge, so they're added only where that wasn't enough, with those that move least at the end.
-fn Backfitter.worth_joining(self, joined: [Int], step: ByComponent) -> List<Int> {
+// The sets of components that could take the place of those that are joined now, widest first.
+fn Backfitter.candidates_to_join(self, joined: [Int], step: ByComponent) -> List<List<Int>> {
   movements = step.map(own => math.dot(own, own))
   largest = movements.max() else panic("a component is unsettled")
   in_use = List.filled_by(step.size, at => at).filter(at => not step[at].is_empty())
   splines = in_use.filter(at => not @is_categorical(at))
+
+  // Nothing joins unless a spline is holding up the fit.
   if splines.all(at => movements[at] < least_movement * largest) { return [] }
-  first = if joined.is_empty() { splines } else { copy joined }
-  if first.size > max(joined.size, 1) { return first }
-  first + in_use.filter(at => not first.has(at)).sorted_by(at => -movements[at])
+
+  // The splines join first, and all at once.
+  if joined.is_empty() and splines.size >= 2 { return [splines] }
+
+  // Categorical terms may be huge, so they join only if that wasn't enough, or if a spline has
+  // nothing else to join. Those that move least are the first to be left out.
+  core = if joined.is_empty() { splines } else { copy joined }
+  waiting = in_use.filter(at => not core.has(at)).sorted_by(at => -movements[at])
+  List.filled_by(waiting.size, left_out => core + waiting[..waiting.size - left_out])
 }
 
 fn Backfitter.is_categorical(self, component: Int) -> Bool {
