@@ -75,7 +75,8 @@ spec fn is_offset_of(offset: F64, form: Form, reference: Reference?) -> Bool {
   offset.is_finite() and identical(fitted_amount_at(form, given), some(offset))
 }
 
-// The limits are README.md's. They're written out, so that changing the code's breaks the proof.
+// The limits are those in docs/references.md. They're written out, so that changing the code's
+// breaks the proof.
 pub spec fn accepts_reference(effect: Effect, reference: Reference, outcome_range: F64) -> Bool {
   fitted_amount_at(effect.form, reference) is some(amount)
     and amount.abs() <= 1e9 * outcome_range

@@ -97,8 +97,8 @@ fn open_spline(input: Str, dataset: Dataset, segments: Int) -> Features fails Pr
   :spline(Modes(basis, values))
 }
 
-// The term's curve would have more segments than README.md allows. The number is written out, so
-// that lowering the code's limit breaks the proof.
+// The term's curve would have more segments than docs/limits.md allows. The number is written out,
+// so that lowering the code's limit breaks the proof.
 spec fn is_too_fine(term: Term, dataset: Dataset) -> Bool {
   match term.kind {
     :smooth(segments) => segments > 2000

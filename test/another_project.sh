@@ -1,5 +1,5 @@
 #!/bin/sh
-# Adds the package to a new project, where Stet allows less than it does in this one. The README's
+# Adds the package to a new project, where Stet allows less than it does in this one. The pages'
 # examples, the demo, the benchmarks and the tests in tests/ all have to work there.
 set -eu
 
@@ -10,18 +10,18 @@ cd "$project"
 stet new . tool empty
 stet add "$package" stats/additive
 
-# Prints the README's nth block of code in the given language.
-readme_block() {
-  awk -v fence="\`\`\`$1" -v nth="$2" '
+# Prints a page's code in the given language. Each page has one example, and what it prints.
+code_in() {
+  awk -v fence="\`\`\`$2" '
     $0 == "```" { is_inside = 0 }
     is_inside { print }
-    $0 == fence { is_inside = ++count == nth }
-  ' "$package/README.md"
+    $0 == fence { is_inside = 1 }
+  ' "$package/$1"
 }
 
-for nth in 1 2 3; do
-  readme_block stet $nth > src/main.stet
-  readme_block text $nth > expected.txt
+for page in README.md docs/splits.md docs/references.md; do
+  code_in $page stet > src/main.stet
+  code_in $page text > expected.txt
   stet run > printed.txt
   diff expected.txt printed.txt
 done

@@ -27,7 +27,7 @@ test "it's found in drawn rows with noise too" {
 type Pairing = cycles | smooth_terms | cycle_and_category | cycles_by_group
 
 // With hardly any penalty, the search keeps both curves. A model that it finds then is still one
-// that it could have chosen, and README.md's formula says what that would have scored.
+// that it could have chosen, and the formula in docs/limits.md says what that would have scored.
 fn score_at_default(model: Model, row_count: Int) -> F64 {
   shapes = model.effects.flat_map(effect => {
     [effect.shape] + effect.categories().map(part => part.shape)

@@ -103,7 +103,7 @@ test "the predictions bear out the score, and each effect averages zero" {
   unexplained = missed / demand.sum(y => (y - model.baseline).powi(2))
   expect model.explained.is_near(1.0 - unexplained, 1e-10)
 
-  // This is the formula in README.md, for two curves, a line and a categorical term.
+  // This is the formula in docs/limits.md, for two curves, a line and a categorical term.
   freedom = model.effects.sum(effect => effect.freedom)
   penalty = 2.8 * freedom * 400.0 / (399.0 - freedom) + 6.0 * 400.0.ln()
   expect model.score.is_near(400.0 * (unexplained + 400e-12).ln() + penalty, 1e-6)
