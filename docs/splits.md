@@ -38,7 +38,7 @@ on a weekend it's curved
 
 The term is split only if that scores better than its best shared effect, absent included. Otherwise it's read and predicts like any other term. Each category's effect has its own shape and smoothness, and averages zero over that category's rows. **A category with few rows borrows nothing from the others,** so its effect may be absent, or noisy, where a shared one would have served it well.
 
-| | |
+| To read a split | What it gives |
 |-|-|
 | `effect.is_split()` | Whether its `shape` is `:split`. Its `freedom` is then the sum of its categories'. |
 | `effect.scores.split`, `effect.scores.shared()` | The two scores that decided it, whichever won. A single category is never split, and has no split score. |
@@ -47,7 +47,7 @@ The term is split only if that scores better than its best shared effect, absent
 | `contribution.category()` | The row's category, if the term is split. |
 | `warning.category` | The category, if a warning is about that one alone. |
 
-- **Predicting.** A split term needs both its columns, and gives one contribution, which is 0 where the category's effect is absent. Ranges and wide gaps are those of the category's own rows. A category that the model never saw fails `predict`. In `predict_allowing_unseen` it adds 0, is marked `:unseen`, and is listed once, under its column.
+- **Predicting.** A split term needs both its columns, and gives one contribution, which is 0 where the category's effect is absent. Ranges and [wide gaps](limits.md#wide-gaps) are those of the category's own rows. A category that the model never saw fails `predict`. In `predict_allowing_unseen` it adds 0, is marked `:unseen`, and is listed once, under its column.
 - **Warnings.** A split effect is judged as a whole, and then in each category, unless the whole has a warning for that imitator. An imitator that's by a column may use a curve for each category if it earns them, even if it isn't split. Against one category of the same column, it draws in those rows only.
 - **Levels.** The categorical term compares each category's own average, and not the categories at the same x. If a is 2x from 0 to 10, and b is x + 3 from 5 to 15, b's level is 3 above a's, though b is below a at every x that they share. To compare them at one x, predict both there.
 - **Uneven noise.** The score takes all rows to be equally noisy, so one noisy category can cause a split. With noise of 2 in one of four categories and 0.1 in the others, an input with no effect was split in over 80 of 100 draws.
